@@ -1,0 +1,51 @@
+// The journal, through which every change reaches a store's page file.
+//
+// A change is committed at the moment that its journal is saved. Its pages are then copied into
+// place, and the journal is removed. While a journal exists, its pages count in place of the
+// file's.
+import bytes { Bytes }
+import io
+import ./damage { Damaged }
+
+pub data Journal {
+  // The size of the page file before these changes. Every page beyond it is in `pages`.
+  base_size: Size,
+  // Each changed page, by its offset in the file.
+  pages: Map<Size, List<u8>> = Map(),
+}
+
+Journal is Bytes { is_saved = true }
+
+pub fn pages_path(folder: Path) -> Path { "{folder}/pages" }
+
+pub fn journal_path(folder: Path) -> Path { "{folder}/journal" }
+
+// Returns the journal that an interrupted run left behind, if there is one.
+pub fn load(folder: Path) -> Journal? {
+  sealed = io.read(journal_path(folder)) catch io.Error { reason: :missing, .. } { return none }
+  contents = damage.unseal(sealed) else fail Damaged { problem: "the journal fails its CRC" }
+  journal = bytes.try_decode<Journal>(contents)
+    else fail Damaged { problem: "the journal is malformed" }
+  journal
+}
+
+pub fn Journal.save(self, folder: Path) {
+  claim if succeeds { io.save(durable: true) returned _ }
+
+  io.save(journal_path(folder), damage.seal(bytes.encode(self)))
+}
+
+// Copies a saved journal's pages into place, and removes it. This is safe to repeat.
+pub fn Journal.checkpoint(self, folder: Path) {
+  // The journal isn't removed until the page file has been synced, and no write follows the sync.
+  claim before io.remove(_, _) { io.File.sync returned _ }
+  claim before io.File.write_at(_, _, _) { not io.File.sync called }
+
+  file = io.open_to_write(pages_path(folder), create: false)
+
+  // Space that the file gained before a failed sync can stay unwritable until it's cut off.
+  file.resize(@base_size)
+  for offset in @pages.keys().sorted() { file.write_at(offset, @pages[offset]) }
+  file.sync()
+  io.remove(journal_path(folder))
+}
