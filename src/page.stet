@@ -1,0 +1,67 @@
+// The layout of a store's page file. Page 0 is the header. Every other page holds the number of the
+// next page in its chain (4 bytes, 0 at the end), the size of its payload (2), the payload, padding
+// and a CRC (4).
+import bytes { Bytes }
+import ./damage { Damaged }
+
+pub const min_size = 128
+pub const default_size = 4096
+
+pub type PageSize = Int
+  where min_size <= it <= 65_536 and it.is_power_of_two(),
+    "must be a power of two from 128 to 65536"
+
+pub type PageNumber = u32 where it > 0
+
+pub data Header {
+  page_size: PageSize,
+  page_count: PageNumber = 1,
+  first_free: PageNumber? = none,
+  root: PageNumber? = none,
+}
+
+Header is Bytes { is_saved = true }
+
+pub data Page { next: PageNumber?, payload: List<u8> }
+
+const magic = "rangetree 1\n"
+const payload_offset = 6
+
+pub fn capacity(page_size: PageSize) -> Size { page_size - payload_offset - damage.seal_size }
+
+pub fn damaged(number: PageNumber, problem: Str) -> Damaged {
+  Damaged { problem: "page {number} {problem}" }
+}
+
+// The header is sealed within the smallest page size, so that it can be read before that's known.
+pub fn Header.encode(self) -> List<u8> {
+  var contents = concat([magic, bytes.encode(self)])
+  contents.grow_to(min_size - damage.seal_size, 0)
+  var image = damage.seal(contents)
+  image.grow_to(@page_size, 0)
+  image
+}
+
+pub fn Header.decode(image: [u8]) -> Header? {
+  contents = try damage.unseal(try image.slice(0, min_size))
+  var at = 0
+  bytes.try_decode_at<Header>(try contents.strip_prefix(magic), edit at)
+}
+
+pub fn Page.encode(self, number: PageNumber, page_size: PageSize) -> List<u8> {
+  require @payload.size <= capacity(page_size)
+
+  var contents = List<u8>()
+  contents.reserve(page_size)
+  contents.put_le32(if @next is some(next) { next } else { 0 })
+  contents.put_le16(u16(@payload.size))
+  contents.extend(@payload)
+  contents.grow_to(page_size - damage.seal_size, 0)
+  damage.seal(contents, number)
+}
+
+pub fn Page.decode(image: [u8], number: PageNumber) -> Page? {
+  contents = try damage.unseal(image, number)
+  payload = try contents.slice(payload_offset, payload_offset + Int(try contents.le16(4)))
+  Page { next: PageNumber.of(try contents.le32(0)), payload }
+}

@@ -1,0 +1,139 @@
+// An open store, seen as byte strings that are each kept in a chain of pages. Most chains are one
+// page long, and the longer ones let a record be any size.
+import io
+import ./damage { Damaged }
+import ./journal { Journal }
+import ./page { Header, Page, PageNumber, PageSize }
+
+pub type Access = reading | writing
+
+pub type Pager {
+  folder: Path,
+  access: Access,
+  _lock: io.Lock,
+  file: io.File,
+  pub readonly header: Header,
+  // Every page that may not be in the file yet. This starts as the journal that an interrupted run
+  // left, so readers see that run's commit without writing, and the next commit carries it along.
+  pending: Journal,
+}
+
+// Makes an empty store, and fails if the folder already has one.
+pub fn create(folder: Path, page_size: PageSize) {
+  io.make_folders(folder)
+  _lock = io.lock("{folder}/")
+  journal_path = journal.journal_path(folder)
+  if io.exists(journal_path) { fail io.error(journal_path, :exists) }
+  io.save_new(journal.pages_path(folder), Header { page_size }.encode())
+}
+
+// Waits until no other run is writing the store, and for `:writing`, until none is reading it.
+pub fn open(folder: Path, access: Access) -> Pager {
+  lock = io.lock("{folder}/", shared: access is :reading)
+  file = io.open(journal.pages_path(folder))
+  pending = journal.load(folder) else Journal { base_size: file.size() }
+  image = read_image(file, pending, 0, page.min_size)
+    else fail Damaged { problem: "the header is cut off" }
+  header = Header.decode(image) else fail Damaged { problem: "the header is unreadable" }
+  Pager { folder, access, _lock: lock, file, header, pending }
+}
+
+fn read_image(file: io.File, pending: Journal, offset: Size, size: Size) -> List<u8>? {
+  if pending.pages.get(offset) is some(image) { return copy image }
+  file.read_exact(offset, size)
+}
+
+// How many bytes fit in a chain of one page.
+pub fn Pager.capacity(self) -> Size { page.capacity(@header.page_size) }
+
+fn Pager.offset(self, number: PageNumber) -> Size { Int(number) * @header.page_size }
+
+fn Pager.read_page(self, number: PageNumber) -> Page {
+  if number >= @header.page_count { fail page.damaged(number, "is beyond the last page") }
+  image = read_image(@file, @pending, @offset(number), @header.page_size)
+    else fail page.damaged(number, "is cut off")
+  found = Page.decode(image, number) else fail page.damaged(number, "fails its CRC")
+  found
+}
+
+fn Pager.write_page(edit self, number: PageNumber, contents: Page) {
+  @pending.pages[@offset(number)] = contents.encode(number, @header.page_size)
+}
+
+pub data Chain { pages: List<PageNumber> = [], contents: List<u8> = [] }
+
+pub fn Pager.read_chain(self, first: PageNumber) -> Chain {
+  var chain = Chain {}, next: PageNumber? = first
+  while next is some(number) {
+    if chain.pages.size >= @header.page_count {
+      fail page.damaged(first, "starts an endless chain")
+    }
+
+    found = @read_page(number)
+    chain.pages.push(number)
+    chain.contents.extend(found.payload)
+    next = found.next
+  }
+
+  chain
+}
+
+// Stores the bytes in a new chain, and returns its first page.
+pub fn Pager.add_chain(edit self, contents: [u8]) -> PageNumber {
+  first = @allocate()
+  var number = first, rest = contents
+  while rest.size > @capacity() {
+    next = @allocate()
+    @write_page(number, Page { next, payload: copy rest[..@capacity()] })
+    (number, rest) = (next, rest[@capacity()..])
+  }
+
+  @write_page(number, Page { next: none, payload: rest })
+  first
+}
+
+// The free pages form a chain of their own. The last one freed is the first to be used again, so a
+// chain that's freed and then added keeps its place in the file.
+pub fn Pager.free_chain(edit self, first: PageNumber) {
+  chain = @read_chain(first)
+  for number in reverse chain.pages {
+    @write_page(number, Page { next: @header.first_free, payload: [] })
+    @header.first_free = number
+  }
+}
+
+fn Pager.allocate(edit self) -> PageNumber {
+  if @header.first_free is some(free) {
+    found = @read_page(free)
+    if not found.payload.is_empty() { fail page.damaged(free, "is both free and in use") }
+    @header.first_free = found.next
+    return free
+  }
+
+  number = @header.page_count
+  @header.page_count = PageNumber.of(Int(number) + 1) else fail @file.error(:too_large)
+  number
+}
+
+// Makes all the changes so far durable, together. If this fails, they're all saved or none are.
+pub fn Pager.commit(edit self, root: PageNumber?) {
+  require @access is :writing
+
+  // The page file is only changed once the same pages have been saved in the journal.
+  claim before Journal.checkpoint(copied, target) {
+    any Journal.save(saved, folder) returned _ { identical(saved, copied) and folder == target }
+  }
+
+  if @pending.pages.is_empty() and root == @header.root { return }
+  @header.root = root
+  @pending.pages[0] = @header.encode()
+  @pending.save(@folder)
+
+  // The change is now committed, so trouble from here on mustn't be reported as its failure.
+  @pending.checkpoint(@folder) catch e {
+    Log.line("rangetree: saved, but only in the journal until the next change: {e}")
+    return
+  }
+
+  @pending = Journal { base_size: @offset(@header.page_count) }
+}

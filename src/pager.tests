@@ -1,0 +1,84 @@
+import system { FakeDisk }
+
+with Fs, Disk, FileInfo, FileControl = FakeDisk.new()
+
+fn save_root(contents: [u8]) {
+  var store = open("store", :writing)
+  if store.header.root is some(root) { store.free_chain(root) }
+  root = store.add_chain(contents)
+  store.commit(root)
+}
+
+fn read_root() -> List<u8>? {
+  store = open("store", :reading)
+  store.read_chain(try store.header.root).contents
+}
+
+fn sample(size: Size) -> List<u8> { List.filled_by(size, at => u8((at + size) % 251)) }
+
+test "contents of any size read back" {
+  page_size = each(128, 65_536)
+  capacity = page.capacity(page_size)
+  contents = sample(each(1, capacity, capacity + 1, 3 * capacity))
+  create("store", page_size)
+  save_root(contents)
+  expect read_root() == contents
+}
+
+test "freed pages are used again" {
+  create("store", 128)
+  for size in [1000, 1, 500, 1000] {
+    save_root(sample(size))
+    expect read_root() == sample(size) and Fs.files["store/pages"].size == 10 * 128
+  }
+}
+
+test "a store is never created over another, or over its journal" {
+  Fs.files[each("store/pages", "store/journal")] = [1]
+  expect create("store", 128) fails io.Error { reason: :exists, .. }
+}
+
+test "a power loss leaves the old contents or the new" {
+  create("store", 128)
+  save_root(sample(200))
+  Disk.power_loss_after = each(0..16)
+  is_saved = {
+    save_root(sample(400))
+    true
+  } catch _ {
+    false
+  }
+
+  Disk.restart(each(0..6))
+  expect read_root() == sample(400) or (not is_saved and read_root() == sample(200))
+}
+
+test "a commit that can't be copied into place is kept, and the next one finishes it" {
+  create("store", 128)
+  Fs.free_bytes = 15_000  // There's room for the journal, but not for a second copy of its pages.
+  save_root(sample(10_000))
+  expect Fs.files.has("store/journal") and read_root() == sample(10_000)
+
+  Fs.free_bytes = 100_000
+  var store = open("store", :writing)
+  store.commit(store.header.root)
+  _ = take store
+  expect not Fs.files.has("store/journal") and read_root() == sample(10_000)
+}
+
+test "a change to any byte of the page file is reported" {
+  create("store", 128)
+  save_root(sample(10))
+  for at in 0..256 {
+    Fs.files["store/pages"][at] ^= 1
+    expect read_root() fails Damaged { .. }
+    Fs.files["store/pages"][at] ^= 1
+  }
+}
+
+test "a page that was written in the wrong place is reported" {
+  create("store", 128)
+  save_root(sample(200))
+  io.open_to_write("store/pages").write_at(128, io.read("store/pages")[256..])
+  expect read_root() fails Damaged { problem: "page 1 fails its CRC" }
+}
