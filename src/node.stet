@@ -1,0 +1,184 @@
+// One node of the tree: what it holds, its bytes, and how it's split when it outgrows a page.
+import cursor { Cursor }
+import ./fields { Malformed }
+import ./page { PageNumber }
+import ./record { Record, RecordKey }
+import ./summary { Summary, summarize }
+
+// What a branch knows of one child: its lowest key, where it is, and the summary of all its
+// records.
+pub data Link { first_key: RecordKey, page: PageNumber, summary: Summary }
+
+// Entries are in key order. A leaf has at least one, and a branch at least two.
+pub type Node = leaf(List<Record>) | branch(List<Link>)
+
+const leaf_tag = 1
+const branch_tag = 2
+const tag_size = 1
+const page_number_size = 4
+
+pub fn Node.first_key(self) -> read RecordKey {
+  match self {
+    :leaf(records) => records[0].key
+    :branch(links) => links[0].first_key
+  }
+}
+
+// Each link has the right summary, if `children` are the records beneath them.
+pub spec fn describe_each(links: [Link], children: [List<Record>]) -> Bool {
+  links.size == children.size
+    and every at in 0..links.size { links[at].summary.describes(children[at]) }
+}
+
+pub fn Node.summary(self) -> Summary {
+  claim if self is :leaf(records) { result.describes(records) }
+
+  // If a branch's links are right, so is its summary, however its records are shared among them.
+  claim every children: List<List<Record>> {
+    if self is :branch(links) and describe_each(links, children) {
+      result.describes(children.flat_map(child => child))
+    }
+  }
+
+  match self {
+    :leaf(records) => summarize(records)
+    :branch(links) => total(links)
+  }
+}
+
+pub fn total(links: [Link]) -> Summary {
+  claim every children: List<List<Record>> {
+    if describe_each(links, children) { result.describes(children.flat_map(child => child)) }
+  }
+
+  var sum = Summary {}
+  for at, link in links {
+    invariant every children: List<List<Record>> {
+      if describe_each(links, children) { sum.describes(children[..at].flat_map(child => child)) }
+    }
+
+    sum = sum.plus(link.summary)
+  }
+
+  sum
+}
+
+pub fn Node.encode(self) -> List<u8> {
+  var out = List<u8>()
+  match self {
+    :leaf(records) => {
+      out.push(leaf_tag)
+      for record in records {
+        fields.put_text(edit out, record.key)
+        fields.put_body(edit out, record)
+      }
+    }
+    :branch(links) => {
+      out.push(branch_tag)
+      for link in links {
+        fields.put_text(edit out, link.first_key)
+        out.put_le32(link.page)
+        fields.put_summary(edit out, link.summary)
+      }
+    }
+  }
+
+  out
+}
+
+pub fn Node.decode(contents: [u8]) -> Node? {
+  var input = cursor.new(contents)
+  node = read_node(edit input) catch _ { return none }
+  if node.is_well_formed() { node } else { none }
+}
+
+fn read_node(edit input: Cursor) -> Node {
+  tag = input.u8()
+  if tag != leaf_tag and tag != branch_tag { fail Malformed {} }
+
+  var node: Node = if tag == leaf_tag { :leaf([]) } else { :branch([]) }
+  while not input.is_at_end() {
+    key = fields.to_key(input.length_prefixed())
+    match edit node {
+      :leaf(records) => records.push(fields.read_body(edit input, key))
+      :branch(links) => {
+        page = PageNumber.of(input.le32()) else fail Malformed {}
+        links.push(Link { first_key: key, page, summary: fields.read_summary(edit input) })
+      }
+    }
+  }
+
+  node
+}
+
+// These rules make every child's count lower than its parent's, so links can't form a cycle.
+fn Node.is_well_formed(self) -> Bool {
+  match self {
+    :leaf(records) => records.size >= 1
+      and every at in 1..records.size { records[at - 1].key < records[at].key }
+    :branch(links) => links.size >= 2
+      and has_possible_counts(links)
+      and every at in 1..links.size { links[at - 1].first_key < links[at].first_key }
+  }
+}
+
+fn has_possible_counts(links: [Link]) -> Bool {
+  var count: Size = 0
+  for link in links {
+    if link.summary.count == 0 { return false }
+    count = Size.of(count + link.summary.count) else return false
+  }
+
+  true
+}
+
+fn record_size(record: Record) -> Int { fields.text_size(record.key) + fields.body_size(record) }
+
+fn link_size(link: Link) -> Int {
+  fields.text_size(link.first_key) + page_number_size + fields.summary_size(link.summary)
+}
+
+// Shares the records among leaves of at most `capacity` bytes. A larger record gets its own.
+pub fn split_leaf(records: [Record], capacity: Size) -> List<[Record]> {
+  split(records, records.map(record_size), capacity - tag_size, 1)
+}
+
+// Each branch gets two links even if they overflow its page, or long keys would make a tall tree.
+pub fn split_branch(links: [Link], capacity: Size) -> List<[Link]> {
+  split(links, links.map(link_size), capacity - tag_size, 2)
+}
+
+// Makes the pieces about equally full, so that a page that has just overflowed splits in half.
+fn split<T: Equal>(entries: [T], sizes: [Int], room: Int, min_entries: Size) -> List<[T]> {
+  from entries
+  require sizes.size == entries.size, room > 0, 1 <= min_entries <= entries.size
+
+  // No entry is lost, repeated or moved, and no piece is too small.
+  claim result.flat_map(piece => piece) == entries
+  claim every piece in result { piece.size >= min_entries }
+
+  var pieces = List<[T]>(), start: Size = 0, bytes_left = sizes.sum()
+  while start < entries.size {
+    invariant start == entries.size or start + min_entries <= entries.size
+    invariant pieces.flat_map(piece => piece) == entries[..start]
+
+    target = bytes_left / bytes_left.ceil_div(room)
+    var end = start + min_entries, filled = sizes[start..end].sum()
+    while end < entries.size and filled < target and filled + sizes[end] <= room {
+      filled += sizes[end]
+      end += 1
+    }
+
+    // Too few may be left for a piece. If this one can't spare them enough, it takes them.
+    last_start = entries.size - min_entries
+    if last_start < end < entries.size {
+      end = if last_start >= start + min_entries { last_start } else { entries.size }
+    }
+
+    pieces.push(entries[start..end])
+    bytes_left -= sizes[start..end].sum()
+    start = end
+  }
+
+  pieces
+}
