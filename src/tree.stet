@@ -1,0 +1,157 @@
+// A B+ tree of records, in which every link has the summary of the records beneath it.
+//
+// Records are replaced but never removed, so nodes split and never merge.
+import lru { Lru }
+import ./key_range { KeyRange }
+import ./node { Link, Node, split_branch, split_leaf }
+import ./page { PageNumber, damaged }
+import ./pager { Access, Pager }
+import ./record { Record }
+
+const cached_nodes = 2048
+
+// A node, and the link that its parent should have.
+data Loaded { node: Frozen<Node>, link: Link }
+
+pub type Tree {
+  pub readonly pager: Pager,
+  pub readonly root: Link? = none,
+  cache: Lru<PageNumber, Loaded> = Lru.new(max_entries: cached_nodes, max_weight: cached_nodes),
+}
+
+pub fn open(folder: Path, access: Access) -> Tree {
+  var tree = Tree { pager: pager.open(folder, access) }
+  if tree.pager.header.root is some(root) { tree.root = tree.load(root).link }
+  tree
+}
+
+// Every link is made here, from the node itself, so no summary is ever patched in place.
+fn link_to(node: Node, page: PageNumber) -> Link {
+  Link { first_key: node.first_key(), page, summary: node.summary() }
+}
+
+fn Tree.load(edit self, page: PageNumber) -> Loaded {
+  if @cache.get(page) is some(loaded) { return loaded }
+  node = Node.decode(@pager.read_chain(page).contents) else fail damaged(page, "isn't a node")
+  loaded = Loaded { link: link_to(node, page), node: Frozen.of(node) }
+  _ = @cache.put(page, loaded, weight: 1)
+  loaded
+}
+
+// Follows a link. Its summary is recomputed from the node, which catches a page that's intact but
+// out of date, as after a write that the disk dropped.
+pub fn Tree.child(edit self, link: Link) -> Frozen<Node> {
+  loaded = @load(link.page)
+  if loaded.link != link {
+    fail damaged(link.page, "doesn't match the summary in its branch")
+  }
+
+  loaded.node
+}
+
+// The position of the child that has this key, or would.
+fn child_for(links: [Link], key: Str) -> Size {
+  links[1..].partition_point(link => link.first_key <= key)
+}
+
+pub fn Tree.get(edit self, key: Str) -> Record? {
+  var link = try @root
+  loop {
+    match @child(link) {
+      :branch(links) => link = links[child_for(links, key)]
+      :leaf(records) => {
+        record = try records.get(records.partition_point(record => record.key < key))
+        return if record.key == key { record } else { none }
+      }
+    }
+  }
+}
+
+// Visits the range's records in key order, including the deleted ones.
+pub fn Tree.each_record<E>(edit self, range: KeyRange, visit: fn(Record) fails E) {
+  var stack: List<Link> = if @root is some(root) { [root] } else { [] }
+  while stack.pop() is some(link) and not range.ends_by(link.first_key) {
+    match @child(link) {
+      :branch(links) => for next in reverse links[child_for(links, range.start)..] {
+        stack.push(next)
+      }
+      :leaf(records) => for record in records {
+        if range.has(record.key) { visit(record) }
+      }
+    }
+  }
+}
+
+// Saves the records, in place of any with the same keys. The leaves and all the summaries above
+// them change in one commit. After a failure, drop the tree and open it again.
+pub fn Tree.write(edit self, records: [Record]) {
+  require every at in 1..records.size { records[at - 1].key < records[at].key }
+
+  var level: List<Link> = if @root is some(root) {
+    @rewrite(root, records)
+  } else if records.is_empty() {
+    []
+  } else {
+    @add_leaves(records)
+  }
+
+  while level.size > 1 { level = @add_branches(level) }
+  @root = level.pop()
+  @pager.commit(@root?.page)
+}
+
+// Puts the records in a subtree, and returns the links that take its place.
+fn Tree.rewrite(edit self, link: Link, records: [Record]) -> List<Link> {
+  if records.is_empty() { return [link] }
+  node = @child(link)
+  @cache.remove(link.page)
+  @pager.free_chain(link.page)
+  match node {
+    :leaf(held) => @add_leaves(merged(held, records))
+    :branch(links) => @add_branches(@rewrite_children(links, records))
+  }
+}
+
+fn Tree.rewrite_children(edit self, links: [Link], records: [Record]) -> List<Link> {
+  var rewritten = List<Link>(), rest = records
+  for at, link in links {
+    share = match links.get(at + 1) {
+      some(next) => rest.partition_point(record => record.key < next.first_key)
+      none => rest.size
+    }
+
+    rewritten.append(@rewrite(link, rest[..share]))
+    rest = rest[share..]
+  }
+
+  rewritten
+}
+
+fn merged(held: [Record], incoming: [Record]) -> List<Record> {
+  var all = List<Record>(), next: Size = 0
+  for record in incoming {
+    while next < held.size and held[next].key <= record.key {
+      if held[next].key != record.key { all.push(held[next]) }
+      next += 1
+    }
+
+    all.push(record)
+  }
+
+  all.extend(held[next..])
+  all
+}
+
+fn Tree.add_leaves(edit self, records: [Record]) -> List<Link> {
+  split_leaf(records, @pager.capacity()).map(piece => @add_node(:leaf(copy piece)))
+}
+
+fn Tree.add_branches(edit self, links: [Link]) -> List<Link> {
+  split_branch(links, @pager.capacity()).map(piece => @add_node(:branch(copy piece)))
+}
+
+fn Tree.add_node(edit self, node: Node) -> Link {
+  claim if succeeds { result.summary == node.summary() }
+
+  link_to(node, @pager.add_chain(node.encode()))
+}

@@ -1,0 +1,80 @@
+import io
+import random { Rng }
+import system { FakeDisk }
+import ./damage { Damaged }
+
+with Fs, Disk, FileInfo, FileControl = FakeDisk.new()
+
+// Some keys are prefixes of others, and some are longer than a small page.
+fn random_key(edit rng: Rng) -> Text {
+  number = rng.below(300)
+  if number % 37 == 0 { "{number}{"é".repeat(100)}" } else { "{number}" }
+}
+
+fn random_batch(edit rng: Rng) -> List<Record> {
+  keys = Set.of(List.filled_by(rng.below(1 << rng.below(8)), _ => random_key(edit rng)))
+  keys.keys().sorted().map(key => {
+    size = rng.below(1 << rng.below(10))
+    Record {
+      key,
+      revision: 1 + rng.below(3),
+      value: if size == 1 { none } else { "v".repeat(size) },
+    }
+  })
+}
+
+fn random_range(edit rng: Rng) -> KeyRange {
+  ends = [random_key(edit rng), random_key(edit rng)].sorted()
+  KeyRange {
+    start: if rng.below(4) == 0 { "" } else { ends[0] },
+    end: if rng.below(4) == 0 { none } else { ends[1] },
+  }
+}
+
+fn Tree.list(edit self, range: KeyRange) -> List<Record> {
+  var records = List<Record>()
+  @each_record(range, record => records.push(record))
+  records
+}
+
+fn wells(count: Size) -> List<Record> {
+  List.filled_by(count, at => Record { key: "WP-{at.zero_pad(4)}", revision: 1, value: "working" })
+}
+
+test "the tree agrees with a plain map" (seed: u16, has_small_pages: Bool) {
+  var rng = random.new(seed), model = Map<Text, Record>()
+  pager.create("store", if has_small_pages { 128 } else { 512 })
+  for _ in 0..3 {
+    var tree = open("store", :writing)
+    for _ in 0..3 {
+      batch = random_batch(edit rng)
+      tree.write(batch)
+      for record in batch { model[record.key] = record }
+
+      all = model.values().sorted_by(record => record.key[..])
+      expect tree.list(KeyRange {}) == all
+
+      key = random_key(edit rng)
+      expect tree.get(key) == model.get(key)
+
+      range = random_range(edit rng)
+      inside = all.filter(record => range.start <= record.key < (range.end else "~"))
+      expect tree.list(range) == inside
+    }
+  }
+}
+
+test "a leaf whose write was dropped is reported" {
+  pager.create("store", 128)
+  var tree = open("store", :writing)
+  tree.write(wells(50))
+  first_leaf = copy io.read("store/pages")[128..256]
+  tree.write([Record { key: "WP-0000", revision: 2, value: "dry" }])
+  _ = take tree
+
+  io.open_to_write("store/pages").write_at(128, first_leaf)
+  var reopened = open("store", :reading)
+  expect reopened.get("WP-0000") fails Damaged {
+    problem: "page 1 doesn't match the summary in its branch",
+  }
+}
