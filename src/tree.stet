@@ -3,10 +3,11 @@
 // Records are replaced but never removed, so nodes split and never merge.
 import lru { Lru }
 import ./key_range { KeyRange }
-import ./node { Link, Node, split_branch, split_leaf }
+import ./node { Link, Node, split_branch, split_leaf, total }
 import ./page { PageNumber, damaged }
 import ./pager { Access, Pager }
-import ./record { Record }
+import ./record { Record, RecordKey }
+import ./summary { Summary, summarize }
 
 const cached_nodes = 2048
 
@@ -78,6 +79,54 @@ pub fn Tree.each_record<E>(edit self, range: KeyRange, visit: fn(Record) fails E
       :leaf(records) => for record in records {
         if range.has(record.key) { visit(record) }
       }
+    }
+  }
+}
+
+// Reads only the two paths to the range's ends. Stored summaries stand in for all that's between.
+pub fn Tree.summary(edit self, range: KeyRange) -> Summary {
+  through_end = match range.end {
+    some(end) => @summary_below(end)
+    none => @root?.summary else Summary {}
+  }
+
+  through_end.minus(@summary_below(range.start))
+}
+
+fn Tree.summary_below(edit self, key: Str) -> Summary {
+  var link = @root else return Summary {}
+  var below = Summary {}
+  loop {
+    match @child(link) {
+      :branch(links) => {
+        at = child_for(links, key)
+        below = below.plus(total(links[..at]))
+        link = links[at]
+      }
+      :leaf(records) => {
+        at = records.partition_point(record => record.key < key)
+        return below.plus(summarize(records[..at]))
+      }
+    }
+  }
+}
+
+// Returns the key of the record that has `position` records before it, counting from `start`.
+pub fn Tree.key_at(edit self, start: Str, position: Size) -> RecordKey? {
+  var link = try @root, to_skip = @summary_below(start).count + position
+  if to_skip >= link.summary.count { return none }
+  loop {
+    match @child(link) {
+      :branch(links) => {
+        var at = 0
+        while to_skip >= links[at].summary.count {
+          to_skip -= links[at].summary.count
+          at += 1
+        }
+
+        link = links[at]
+      }
+      :leaf(records) => return records[to_skip].key
     }
   }
 }

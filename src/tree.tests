@@ -60,8 +60,39 @@ test "the tree agrees with a plain map" (seed: u16, has_small_pages: Bool) {
       range = random_range(edit rng)
       inside = all.filter(record => range.start <= record.key < (range.end else "~"))
       expect tree.list(range) == inside
+      expect tree.summary(range) == summarize(inside)
+
+      position = rng.below(all.size + 1)
+      onward = all.filter(record => record.key >= range.start).map(record => copy record.key)
+      expect tree.key_at(range.start, position) == onward.get(position)
     }
   }
+}
+
+test "trees of different shapes agree on every range" {
+  records = wells(40)
+  pager.create("flat", 4096)
+  pager.create("tall", 128)
+  var flat = open("flat", :writing), tall = open("tall", :writing)
+  flat.write(records)
+  for record in reverse records { tall.write([record]) }
+  expect flat.pager.header.page_count == 2 and tall.pager.header.page_count > 12
+
+  bounds = [""] + records.flat_map(record => ["{record.key}", "{record.key}+"])
+  for at, start in bounds {
+    for end in bounds[at..] {
+      range = KeyRange { start, end }
+      expect flat.summary(range) == tall.summary(range)
+    }
+  }
+}
+
+test "a range's summary reads only the paths to its ends" {
+  pager.create("store", 512)
+  var tree = open("store", :writing)
+  tree.write(wells(2000))
+  expect tree.summary(KeyRange { start: "WP-0010", end: "WP-1990" }).count == 1980
+  expect tree.cache.size() == 5 and tree.pager.header.page_count > 60
 }
 
 test "a leaf whose write was dropped is reported" {
