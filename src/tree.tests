@@ -2,6 +2,7 @@ import io
 import random { Rng }
 import system { FakeDisk }
 import ./damage { Damaged }
+import ./verify
 
 with Fs, Disk, FileInfo, FileControl = FakeDisk.new()
 
@@ -53,6 +54,7 @@ test "the tree agrees with a plain map" (seed: u16, has_small_pages: Bool) {
 
       all = model.values().sorted_by(record => record.key[..])
       expect tree.list(KeyRange {}) == all
+      expect verify.verify(edit tree).records == all.count(record => record.value is not none)
 
       key = random_key(edit rng)
       expect tree.get(key) == model.get(key)
@@ -93,6 +95,16 @@ test "a range's summary reads only the paths to its ends" {
   tree.write(wells(2000))
   expect tree.summary(KeyRange { start: "WP-0010", end: "WP-1990" }).count == 1980
   expect tree.cache.size() == 5 and tree.pager.header.page_count > 60
+}
+
+test "keys that are longer than a page still make a short tree" {
+  pager.create("store", 128)
+  var tree = open("store", :writing)
+  for record in reverse wells(32) {
+    tree.write([Record { ..record, key: record.key + "x".repeat(200) }])
+  }
+
+  expect verify.verify(edit tree).levels <= 6
 }
 
 test "a leaf whose write was dropped is reported" {
