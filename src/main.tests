@@ -1,4 +1,5 @@
 // These tests run the real main on a simulated machine.
+import tasks
 import server/scenarios {
   CommandResult, check_all_or_nothing, check_concurrent, read_file_bytes, run_command, write_file,
 }
@@ -91,5 +92,40 @@ test "damage has an exit code of its own" with scenarios {
     for arguments in ["verify field", "get field WP-00", "put field WP-00 dry"] {
       expect run_command(arguments) == failure(4, "the store is damaged: page 1 fails its CRC")
     }
+  })
+}
+
+// `verify` only prints its totals if every stored summary equals the recomputed one.
+const field_state: List<Text> = ["verify field", "list field", "summary field"]
+
+test "whatever fails, a load that splits pages and the root is all or nothing" with scenarios {
+  with_store(() => {
+    lines = well_lines(22, "needs a new pump")
+    check_all_or_nothing("load field -", input: lines, reads: field_state)
+  })
+}
+
+test "whatever fails, a put that frees pages is all or nothing" with scenarios {
+  with_store(() => {
+    _ = output("put field WP-05 {"x".repeat(300)}")
+    check_all_or_nothing("put field WP-05 dry", reads: field_state)
+  })
+}
+
+test "whatever fails, a deletion is all or nothing" with scenarios {
+  with_store(() => check_all_or_nothing("delete field WP-05", reads: field_state))
+}
+
+test "two commands at once act as if one ran after the other" with scenarios {
+  commands = ["put field WP-01 dry", "delete field WP-19", "list field"]
+  (first, second) = each((0, 1), (0, 2), (2, 1))
+  with_store(() => check_concurrent(commands[first], commands[second], reads: field_state))
+}
+
+test "several writers at once lose no edit" with scenarios {
+  with_store(() => {
+    _ = simulate(only: [], () => tasks.map_index(3, at => output("put field new-{at} dry")))
+    expect output("list field --from new") == "new-0\tdry\nnew-1\tdry\nnew-2\tdry\n"
+    expect output("verify field").starts_with("ok: 23 records")
   })
 }
