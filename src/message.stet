@@ -1,0 +1,156 @@
+// The messages that offices exchange: a magic number, some items and a CRC. Each message can be
+// answered by itself, so they may arrive in any order.
+import cursor { Cursor }
+import leb128
+import ./damage
+import ./fields { Malformed }
+import ./key_range { KeyRange }
+import ./record { Record, RecordKey, Revision }
+import ./summary { Checksum, Summary }
+
+// Enough about a record to tell whether another copy is older, newer or the same.
+pub data Entry { key: RecordKey, revision: Revision, checksum: Checksum }
+
+pub type Item =
+  | summary(KeyRange, Summary)        // The sender's count and checksum for a range.
+  | inventory(KeyRange, List<Entry>)  // An entry for each record that the sender has in a range.
+  | request(RecordKey)                // The sender needs this record.
+  | record(Record)                    // The receiver lacks this record, or has another copy.
+
+const magic = "RT1"
+
+// Each item starts with its kind's position here.
+type Kind = summary | inventory | request | record
+
+// Writes one message. A key is written as the number of bytes that it shares with the one before,
+// and then the rest.
+type Writer { bytes: List<u8> = copy magic.bytes, last_key: Text = "" }
+
+fn Writer.put_key(edit self, key: Str) {
+  var common = 0
+  while common < min(key.size, @last_key.size) and key[common] == @last_key[common] { common += 1 }
+  leb128.put(edit @bytes, u64(common))
+  fields.put_text(edit @bytes, key.bytes[common..])
+  @last_key = key
+}
+
+fn Writer.put_range(edit self, range: KeyRange) {
+  @put_key(range.start)
+  @bytes.push(if range.end is none { 0 } else { 1 })
+  if range.end is some(end) { @put_key(end) }
+}
+
+fn Writer.put_kind(edit self, kind: Kind) { @bytes.push(u8(Int(kind))) }
+
+fn Writer.put_item(edit self, item: Item) {
+  match item {
+    :summary(range, summary) => {
+      @put_kind(:summary)
+      @put_range(range)
+      fields.put_summary(edit @bytes, summary)
+    }
+    :inventory(range, entries) => {
+      @put_kind(:inventory)
+      @put_range(range)
+      leb128.put(edit @bytes, u64(entries.size))
+      for entry in entries {
+        @put_key(entry.key)
+        leb128.put(edit @bytes, u64(entry.revision))
+        fields.put_checksum(edit @bytes, entry.checksum)
+      }
+    }
+    :request(key) => {
+      @put_kind(:request)
+      @put_key(key)
+    }
+    :record(record) => {
+      @put_kind(:record)
+      @put_key(record.key)
+      fields.put_body(edit @bytes, record)
+    }
+  }
+}
+
+// Packs items into messages of at most `max_size` bytes. An item that's larger goes alone.
+pub type Packer { max_size: Size, finished: List<List<u8>> = [], current: Writer = Writer {} }
+
+pub fn Packer.new(max_size: Size) -> Packer { Packer { max_size } }
+
+pub fn Packer.add(edit self, item: Item) {
+  size_before = @current.bytes.size
+  @current.put_item(item)
+  if size_before > magic.size and @current.bytes.size + damage.seal_size > @max_size {
+    @current.bytes.truncate(size_before)
+    @end_message()
+    @current.put_item(item)
+  }
+}
+
+fn Packer.end_message(edit self) {
+  full = replace(edit @current, Writer {})
+  @finished.push(damage.seal(full.bytes))
+}
+
+pub fn Packer.finish(take self) -> List<List<u8>> {
+  if @current.bytes.size > magic.size { @end_message() }
+  @finished
+}
+
+// Returns none unless the whole message is intact.
+pub fn decode(message: [u8]) -> List<Item>? {
+  contents = try damage.unseal(message)
+  var reader = Reader { input: cursor.new(try contents.strip_prefix(magic)) }, items = List<Item>()
+  while not reader.input.is_at_end() {
+    item = reader.item() catch _ { return none }
+    items.push(item)
+  }
+
+  items
+}
+
+type Reader { input: Cursor, last_key: List<u8> = [] }
+
+// A range's bound is written as a key is, but needn't be a valid one.
+fn Reader.bound(edit self) -> Text {
+  common = @input.varint_size()
+  if common > @last_key.size { fail Malformed {} }
+  @last_key.truncate(common)
+  @last_key.extend(@input.length_prefixed())
+  text = @last_key.utf8() else fail Malformed {}
+  text
+}
+
+fn Reader.key(edit self) -> RecordKey { fields.to_key(@bound()) }
+
+fn Reader.range(edit self) -> KeyRange {
+  start = @bound()
+  has_end = @input.u8()
+  if has_end == 0 { return KeyRange { start } }
+  end = @bound()
+  if has_end != 1 or end < start { fail Malformed {} }
+  KeyRange { start, end }
+}
+
+fn Reader.entries(edit self) -> List<Entry> {
+  var entries = List<Entry>()
+  for _ in 0..@input.varint_size() {
+    key = @key()
+    revision = fields.read_revision(edit @input)
+    entries.push(Entry { key, revision, checksum: fields.read_checksum(edit @input) })
+  }
+
+  entries
+}
+
+fn Reader.item(edit self) -> Item {
+  kind = Kind.all.get(@input.u8()) else fail Malformed {}
+  match kind {
+    :summary => :summary(@range(), fields.read_summary(edit @input))
+    :inventory => :inventory(@range(), @entries())
+    :request => :request(@key())
+    :record => {
+      key = @key()
+      :record(fields.read_body(edit @input, key))
+    }
+  }
+}

@@ -1,0 +1,56 @@
+fn pack(items: [Item], max_size: Size) -> List<List<u8>> {
+  var packer = Packer(max_size)
+  for item in items { packer.add(item) }
+  packer.finish()
+}
+
+// Two of these keys share half of a character.
+fn sample() -> List<Item> {
+  checksum = Checksum { high: 1, low: 2 }
+  [
+    :summary(KeyRange { end: "é" }, Summary { count: 300, checksum }),
+    :inventory(KeyRange { start: "é" }, [Entry { key: "ê1", revision: 2, checksum }]),
+    :request("ê2"),
+    :record(Record { key: "ê3", revision: 1, value: "dry" }),
+    :record(Record { key: "ê4", revision: 200, value: none }),
+  ]
+}
+
+test "items read back in order, from messages that keep to the size" (
+  more: List<Item>,
+  max_size: u8,
+) {
+  items = sample() + more
+  var read_back = List<Item>()
+  for message in pack(items, max_size) {
+    decoded = try decode(message)
+    expect decoded.size == 1 or (decoded.size > 1 and message.size <= max_size)
+    read_back.append(decoded)
+  }
+
+  expect read_back == items
+}
+
+test "with nothing to say, there's no message" { expect pack([], 100).is_empty() }
+
+test "a message with a changed byte or a lost end is refused" {
+  message = pack(sample(), 1000)[0]
+  for at in 0..message.size {
+    expect decode(message[..at]) is none
+    var changed = copy message
+    changed[at] ^= 0x10
+    expect decode(changed) is none
+  }
+}
+
+test "nonsense under a valid CRC is refused, or reads as valid items" {
+  message = pack(sample(), 1000)[0]
+  for at in 0..message.size - damage.seal_size {
+    for byte in [u8(0), 1, 2, 4, '\t', '\n', 0x7f, 0x80, 0xff] {
+      var changed = copy message[..message.size - damage.seal_size]
+      changed[at] = byte
+      items = decode(damage.seal(changed)) else continue
+      expect decode(pack(items, 1000)[0]) == items
+    }
+  }
+}
