@@ -1,0 +1,30 @@
+import system { FakeDisk }
+import ./pager
+
+with Fs, Disk, FileInfo, FileControl = FakeDisk.new()
+
+fn well(revision: Int, take value: Value?) -> Record { Record { key: "well", revision, value } }
+
+fn line(take ours: Record?, take theirs: Record) -> Text? { Arrival { ours, theirs }.report() }
+
+test line {
+  none, well(1, "dry")            => `added well: "dry"`
+  well(1, "dry"), well(2, "a\tb") => `updated well: "a\tb", was "dry"`
+  well(1, "dry"), well(2, none)   => `deleted well: was "dry"`
+  none, well(2, none)             => "deleted well"
+  well(2, "dry"), well(2, "wet")  => `conflict well: "wet" wins over "dry"`
+  well(2, "dry"), well(2, none)   => `conflict well: "dry" wins over a deletion`
+  well(2, "dry"), well(2, "dry")  => none
+  well(2, none), well(1, "dry")   => none
+}
+
+test "the newest copy survives, whatever the order and the grouping" {
+  copies = [well(1, "working"), well(2, "dry"), well(3, none)]
+  arriving = [copies[each(0..3)], copies[each(0..3)], copies[each(0..3)]]
+  cut = each(0..3)
+  pager.create("store", 128)
+  var store = tree.open("store", :writing)
+  _ = receive(edit store, arriving[..cut])
+  _ = receive(edit store, arriving[cut..])
+  expect store.get("well") == arriving.max_by(record => record.revision)
+}
