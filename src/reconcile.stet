@@ -1,0 +1,130 @@
+// How two offices find their differences. A range whose summaries disagree is divided, until one
+// side has so few records in it that it lists them. The other side then knows just which records to
+// send and which to request.
+//
+// Nothing is remembered between messages, so a lost or repeated one can't confuse either side.
+import ./key_range { KeyRange }
+import ./message { Entry, Item, Packer }
+import ./record { Record }
+import ./repair { Arrival }
+import ./summary { Summary, hash }
+import ./tree { Tree }
+
+// How many parts a range is divided into. More take fewer turns, and more bytes.
+pub type Parts = Int where it >= 2
+
+// Opens an exchange.
+pub fn offer(edit tree: Tree, range: KeyRange, edit out: Packer) {
+  out.add(:summary(range, tree.summary(range)))
+}
+
+// Saves the repairs that one message brings, and adds its replies to `out`.
+pub fn answer(edit tree: Tree, items: [Item], parts: Parts, edit out: Packer) -> List<Arrival> {
+  var records = List<Record>()
+  for item in items {
+    match item {
+      :summary(range, theirs) => answer_summary(edit tree, range, theirs, parts, edit out)
+      :inventory(range, entries) => answer_inventory(edit tree, range, entries, edit out)
+      :request(key) => if tree.get(key) is some(record) { out.add(:record(record)) }
+      :record(record) => records.push(record)
+    }
+  }
+
+  arrivals = repair.receive(edit tree, records)
+  for arrival in arrivals {
+    if arrival.ours is some(ours) and ours.supersedes(arrival.theirs) { out.add(:record(ours)) }
+  }
+
+  arrivals
+}
+
+fn answer_summary(
+  edit tree: Tree,
+  range: KeyRange,
+  theirs: Summary,
+  parts: Parts,
+  edit out: Packer,
+) {
+  // Nothing is sent in reply unless this office's summary of the range differs.
+  claim before Packer.add(_, _) {
+    any Tree.summary(_, asked) returned ours { asked == range and ours != theirs }
+  }
+
+  ours = tree.summary(range)
+  if ours == theirs { return }
+
+  if theirs.count == 0 {
+    tree.each_record(range, record => out.add(:record(record)))
+  } else if ours.count <= parts {
+    var entries = List<Entry>()
+    tree.each_record(range, record => {
+      entries.push(Entry { key: record.key, revision: record.revision, checksum: hash(record) })
+    })
+
+    out.add(:inventory(range, entries))
+  } else {
+    for part in divide(edit tree, range, ours.count, parts) { offer(edit tree, part, edit out) }
+  }
+}
+
+// Divides a range of `count` records into parts with nearly equal counts.
+fn divide(edit tree: Tree, range: KeyRange, count: Size, parts: Parts) -> List<KeyRange> {
+  require parts <= count
+
+  // The parts run from one end of the range to the other, with no gap for a difference to hide in.
+  claim if succeeds {
+    result.size == parts
+      and result[0].start == range.start
+      and result[parts - 1].end == range.end
+      and every at in 1..parts { result[at - 1].end == result[at].start }
+  }
+
+  var ranges = List<KeyRange>(), start = copy range.start
+  for part in 1..parts {
+    position = part * (count / parts) + min(part, count % parts)
+    before = tree.key_at(range.start, position - 1) else panic("the range has `count` records")
+    after = tree.key_at(range.start, position) else panic("the range has `count` records")
+    end = separator(before, after)
+    ranges.push(KeyRange { start, end })
+    start = end
+  }
+
+  ranges.push(KeyRange { start, end: range.end })
+  ranges
+}
+
+// The shortest prefix of `after` that sorts above `before`, which saves bytes when keys are long.
+fn separator(before: Str, after: Str) -> Text {
+  var prefix = ""
+  for char in after.chars {
+    if prefix > before { break }
+    prefix.push_char(char)
+  }
+
+  prefix
+}
+
+fn answer_inventory(edit tree: Tree, range: KeyRange, entries: [Entry], edit out: Packer) {
+  var unmatched = Map.of(entries, entry => (copy entry.key, entry))
+  tree.each_record(range, ours => {
+    match next_move(ours, unmatched.swap_remove(ours.key)) {
+      :send => out.add(:record(ours))
+      :request => out.add(:request(ours.key))
+      :nothing => {}
+    }
+  })
+
+  for entry in entries {
+    if unmatched.has(entry.key) { out.add(:request(entry.key)) }
+  }
+}
+
+type Move = send | request | nothing
+
+// A tie can only be settled with both values in hand, so ours is sent. If it loses, theirs comes
+// back.
+fn next_move(ours: Record, theirs: Entry?) -> Move {
+  entry = theirs else return :send
+  if entry.checksum == hash(ours) { return :nothing }
+  if entry.revision > ours.revision { :request } else { :send }
+}
