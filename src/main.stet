@@ -4,9 +4,11 @@ import io
 import system
 import ./damage { Damaged }
 import ./edits { Edit, Refused }
+import ./exchange { DamagedMessages, Tuning }
 import ./key_range { KeyRange }
 import ./page { PageSize }
 import ./pager
+import ./reconcile { Parts }
 import ./record { RecordKey, Value }
 import ./tree
 import ./verify { verify }
@@ -21,6 +23,8 @@ type Command =
   | list(store: cli.File, Bounds)  // print the records in key order
   | summary(store: cli.File, Bounds)  // print a range's count and checksum
   | verify(store: cli.File)  // recompute every stored summary, and check every page
+  | offer(store: cli.File, outbox: cli.File, Bounds)  // write the message that opens an exchange
+  | answer(store: cli.File, inbox: cli.File, outbox: cli.File, Answering)  // repair, and reply
 
 Command is cli.Cli
 
@@ -40,6 +44,15 @@ data Bounds {
 Bounds is cli.Cli { start as "--from KEY", end as "--to KEY" }
 
 fn Bounds.range(self) -> KeyRange { KeyRange { start: @start else "", end: @end } }
+
+data Answering {
+  parts: Parts = exchange.default_parts,  // divide a range that disagrees into this many
+  message_size: Size = exchange.default_message_size,  // the most bytes in one message
+}
+
+Answering is cli.Cli
+
+fn Answering.tuning(self) -> Tuning { Tuning { parts: @parts, message_size: @message_size } }
 
 data NoSuchRecord { key: Text }
 
@@ -110,6 +123,10 @@ fn run(command: Command) {
     :list(store, bounds) => list(store.path(), bounds.range())
     :summary(store, bounds) => print_summary(store.path(), bounds.range())
     :verify(store) => print_verdict(store.path())
+    :offer(store, outbox, bounds) => exchange.offer(store.path(), bounds.range(), outbox.path())
+    :answer(store, inbox, outbox, options) => {
+      exchange.answer(store.path(), inbox.path(), outbox.path(), options.tuning())
+    }
   }
 }
 
@@ -125,6 +142,7 @@ fn main() -> u8 {
       Refused(e) => report_error(2, e.reason)
       io.Error(e) => report_error(3, e.unquoted())
       Damaged(e) => report_error(4, "the store is damaged: {e.problem}")
+      DamagedMessages(e) => report_error(4, "damaged, and left in the inbox: {e.names.join(", ")}")
     }
   }
 

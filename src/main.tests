@@ -129,3 +129,122 @@ test "several writers at once lose no edit" with scenarios {
     expect output("verify field").starts_with("ok: 23 records")
   })
 }
+
+// Adds a store named hq, with other pages than field's. Each office then makes its own edits.
+fn with_two_offices(scene: fn()) {
+  with_store(() => {
+    _ = output("init hq")
+    _ = output("load hq -", well_lines(20, "working"))
+    for command in ["put field WP-03 dry", "delete field WP-07", "put hq WP-20 new"] {
+      _ = output(command)
+    }
+
+    _ = output("put field WP-12 broken")
+    _ = output("put hq WP-12 mended")
+    scene()
+  })
+}
+
+const hq_turn = "answer hq to-hq to-field"
+const field_turn = "answer field to-field to-hq"
+
+fn finish_exchange() {
+  loop {
+    reports = [output(hq_turn), output(field_turn)]
+    if reports.all(report => report.contains("sent 0 messages")) { return }
+  }
+}
+
+fn expect_all_repaired() {
+  expected = well_lines(20, "working")
+    .replace("WP-03\tworking", "WP-03\tdry")
+    .replace("WP-07\tworking\n", "")
+    .replace("WP-12\tworking", "WP-12\tmended")
+  for office in ["field", "hq"] {
+    expect output("list {office}") == expected + "WP-20\tnew\n"
+    expect output("verify {office}").starts_with("ok: 20 records, 1 deleted")
+  }
+
+  expect output("summary field") == output("summary hq")
+}
+
+test "offices take turns, and each reports its repairs and its bytes" with scenarios {
+  with_two_offices(() => {
+    var transcript = output("offer field to-hq")
+    for turn in [hq_turn, field_turn, hq_turn, field_turn, hq_turn] { transcript += output(turn) }
+    expect transcript
+      == """
+        sent 1 message (28 bytes)
+        0 repairs, received 1 message (28 bytes), sent 1 message (201 bytes)
+        0 repairs, received 1 message (201 bytes), sent 1 message (244 bytes)
+        0 repairs, received 1 message (244 bytes), sent 1 message (42 bytes)
+        conflict WP-12: "mended" wins over "broken"
+        added WP-20: "new"
+        2 repairs, received 1 message (42 bytes), sent 1 message (26 bytes)
+        updated WP-03: "dry", was "working"
+        deleted WP-07: was "working"
+        2 repairs, received 1 message (26 bytes), sent 0 messages (0 bytes)
+        """
+        + "\n"
+    expect_all_repaired()
+
+    _ = output("offer field to-hq")
+    expect output(hq_turn)
+      == "0 repairs, received 1 message (28 bytes), sent 0 messages (0 bytes)\n"
+  })
+}
+
+test "an offer of a range repairs only that range" with scenarios {
+  with_two_offices(() => {
+    outside = ["list hq --to WP-04", "list field --from WP-12"]
+    before = outside.map(command => output(command))
+    _ = output("offer field to-hq --from WP-04 --to WP-12")
+    finish_exchange()
+    expect run_command("get hq WP-07").exit_code == 1
+    expect outside.map(command => output(command)) == before
+  })
+}
+
+test "a damaged message is reported and kept, and the others are answered" with scenarios {
+  with_two_offices(() => {
+    _ = output("offer field to-hq")
+    for name in ["0.msg", ".arriving.msg", "notes.txt"] { write_file("to-hq/{name}", "RT1") }
+    outcome = run_command(hq_turn)
+    expect outcome.exit_code == 4 and outcome.stdout.contains("sent 1 message")
+    expect outcome.stderr == "rangetree: damaged, and left in the inbox: 0.msg\n"
+    expect read_file_bytes("to-hq/0.msg") is not none
+  })
+}
+
+test "an office can't reply into its own inbox" with scenarios {
+  with_store(() => {
+    _ = output("offer field box")
+    expect run_command("answer field box ./box/")
+      == failure(2, "the inbox can't also be the outbox")
+  })
+}
+
+test "whatever fails in a turn, running it again finishes the exchange" with scenarios {
+  with_two_offices(() => {
+    for command in ["offer field to-hq", hq_turn, field_turn, hq_turn] { _ = output(command) }
+
+    // This turn both saves repairs and sends records.
+    _ = simulate(() => run_command(field_turn))
+    _ = output("verify field")
+    finish_exchange()
+    expect_all_repaired()
+  })
+}
+
+test "an edit during a turn is kept, and reaches the other office" with scenarios {
+  with_two_offices(() => {
+    for command in ["offer field to-hq", hq_turn, field_turn, hq_turn] { _ = output(command) }
+    commands = [field_turn, field_turn, "put field WP-13 dry"]
+    _ = simulate(only: [], () => tasks.map_index(3, at => output(commands[at])))
+
+    _ = output("offer field to-hq")
+    finish_exchange()
+    expect output("list hq --from WP-12 --to WP-14") == "WP-12\tmended\nWP-13\tdry\n"
+    expect output("list hq") == output("list field")
+  })
+}

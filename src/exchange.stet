@@ -1,0 +1,130 @@
+// Carrying out an exchange through folders of message files, and reporting on it.
+import codec
+import io
+import sha256
+import ./edits { Refused }
+import ./key_range { KeyRange }
+import ./message { Item, Packer }
+import ./reconcile { Parts }
+import ./tree { Tree }
+
+pub const default_parts = 8
+pub const default_message_size = 65_536
+
+pub data Tuning { parts: Parts, message_size: Size }
+
+// These files were left in the inbox. The others have been answered.
+pub data DamagedMessages { names: List<Text> }
+
+type Traffic { messages: Int = 0, bytes: Int = 0 }
+
+fn Traffic.add(edit self, contents: [u8]) {
+  @messages += 1
+  @bytes += contents.size
+}
+
+fn Traffic.text(self) -> Text {
+  "{@messages.with_noun("message", "messages")} ({@bytes} bytes)"
+}
+
+type Tally { repairs: Int = 0, sent: Traffic = Traffic {} }
+
+fn Tally.repairs_text(self) -> Text { @repairs.with_noun("repair", "repairs") }
+
+// Commits one message's repairs, prints each after the label, and returns the replies.
+fn respond(
+  edit office: Tree,
+  items: [Item],
+  tuning: Tuning,
+  label: Str,
+  edit tally: Tally,
+) -> List<List<u8>> {
+  claim if succeeds { Tree.write returned _ }
+
+  var out = Packer(tuning.message_size)
+  for arrival in reconcile.answer(edit office, items, tuning.parts, edit out) {
+    if arrival.is_repair() { tally.repairs += 1 }
+    if arrival.report() is some(line) { Console.print("{label}{line}") }
+  }
+
+  replies = out.finish()
+  for reply in replies { tally.sent.add(reply) }
+  replies
+}
+
+// A file is named by its contents, so a repeated run doesn't make a second copy, and no message
+// replaces another that's still waiting.
+fn post(outbox: Path, messages: [List<u8>]) {
+  claim if succeeds {
+    every contents in messages { io.save(data: contents, durable: true) returned _ }
+  }
+
+  for contents in messages {
+    name = "{codec.hex(sha256.sha256(contents)[..8])}.msg"
+    io.save("{outbox}/{name}", contents)
+  }
+}
+
+// Hidden files are ones that a save or a file transfer hasn't finished.
+fn is_message_name(name: Str) -> Bool { name.ends_with(".msg") and not name.starts_with(".") }
+
+pub fn offer(store: Path, range: KeyRange, outbox: Path) {
+  var office = tree.open(store, :reading), sent = Traffic {}
+  opening = opening_messages(edit office, range)
+  for contents in opening { sent.add(contents) }
+  io.make_folders(outbox)
+  post(outbox, opening)
+  Console.print("sent {sent.text()}")
+}
+
+fn opening_messages(edit office: Tree, range: KeyRange) -> List<List<u8>> {
+  var out = Packer(default_message_size)
+  reconcile.offer(edit office, range, edit out)
+  out.finish()
+}
+
+// Answers and removes each message in the inbox. If this is interrupted, it can just be run again.
+pub fn answer(store: Path, inbox: Path, outbox: Path, tuning: Tuning) {
+  var office = tree.open(store, :writing)
+  names = io.list_names(inbox).filter(name => is_message_name(name))
+  io.make_folders(outbox)
+  if io.is_same_file(inbox, outbox) {
+    fail Refused { reason: "the inbox can't also be the outbox" }
+  }
+
+  var tally = Tally {}, received = Traffic {}, damaged = List<Text>()
+  for name in names {
+    file: Path = "{inbox}/{name}"
+    contents = io.read(file)
+    received.add(contents)
+    match message.decode(contents) {
+      some(items) => answer_file(edit office, file, items, outbox, tuning, edit tally)
+      none => damaged.push(name)
+    }
+  }
+
+  Console.print("{tally.repairs_text()}, received {received.text()}, sent {tally.sent.text()}")
+  if not damaged.is_empty() { fail DamagedMessages { names: damaged } }
+}
+
+fn answer_file(
+  edit office: Tree,
+  file: Path,
+  items: [Item],
+  outbox: Path,
+  tuning: Tuning,
+  edit tally: Tally,
+) {
+  // A message isn't removed until its repairs are committed and its replies are saved.
+  claim before remove_message(_) {
+    any respond returned replies { post(messages: replies) returned _ }
+  }
+
+  claim never uses files except [respond, post, remove_message]
+
+  post(outbox, respond(edit office, items, tuning, "", edit tally))
+  remove_message(file)
+}
+
+// This has a name so that the claim above can tell it from the removal of a journal.
+fn remove_message(file: Path) { io.remove(file) }
