@@ -69,16 +69,16 @@ fn post(outbox: Path, messages: [List<u8>]) {
 fn is_message_name(name: Str) -> Bool { name.ends_with(".msg") and not name.starts_with(".") }
 
 pub fn offer(store: Path, range: KeyRange, outbox: Path) {
-  var office = tree.open(store, :reading), sent = Traffic {}
-  opening = opening_messages(edit office, range)
+  opening = opening_messages(store, range)
+  var sent = Traffic {}
   for contents in opening { sent.add(contents) }
   io.make_folders(outbox)
   post(outbox, opening)
   Console.print("sent {sent.text()}")
 }
 
-fn opening_messages(edit office: Tree, range: KeyRange) -> List<List<u8>> {
-  var out = Packer(default_message_size)
+fn opening_messages(store: Path, range: KeyRange) -> List<List<u8>> {
+  var office = tree.open(store, :reading), out = Packer(default_message_size)
   reconcile.offer(edit office, range, edit out)
   out.finish()
 }
@@ -128,3 +128,24 @@ fn answer_file(
 
 // This has a name so that the claim above can tell it from the removal of a journal.
 fn remove_message(file: Path) { io.remove(file) }
+
+// Runs a whole exchange between two stores on this machine, with the same messages in memory.
+pub fn sync(first: Path, second: Path, tuning: Tuning) {
+  var tally = Tally {}, in_transit = opening_messages(first, KeyRange {}), turns = 0
+  for contents in in_transit { tally.sent.add(contents) }
+  while not in_transit.is_empty() {
+    // Only one store is locked at a time, so syncs in opposite directions can't deadlock.
+    store = if turns % 2 == 0 { second } else { first }
+    var office = tree.open(store, :writing), replies = List<List<u8>>()
+    for contents in in_transit {
+      items = message.decode(contents) else panic("a message that was just packed reads back")
+      replies.append(respond(edit office, items, tuning, "{store.display()}: ", edit tally))
+    }
+
+    in_transit = replies
+    turns += 1
+  }
+
+  turns_text = turns.with_noun("turn", "turns")
+  Console.print("{tally.repairs_text()}, exchanged {tally.sent.text()} in {turns_text}")
+}

@@ -25,6 +25,7 @@ type Command =
   | verify(store: cli.File)  // recompute every stored summary, and check every page
   | offer(store: cli.File, outbox: cli.File, Bounds)  // write the message that opens an exchange
   | answer(store: cli.File, inbox: cli.File, outbox: cli.File, Answering)  // repair, and reply
+  | sync(store: cli.File, other: cli.File, Answering)  // run a whole exchange between two stores
 
 Command is cli.Cli
 
@@ -127,6 +128,7 @@ fn run(command: Command) {
     :answer(store, inbox, outbox, options) => {
       exchange.answer(store.path(), inbox.path(), outbox.path(), options.tuning())
     }
+    :sync(store, other, options) => exchange.sync(store.path(), other.path(), options.tuning())
   }
 }
 

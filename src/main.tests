@@ -248,3 +248,42 @@ test "an edit during a turn is kept, and reaches the other office" with scenario
     expect output("list hq") == output("list field")
   })
 }
+
+// 541 is the sum of the bytes that the offices sent when they took turns, above.
+test "sync makes the same exchange in one command" with scenarios {
+  with_two_offices(() => {
+    expect output("sync field hq").lines() == [
+      `field: conflict WP-12: "mended" wins over "broken"`,
+      `field: added WP-20: "new"`,
+      `hq: updated WP-03: "dry", was "working"`,
+      `hq: deleted WP-07: was "working"`,
+      "4 repairs, exchanged 5 messages (541 bytes) in 5 turns",
+    ]
+    expect_all_repaired()
+    expect output("sync hq field") == "0 repairs, exchanged 1 message (28 bytes) in 1 turn\n"
+  })
+}
+
+test "an office that was out of touch doesn't bring back a deleted record" with scenarios {
+  with_two_offices(() => {
+    _ = output("init remote --page-size 256")
+    _ = output("sync remote hq --message-size 100")
+    expect output("list remote") == output("list hq")
+
+    for command in ["sync field hq", "sync remote hq"] { _ = output(command) }
+    expect_all_repaired()
+    expect output("list remote") == output("list hq")
+
+    // Putting it again on purpose does.
+    for command in ["put remote WP-07 redrilled", "sync remote hq"] { _ = output(command) }
+    expect output("get hq WP-07") == "redrilled\n"
+  })
+}
+
+test "syncs in opposite directions can run at once" with scenarios {
+  with_two_offices(() => {
+    commands = ["sync field hq", "sync hq field"]
+    _ = simulate(only: [], () => tasks.map_index(2, at => output(commands[at])))
+    expect_all_repaired()
+  })
+}
