@@ -10,6 +10,8 @@ pub data Refused { reason: Text }
 
 // Returns the record to save, or none if it already has this value.
 fn revised(held: Record?, change: Edit) -> Record? {
+  claim if succeeds { (result is none) == (held?.value == change.value) }
+
   // An edit always wins over the copy that it replaced, so that copy can't come back by a repair.
   claim if succeeds and result is some(record) {
     record.key == change.key

@@ -98,6 +98,8 @@ pub fn Packer.finish(take self) -> List<List<u8>> {
 
 // Returns none unless the whole message is intact.
 pub fn decode(message: [u8]) -> List<Item>? {
+  claim never panics
+
   contents = try damage.unseal(message)
   var reader = Reader { input: cursor.new(try contents.strip_prefix(magic)) }, items = List<Item>()
   while not reader.input.is_at_end() {

@@ -87,6 +87,8 @@ pub fn Node.encode(self) -> List<u8> {
 }
 
 pub fn Node.decode(contents: [u8]) -> Node? {
+  claim never panics
+
   var input = cursor.new(contents)
   node = read_node(edit input) catch _ { return none }
   if node.is_well_formed() { node } else { none }

@@ -124,6 +124,8 @@ type Move = send | request | nothing
 // A tie can only be settled with both values in hand, so ours is sent. If it loses, theirs comes
 // back.
 fn next_move(ours: Record, theirs: Entry?) -> Move {
+  claim (result is :nothing) == (theirs is some(entry) and entry.checksum == hash(ours))
+
   entry = theirs else return :send
   if entry.checksum == hash(ours) { return :nothing }
   if entry.revision > ours.revision { :request } else { :send }

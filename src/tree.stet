@@ -177,6 +177,14 @@ fn Tree.rewrite_children(edit self, links: [Link], records: [Record]) -> List<Li
 }
 
 fn merged(held: [Record], incoming: [Record]) -> List<Record> {
+  // A leaf gains every incoming record, loses only those that they replace, and invents none.
+  claim every record in incoming { result.has(record) }
+  claim every record in held {
+    result.has(record) or incoming.any(new => new.key == record.key)
+  }
+
+  claim every record in result { held.has(record) or incoming.has(record) }
+
   var all = List<Record>(), next: Size = 0
   for record in incoming {
     while next < held.size and held[next].key <= record.key {
