@@ -82,3 +82,27 @@ test "a page that was written in the wrong place is reported" {
   io.open_to_write("store/pages").write_at(128, io.read("store/pages")[256..])
   expect read_root() fails Damaged { problem: "page 1 fails its CRC" }
 }
+
+test "a page file that has been cut short is reported" {
+  create("store", 128)
+  save_root(sample(200))
+  size = each(0, 127, 128, 256, 383)
+  Fs.files["store/pages"].truncate(size)
+  expect read_root() fails Damaged { .. }
+}
+
+test "a chain that loops, or leads out of the file, is reported" {
+  create("store", 128)
+  save_root(sample(10))
+  image = Page { next: PageNumber.of(each(1, 2)), payload: [1] }.encode(1, 128)
+  io.open_to_write("store/pages").write_at(128, image)
+  expect read_root() fails Damaged { .. }
+}
+
+test "a page that's in use is never handed out as free" {
+  create("store", 128)
+  save_root(sample(10))
+  var store = open("store", :writing)
+  store.header.first_free = store.header.root
+  expect store.add_chain([1]) fails Damaged { problem: "page 1 is both free and in use" }
+}
