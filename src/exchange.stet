@@ -85,6 +85,8 @@ fn opening_messages(store: Path, range: KeyRange) -> List<List<u8>> {
 
 // Answers and removes each message in the inbox. If this is interrupted, it can just be run again.
 pub fn answer(store: Path, inbox: Path, outbox: Path, tuning: Tuning) {
+  claim never uses files except [files.read, tree.open, io.make_folders, answer_file]
+
   var office = tree.open(store, :writing)
   names = io.list_names(inbox).filter(name => is_message_name(name))
   io.make_folders(outbox)

@@ -40,6 +40,13 @@ pub fn Journal.checkpoint(self, folder: Path) {
   // The journal isn't removed until the page file has been synced, and no write follows the sync.
   claim before io.remove(_, _) { io.File.sync returned _ }
   claim before io.File.write_at(_, _, _) { not io.File.sync called }
+  claim never uses files except [
+    io.open_to_write,
+    io.File.resize,
+    io.File.write_at,
+    io.File.sync,
+    io.remove,
+  ]
 
   file = io.open_to_write(pages_path(folder), create: false)
 

@@ -124,6 +124,8 @@ pub fn Pager.commit(edit self, root: PageNumber?) {
     any Journal.save(saved, folder) returned _ { identical(saved, copied) and folder == target }
   }
 
+  claim never uses files except [Journal.save, Journal.checkpoint]
+
   if @pending.pages.is_empty() and root == @header.root { return }
   @header.root = root
   @pending.pages[0] = @header.encode()
