@@ -16,3 +16,21 @@
 4. A change is saved whole or not at all, and one that was reported as saved is never lost.
 5. After a finished exchange, both offices hold the newest revision that either had of each record.
 6. A late, repeated or damaged message never undoes an edit or brings back a deleted record.
+
+## Other rules
+- Keys and values are UTF-8 of any length, with no CR or LF. A key has no tab and isn't empty. Keys
+  are compared byte by byte.
+- A checksum covers each record's key, revision and value, and a count includes deleted records. So
+  two stores that list the same lines may still differ, until an exchange.
+- Putting the value that a record already has changes nothing, not even its revision.
+- A load never deletes, and skips empty lines. A bad line or a repeated key refuses the whole file.
+- Rule 2 goes by what each office held when it wrote its message. If a record is edited or repaired
+  while messages are on their way, it may be sent needlessly, or have to wait for the next exchange.
+- `answer` reads only the files in its inbox that end in `.msg` and aren't hidden. It leaves a damaged
+  one there, answers the others, and exits with 4.
+- Messages carry no names of offices, so use one inbox and one outbox for each other office.
+- A single record, range or list of a range's keys that's over `--message-size` goes in a message of
+  its own.
+- A repair is printed after it's saved, so a kill between the two loses that line of the report.
+- A change is saved once its journal is. If the page file then can't be written, the command warns and
+  succeeds. The journal is part of the store until the next change, so back up the whole folder.
