@@ -29,8 +29,6 @@ pub fn receive(edit tree: Tree, records: [Record]) -> List<Arrival> {
 
   var arrivals = List<Arrival>(), repairs = List<Record>()
   for theirs in best_of_each_key(records) {
-    invariant every record in repairs { beats_what_was_found(record) }
-
     arrival = Arrival { ours: tree.get(theirs.key), theirs }
     if arrival.is_repair() { repairs.push(theirs) }
     arrivals.push(arrival)

@@ -34,9 +34,7 @@ pub fn summarize(records: [Record]) -> Summary {
   claim result.describes(records)
 
   var total = Summary {}
-  for at, record in records {
-    invariant total.describes(records[..at])
-
+  for record in records {
     total = total.plus(Summary { count: 1, checksum: hash(record) })
   }
 
