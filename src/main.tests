@@ -287,3 +287,37 @@ test "syncs in opposite directions can run at once" with scenarios {
     expect_all_repaired()
   })
 }
+
+// The first release wrote these files, and offices may still hold others like them, so never write
+// them again to make a test pass. The journal has a put of WP-03 that isn't in the page file yet,
+// and the message is this store's offer.
+const first_pages: [u8] = embed "first_release/pages"
+const first_journal: [u8] = embed "first_release/journal"
+const first_offer: [u8] = embed "first_release/offer.msg"
+
+test "a store that the first release wrote still reads" with scenarios {
+  scenarios.run(main, autostart: false, () => {
+    write_file("field/pages", first_pages)
+    expect output("verify field") == "ok: 39 records, 1 deleted, 3 levels, 13 pages, 4 free\n"
+    expect output("summary field") == "40 0b4eac33e5ad055fb4bf976be024e321\n"
+    expect output("list field")
+      == well_lines(40, "working")
+        .replace("WP-05\tworking", "WP-05\t{"é".repeat(100)}")
+        .replace("WP-07\tworking\n", "")
+        .replace("WP-08\tworking", "WP-08\t")
+  })
+}
+
+test "a commit that the first release left in its journal is offered and kept" with scenarios {
+  scenarios.run(main, autostart: false, () => {
+    write_file("field/pages", first_pages)
+    write_file("field/journal", first_journal)
+    _ = output("offer field to-hq")
+    expect read_file_bytes("to-hq/424a0e079cdb8b79.msg") == first_offer
+
+    _ = output("put field WP-39 {"x".repeat(200)}")
+    expect read_file_bytes("field/journal") is none
+    expect output("get field WP-03") == "dry\n"
+    expect output("verify field") == "ok: 39 records, 1 deleted, 3 levels, 15 pages, 2 free\n"
+  })
+}

@@ -1,3 +1,5 @@
+import codec
+
 fn pack(items: [Item], max_size: Size) -> List<List<u8>> {
   var packer = Packer(max_size)
   for item in items { packer.add(item) }
@@ -14,6 +16,24 @@ fn sample() -> List<Item> {
     :record(Record { key: "ê3", revision: 1, value: "dry" }),
     :record(Record { key: "ê4", revision: 200, value: none }),
   ]
+}
+
+// The sample as the first release wrote it: the magic number, an item on each line, and the CRC.
+// Offices upgrade at different times, so a new layout needs a new magic number.
+const first_release_hex = """
+  525431
+  00 0000 01 0002c3a9 ac02 00000000000000010000000000000002
+  01 0200 00 01 0102aa31 02 00000000000000010000000000000002
+  02 020132
+  03 020133 01 04647279
+  03 020134 c801 00
+  25e485d2
+  """
+
+test "every kind of item is read and written as the first release did" {
+  message = try codec.from_hex(first_release_hex.words().list().join(""))
+  expect decode(message) == sample()
+  expect pack(sample(), 1000) == [message]
 }
 
 test "items read back in order, from messages that keep to the size" (
