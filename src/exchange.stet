@@ -52,17 +52,25 @@ fn respond(
   replies
 }
 
-// A file is named by its contents, so a repeated run doesn't make a second copy, and no message
-// replaces another that's still waiting.
 fn post(outbox: Path, messages: [List<u8>]) {
   claim if succeeds {
     every contents in messages { io.save(data: contents, durable: true) returned _ }
   }
 
-  for contents in messages {
-    name = "{codec.hex(sha256.sha256(contents)[..8])}.msg"
-    io.save("{outbox}/{name}", contents)
-  }
+  claim before io.save(path, contents, _) { path == message_path(outbox, contents) }
+  claim never uses files except [io.save]
+
+  for contents in messages { io.save(message_path(outbox, contents), contents) }
+}
+
+fn message_path(outbox: Path, contents: [u8]) -> Path { "{outbox}/{message_name(contents)}" }
+
+// A file is named by its contents, so a repeated run doesn't make a second copy.
+fn message_name(contents: [u8]) -> Text { "{codec.hex(sha256.sha256(contents)[..8])}.msg" }
+
+// A message can only replace one that's still waiting if 64 bits of their hashes are the same.
+pub proof fn names_tell_messages_apart(a: [u8], b: [u8]) {
+  claim if message_name(a) == message_name(b) { sha256.sha256(a)[..8] == sha256.sha256(b)[..8] }
 }
 
 // Hidden files are ones that a save or a file transfer hasn't finished.
