@@ -19,6 +19,11 @@ fn is_key(text: Str) -> Bool {
 pub fn Record.supersedes(self, other: Record) -> Bool {
   claim if @revision != other.revision { result == (@revision > other.revision) }
 
+  // In a tie, a value beats a deletion, and the value that sorts last beats the other.
+  claim if @revision == other.revision {
+    result == (@value is some(ours) and (if other.value is some(theirs) { theirs < ours }))
+  }
+
   if @revision != other.revision { return @revision > other.revision }
   value = @value else return false
   other_value = other.value else return true

@@ -14,6 +14,12 @@ test "in a tie, a value beats a deletion, and the value that sorts last beats th
   expect not well(2, "dry").supersedes(well(2, "dry"))
 }
 
+test "a tie goes by bytes, and not by length, number or case" {
+  (first, last) = each(("broken", "dry"), ("10", "9"), ("Wet", "dry"), ("zone", "à"), ("a", "ab"))
+  expect well(2, last).supersedes(well(2, first))
+  expect not well(2, first).supersedes(well(2, last))
+}
+
 test "a key or a value that would break a line is refused" {
   expect RecordKey.of(each("", "a\tb", "a\nb", "a\r")) is none
   expect Value.of(each("a\nb", "a\r")) is none
