@@ -194,6 +194,16 @@ test "offices take turns, and each reports its repairs and its bytes" with scena
   })
 }
 
+// No item fits in one byte, so each part's summary is a message of its own.
+test "a range that disagrees is divided into as many parts as --parts says" with scenarios {
+  parts = each(2, 3, 7, 9, 20)
+  with_two_offices(() => {
+    _ = output("offer field to-hq")
+    expect output("{hq_turn} --parts {parts} --message-size 1").contains("sent {parts} messages")
+    expect run_command("{field_turn} --parts 1").exit_code == 2
+  })
+}
+
 test "an offer of a range repairs only that range" with scenarios {
   with_two_offices(() => {
     outside = ["list hq --to WP-04", "list field --from WP-12"]
@@ -261,6 +271,18 @@ test "sync makes the same exchange in one command" with scenarios {
     ]
     expect_all_repaired()
     expect output("sync hq field") == "0 repairs, exchanged 1 message (28 bytes) in 1 turn\n"
+  })
+}
+
+test "sync follows --parts and --message-size" with scenarios {
+  (options, traffic) = each(
+    ("--parts 2", "8 messages (804 bytes) in 8 turns"),
+    ("--parts 21", "4 messages (543 bytes) in 4 turns"),
+    ("--message-size 1", "19 messages (699 bytes) in 5 turns"),
+  )
+  with_two_offices(() => {
+    expect output("sync field hq {options}").lines().last() == "4 repairs, exchanged {traffic}"
+    expect_all_repaired()
   })
 }
 
