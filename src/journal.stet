@@ -30,16 +30,28 @@ pub fn load(folder: Path) -> Journal? {
 }
 
 pub fn Journal.save(self, folder: Path) {
-  claim if succeeds { io.save(durable: true) returned _ }
+  claim if succeeds {
+    io.save(journal_path(folder), damage.seal(bytes.encode(self)), durable: true) returned _
+  }
 
   io.save(journal_path(folder), damage.seal(bytes.encode(self)))
 }
 
 // Copies a saved journal's pages into place, and removes it. This is safe to repeat.
 pub fn Journal.checkpoint(self, folder: Path) {
-  // The journal isn't removed until the page file has been synced, and no write follows the sync.
-  claim before io.remove(_, _) { io.File.sync returned _ }
-  claim before io.File.write_at(_, _, _) { not io.File.sync called }
+  // The journal isn't removed until every one of its pages has been written in its place, and the
+  // file has been synced.
+  claim before io.remove(_, _) {
+    io.File.sync returned _
+      and every offset, image in @pages { io.File.write_at(at: offset, data: image) returned _ }
+  }
+
+  // Nothing else is written, no write follows the sync, and no cut follows a write.
+  claim before io.File.write_at(_, offset, image) {
+    @pages.get(offset) == image and not io.File.sync called
+  }
+
+  claim before io.File.resize(_, size) { size == @base_size and not io.File.write_at called }
   claim never uses files except [
     io.open_to_write,
     io.File.resize,
@@ -52,7 +64,16 @@ pub fn Journal.checkpoint(self, folder: Path) {
 
   // Space that the file gained before a failed sync can stay unwritable until it's cut off.
   file.resize(@base_size)
-  for offset in @pages.keys().sorted() { file.write_at(offset, @pages[offset]) }
+  offsets = @pages.keys().sorted()
+  prove every offset, _ in @pages { offsets.has(offset) }
+  for done, offset in offsets {
+    invariant every at, image in @pages {
+      if offsets[..done].has(at) { io.File.write_at(at: at, data: image) returned _ }
+    }
+
+    file.write_at(offset, @pages[offset])
+  }
+
   file.sync()
   io.remove(journal_path(folder))
 }

@@ -124,6 +124,18 @@ pub fn Pager.commit(edit self, root: PageNumber?) {
     any Journal.save(saved, folder) returned _ { identical(saved, copied) and folder == target }
   }
 
+  // Unless nothing has changed, one journal is saved, with every changed page and the new root.
+  spec changed = old @pending.pages
+  claim if succeeds and not (changed.is_empty() and root == old @header.root) {
+    Journal.save returned _
+  }
+
+  claim before Journal.save(saved, _) {
+    not Journal.save called
+      and saved.pages.get(0) == Header { ..old @header, root }.encode()
+      and every offset, image in changed { offset == 0 or saved.pages.get(offset) == image }
+  }
+
   claim never uses files except [Journal.save, Journal.checkpoint]
 
   if @pending.pages.is_empty() and root == @header.root { return }
