@@ -1,6 +1,7 @@
 // One node of the tree: what it holds, its bytes, and how it's split when it outgrows a page.
 import cursor { Cursor }
 import ./fields { Malformed }
+import ./model { Nodes, are_sound, beneath_all }
 import ./page { PageNumber }
 import ./record { Record, RecordKey }
 import ./summary { Summary, summarize }
@@ -51,10 +52,24 @@ pub fn total(links: [Link]) -> Summary {
     if describe_each(links, children) { result.describes(children.flat_map(child => child)) }
   }
 
+  claim every nodes: Nodes {
+    if are_sound(nodes, links) { result.describes(beneath_all(nodes, links)) }
+  }
+
   var sum = Summary {}
   for at, link in links {
     invariant every children: List<List<Record>> {
       if describe_each(links, children) { sum.describes(children[..at].flat_map(child => child)) }
+    }
+
+    invariant every nodes: Nodes {
+      if are_sound(nodes, links) { sum.describes(beneath_all(nodes, links[..at])) }
+    }
+
+    prove every nodes: Nodes {
+      if model.is_sound(nodes, link) { link.summary.describes(model.beneath(nodes, link)) }
+    } by {
+      model.sound_link(nodes, link)
     }
 
     sum = sum.plus(link.summary)

@@ -3,6 +3,10 @@
 // Records are replaced but never removed, so nodes split and never merge.
 import lru { Lru }
 import ./key_range { KeyRange }
+import ./model {
+  Nodes, are_sound, below, beneath, beneath_all, find, in_order, inside, is_sound, is_sound_tree,
+  register,
+}
 import ./node { Link, Node, split_branch, split_leaf, total }
 import ./page { PageNumber, damaged }
 import ./pager { Access, Pager }
@@ -18,6 +22,17 @@ pub type Tree {
   pub readonly pager: Pager,
   pub readonly root: Link? = none,
   cache: Lru<PageNumber, Loaded> = Lru.new(max_entries: cached_nodes, max_weight: cached_nodes),
+}
+
+// What the claims about a tree take for granted: it was sound when the call began, and each link
+// that the call has followed or made leads to the one node that `nodes` has for it.
+pub spec fn is_stored(nodes: Nodes, root: Link?) -> Bool {
+  is_sound_tree(nodes, root) and store_has(nodes)
+}
+
+spec fn store_has(nodes: Nodes) -> Bool {
+  (every Tree.child(_, link) returned node { nodes.get(link) == node })
+    and (every Tree.add_node(_, node) returned link { nodes.get(link) == node })
 }
 
 pub fn open(folder: Path, access: Access) -> Tree {
@@ -52,16 +67,48 @@ pub fn Tree.child(edit self, link: Link) -> Frozen<Node> {
 
 // The position of the child that has this key, or would.
 fn child_for(links: [Link], key: Str) -> Size {
+  claim model.is_child_for(links, key, result)
+
   links[1..].partition_point(link => link.first_key <= key)
 }
 
+// The position of the record that has this key, or would.
+fn position_for(records: [Record], key: Str) -> Size {
+  claim result <= records.size
+  claim if in_order(records) {
+    below(records, key) == records[..result]
+      and find(records, key)
+        == if result < records.size and records[result].key == key {
+          records.get(result)
+        } else {
+          none
+        }
+  } by {
+    model.search_ends(records, key, result)
+  }
+
+  records.partition_point(record => record.key < key)
+}
+
 pub fn Tree.get(edit self, key: Str) -> Record? {
+  claim @root == old @root
+  claim every nodes: Nodes {
+    if succeeds and is_stored(nodes, @root) { result == find(register(nodes, @root), key) }
+  }
+
   var link = try @root
   loop {
+    invariant every nodes: Nodes {
+      if is_stored(nodes, @root) {
+        is_sound(nodes, link)
+          and find(beneath(nodes, link), key) == find(register(nodes, @root), key)
+      }
+    }
+
     match @child(link) {
       :branch(links) => link = links[child_for(links, key)]
       :leaf(records) => {
-        record = try records.get(records.partition_point(record => record.key < key))
+        record = try records.get(position_for(records, key))
         return if record.key == key { record } else { none }
       }
     }
@@ -85,28 +132,59 @@ pub fn Tree.each_record<E>(edit self, range: KeyRange, visit: fn(Record) fails E
 
 // Reads only the two paths to the range's ends. Stored summaries stand in for all that's between.
 pub fn Tree.summary(edit self, range: KeyRange) -> Summary {
+  // It's the summary of just the records in the range, whatever the shape of the tree.
+  claim @root == old @root
+  claim every nodes: Nodes {
+    if succeeds and is_stored(nodes, @root) {
+      result.describes(inside(register(nodes, @root), range))
+    }
+  }
+
   through_end = match range.end {
     some(end) => @summary_below(end)
     none => @root?.summary else Summary {}
   }
 
-  through_end.minus(@summary_below(range.start))
+  before_start = @summary_below(range.start)
+  between = through_end.minus(before_start)
+  prove every nodes: Nodes {
+    if is_stored(nodes, @root) { between.describes(inside(register(nodes, @root), range)) }
+  } by {
+    all = register(nodes, @root)
+    model.range_is_between(all, range)
+    summary.prefix_comes_off(through_end, before_start, below(all, range.start), inside(all, range))
+  }
+
+  between
 }
 
 fn Tree.summary_below(edit self, key: Str) -> Summary {
+  claim @root == old @root
+  claim every nodes: Nodes {
+    if succeeds and is_stored(nodes, @root) { result.describes(below(register(nodes, @root), key)) }
+  }
+
   var link = @root else return Summary {}
-  var below = Summary {}
+  var passed = Summary {}
+  spec var skipped: [Link] = []
   loop {
+    invariant every nodes: Nodes {
+      if is_stored(nodes, @root) {
+        is_sound(nodes, link)
+          and passed.describes(beneath_all(nodes, skipped))
+          and below(register(nodes, @root), key)
+            == beneath_all(nodes, skipped) + below(beneath(nodes, link), key)
+      }
+    }
+
     match @child(link) {
       :branch(links) => {
         at = child_for(links, key)
-        below = below.plus(total(links[..at]))
+        passed = passed.plus(total(links[..at]))
+        spec skipped = skipped + links[..at]
         link = links[at]
       }
-      :leaf(records) => {
-        at = records.partition_point(record => record.key < key)
-        return below.plus(summarize(records[..at]))
-      }
+      :leaf(records) => return passed.plus(summarize(records[..position_for(records, key)]))
     }
   }
 }
