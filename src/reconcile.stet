@@ -5,10 +5,11 @@
 // Nothing is remembered between messages, so a lost or repeated one can't confuse either side.
 import ./key_range { KeyRange }
 import ./message { Entry, Item, Packer }
+import ./model { Nodes, below, inside, register }
 import ./record { Record }
 import ./repair { Arrival }
 import ./summary { Summary, hash }
-import ./tree { Tree }
+import ./tree { Tree, is_stored }
 
 // How many parts a range is divided into. More take fewer turns, and more bytes.
 pub type Parts = Int where it >= 2
@@ -79,24 +80,87 @@ fn divide(edit tree: Tree, range: KeyRange, count: Size, parts: Parts) -> List<K
       and every at in 1..parts { result[at - 1].end == result[at].start }
   }
 
+  // No part has more than its share of the records, so each has fewer than the whole. That's why an
+  // exchange ends.
+  claim tree.root == old tree.root
+  claim every nodes: Nodes {
+    all = register(nodes, tree.root)
+    if succeeds and is_stored(nodes, tree.root) and inside(all, range).size == count {
+      every part in result { is_share(inside(all, part).size, count, parts) }
+    }
+  }
+
   var ranges = List<KeyRange>(), start = copy range.start
   for part in 1..parts {
-    position = part * (count / parts) + min(part, count % parts)
-    before = tree.key_at(range.start, position - 1) else panic("the range has `count` records")
-    after = tree.key_at(range.start, position) else panic("the range has `count` records")
-    end = separator(before, after)
+    invariant tree.root == old tree.root
+    invariant every nodes: Nodes {
+      all = register(nodes, tree.root)
+      if is_stored(nodes, tree.root) {
+        below(all, start).size
+            == below(all, range.start).size + records_before(part - 1, count, parts)
+          and every earlier in ranges { is_share(inside(all, earlier).size, count, parts) }
+      }
+    }
+
+    end = boundary_at(edit tree, range.start, records_before(part, count, parts))
+    proof shares_are_even(part, count, parts)
     ranges.push(KeyRange { start, end })
     start = end
   }
 
+  proof shares_are_even(parts, count, parts)
   ranges.push(KeyRange { start, end: range.end })
   ranges
 }
 
+spec fn is_share(size: Int, count: Size, parts: Parts) -> Bool {
+  0 < size < count and size <= count.ceil_div(parts)
+}
+
+// How many of a range's records are in the parts before this one.
+fn records_before(part: Size, count: Size, parts: Parts) -> Size {
+  part * (count / parts) + min(part, count % parts)
+}
+
+proof fn shares_are_even(part: Size, count: Size, parts: Parts) {
+  require 1 <= part <= parts <= count
+  claim is_share(
+    records_before(part, count, parts) - records_before(part - 1, count, parts),
+    count,
+    parts,
+  )
+  claim records_before(parts, count, parts) == count
+}
+
+// A key that has `position` records before it, counting from `start`.
+fn boundary_at(edit tree: Tree, start: Str, position: Size) -> Text {
+  claim tree.root == old tree.root
+  claim every nodes: Nodes {
+    all = register(nodes, tree.root)
+    if succeeds and is_stored(nodes, tree.root) {
+      below(all, result).size == below(all, start).size + position
+    }
+  } by {
+    model.search_ends(
+      register(nodes, tree.root),
+      result,
+      below(register(nodes, tree.root), start).size + position,
+    )
+  }
+
+  before = tree.key_at(start, position - 1) else panic("a record comes before the boundary")
+  after = tree.key_at(start, position) else panic("a record comes after the boundary")
+  separator(before, after)
+}
+
 // The shortest prefix of `after` that sorts above `before`, which saves bytes when keys are long.
 fn separator(before: Str, after: Str) -> Text {
+  claim if before < after { before < result <= after }
+
   var prefix = ""
   for char in after.chars {
+    invariant prefix + _rest == after
+
     if prefix > before { break }
     prefix.push_char(char)
   }

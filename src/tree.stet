@@ -191,22 +191,61 @@ fn Tree.summary_below(edit self, key: Str) -> Summary {
 
 // Returns the key of the record that has `position` records before it, counting from `start`.
 pub fn Tree.key_at(edit self, start: Str, position: Size) -> RecordKey? {
+  claim @root == old @root
+  claim every nodes: Nodes {
+    all = register(nodes, @root)
+    if succeeds and is_stored(nodes, @root) {
+      result == all.get(below(all, start).size + position)?.key
+    }
+  }
+
   var link = try @root, to_skip = @summary_below(start).count + position
   if to_skip >= link.summary.count { return none }
+  spec wanted = to_skip
   loop {
-    match @child(link) {
-      :branch(links) => {
-        var at = 0
-        while to_skip >= links[at].summary.count {
-          to_skip -= links[at].summary.count
-          at += 1
-        }
-
-        link = links[at]
+    invariant every nodes: Nodes {
+      if is_stored(nodes, @root) {
+        is_sound(nodes, link)
+          and beneath(nodes, link).get(to_skip) == register(nodes, @root).get(wanted)
       }
+    }
+
+    match @child(link) {
+      :branch(links) => (link, to_skip) = child_at(links, to_skip)
       :leaf(records) => return records[to_skip].key
     }
   }
+}
+
+// The child that has the record at this position, and the record's position within that child.
+fn child_at(links: [Link], position: Size) -> (Link, Size) {
+  claim links.has(result.0)
+  claim every nodes: Nodes {
+    if are_sound(nodes, links) {
+      beneath(nodes, result.0).get(result.1) == beneath_all(nodes, links).get(position)
+    }
+  }
+
+  var at: Size = 0, to_skip = position
+  while to_skip >= links[at].summary.count {
+    invariant at <= links.size
+    invariant every nodes: Nodes {
+      if are_sound(nodes, links) { beneath_all(nodes, links[..at]).size + to_skip == position }
+    }
+
+    to_skip -= links[at].summary.count
+    at += 1
+  }
+
+  prove every nodes: Nodes {
+    if are_sound(nodes, links) {
+      beneath(nodes, links[at]).get(to_skip) == beneath_all(nodes, links).get(position)
+    }
+  } by {
+    model.around_child(nodes, links, at)
+  }
+
+  (links[at], to_skip)
 }
 
 // Saves the records, in place of any with the same keys. The leaves and all the summaries above

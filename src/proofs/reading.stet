@@ -5,28 +5,22 @@ pub proof fn sound_link(nodes: Nodes, link: Link) {
   require is_sound(nodes, link)
 
   about is_sound(nodes, link)
-  spec records = beneath(nodes, link)
-  claim if nodes.get(link) is some(:leaf(held)) { records == held } by {
-    unfold beneath(nodes, link)
-  }
 
+  spec records = beneath(nodes, link)
   claim records.size > 0 and link.first_key == records[0].key
   claim in_order(records), link.summary.describes(records)
+  claim if nodes.get(link) is some(:leaf(held)) { records == held }
+  claim if nodes.get(link) is some(:branch(links)) {
+    records == beneath_all(nodes, links) and are_sound(nodes, links)
+  }
 
   unfold is_sound(nodes, link)
+  unfold beneath(nodes, link)
+  if nodes.get(link) is some(:branch(links)) { none_is_skipped(nodes, links, link.summary.count) }
 }
 
 pub spec fn is_branch(nodes: Nodes, link: Link, links: [Link]) -> Bool {
   nodes.get(link) is some(:branch(held)) and held == links
-}
-
-pub proof fn beneath_branch(nodes: Nodes, link: Link, links: [Link]) {
-  require is_branch(nodes, link, links)
-  require every child in links { child.summary.count < link.summary.count }
-  claim beneath(nodes, link) == beneath_all(nodes, links)
-
-  unfold beneath(nodes, link)
-  none_is_skipped(nodes, links, link.summary.count)
 }
 
 proof fn none_is_skipped(nodes: Nodes, links: [Link], limit: Int) {
@@ -34,14 +28,6 @@ proof fn none_is_skipped(nodes: Nodes, links: [Link], limit: Int) {
   claim beneath_smaller(nodes, links, limit) == beneath_all(nodes, links)
 
   if links.size > 0 { none_is_skipped(nodes, links[..links.size - 1], limit) }
-}
-
-pub proof fn sound_branch(nodes: Nodes, link: Link, links: [Link]) {
-  require is_sound(nodes, link), is_branch(nodes, link, links)
-  claim beneath(nodes, link) == beneath_all(nodes, links), are_sound(nodes, links)
-
-  unfold is_sound(nodes, link)
-  beneath_branch(nodes, link, links)
 }
 
 pub proof fn around_child(nodes: Nodes, links: [Link], at: Int) {
@@ -94,7 +80,6 @@ pub proof fn step_toward_key(nodes: Nodes, link: Link, links: [Link], key: Str, 
     == beneath_all(nodes, links[..at]) + below(beneath(nodes, links[at]), key)
 
   sound_link(nodes, link)
-  sound_branch(nodes, link, links)
   around_child(nodes, links, at)
   left = beneath_all(nodes, links[..at])
   right = beneath_all(nodes, links[at + 1..])
@@ -137,4 +122,15 @@ pub proof fn range_is_between(records: [Record], range: KeyRange) {
     prove records == rest + [last]
     prove if last.key < range.start { inside(rest, range).size == 0 }
   }
+}
+
+pub proof fn size_of_range(records: [Record], range: KeyRange) {
+  require in_order(records)
+
+  about inside(records, range)
+
+  claim below(records, range.start).size + inside(records, range).size
+    == if range.end is some(end) { below(records, end).size } else { records.size }
+
+  range_is_between(records, range)
 }
