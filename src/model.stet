@@ -73,6 +73,11 @@ pub spec fn are_sound(nodes: Nodes, links: [Link]) -> Bool {
   every link in links { is_sound(nodes, link) }
 }
 
+// Sound links whose records are in order, as those on one level of a tree are.
+pub spec fn is_level(nodes: Nodes, links: [Link]) -> Bool {
+  are_sound(nodes, links) and in_order(beneath_all(nodes, links))
+}
+
 // All of a tree's records. An empty tree has no root.
 pub spec fn register(nodes: Nodes, root: Link?) -> [Record] {
   if root is some(link) { beneath(nodes, link) } else { [] }

@@ -9,7 +9,7 @@ import ./model { Nodes, below, inside, register }
 import ./record { Record }
 import ./repair { Arrival }
 import ./summary { Summary, hash }
-import ./tree { Tree, is_stored }
+import ./tree { Tree, is_stored, was_visited }
 
 // How many parts a range is divided into. More take fewer turns, and more bytes.
 pub type Parts = Int where it >= 2
@@ -51,11 +51,24 @@ fn answer_summary(
     any Tree.summary(_, asked) returned ours { asked == range and ours != theirs }
   }
 
+  // And if it does differ, in any way, there's a reply.
+  claim every nodes: Nodes {
+    held = inside(register(nodes, old tree.root), range)
+    if succeeds and is_stored(nodes, old tree.root) { theirs.describes(held) or Packer.add called }
+  }
+
+  // A range is divided as `--parts` says, and by its true count.
+  claim before divide(_, whole, count, into) {
+    whole == range
+      and into == parts
+      and any Tree.summary(_, asked) returned ours { asked == range and ours.count == count }
+  }
+
   ours = tree.summary(range)
   if ours == theirs { return }
 
-  if theirs.count == 0 {
-    tree.each_record(range, record => out.add(:record(record)))
+  if theirs == (Summary {}) {
+    send_range(edit tree, range, edit out)
   } else if ours.count <= parts {
     var entries = List<Entry>()
     tree.each_record(range, record => {
@@ -65,6 +78,22 @@ fn answer_summary(
     out.add(:inventory(range, entries))
   } else {
     for part in divide(edit tree, range, ours.count, parts) { offer(edit tree, part, edit out) }
+  }
+}
+
+fn send_range(edit tree: Tree, range: KeyRange, edit out: Packer) {
+  claim tree.root == old tree.root
+  claim every nodes: Nodes {
+    if succeeds and is_stored(nodes, tree.root) {
+      every record in inside(register(nodes, tree.root), range) {
+        Packer.add(item: :record(record)) called
+      }
+    }
+  }
+
+  tree.each_record(range, record => out.add(:record(record)))
+  prove every record: Record {
+    not was_visited(record) or Packer.add(item: :record(record)) called
   }
 }
 

@@ -24,6 +24,20 @@ fn records_of(edit office: Tree) -> List<Record> {
   records
 }
 
+test "a summary that's off in its count, or in either half of its checksum, gets a reply" {
+  records = List.filled_by(each(0, 1, 9), at => Record { key: "{at}", revision: 1, value: "dry" })
+  var office = open_office("hq", 128, records)
+  var theirs = office.summary(KeyRange {}), out = Packer(1000)
+  match each(0..3) {
+    0 => theirs.count ^= 1
+    1 => theirs.checksum.high ^= 1
+    else => theirs.checksum.low ^= 1
+  }
+
+  _ = answer(edit office, [:summary(KeyRange {}, theirs)], 8, edit out)
+  expect out.finish().size == 1
+}
+
 fn random_copy(edit rng: Rng, key: Str) -> Record? {
   if rng.below(4) == 0 { return none }
   values: List<Text?> = [none, "", "dry", "working"]

@@ -4,8 +4,8 @@
 import lru { Lru }
 import ./key_range { KeyRange }
 import ./model {
-  Nodes, are_sound, below, beneath, beneath_all, find, in_order, inside, is_sound, is_sound_tree,
-  register,
+  Nodes, are_sound, below, beneath, beneath_all, find, in_order, inside, is_level, is_sound,
+  is_sound_tree, register,
 }
 import ./node { Link, Node, split_branch, split_leaf, total }
 import ./page { PageNumber, damaged }
@@ -117,16 +117,49 @@ pub fn Tree.get(edit self, key: Str) -> Record? {
 
 // Visits the range's records in key order, including the deleted ones.
 pub fn Tree.each_record<E>(edit self, range: KeyRange, visit: fn(Record) fails E) {
+  // No record of the range is missed, and none from outside it is visited.
+  claim @root == old @root
+  claim before call_visit(record, _) { range.has(record.key) }
+  claim every nodes: Nodes {
+    if succeeds and is_stored(nodes, @root) { has_visited(register(nodes, @root), range, []) }
+  }
+
   var stack: List<Link> = if @root is some(root) { [root] } else { [] }
-  while stack.pop() is some(link) and not range.ends_by(link.first_key) {
-    match @child(link) {
-      :branch(links) => for next in reverse links[child_for(links, range.start)..] {
-        stack.push(next)
-      }
-      :leaf(records) => for record in records {
-        if range.has(record.key) { visit(record) }
+  while stack.pop() is some(link) {
+    invariant every nodes: Nodes {
+      if is_stored(nodes, @root) {
+        is_level(nodes, stack.reversed())
+          and has_visited(register(nodes, @root), range, beneath_all(nodes, stack.reversed()))
       }
     }
+
+    spec rest = stack.reversed()
+    proof model.first_of_level(link, rest)
+    if range.ends_by(link.first_key) { return }
+    match @child(link) {
+      :branch(links) => {
+        at = child_for(links, range.start)
+        stack.append(links[at..].reversed())
+        prove stack.reversed() == links[at..] + rest
+        proof model.branch_is_opened(link, rest, links, range.start, at)
+      }
+      :leaf(records) => for done, record in records {
+        invariant has_visited(records[..done], range, [])
+
+        if range.has(record.key) { call_visit(record, visit) }
+      }
+    }
+  }
+}
+
+// This has a name so that claims can ask about the visits.
+fn call_visit<E>(record: Record, visit: fn(Record) fails E) { visit(record) }
+
+pub spec fn was_visited(record: Record) -> Bool { call_visit(record) returned _ }
+
+spec fn has_visited(records: [Record], range: KeyRange, ahead: [Record]) -> Bool {
+  every record in records {
+    if range.has(record.key) and not ahead.has(record) { was_visited(record) }
   }
 }
 

@@ -134,3 +134,35 @@ pub proof fn size_of_range(records: [Record], range: KeyRange) {
 
   range_is_between(records, range)
 }
+
+pub proof fn first_of_level(link: Link, rest: [Link]) {
+  claim every nodes: Nodes {
+    records = beneath_all(nodes, [link] + rest)
+    if is_level(nodes, [link] + rest) {
+      is_sound(nodes, link)
+        and is_level(nodes, rest)
+        and records == beneath(nodes, link) + beneath_all(nodes, rest)
+        and every record in records { record.key >= link.first_key }
+    }
+  } by {
+    order_of_parts(beneath(nodes, link), beneath_all(nodes, rest))
+    first_key_separates(nodes, [link] + rest, 0)
+  }
+}
+
+pub proof fn branch_is_opened(link: Link, rest: [Link], links: [Link], key: Str, at: Int) {
+  require is_child_for(links, key, at)
+  claim every nodes: Nodes {
+    if is_level(nodes, [link] + rest) and is_branch(nodes, link, links) {
+      is_level(nodes, links[at..] + rest) and every record in beneath_all(nodes, [link] + rest) {
+        record.key < key or beneath_all(nodes, links[at..] + rest).has(record)
+      }
+    }
+  } by {
+    step_toward_key(nodes, link, links, key, at)
+    around_child(nodes, links, at)
+    prove beneath_all(nodes, [link] + rest)
+      == beneath_all(nodes, links[..at]) + beneath_all(nodes, links[at..] + rest)
+    order_of_parts(beneath_all(nodes, links[..at]), beneath_all(nodes, links[at..] + rest))
+  }
+}
