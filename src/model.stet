@@ -1,5 +1,5 @@
 // What a tree holds, in the words that claims use. None of this is in the built program.
-part proofs/reading
+part proofs/reading, proofs/writing
 
 import ./key_range { KeyRange }
 import ./node { Link, Node }
@@ -95,4 +95,35 @@ pub spec fn is_child_for(links: [Link], key: Str, at: Int) -> Bool {
   0 <= at < links.size
     and (at == 0 or links[at].first_key <= key)
     and (at + 1 == links.size or key < links[at + 1].first_key)
+}
+
+pub spec fn within(nodes: Nodes, node: Node) -> [Record] {
+  match node {
+    :leaf(records) => records
+    :branch(links) => beneath_all(nodes, links)
+  }
+}
+
+pub spec fn is_sound_node(nodes: Nodes, node: Node) -> Bool {
+  match node {
+    :leaf(records) => records.size >= 1 and in_order(records)
+    :branch(links) => links.size >= 2 and is_level(nodes, links)
+  }
+}
+
+// `after` has every incoming record, has lost only those that they replace, and invents none.
+pub spec fn is_merge(after: [Record], held: [Record], incoming: [Record]) -> Bool {
+  opaque
+
+  in_order(after)
+    and (every record in incoming { after.has(record) })
+    and (every record in held {
+      after.has(record) or incoming.any(new => new.key == record.key)
+    })
+    and (every record in after { held.has(record) or incoming.has(record) })
+}
+
+// These links are sound, and have what was held, with the incoming records put in.
+pub spec fn replaces(nodes: Nodes, links: [Link], held: [Record], incoming: [Record]) -> Bool {
+  are_sound(nodes, links) and is_merge(beneath_all(nodes, links), held, incoming)
 }

@@ -4,8 +4,8 @@
 import lru { Lru }
 import ./key_range { KeyRange }
 import ./model {
-  Nodes, are_sound, below, beneath, beneath_all, find, in_order, inside, is_level, is_sound,
-  is_sound_tree, register,
+  Nodes, are_sound, below, beneath, beneath_all, find, in_order, inside, is_level, is_merge,
+  replaces, is_sound, is_sound_tree, register,
 }
 import ./node { Link, Node, split_branch, split_leaf, total }
 import ./page { PageNumber, damaged }
@@ -75,6 +75,10 @@ fn child_for(links: [Link], key: Str) -> Size {
 // The position of the record that has this key, or would.
 fn position_for(records: [Record], key: Str) -> Size {
   claim result <= records.size
+  claim if in_order(records) {
+    every at in 0..records.size { (records[at].key < key) == (at < result) }
+  }
+
   claim if in_order(records) {
     below(records, key) == records[..result]
       and find(records, key)
@@ -286,6 +290,21 @@ fn child_at(links: [Link], position: Size) -> (Link, Size) {
 pub fn Tree.write(edit self, records: [Record]) {
   require every at in 1..records.size { records[at - 1].key < records[at].key }
 
+  // Every link is left with the right first key and summary. The tree gains these records, loses
+  // only those that they replace, and invents none.
+  claim every nodes: Nodes {
+    if succeeds and is_stored(nodes, old @root) {
+      is_sound_tree(nodes, @root)
+        and is_merge(register(nodes, @root), register(nodes, old @root), records)
+    }
+  }
+
+  // There's one commit, of the new root, and no page changes after it.
+  claim Pager.commit.calls.size <= 1
+  claim if succeeds { Pager.commit(root: @root?.page) returned _ }
+  claim before Pager.write_page(_, _, _) { not Pager.commit called }
+
+  proof model.neighbors_give_order(records)
   var level: List<Link> = if @root is some(root) {
     @rewrite(root, records)
   } else if records.is_empty() {
@@ -294,13 +313,28 @@ pub fn Tree.write(edit self, records: [Record]) {
     @add_leaves(records)
   }
 
-  while level.size > 1 { level = @add_branches(level) }
+  while level.size > 1 {
+    invariant every nodes: Nodes {
+      if is_stored(nodes, old @root) { replaces(nodes, level, register(nodes, old @root), records) }
+    }
+
+    level = @add_branches(level)
+  }
+
   @root = level.pop()
   @pager.commit(@root?.page)
 }
 
 // Puts the records in a subtree, and returns the links that take its place.
 fn Tree.rewrite(edit self, link: Link, records: [Record]) -> List<Link> {
+  proved require in_order(records)
+
+  claim every nodes: Nodes {
+    if succeeds and is_stored(nodes, link) {
+      replaces(nodes, result, beneath(nodes, link), records)
+    }
+  }
+
   if records.is_empty() { return [link] }
   node = @child(link)
   @cache.remove(link.page)
@@ -312,18 +346,59 @@ fn Tree.rewrite(edit self, link: Link, records: [Record]) -> List<Link> {
 }
 
 fn Tree.rewrite_children(edit self, links: [Link], records: [Record]) -> List<Link> {
-  var rewritten = List<Link>(), rest = records
+  proved require in_order(records)
+
+  claim every nodes: Nodes {
+    if succeeds and store_has(nodes) and links.size > 0 and is_level(nodes, links) {
+      replaces(nodes, result, beneath_all(nodes, links), records)
+    }
+  }
+
+  var rewritten = List<Link>(), start: Size = 0
   for at, link in links {
-    share = match links.get(at + 1) {
-      some(next) => rest.partition_point(record => record.key < next.first_key)
-      none => rest.size
+    invariant is_share_start(links, at, records, start)
+    invariant every nodes: Nodes {
+      if store_has(nodes) and is_level(nodes, links) {
+        replaces(nodes, rewritten, beneath_all(nodes, links[..at]), records[..start])
+      }
     }
 
-    rewritten.append(@rewrite(link, rest[..share]))
-    rest = rest[share..]
+    end = match links.get(at + 1) {
+      some(next) => position_for(records, next.first_key)
+      none => records.size
+    }
+
+    added = @rewrite(link, records[start..end])
+    prove every nodes: Nodes {
+      if store_has(nodes) and is_level(nodes, links) {
+        replaces(nodes, rewritten + added, beneath_all(nodes, links[..at + 1]), records[..end])
+      }
+    } by {
+      prove records[..end] == records[..start] + records[start..end]
+      model.child_is_merged(
+        nodes,
+        links,
+        at,
+        rewritten,
+        records[..start],
+        added,
+        records[start..end],
+      )
+    }
+
+    rewritten.append(added)
+    start = end
   }
 
   rewritten
+}
+
+// The records from `start` on belong to the child at `at`, or to later ones.
+spec fn is_share_start(links: [Link], at: Int, records: [Record], start: Int) -> Bool {
+  if at == 0 { return start == 0 }
+  link = links.get(at) else return start == records.size
+  0 <= start <= records.size
+    and every i in 0..records.size { (records[i].key < link.first_key) == (i < start) }
 }
 
 fn merged(held: [Record], incoming: [Record]) -> List<Record> {
@@ -335,9 +410,20 @@ fn merged(held: [Record], incoming: [Record]) -> List<Record> {
 
   claim every record in result { held.has(record) or incoming.has(record) }
 
+  claim if in_order(held) and in_order(incoming) { in_order(result) }
+
+  spec is_ordered = in_order(held) and in_order(incoming)
   var all = List<Record>(), next: Size = 0
-  for record in incoming {
+  for done, record in incoming {
+    invariant if is_ordered {
+      in_order(all) and precedes(all, held, next) and precedes(all, incoming, done)
+    }
+
     while next < held.size and held[next].key <= record.key {
+      invariant if is_ordered {
+        in_order(all) and precedes(all, held, next) and precedes(all, incoming, done)
+      }
+
       if held[next].key != record.key { all.push(held[next]) }
       next += 1
     }
@@ -349,16 +435,94 @@ fn merged(held: [Record], incoming: [Record]) -> List<Record> {
   all
 }
 
+spec fn precedes(earlier: [Record], records: [Record], at: Int) -> Bool {
+  if records.get(at) is some(next) {
+    every record in earlier { record.key < next.key }
+  } else {
+    true
+  }
+}
+
 fn Tree.add_leaves(edit self, records: [Record]) -> List<Link> {
-  split_leaf(records, @pager.capacity()).map(piece => @add_node(:leaf(copy piece)))
+  claim every nodes: Nodes {
+    if succeeds and store_has(nodes) and in_order(records) {
+      are_sound(nodes, result) and beneath_all(nodes, result) == records
+    }
+  }
+
+  pieces = split_leaf(records, @pager.capacity())
+  var added = List<Link>()
+  for at, piece in pieces {
+    invariant every nodes: Nodes {
+      if store_has(nodes) and in_order(records) {
+        are_sound(nodes, added) and beneath_all(nodes, added) == pieces[..at].flat_map(each => each)
+      }
+    }
+
+    prove if in_order(records) { in_order(piece) } by {
+      before = pieces[..at].flat_map(each => each)
+      after = pieces[at + 1..].flat_map(each => each)
+      prove records == before + piece + after
+      model.piece_is_in_order(before, piece, after)
+    }
+
+    added.push(@add_node(:leaf(copy piece)))
+  }
+
+  added
 }
 
 fn Tree.add_branches(edit self, links: [Link]) -> List<Link> {
-  split_branch(links, @pager.capacity()).map(piece => @add_node(:branch(copy piece)))
+  claim every nodes: Nodes {
+    if succeeds and store_has(nodes) and is_level(nodes, links) {
+      are_sound(nodes, result) and beneath_all(nodes, result) == beneath_all(nodes, links)
+    }
+  }
+
+  pieces = split_branch(links, @pager.capacity())
+  var added = List<Link>()
+  for at, piece in pieces {
+    invariant every nodes: Nodes {
+      if store_has(nodes) and is_level(nodes, links) {
+        are_sound(nodes, added)
+          and beneath_all(nodes, added) == beneath_all(nodes, pieces[..at].flat_map(each => each))
+      }
+    }
+
+    prove every nodes: Nodes {
+      if is_level(nodes, links) { is_level(nodes, piece) }
+    } by {
+      before = pieces[..at].flat_map(each => each)
+      after = pieces[at + 1..].flat_map(each => each)
+      prove links == before + piece + after
+      model.piece_is_in_order(
+        beneath_all(nodes, before),
+        beneath_all(nodes, piece),
+        beneath_all(nodes, after),
+      )
+    }
+
+    added.push(@add_node(:branch(copy piece)))
+  }
+
+  added
 }
 
 fn Tree.add_node(edit self, node: Node) -> Link {
   claim if succeeds { result.summary == node.summary() }
+  claim if succeeds {
+    any Pager.add_chain(_, contents) returned page {
+      contents == node.encode() and page == result.page
+    }
+  }
+
+  claim every nodes: Nodes {
+    if succeeds and nodes.get(result) == node and model.is_sound_node(nodes, node) {
+      is_sound(nodes, result) and beneath(nodes, result) == model.within(nodes, node)
+    }
+  } by {
+    if succeeds { model.new_link_is_sound(nodes, result, node) }
+  }
 
   link_to(node, @pager.add_chain(node.encode()))
 }
