@@ -5,9 +5,9 @@
 // Nothing is remembered between messages, so a lost or repeated one can't confuse either side.
 import ./key_range { KeyRange }
 import ./message { Entry, Item, Packer }
-import ./model { Nodes, below, inside, register }
+import ./model { Nodes, below, inside, is_sound_tree, register }
 import ./record { Record }
-import ./repair { Arrival }
+import ./repair { Arrival, is_newest_of }
 import ./summary { Summary, hash }
 import ./tree { Tree, is_stored, was_visited }
 
@@ -21,8 +21,26 @@ pub fn offer(edit tree: Tree, range: KeyRange, edit out: Packer) {
 
 // Saves the repairs that one message brings, and adds its replies to `out`.
 pub fn answer(edit tree: Tree, items: [Item], parts: Parts, edit out: Packer) -> List<Arrival> {
+  // Whatever the message says, the store ends with the newest of its own records and the message's.
+  claim every nodes: Nodes {
+    if succeeds and is_stored(nodes, old tree.root) {
+      is_sound_tree(nodes, tree.root)
+        and is_newest_of(
+          register(nodes, tree.root),
+          register(nodes, old tree.root),
+          records_in(items),
+        )
+    }
+  }
+
+  // No summary is passed over.
+  claim if succeeds { has_answered_summaries(items, parts) }
+
   var records = List<Record>()
-  for item in items {
+  for done, item in items {
+    invariant tree.root == old tree.root and records == records_in(items[..done])
+    invariant has_answered_summaries(items[..done], parts)
+
     match item {
       :summary(range, theirs) => answer_summary(edit tree, range, theirs, parts, edit out)
       :inventory(range, entries) => answer_inventory(edit tree, range, entries, edit out)
@@ -37,6 +55,18 @@ pub fn answer(edit tree: Tree, items: [Item], parts: Parts, edit out: Packer) ->
   }
 
   arrivals
+}
+
+spec fn records_in(items: [Item]) -> [Record] {
+  items.flat_map(item => if item is :record(record) { [record] } else { [] })
+}
+
+spec fn has_answered_summaries(items: [Item], parts: Parts) -> Bool {
+  every item in items {
+    if item is :summary(range, theirs) {
+      answer_summary(range: range, theirs: theirs, parts: parts) returned _
+    }
+  }
 }
 
 fn answer_summary(

@@ -166,3 +166,14 @@ pub proof fn branch_is_opened(link: Link, rest: [Link], links: [Link], key: Str,
     order_of_parts(beneath_all(nodes, links[..at]), beneath_all(nodes, links[at..] + rest))
   }
 }
+
+pub proof fn find_gives_the_record(records: [Record], key: Str) {
+  require in_order(records)
+
+  about find(records, key)
+
+  claim if find(records, key) is some(found) { found.key == key and records.has(found) }
+  claim every record in records {
+    if record.key == key { find(records, key) == record }
+  }
+}
