@@ -1,6 +1,7 @@
 // An office's own changes to its register.
+import ./model { Nodes, find, is_sound_tree, register }
 import ./record { Record, RecordKey, Value }
-import ./tree { Tree }
+import ./tree { Tree, is_stored }
 
 // An edit with no value deletes the record.
 pub data Edit { key: RecordKey, value: Value? }
@@ -31,9 +32,28 @@ fn revised(held: Record?, change: Edit) -> Record? {
 pub fn apply(edit tree: Tree, take changes: List<Edit>) -> Size {
   claim Tree.write.calls.size <= 1
 
+  // Each edited key has its new value, and every other key has what it had.
+  claim every nodes: Nodes {
+    if succeeds and is_stored(nodes, old tree.root) {
+      is_sound_tree(nodes, tree.root)
+        and is_edited(register(nodes, tree.root), register(nodes, old tree.root), changes)
+    }
+  }
+
   changes.sort_by(change => change.key[..])
   var records = List<Record>()
   for at, change in changes {
+    invariant tree.root == old tree.root
+    invariant every nodes: Nodes {
+      if is_stored(nodes, tree.root) {
+        are_revisions(records, register(nodes, tree.root), changes[..at])
+      }
+    }
+
+    invariant every j in 0..at {
+      every i in 0..j { changes[i].key < changes[j].key }
+    }
+
     if at > 0 and changes[at - 1].key == change.key {
       fail Refused { reason: "the key {change.key} appears twice" }
     }
@@ -42,7 +62,58 @@ pub fn apply(edit tree: Tree, take changes: List<Edit>) -> Size {
   }
 
   tree.write(records)
+  prove every nodes: Nodes {
+    if is_stored(nodes, old tree.root) {
+      is_edited(register(nodes, tree.root), register(nodes, old tree.root), changes)
+    }
+  } by {
+    revisions_make_edits(
+      register(nodes, tree.root),
+      register(nodes, old tree.root),
+      records,
+      changes,
+    )
+  }
+
   records.size
+}
+
+spec fn is_edited(after: [Record], held: [Record], changes: [Edit]) -> Bool {
+  (every change in changes { find(after, change.key)?.value == change.value })
+    and (every key: Text {
+      changes.any(change => change.key == key) or find(after, key) == find(held, key)
+    })
+}
+
+spec fn are_revisions(records: [Record], held: [Record], changes: [Edit]) -> Bool {
+  (every record in records {
+    any change in changes { change.key == record.key and change.value == record.value }
+  })
+    and (every change in changes {
+      find(held, change.key)?.value == change.value
+        or any record in records { record.key == change.key }
+    })
+}
+
+proof fn revisions_make_edits(after: [Record], held: [Record], records: [Record], changes: [Edit]) {
+  require model.in_order(held),
+    model.is_merge(after, held, records),
+    are_revisions(records, held, changes)
+  require every j in 0..changes.size {
+    every i in 0..j { changes[i].key < changes[j].key }
+  }
+
+  claim is_edited(after, held, changes)
+
+  prove every change in changes { find(after, change.key)?.value == change.value } by {
+    model.find_after_merge(after, held, records, change.key)
+  }
+
+  prove every key: Text {
+    changes.any(change => change.key == key) or find(after, key) == find(held, key)
+  } by {
+    model.find_after_merge(after, held, records, key)
+  }
 }
 
 // Reads a line as `list` prints it. The value may hold more tabs.

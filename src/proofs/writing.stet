@@ -105,3 +105,17 @@ pub proof fn piece_is_in_order(before: [Record], piece: [Record], after: [Record
   order_of_parts(before + piece, after)
   order_of_parts(before, piece)
 }
+
+pub proof fn find_after_merge(after: [Record], held: [Record], incoming: [Record], key: Str) {
+  require in_order(held), is_merge(after, held, incoming)
+
+  claim every record in incoming {
+    if record.key == key { find(after, key) == record }
+  }
+
+  claim incoming.any(record => record.key == key) or find(after, key) == find(held, key)
+
+  unfold is_merge(after, held, incoming)
+  find_gives_the_record(after, key)
+  find_gives_the_record(held, key)
+}
