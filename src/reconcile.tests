@@ -1,5 +1,6 @@
 import random { Rng }
 import system { FakeDisk }
+import ./edits { Edit }
 import ./pager
 import ./verify { verify }
 
@@ -38,10 +39,24 @@ test "a summary that's off in its count, or in either half of its checksum, gets
   expect out.finish().size == 1
 }
 
+fn random_value(edit rng: Rng) -> Text? {
+  values: List<Text?> = [none, "", "broken", "dry", "working"]
+  values[rng.below(values.size)]
+}
+
 fn random_copy(edit rng: Rng, key: Str) -> Record? {
   if rng.below(4) == 0 { return none }
-  values: List<Text?> = [none, "", "dry", "working"]
-  Record { key, revision: 1 + rng.below(2), value: values[rng.below(4)] }
+  Record { key, revision: 1 + rng.below(2), value: random_value(edit rng) }
+}
+
+fn random_key(edit rng: Rng) -> Text { "{rng.below(1 << rng.below(8))}" }
+
+fn random_range(edit rng: Rng) -> KeyRange {
+  ends = [random_key(edit rng), random_key(edit rng)].sorted()
+  KeyRange {
+    start: if rng.below(3) == 0 { "" } else { ends[0] },
+    end: if rng.below(3) == 0 { none } else { ends[1] },
+  }
 }
 
 // The two registers may be anything from nearly the same to quite different.
@@ -63,7 +78,7 @@ fn random_registers(edit rng: Rng) -> List<List<Record>> {
 
 // The model: for each key, the copy with the highest revision, and then the last value.
 fn newest_of(registers: [List<Record>]) -> List<Record> {
-  all = (registers[0] + registers[1]).sorted_by(record => {
+  all = registers.flat_map(records => records).sorted_by(record => {
     (copy record.key, record.revision, record.value is not none, copy (record.value else ""))
   })
 
@@ -80,11 +95,12 @@ fn exchange(
   edit offices: List<Tree>,
   edit rng: Rng,
   is_reliable: Bool = true,
+  range: KeyRange = KeyRange {},
 ) -> List<(Size, Item)> {
   parts = 2 + rng.below(8)
   max_size = 1 << rng.below(12)
   var opening = Packer(max_size)
-  offer(edit offices[0], KeyRange {}, edit opening)
+  offer(edit offices[0], range, edit opening)
 
   var in_transit = opening.finish().map(bytes => Letter { to: 1, bytes })
   var delivered = List<(Size, Item)>()
@@ -123,11 +139,25 @@ test "an exchange leaves both offices with the newest of everything" (seed: u16)
   expect exchange(edit offices, edit rng).size == 1
 }
 
+test "an offer of a range repairs all of that range, and nothing outside it" (seed: u16) {
+  var rng = random.new(seed)
+  registers = random_registers(edit rng)
+  range = random_range(edit rng)
+  var offices = open_both(registers)
+  _ = exchange(edit offices, edit rng, range: range)
+
+  repairs = newest_of(registers).filter(record => range.start <= record.key < (range.end else "~"))
+  for at, edit office in offices {
+    expect records_of(edit office) == newest_of([registers[at], repairs])
+  }
+}
+
 test "what agrees is never sent" (seed: u16) {
   var rng = random.new(seed)
   registers = random_registers(edit rng)
   var offices = open_both(registers), agreed = List<KeyRange>(), sent = List<Record>()
-  for (receiver, item) in exchange(edit offices, edit rng) {
+  offered = each(KeyRange {}, random_range(edit rng))
+  for (receiver, item) in exchange(edit offices, edit rng, range: offered) {
     match item {
       :summary(range, _) | :inventory(range, _) => {
         // Once a range is found to agree, no part of it is mentioned again.
@@ -144,5 +174,106 @@ test "what agrees is never sent" (seed: u16) {
         sent.push(record)
       }
     }
+  }
+}
+
+// An exchange that has been opened, and the newest records that either office then had in its
+// range.
+data Opened { offices: (Size, Size), owed: List<Record> }
+data Posted { sender: Size, letter: Letter }
+
+// Three offices that edit their records while several exchanges run between them.
+type Agency {
+  offices: List<Tree>,
+  models: List<List<Record>>,
+  in_transit: List<Posted> = [],
+  opened: List<Opened> = [],
+}
+
+fn Agency.post(edit self, sender: Size, to: Size, take out: Packer) {
+  for bytes in out.finish() {
+    @in_transit.push(Posted { sender, letter: Letter { to, bytes } })
+  }
+}
+
+fn Agency.make_edit(edit self, edit rng: Rng) {
+  (at, key, value) = (rng.below(3), random_key(edit rng), random_value(edit rng))
+  _ = edits.apply(edit @offices[at], [Edit { key, value }])
+
+  held = @models[at].first_where(record => record.key == key)
+  if held?.value == value { return }
+  edited = Record { key, revision: (held?.revision else 0) + 1, value }
+  @models[at] = newest_of([@models[at], [edited]])
+}
+
+fn Agency.make_offer(edit self, edit rng: Rng) {
+  sender = rng.below(3)
+  to = (sender + 1 + rng.below(2)) % 3
+  range = random_range(edit rng)
+  var out = Packer(1000)
+  offer(edit @offices[sender], range, edit out)
+  @post(sender, to, out)
+
+  owed = newest_of([@models[sender], @models[to]]).filter(record => range.has(record.key))
+  @opened.push(Opened { offices: (sender, to), owed })
+}
+
+// Delivers any one of the messages, and may leave it to be delivered again.
+fn Agency.deliver(edit self, edit rng: Rng) {
+  Posted { sender, letter } = @in_transit.swap_remove(rng.below(@in_transit.size))
+  if rng.below(8) == 0 { @in_transit.push(Posted { sender, letter }) }
+
+  items = message.decode(letter.bytes) else panic("a message reads back")
+  var out = Packer(64 << rng.below(6))
+  _ = answer(edit @offices[letter.to], items, 2 + rng.below(8), edit out)
+  @post(letter.to, sender, out)
+
+  arrived = items.filter_map(item => if item is :record(record) { copy record } else { none })
+  if not arrived.is_empty() {
+    @models[letter.to] = newest_of([@models[letter.to], arrived])
+  }
+
+  expect records_of(edit @offices[letter.to]) == @models[letter.to]
+}
+
+test "three offices that edit while messages are on their way lose nothing" (
+  seed: u16,
+  loses_messages: Bool,
+) {
+  var rng = random.new(seed), models = random_registers(edit rng)
+  models.push(models[0].filter(_ => rng.below(8) > 0))
+  var agency = Agency { offices: open_both(models), models }
+  agency.offices.push(open_office("remote", 256, agency.models[2]))
+
+  for _ in 0..60 {
+    match rng.below(10) {
+      0 => agency.make_offer(edit rng)
+      1..=3 => agency.make_edit(edit rng)
+      4 if loses_messages => _ = agency.in_transit.pop()
+      else => if not agency.in_transit.is_empty() { agency.deliver(edit rng) }
+    }
+  }
+
+  while not agency.in_transit.is_empty() { agency.deliver(edit rng) }
+
+  // Whatever else went on, each exchange gave both offices what it owed them, or something newer.
+  if not loses_messages {
+    for opened in agency.opened {
+      for at in [opened.offices.0, opened.offices.1] {
+        expect newest_of([agency.models[at], opened.owed]) == agency.models[at]
+      }
+    }
+  }
+
+  // Once the edits stop, three exchanges around the ring bring every office up to date.
+  for _ in 0..3 {
+    _ = exchange(edit agency.offices, edit rng)
+    first = agency.offices.remove(0)
+    agency.offices.push(first)
+  }
+
+  for edit office in agency.offices {
+    expect records_of(edit office) == newest_of(agency.models)
+    expect verify(edit office) succeeds
   }
 }
