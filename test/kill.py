@@ -3,12 +3,18 @@
 import hashlib
 import os
 import random
+import shutil
 import subprocess
 import time
+from collections import Counter
+from contextlib import suppress
+from functools import cache
+from glob import glob
 from io import BytesIO
 
 PROGRAM = os.environ["PROGRAM"]
-PAGE_SIZE = 256
+PAGE_SIZES = {"field": 256, "hq": 1024}
+SMALL_MESSAGES = "--message-size", "8192"  # Each message is a commit, so a turn has several.
 LEAF = 1
 
 
@@ -16,8 +22,11 @@ def run(*arguments):
     return subprocess.check_output([PROGRAM, *arguments], input="", text=True)
 
 
+@cache
 def record_summary(key, revision, value):
-    digest = hashlib.sha256(revision.to_bytes(8, "big") + key + b"\t" + value).digest()
+    """A deleted record's value is None."""
+    ending = b"" if value is None else b"\t" + value
+    digest = hashlib.sha256(revision.to_bytes(8, "big") + key + ending).digest()
     return 1, int.from_bytes(digest[:8], "big"), int.from_bytes(digest[8:16], "big")
 
 
@@ -38,10 +47,10 @@ def varint(stream):
     return byte if byte < 128 else byte - 128 + 128 * varint(stream)
 
 
-def read_nodes():
+def read_nodes(path, page_size):
     """Returns the bytes of each node in the page file, by its first page."""
-    with open("store/pages", "rb") as file:
-        pages = list(iter(lambda: file.read(PAGE_SIZE), b""))
+    with open(path, "rb") as file:
+        pages = list(iter(lambda: file.read(page_size), b""))
     following = [int.from_bytes(page[:4], "little") for page in pages]
     payloads = [page[6 : 6 + int.from_bytes(page[4:6], "little")] for page in pages]
 
@@ -52,57 +61,166 @@ def read_nodes():
     return {number: chain(number) for number in firsts if payloads[number]}
 
 
-def recompute(nodes, number):
-    """Returns a node's summary, and checks each one that's stored in or beneath it."""
-    node = nodes[number]
-    stream, summaries = BytesIO(node[1:]), []
-    while stream.tell() < len(node) - 1:
-        key = stream.read(varint(stream))
-        if node[0] == LEAF:
-            revision = varint(stream)
-            summaries.append(record_summary(key, revision, stream.read(varint(stream) - 1)))
-        else:
-            child = int.from_bytes(stream.read(4), "little")
-            stored = (varint(stream), *(int.from_bytes(stream.read(8), "big") for _ in range(2)))
-            summaries.append(recompute(nodes, child))
-            assert stored == summaries[-1], f"page {number} has a wrong summary of page {child}"
-    return total(summaries)
+def recompute(nodes):
+    """Checks every stored summary, and returns the root's summary and all the records."""
+    records = {}
+
+    @cache
+    def summary_of(number):
+        node = nodes[number]
+        stream, summaries = BytesIO(node[1:]), []
+        while stream.tell() < len(node) - 1:
+            key = stream.read(varint(stream))
+            if node[0] == LEAF:
+                revision, marker = varint(stream), varint(stream)
+                records[key] = revision, stream.read(marker - 1) if marker else None
+                summaries.append(record_summary(key, *records[key]))
+            else:
+                child = int.from_bytes(stream.read(4), "little")
+                stored = varint(stream), *(int.from_bytes(stream.read(8), "big") for _ in range(2))
+                summaries.append(summary_of(child))
+                assert stored == summaries[-1], f"page {number} has a wrong summary of page {child}"
+        return total(summaries)
+
+    return max(map(summary_of, nodes), default=(0, 0, 0)), records
 
 
-def load_and_kill(waits_for_journal, delay):
-    process = subprocess.Popen([PROGRAM, "load", "store", "batch"], stdout=subprocess.DEVNULL)
-    while waits_for_journal and process.poll() is None and not os.path.exists("store/journal"):
+def checked_records(store):
+    """Checks every summary in a store, and returns each key's revision and value."""
+    run("verify", store)
+
+    # An empty load moves a journal's pages into place. That's done in a copy, so that the next
+    # command meets whatever the kill left.
+    shutil.rmtree("copy", ignore_errors=True)
+    shutil.copytree(store, "copy")
+    run("load", "copy", "-")
+    assert not os.path.exists("copy/journal")
+
+    root, records = recompute(read_nodes("copy/pages", PAGE_SIZES[store]))
+    assert root == model_summary(records) and run("summary", store) == printed(root)
+    return records
+
+
+def journal_times():
+    """When each store's journal was saved, which tells a new one from one that was left."""
+    times = set()
+    for store in PAGE_SIZES:
+        with suppress(FileNotFoundError):
+            times.add(os.stat(f"{store}/journal").st_mtime_ns)
+    return times
+
+
+def run_and_kill(*arguments):
+    """Returns whether the command finished first. Most kills come just after a journal is saved."""
+    waits_for_journal = rng.randrange(3) > 0
+    earlier = journal_times()
+    process = subprocess.Popen([PROGRAM, *arguments], stdout=subprocess.DEVNULL)
+    while waits_for_journal and process.poll() is None and journal_times() <= earlier:
         pass
-    time.sleep(delay)
+    time.sleep(rng.uniform(0, rng.choice([0, 0.001, 0.01])))
     process.kill()
     exit_code = process.wait()
     assert exit_code in (0, -9), exit_code
+    kills[arguments[0]] += exit_code != 0
+    journals_left[arguments[0]] += bool(journal_times() - earlier)
     return exit_code == 0
 
 
-rng = random.Random(1)
-model, journals_left = {}, 0
-run("init", "store", "--page-size", str(PAGE_SIZE))
-for attempt in range(30):
-    keys = [b"WP-%d" % number for number in rng.sample(range(10_000), 2000)]
-    batch = {key: b"visit %d " % attempt * rng.choice([1, 1, 1, 50]) for key in keys}
+def write_batch(model, size, visit):
+    """Writes a file to load, and returns what the model will be once it's loaded."""
+    keys = [b"WP-%d" % number for number in rng.sample(range(10_000), size)]
+    batch = {key: f"visit {visit} ".encode() * rng.choice([1, 1, 1, 50]) for key in keys}
     with open("batch", "wb") as file:
         file.writelines(key + b"\t" + value + b"\n" for key, value in batch.items())
-    loaded = model | {key: (model.get(key, [0])[0] + 1, value) for key, value in batch.items()}
+    return model | {key: (model.get(key, [0])[0] + 1, value) for key, value in batch.items()}
 
-    has_finished = load_and_kill(attempt % 3 != 2, rng.uniform(0, 0.01))
-    journals_left += os.path.exists("store/journal")
-    run("verify", "store")
-    summary = run("summary", "store")
-    if has_finished or summary != printed(model_summary(model)):
-        model = loaded
-    assert summary == printed(model_summary(model)), "the load was only partly saved"
 
-    # In the other rounds, the next load meets whatever this one left.
-    if attempt % 2 == 1:
-        run("load", "store", "-")
-        assert not os.path.exists("store/journal")
-        nodes = read_nodes()
-        assert max(recompute(nodes, number) for number in nodes) == model_summary(model)
+def delete_some(store):
+    model = models[store]
+    living = sorted(key for key, (_, value) in model.items() if value is not None)
+    for key in rng.sample(living, min(10, len(living))):
+        run("delete", store, key.decode())
+        model[key] = model[key][0] + 1, None
 
-print(f"{journals_left} of 30 kills left a journal")
+
+def drift_apart(visit):
+    """Edits both stores, and returns the newest copy of each record."""
+    for store in models:
+        models[store] = write_batch(models[store], 300, f"{visit} by {store}")
+        run("load", store, "batch")
+        delete_some(store)
+
+    def rank(copy):
+        _, (revision, value) = copy
+        return revision, value is not None, value or b""
+
+    return dict(sorted([*models["field"].items(), *models["hq"].items()], key=rank))
+
+
+def check_partly_repaired(store, newest):
+    found = checked_records(store)
+    for key in found.keys() | newest.keys():
+        assert found.get(key) in (models[store].get(key), newest.get(key)), f"{store} spoiled {key}"
+    models[store] = found
+
+
+def check_repaired(newest):
+    for store in models:
+        models[store] = checked_records(store)
+        assert models[store] == newest, f"{store} lacks a repair"
+
+
+def kill_loads():
+    for attempt in range(30):
+        loaded = write_batch(models["field"], 2000, attempt)
+        has_finished = run_and_kill("load", "field", "batch")
+        found = checked_records("field")
+        is_untouched = not has_finished and found == models["field"]
+        assert found == loaded or is_untouched, "the load was only partly saved"
+        models["field"] = found
+
+        # In the other rounds, it's the next load that meets what this one left.
+        if attempt % 2 == 1:
+            delete_some("field")
+
+
+def kill_answers():
+    """Kills every turn, and runs it again. The exchange has to finish with no second offer."""
+    for attempt in range(2):
+        newest = drift_apart(f"answer {attempt}")
+        run("offer", "field", "to-hq")
+        office, other = "hq", "field"
+        while glob(f"to-{office}/*.msg"):
+            turn = "answer", office, f"to-{office}", f"to-{other}", *SMALL_MESSAGES
+            for _ in range(3):
+                has_finished = run_and_kill(*turn)
+                check_partly_repaired(office, newest)
+                if has_finished:
+                    break
+            run(*turn)
+            office, other = other, office
+        check_repaired(newest)
+
+
+def kill_syncs():
+    for attempt in range(3):
+        newest = drift_apart(f"sync {attempt}")
+        for _ in range(3):
+            run_and_kill("sync", *rng.sample(list(models), 2), *SMALL_MESSAGES)
+            for store in models:
+                check_partly_repaired(store, newest)
+        run("sync", "field", "hq")
+        check_repaired(newest)
+
+
+rng = random.Random(1)
+models = {store: {} for store in PAGE_SIZES}
+kills, journals_left = Counter(), Counter()
+for name, size in PAGE_SIZES.items():
+    run("init", name, "--page-size", str(size))
+
+kill_loads()
+kill_answers()
+kill_syncs()
+for command, count in kills.items():
+    print(f"{command}: {journals_left[command]} of {count} kills left a journal")
