@@ -10,8 +10,12 @@ import ./page { PageSize }
 import ./pager
 import ./reconcile { Parts }
 import ./record { RecordKey, Value }
+import ./repair
 import ./tree
 import ./verify { verify }
+
+// Records only change by an edit or a repair, so the claims of those two cover every command.
+claim never uses pager.Pager.commit except [edits.apply, repair.receive]
 
 // Keeps a register in a page tree, and repairs the differences between two copies of it.
 type Command =

@@ -34,11 +34,17 @@ test "a sound tree is counted" {
   expect totals == Totals { records: 3, levels: 2, used_pages: 3 }
 }
 
-test "a wrong count or checksum is found" {
-  has_wrong_count = each(true, false)
+test "a wrong count, checksum or first key is found" {
+  mistake = each(0..4)
   expect verify_built((edit store) => {
     var link = add_leaf(edit store, ["a"])
-    if has_wrong_count { link.summary.count = 2 } else { link.summary.checksum.low ^= 1 }
+    match mistake {
+      0 => link.summary.count = 2
+      1 => link.summary.checksum.low ^= 1
+      2 => link.summary.checksum.high ^= 1
+      else => link.first_key = "aa"
+    }
+
     [link, add_leaf(edit store, ["b"])]
   }) fails Damaged { problem: "page 1 doesn't match the summary in its branch" }
 }
