@@ -204,6 +204,15 @@ test "a range that disagrees is divided into as many parts as --parts says" with
   })
 }
 
+test "by default, a message has at most 65536 bytes" with scenarios {
+  (size, sent) = each((65_514, "1 message (65536 bytes)"), (65_515, "2 messages (65544 bytes)"))
+  scenarios.run(main, autostart: false, () => {
+    for command in ["init field", "init hq", "offer field to-hq"] { _ = output(command) }
+    _ = output("load hq -", "a\tx\nb\t{"x".repeat(size)}")
+    expect output(hq_turn) == "0 repairs, received 1 message (28 bytes), sent {sent}\n"
+  })
+}
+
 test "an offer of a range repairs only that range" with scenarios {
   with_two_offices(() => {
     outside = ["list hq --to WP-04", "list field --from WP-12"]

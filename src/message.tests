@@ -63,6 +63,12 @@ test "a message with a changed byte or a lost end is refused" {
   }
 }
 
+test "a message with a later layout's magic number is refused, and not misread" {
+  var contents = copy try damage.unseal(pack(sample(), 1000)[0])
+  contents[2] = '2'
+  expect decode(damage.seal(contents)) is none
+}
+
 test "nonsense under a valid CRC is refused, or reads as valid items" {
   message = pack(sample(), 1000)[0]
   for at in 0..message.size - damage.seal_size {

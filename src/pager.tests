@@ -1,4 +1,4 @@
-import system { FakeDisk }
+import system { FakeDisk, FakeLog }
 
 with Fs, Disk, FileInfo, FileControl = FakeDisk.new()
 
@@ -53,11 +53,13 @@ test "a power loss leaves the old contents or the new" {
   expect read_root() == sample(400) or (not is_saved and read_root() == sample(200))
 }
 
-test "a commit that can't be copied into place is kept, and the next one finishes it" {
+test "a commit that can't be copied into place is kept, and the next one finishes it"
+    with Log = FakeLog.new() {
   create("store", 128)
   Fs.free_bytes = 15_000  // There's room for the journal, but not for a second copy of its pages.
   save_root(sample(10_000))
   expect Fs.files.has("store/journal") and read_root() == sample(10_000)
+  expect Log.lines.any(line => line.contains("saved, but only in the journal"))
 
   Fs.free_bytes = 100_000
   var store = open("store", :writing)
@@ -74,6 +76,12 @@ test "a change to any byte of the page file is reported" {
     expect read_root() fails Damaged { .. }
     Fs.files["store/pages"][at] ^= 1
   }
+}
+
+test "a page file with a later layout's magic number is refused, and not misread" {
+  contents = copy try damage.unseal(Header { page_size: 128 }.encode())
+  Fs.files["store/pages"] = damage.seal(contents.replace("rangetree 1", "rangetree 2"))
+  expect read_root() fails Damaged { problem: "the header is unreadable" }
 }
 
 test "a page that was written in the wrong place is reported" {

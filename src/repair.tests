@@ -18,6 +18,11 @@ test line {
   well(2, none), well(1, "dry")   => none
 }
 
+test "another office's record can't put a control character in the report" {
+  report = try line(none, Record { key: "a\u{1b}[2J", revision: 1, value: "b\u{1b}[2J" })
+  expect report.starts_with("added a") and not report.has('\u{1b}')
+}
+
 test "the newest copy survives, whatever the order and the grouping" {
   copies = [well(1, "working"), well(2, "dry"), well(3, none)]
   arriving = [copies[each(0..3)], copies[each(0..3)], copies[each(0..3)]]
