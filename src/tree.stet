@@ -412,17 +412,12 @@ fn merged(held: [Record], incoming: [Record]) -> List<Record> {
 
   claim if in_order(held) and in_order(incoming) { in_order(result) }
 
-  spec is_ordered = in_order(held) and in_order(incoming)
   var all = List<Record>(), next: Size = 0
   for done, record in incoming {
-    invariant if is_ordered {
-      in_order(all) and precedes(all, held, next) and precedes(all, incoming, done)
-    }
+    invariant is_partly_merged(all, held, next, incoming, done)
 
     while next < held.size and held[next].key <= record.key {
-      invariant if is_ordered {
-        in_order(all) and precedes(all, held, next) and precedes(all, incoming, done)
-      }
+      invariant is_partly_merged(all, held, next, incoming, done)
 
       if held[next].key != record.key { all.push(held[next]) }
       next += 1
@@ -433,6 +428,26 @@ fn merged(held: [Record], incoming: [Record]) -> List<Record> {
 
   all.extend(held[next..])
   all
+}
+
+// `all` is the merge of the first `next` held records and the first `done` incoming ones.
+spec fn is_partly_merged(
+  all: [Record],
+  held: [Record],
+  next: Int,
+  incoming: [Record],
+  done: Int,
+) -> Bool {
+  0 <= next <= held.size
+    and 0 <= done <= incoming.size
+    and (every at in 0..done { all.has(incoming[at]) })
+    and (every at in 0..next {
+      all.has(held[at]) or incoming.any(new => new.key == held[at].key)
+    })
+    and (every record in all { held.has(record) or incoming.has(record) })
+    and (if in_order(held) and in_order(incoming) {
+      in_order(all) and precedes(all, held, next) and precedes(all, incoming, done)
+    })
 }
 
 spec fn precedes(earlier: [Record], records: [Record], at: Int) -> Bool {
