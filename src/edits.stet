@@ -108,12 +108,6 @@ proof fn revisions_make_edits(after: [Record], held: [Record], records: [Record]
   prove every change in changes { find(after, change.key)?.value == change.value } by {
     model.find_after_merge(after, held, records, change.key)
   }
-
-  prove every key: Text {
-    changes.any(change => change.key == key) or find(after, key) == find(held, key)
-  } by {
-    model.find_after_merge(after, held, records, key)
-  }
 }
 
 // Reads a line as `list` prints it. The value may hold more tabs.

@@ -65,7 +65,6 @@ pub fn Journal.checkpoint(self, folder: Path) {
   // Space that the file gained before a failed sync can stay unwritable until it's cut off.
   file.resize(@base_size)
   offsets = @pages.keys().sorted()
-  prove every offset, _ in @pages { offsets.has(offset) }
   for done, offset in offsets {
     invariant every at, image in @pages {
       if offsets[..done].has(at) { io.File.write_at(at: at, data: image) returned _ }

@@ -62,16 +62,6 @@ pub fn total(links: [Link]) -> Summary {
       if describe_each(links, children) { sum.describes(children[..at].flat_map(child => child)) }
     }
 
-    invariant every nodes: Nodes {
-      if are_sound(nodes, links) { sum.describes(beneath_all(nodes, links[..at])) }
-    }
-
-    prove every nodes: Nodes {
-      if model.is_sound(nodes, link) { link.summary.describes(model.beneath(nodes, link)) }
-    } by {
-      model.sound_link(nodes, link)
-    }
-
     sum = sum.plus(link.summary)
   }
 

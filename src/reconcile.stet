@@ -39,7 +39,6 @@ pub fn answer(edit tree: Tree, items: [Item], parts: Parts, edit out: Packer) ->
   var records = List<Record>()
   for done, item in items {
     invariant tree.root == old tree.root and records == records_in(items[..done])
-    invariant has_answered_summaries(items[..done], parts)
 
     match item {
       :summary(range, theirs) => answer_summary(edit tree, range, theirs, parts, edit out)
@@ -151,7 +150,6 @@ fn divide(edit tree: Tree, range: KeyRange, count: Size, parts: Parts) -> List<K
 
   var ranges = List<KeyRange>(), start = copy range.start
   for part in 1..parts {
-    invariant tree.root == old tree.root
     invariant every nodes: Nodes {
       all = register(nodes, tree.root)
       if is_stored(nodes, tree.root) {

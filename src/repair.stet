@@ -98,10 +98,6 @@ proof fn repairs_give_newest(
   require are_the_repairs(repairs, held, best), is_newest_of(best, [], arrived)
 
   claim is_newest_of(after, held, arrived)
-
-  unfold is_merge(after, held, repairs)
-  prove every record in held { has_as_new(after, record) }
-  prove every record in best { has_as_new(after, record) }
 }
 
 spec fn beats_what_was_found(record: Record) -> Bool {

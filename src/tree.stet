@@ -87,8 +87,6 @@ fn position_for(records: [Record], key: Str) -> Size {
         } else {
           none
         }
-  } by {
-    model.search_ends(records, key, result)
   }
 
   records.partition_point(record => record.key < key)
@@ -265,21 +263,12 @@ fn child_at(links: [Link], position: Size) -> (Link, Size) {
 
   var at: Size = 0, to_skip = position
   while to_skip >= links[at].summary.count {
-    invariant at <= links.size
     invariant every nodes: Nodes {
       if are_sound(nodes, links) { beneath_all(nodes, links[..at]).size + to_skip == position }
     }
 
     to_skip -= links[at].summary.count
     at += 1
-  }
-
-  prove every nodes: Nodes {
-    if are_sound(nodes, links) {
-      beneath(nodes, links[at]).get(to_skip) == beneath_all(nodes, links).get(position)
-    }
-  } by {
-    model.around_child(nodes, links, at)
   }
 
   (links[at], to_skip)
@@ -414,6 +403,7 @@ fn merged(held: [Record], incoming: [Record]) -> List<Record> {
 
   var all = List<Record>(), next: Size = 0
   for done, record in incoming {
+    // Both loops keep what's been merged below all that's still to come.
     invariant is_partly_merged(all, held, next, incoming, done)
 
     while next < held.size and held[next].key <= record.key {

@@ -14,8 +14,6 @@ pub proof fn sound_link(nodes: Nodes, link: Link) {
     records == beneath_all(nodes, links) and are_sound(nodes, links)
   }
 
-  unfold is_sound(nodes, link)
-  unfold beneath(nodes, link)
   if nodes.get(link) is some(:branch(links)) { none_is_skipped(nodes, links, link.summary.count) }
 }
 
@@ -38,33 +36,11 @@ pub proof fn around_child(nodes: Nodes, links: [Link], at: Int) {
     == beneath(nodes, links[at]) + beneath_all(nodes, links[at + 1..])
 }
 
-pub proof fn order_of_parts(left: [Record], right: [Record]) {
-  require in_order(left + right)
-  claim in_order(left), in_order(right)
-  claim every low in left {
-    every high in right { low.key < high.key }
-  }
-}
-
-pub proof fn order_of_whole(left: [Record], right: [Record]) {
-  require in_order(left), in_order(right)
-  require every low in left {
-    every high in right { low.key < high.key }
-  }
-
-  claim in_order(left + right)
-}
-
 // A link's first key separates the records before it from the rest.
 pub proof fn first_key_separates(nodes: Nodes, links: [Link], at: Int) {
   require 0 <= at < links.size, are_sound(nodes, links), in_order(beneath_all(nodes, links))
   claim every record in beneath_all(nodes, links[..at]) { record.key < links[at].first_key }
   claim every record in beneath_all(nodes, links[at..]) { record.key >= links[at].first_key }
-
-  around_child(nodes, links, at)
-  sound_link(nodes, links[at])
-  order_of_parts(beneath_all(nodes, links[..at]), beneath_all(nodes, links[at..]))
-  prove beneath_all(nodes, links[at..])[0].key == links[at].first_key
 }
 
 // The child that a search chooses has the key's record, if any does. The children before it have
@@ -79,7 +55,6 @@ pub proof fn step_toward_key(nodes: Nodes, link: Link, links: [Link], key: Str, 
   claim below(beneath(nodes, link), key)
     == beneath_all(nodes, links[..at]) + below(beneath(nodes, links[at]), key)
 
-  sound_link(nodes, link)
   around_child(nodes, links, at)
   left = beneath_all(nodes, links[..at])
   right = beneath_all(nodes, links[at + 1..])
@@ -119,7 +94,6 @@ pub proof fn range_is_between(records: [Record], range: KeyRange) {
   if records.last() is some(last) {
     rest = records[..records.size - 1]
     range_is_between(rest, range)
-    prove records == rest + [last]
     prove if last.key < range.start { inside(rest, range).size == 0 }
   }
 }
@@ -131,8 +105,6 @@ pub proof fn size_of_range(records: [Record], range: KeyRange) {
 
   claim below(records, range.start).size + inside(records, range).size
     == if range.end is some(end) { below(records, end).size } else { records.size }
-
-  range_is_between(records, range)
 }
 
 pub proof fn first_of_level(link: Link, rest: [Link]) {
@@ -144,9 +116,6 @@ pub proof fn first_of_level(link: Link, rest: [Link]) {
         and records == beneath(nodes, link) + beneath_all(nodes, rest)
         and every record in records { record.key >= link.first_key }
     }
-  } by {
-    order_of_parts(beneath(nodes, link), beneath_all(nodes, rest))
-    first_key_separates(nodes, [link] + rest, 0)
   }
 }
 
@@ -159,11 +128,9 @@ pub proof fn branch_is_opened(link: Link, rest: [Link], links: [Link], key: Str,
       }
     }
   } by {
-    step_toward_key(nodes, link, links, key, at)
     around_child(nodes, links, at)
     prove beneath_all(nodes, [link] + rest)
       == beneath_all(nodes, links[..at]) + beneath_all(nodes, links[at..] + rest)
-    order_of_parts(beneath_all(nodes, links[..at]), beneath_all(nodes, links[at..] + rest))
   }
 }
 

@@ -19,8 +19,6 @@ pub proof fn new_link_is_sound(nodes: Nodes, link: Link, node: Node) {
 
   claim is_sound(nodes, link), beneath(nodes, link) == within(nodes, node)
 
-  unfold is_sound(nodes, link)
-  unfold beneath(nodes, link)
   if node is :branch(links) {
     prove every at in 0..links.size { links[at].summary.count < link.summary.count } by {
       child_is_smaller(nodes, links, at)
@@ -35,9 +33,6 @@ proof fn child_is_smaller(nodes: Nodes, links: [Link], at: Int) {
   require are_sound(nodes, links), links.size >= 2, 0 <= at < links.size
 
   claim links[at].summary.count < beneath_all(nodes, links).size
-
-  around_child(nodes, links, at)
-  around_child(nodes, if at == 0 { links[1..] } else { links[..at] }, 0)
 }
 
 // Two merges make one, if a key separates their records.
@@ -57,8 +52,6 @@ pub proof fn merges_join(
     every record in right_incoming { record.key >= key }
 
   claim is_merge(left + right, left_held + right_held, left_incoming + right_incoming)
-
-  order_of_whole(left, right)
 }
 
 // One more child has been rewritten, with its share of the records.
@@ -79,11 +72,10 @@ pub proof fn child_is_merged(
 
   claim replaces(nodes, rewritten + added, beneath_all(nodes, links[..at + 1]), done + share)
 
-  prove beneath_all(nodes, rewritten + added)
-    == beneath_all(nodes, rewritten) + beneath_all(nodes, added)
   prove beneath_all(nodes, links[..at + 1])
     == beneath_all(nodes, links[..at]) + beneath(nodes, links[at])
 
+  // The link's first key separates both what was held and what comes in.
   first_key_separates(nodes, links, at)
   merges_join(
     beneath_all(nodes, rewritten),
@@ -101,9 +93,6 @@ pub proof fn piece_is_in_order(before: [Record], piece: [Record], after: [Record
   require in_order(before + piece + after)
 
   claim in_order(piece)
-
-  order_of_parts(before + piece, after)
-  order_of_parts(before, piece)
 }
 
 pub proof fn find_after_merge(after: [Record], held: [Record], incoming: [Record], key: Str) {
@@ -114,8 +103,4 @@ pub proof fn find_after_merge(after: [Record], held: [Record], incoming: [Record
   }
 
   claim incoming.any(record => record.key == key) or find(after, key) == find(held, key)
-
-  unfold is_merge(after, held, incoming)
-  find_gives_the_record(after, key)
-  find_gives_the_record(held, key)
 }
