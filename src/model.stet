@@ -20,8 +20,12 @@ pub spec fn below(records: [Record], key: Str) -> [Record] {
   records.filter(record => record.key < key)
 }
 
+// This doesn't call `KeyRange.has`, so that a slip there can't also change what's claimed.
 pub spec fn inside(records: [Record], range: KeyRange) -> [Record] {
-  records.filter(record => range.has(record.key))
+  records.filter(
+    record => range.start <= record.key
+      and (if range.end is some(end) { record.key < end } else { true })
+  )
 }
 
 // The records in the leaves beneath a link, from left to right.
@@ -91,12 +95,18 @@ pub spec fn find(records: [Record], key: Str) -> Record? {
   records.filter(record => record.key == key).first()
 }
 
+pub spec fn is_branch(nodes: Nodes, link: Link, links: [Link]) -> Bool {
+  nodes.get(link) is some(:branch(held)) and held == links
+}
+
+// The key belongs under the link at `at`. The first link also takes the keys below its own.
 pub spec fn is_child_for(links: [Link], key: Str, at: Int) -> Bool {
   0 <= at < links.size
     and (at == 0 or links[at].first_key <= key)
     and (at + 1 == links.size or key < links[at + 1].first_key)
 }
 
+// The records beneath a node that has no link yet.
 pub spec fn within(nodes: Nodes, node: Node) -> [Record] {
   match node {
     :leaf(records) => records

@@ -17,10 +17,6 @@ pub proof fn sound_link(nodes: Nodes, link: Link) {
   if nodes.get(link) is some(:branch(links)) { none_is_skipped(nodes, links, link.summary.count) }
 }
 
-pub spec fn is_branch(nodes: Nodes, link: Link, links: [Link]) -> Bool {
-  nodes.get(link) is some(:branch(held)) and held == links
-}
-
 proof fn none_is_skipped(nodes: Nodes, links: [Link], limit: Int) {
   require every link in links { link.summary.count < limit }
   claim beneath_smaller(nodes, links, limit) == beneath_all(nodes, links)
