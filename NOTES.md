@@ -16,6 +16,10 @@
 4. A change is saved whole or not at all, and one that was reported as saved is never lost.
 5. After a finished exchange, both offices hold the newest revision that either had of each record.
 6. A late, repeated or damaged message never undoes an edit or brings back a deleted record.
+7. A range that disagrees always gets a reply, and once the edits stop, every exchange ends.
+8. No message replaces a different one that's still waiting in an outbox.
+9. Offices upgrade at different times, so stores and messages from an earlier release still read. One
+   with an unknown magic number is reported as damaged.
 
 ## Other rules
 - Keys and values are UTF-8 of any length, with no CR or LF. A key has no tab and isn't empty. Keys

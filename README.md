@@ -67,18 +67,33 @@ Messages are neither signed nor encrypted, so carry them over a channel that you
 
 ## What's proved
 
-- A leaf's summary is the count of its records and the sum of their hashes. If a branch has the right
-  summary for each child, its own is that of all their records, however they're shared among the
-  children. Walking the tree, to summarize a range or to rewrite a path, is only tested.
-- A summary that equals this office's own for that range gets no reply. The parts of a divided range
-  leave no gap.
-- Of two different copies of a record exactly one wins, and winning is transitive. An arriving record
-  is only saved if it beats the copy that was found, and an edit always beats the copy that it
-  replaced. Finding that copy is only tested.
-- Putting records in a leaf loses only the ones that they replace, and splitting a node loses nothing.
-- A commit copies pages into the page file only after its journal is saved, and removes the journal
-  only after that file is synced. A message is removed only after its repairs are committed and its
+A tree is *sound* if its records are in key order, and every link has the first key and the summary
+of the records beneath it. These hold for each call on a sound tree that succeeds, provided that
+every node reads back as it was stored (`is_stored` in src/tree.stet). That nodes do read back is only
+tested, so the proofs stop above the node cache, the node's bytes and the reuse of pages.
+
+- A range's summary is the count of just its records and the sum of their hashes, whatever the tree's
+  shape. A lookup finds its key's record, and a walk of a range misses none.
+- A write leaves the tree sound. It adds its records, loses only those that they replace, and invents
+  none.
+- Edits give their keys the new values, and leave every other record alone.
+- After a message is answered, the store has the newest copy of each record that it held or that the
+  message brought, and nothing else.
+- A summary gets a reply if, and only if, it differs from that of this office's records in the range.
+  What the reply says, its packing into messages, and the answer to a list of keys or a request are
+  only tested.
+- The parts of a divided range leave no gap, and each has fewer of this office's records than the
+  whole. That a whole exchange therefore ends is only tested.
+
+These don't depend on the tree:
+
+- Of two different copies of a record exactly one wins, by the rule in NOTES.md, and winning is
+  transitive. An edit beats the copy that it replaced. Only edits and repairs commit to a store.
+- A write makes one commit, whose journal has every changed page and the new root. Pages are copied
+  into the page file only after the journal is saved, and it's removed only after all of them are
+  written and the file is synced. A message is removed only after its repairs are committed and its
   replies are saved. That this order survives a crash is only tested.
+- Two messages get the same file name only if 64 bits of their SHA-256 hashes are the same.
 - No bytes make the decoder of a message or a node panic.
 
 ## What's checked as it runs
@@ -88,17 +103,26 @@ with the one computed from the node beneath. A mismatch is reported as damage.
 
 ## What's only tested
 
-- The tree agrees with a plain map, and trees of different shapes agree on every range.
-- An exchange ends, and leaves both offices with the newest of each record, even after one whose
-  messages were lost or repeated. Left undisturbed, it sends no record that its receiver holds.
+- The tree, on its pages, agrees with a plain map, and lists its records in order. A record's hash
+  matches one from Python.
+- An exchange ends, and leaves both offices with the newest of each record in its range, even after
+  one whose messages were lost or repeated. Left undisturbed, it sends no record that its receiver
+  holds, and changes nothing outside its range.
+- Three offices that keep editing while messages are late, repeated or lost end with the newest of
+  each record.
 - A change is all or nothing, and every summary stays right, under simulated kills, power losses and
-  disk failures. test/kill.py also kills the real program, and recomputes the summaries in Python.
+  disk failures. test/kill.py also kills the real `load`, `answer` and `sync`, and recomputes the
+  summaries in Python.
 - Commands that run at once take turns, and pages and messages read back as they were written.
+- The first release's messages, page file and journal still read, and messages are still written with
+  the same bytes.
+- What each command prints, and that `answer` and `sync` follow `--parts` and `--message-size`.
 - The reported bytes are the sizes of the message files (test/large.py, on a million records).
 
 ## The code
 
 From the bottom up, src/ has the page file (`page`, `journal`, `pager`), the tree (`record`,
 `summary`, `node`, `tree`, `edits`, `verify`), the exchange (`message`, `repair`, `reconcile`,
-`exchange`) and the command (`main`). NOTES.md has the rules, and the questions that the spec leaves
-open.
+`exchange`) and the command (`main`). `model` defines the words that the tree's claims use, with its
+lemmas in src/proofs/, and `stet doc src/tree.stet --code` prints a file without its proofs. NOTES.md
+has the rules, and the questions that the spec leaves open.
