@@ -175,6 +175,9 @@ pub fn Tree.summary(edit self, range: KeyRange) -> Summary {
     }
   }
 
+  // An exchange asks about each leaf many times, so its records are only hashed as it's read.
+  claim never uses summary.hash except [Tree.load]
+
   through_end = match range.end {
     some(end) => @summary_below(end)
     none => @root?.summary else Summary {}
@@ -233,6 +236,8 @@ pub fn Tree.key_at(edit self, start: Str, position: Size) -> RecordKey? {
       result == all.get(below(all, start).size + position)?.key
     }
   }
+
+  claim never uses summary.hash except [Tree.load]
 
   var link = try @root, to_skip = @summary_below(start).count + position
   if to_skip >= link.summary.count { return none }
