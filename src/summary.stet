@@ -41,6 +41,25 @@ pub fn summarize(records: [Record]) -> Summary {
   total
 }
 
+// The summaries of the first 0, 1, 2 and so on of the records, up to all of them.
+pub fn summarize_prefixes(records: [Record]) -> List<Summary> {
+  claim describe_prefixes(result, records)
+
+  var prefixes: List<Summary> = [Summary {}]
+  for done, record in records {
+    invariant describe_prefixes(prefixes, records[..done])
+
+    prefixes.push(prefixes[done].plus(Summary { count: 1, checksum: hash(record) }))
+  }
+
+  prefixes
+}
+
+pub spec fn describe_prefixes(prefixes: [Summary], records: [Record]) -> Bool {
+  prefixes.size == records.size + 1
+    and every size in 0..prefixes.size { prefixes[size].describes(records[..size]) }
+}
+
 pub fn Summary.plus(self, other: Summary) -> Summary {
   Summary {
     count: @count + other.count,

@@ -11,17 +11,26 @@ import ./node { Link, Node, split_branch, split_leaf, total }
 import ./page { PageNumber, damaged }
 import ./pager { Access, Pager }
 import ./record { Record, RecordKey }
-import ./summary { Summary, summarize }
+import ./summary { Summary, describe_prefixes, summarize_prefixes }
 
 const cached_nodes = 2048
 
-// A node, and the link that its parent should have.
-data Loaded { node: Frozen<Node>, link: Link }
+// A node, the link that its parent should have, and for a leaf, the summary of each prefix.
+pub type Loaded { pub readonly node: Node, link: Link, prefixes: List<Summary> }
+  claim if @node is :leaf(records) { describe_prefixes(@prefixes, records) }
+
+fn Loaded.new(take node: Node, page: PageNumber) -> Loaded {
+  :leaf(records) = node else return Loaded { link: link_to(node, page), node, prefixes: [] }
+  prefixes = summarize_prefixes(records)
+  link = Link { first_key: node.first_key(), page, summary: prefixes[records.size] }
+  Loaded { node, link, prefixes }
+}
 
 pub type Tree {
   pub readonly pager: Pager,
   pub readonly root: Link? = none,
-  cache: Lru<PageNumber, Loaded> = Lru.new(max_entries: cached_nodes, max_weight: cached_nodes),
+  cache: Lru<PageNumber, Frozen<Loaded>> =
+    Lru.new(max_entries: cached_nodes, max_weight: cached_nodes),
 }
 
 // What the claims about a tree take for granted: it was sound when the call began, and each link
@@ -31,7 +40,7 @@ pub spec fn is_stored(nodes: Nodes, root: Link?) -> Bool {
 }
 
 spec fn store_has(nodes: Nodes) -> Bool {
-  (every Tree.child(_, link) returned node { nodes.get(link) == node })
+  (every Tree.child(_, link) returned loaded { nodes.get(link) == loaded.node })
     and (every Tree.add_node(_, node) returned link { nodes.get(link) == node })
 }
 
@@ -41,28 +50,28 @@ pub fn open(folder: Path, access: Access) -> Tree {
   tree
 }
 
-// Every link is made here, from the node itself, so no summary is ever patched in place.
+// A link is always made from the node itself, so no summary is ever patched in place.
 fn link_to(node: Node, page: PageNumber) -> Link {
   Link { first_key: node.first_key(), page, summary: node.summary() }
 }
 
-fn Tree.load(edit self, page: PageNumber) -> Loaded {
+fn Tree.load(edit self, page: PageNumber) -> Frozen<Loaded> {
   if @cache.get(page) is some(loaded) { return loaded }
   node = Node.decode(@pager.read_chain(page).contents) else fail damaged(page, "isn't a node")
-  loaded = Loaded { link: link_to(node, page), node: Frozen.of(node) }
+  loaded = Frozen.of(Loaded(node, page))
   _ = @cache.put(page, loaded, weight: 1)
   loaded
 }
 
 // Follows a link. Its summary is recomputed from the node, which catches a page that's intact but
 // out of date, as after a write that the disk dropped.
-pub fn Tree.child(edit self, link: Link) -> Frozen<Node> {
+pub fn Tree.child(edit self, link: Link) -> Frozen<Loaded> {
   loaded = @load(link.page)
   if loaded.link != link {
     fail damaged(link.page, "doesn't match the summary in its branch")
   }
 
-  loaded.node
+  loaded
 }
 
 // The position of the child that has this key, or would.
@@ -107,7 +116,7 @@ pub fn Tree.get(edit self, key: Str) -> Record? {
       }
     }
 
-    match @child(link) {
+    match @child(link).node {
       :branch(links) => link = links[child_for(links, key)]
       :leaf(records) => {
         record = try records.get(position_for(records, key))
@@ -138,7 +147,7 @@ pub fn Tree.each_record<E>(edit self, range: KeyRange, visit: fn(Record) fails E
     spec rest = stack.reversed()
     proof model.first_of_level(link, rest)
     if range.ends_by(link.first_key) { return }
-    match @child(link) {
+    match @child(link).node {
       :branch(links) => {
         at = child_for(links, range.start)
         stack.append(links[at..].reversed())
@@ -215,14 +224,15 @@ fn Tree.summary_below(edit self, key: Str) -> Summary {
       }
     }
 
-    match @child(link) {
+    loaded = @child(link)
+    match loaded.node {
       :branch(links) => {
         at = child_for(links, key)
         passed = passed.plus(total(links[..at]))
         spec skipped = skipped + links[..at]
         link = links[at]
       }
-      :leaf(records) => return passed.plus(summarize(records[..position_for(records, key)]))
+      :leaf(records) => return passed.plus(loaded.prefixes[position_for(records, key)])
     }
   }
 }
@@ -250,7 +260,7 @@ pub fn Tree.key_at(edit self, start: Str, position: Size) -> RecordKey? {
       }
     }
 
-    match @child(link) {
+    match @child(link).node {
       :branch(links) => (link, to_skip) = child_at(links, to_skip)
       :leaf(records) => return records[to_skip].key
     }
@@ -330,10 +340,10 @@ fn Tree.rewrite(edit self, link: Link, records: [Record]) -> List<Link> {
   }
 
   if records.is_empty() { return [link] }
-  node = @child(link)
+  loaded = @child(link)
   @cache.remove(link.page)
   @pager.free_chain(link.page)
-  match node {
+  match loaded.node {
     :leaf(held) => @add_leaves(merged(held, records))
     :branch(links) => @add_branches(@rewrite_children(links, records))
   }

@@ -2,6 +2,7 @@ import io
 import random { Rng }
 import system { FakeDisk }
 import ./damage { Damaged }
+import ./summary { summarize }
 import ./verify
 
 with Fs, Disk, FileInfo, FileControl = FakeDisk.new()

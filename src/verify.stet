@@ -34,7 +34,7 @@ pub fn verify(edit tree: Tree) -> Totals {
 // summary against the leaves.
 fn Walk.visit(edit self, edit tree: Tree, link: Link, level: Int) {
   @totals.used_pages += @mark_chain(tree.pager, link.page)
-  match tree.child(link) {
+  match tree.child(link).node {
     :branch(links) => for child in links { @visit(edit tree, child, level + 1) }
     :leaf(records) => {
       if @totals.levels == 0 { @totals.levels = level }
