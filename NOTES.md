@@ -35,6 +35,9 @@
 - Messages carry no names of offices, so use one inbox and one outbox for each other office.
 - A single record, range or list of a range's keys that's over `--message-size` goes in a message of
   its own.
-- A repair is printed after it's saved, so a kill between the two loses that line of the report.
+- No command prints while it has a store locked, so its output can be piped into others that use the
+  store. `list` therefore holds its lines in memory, and other commands may run between two messages.
+- A message's repairs are printed after it's answered, so a kill before then can lose those lines of
+  the report.
 - A change is saved once its journal is. If the page file then can't be written, the command warns and
   succeeds. The journal is part of the store until the next change, so back up the whole folder.

@@ -123,6 +123,6 @@ with the one computed from the node beneath. A mismatch is reported as damage.
 
 From the bottom up, src/ has the page file (`page`, `journal`, `pager`), the tree (`record`,
 `summary`, `node`, `tree`, `edits`, `verify`), the exchange (`message`, `repair`, `reconcile`,
-`exchange`) and the command (`main`). `model` defines the words that the tree's claims use, with its
-lemmas in src/proofs/, and `stet doc src/tree.stet --code` prints a file without its proofs. NOTES.md
-has the rules, and the questions that the spec leaves open.
+`exchange`) and the command (`session`, `main`). `model` defines the words that the tree's claims use,
+with its lemmas in src/proofs/, and `stet doc src/tree.stet --code` prints a file without its proofs.
+NOTES.md has the rules, and the questions that the spec leaves open.

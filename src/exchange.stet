@@ -1,11 +1,13 @@
 // Carrying out an exchange through folders of message files, and reporting on it.
 import codec
+import file_details
 import io
 import sha256
 import ./edits { Refused }
 import ./key_range { KeyRange }
 import ./message { Item, Packer }
 import ./reconcile { Parts }
+import ./session { Output }
 import ./tree { Tree }
 
 pub const default_parts = 8
@@ -31,20 +33,21 @@ type Tally { repairs: Int = 0, sent: Traffic = Traffic {} }
 
 fn Tally.repairs_text(self) -> Text { @repairs.with_noun("repair", "repairs") }
 
-// Commits one message's repairs, prints each after the label, and returns the replies.
+// Commits one message's repairs, reports each after the label, and returns the replies.
 fn respond(
   edit office: Tree,
   items: [Item],
   tuning: Tuning,
   label: Str,
   edit tally: Tally,
+  edit output: Output,
 ) -> List<List<u8>> {
   claim if succeeds { Tree.write returned _ }
 
   var out = Packer(tuning.message_size)
   for arrival in reconcile.answer(edit office, items, tuning.parts, edit out) {
     if arrival.is_repair() { tally.repairs += 1 }
-    if arrival.report() is some(line) { Console.print("{label}{line}") }
+    if arrival.report() is some(line) { output.add_line("{label}{line}") }
   }
 
   replies = out.finish()
@@ -86,8 +89,12 @@ pub fn offer(store: Path, range: KeyRange, outbox: Path) {
 }
 
 fn opening_messages(store: Path, range: KeyRange) -> List<List<u8>> {
-  var office = tree.open(store, :reading), out = Packer(default_message_size)
-  reconcile.offer(edit office, range, edit out)
+  var out = Packer(default_message_size)
+  session.run(
+    store,
+    :reading,
+    (edit office, edit _) => reconcile.offer(edit office, range, edit out),
+  )
   out.finish()
 }
 
@@ -95,7 +102,8 @@ fn opening_messages(store: Path, range: KeyRange) -> List<List<u8>> {
 pub fn answer(store: Path, inbox: Path, outbox: Path, tuning: Tuning) {
   claim never uses files except [files.read, tree.open, io.make_folders, answer_file]
 
-  var office = tree.open(store, :writing)
+  // A store that's missing or damaged is reported even if there's nothing to answer.
+  session.run(store, :reading, (edit _, edit _) => {})
   names = io.list_names(inbox).filter(name => is_message_name(name))
   io.make_folders(outbox)
   if io.is_same_file(inbox, outbox) {
@@ -105,12 +113,14 @@ pub fn answer(store: Path, inbox: Path, outbox: Path, tuning: Tuning) {
   var tally = Tally {}, received = Traffic {}, damaged = List<Text>()
   for name in names {
     file: Path = "{inbox}/{name}"
-    contents = io.read(file)
-    received.add(contents)
-    match message.decode(contents) {
-      some(items) => answer_file(edit office, file, items, outbox, tuning, edit tally)
-      none => damaged.push(name)
-    }
+    session.run(store, :writing, (edit office, edit output) => {
+      // Another run may have answered it since it was listed.
+      if file_details.metadata(file, follow: false) is none { return }
+      contents = io.read(file)
+      received.add(contents)
+      items = message.decode(contents) else return damaged.push(name)
+      answer_file(edit office, file, items, outbox, tuning, edit tally, edit output)
+    })
   }
 
   Console.print("{tally.repairs_text()}, received {received.text()}, sent {tally.sent.text()}")
@@ -124,6 +134,7 @@ fn answer_file(
   outbox: Path,
   tuning: Tuning,
   edit tally: Tally,
+  edit output: Output,
 ) {
   // A message isn't removed until its repairs are committed and its replies are saved.
   claim before remove_message(_) {
@@ -132,7 +143,7 @@ fn answer_file(
 
   claim never uses files except [respond, post, remove_message]
 
-  post(outbox, respond(edit office, items, tuning, "", edit tally))
+  post(outbox, respond(edit office, items, tuning, "", edit tally, edit output))
   remove_message(file)
 }
 
@@ -146,10 +157,13 @@ pub fn sync(first: Path, second: Path, tuning: Tuning) {
   while not in_transit.is_empty() {
     // Only one store is locked at a time, so syncs in opposite directions can't deadlock.
     store = if turns % 2 == 0 { second } else { first }
-    var office = tree.open(store, :writing), replies = List<List<u8>>()
+    label = "{store.display()}: "
+    var replies = List<List<u8>>()
     for contents in in_transit {
       items = message.decode(contents) else panic("a message that was just packed reads back")
-      replies.append(respond(edit office, items, tuning, "{store.display()}: ", edit tally))
+      session.run(store, :writing, (edit office, edit output) => {
+        replies.append(respond(edit office, items, tuning, label, edit tally, edit output))
+      })
     }
 
     in_transit = replies

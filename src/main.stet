@@ -11,11 +11,15 @@ import ./pager
 import ./reconcile { Parts }
 import ./record { RecordKey, Value }
 import ./repair
+import ./session
 import ./tree
 import ./verify { verify }
 
 // Records only change by an edit or a repair, so the claims of those two cover every command.
 claim never uses pager.Pager.commit except [edits.apply, repair.receive]
+
+// So no command prints while it has a store locked.
+claim never uses pager.open except [session.run]
 
 // Keeps a register in a page tree, and repairs the differences between two copies of it.
 type Command =
@@ -61,15 +65,17 @@ fn Answering.tuning(self) -> Tuning { Tuning { parts: @parts, message_size: @mes
 
 data NoSuchRecord { key: Text }
 
-fn put(store: Path, take key: RecordKey, text: Str) {
+fn put(store: Path, key: RecordKey, text: Str) {
   value = Value.of(text) else fail Refused { reason: "a value can't hold a line break" }
-  var register = tree.open(store, :writing)
-  _ = edits.apply(edit register, [Edit { key, value }])
+  session.run(store, :writing, (edit register, edit _) => {
+    _ = edits.apply(edit register, [Edit { key, value }])
+  })
 }
 
 fn delete(store: Path, key: RecordKey) {
-  var register = tree.open(store, :writing)
-  if edits.apply(edit register, [Edit { key, value: none }]) == 0 { fail NoSuchRecord { key } }
+  session.run(store, :writing, (edit register, edit _) => {
+    if edits.apply(edit register, [Edit { key, value: none }]) == 0 { fail NoSuchRecord { key } }
+  })
 }
 
 fn load(store: Path, file: Path?) {
@@ -85,37 +91,42 @@ fn load(store: Path, file: Path?) {
     changes.push(change)
   })
 
-  var register = tree.open(store, :writing)
   line_count = changes.size
-  changed = edits.apply(edit register, changes)
-  Console.print("{changed} changed, {line_count - changed} unchanged")
+  session.run(store, :writing, (edit register, edit output) => {
+    changed = edits.apply(edit register, replace(edit changes, []))
+    output.add_line("{changed} changed, {line_count - changed} unchanged")
+  })
 }
 
 fn get(store: Path, key: RecordKey) {
-  var register = tree.open(store, :reading)
-  value = register.get(key)?.value else fail NoSuchRecord { key }
-  Console.print(value)
+  session.run(store, :reading, (edit register, edit output) => {
+    value = register.get(key)?.value else fail NoSuchRecord { key }
+    output.add_line(value)
+  })
 }
 
 fn list(store: Path, range: KeyRange) {
-  var register = tree.open(store, :reading)
-  register.each_record(range, record => {
-    if record.value is some(value) { Console.print("{record.key}\t{value}") }
+  session.run(store, :reading, (edit register, edit output) => {
+    register.each_record(range, record => {
+      if record.value is some(value) { output.add_line("{record.key}\t{value}") }
+    })
   })
 }
 
 fn print_summary(store: Path, range: KeyRange) {
-  var register = tree.open(store, :reading)
-  summary = register.summary(range)
-  Console.print("{summary.count} {summary.checksum.hex()}")
+  session.run(store, :reading, (edit register, edit output) => {
+    summary = register.summary(range)
+    output.add_line("{summary.count} {summary.checksum.hex()}")
+  })
 }
 
 fn print_verdict(store: Path) {
-  var register = tree.open(store, :reading)
-  totals = verify(edit register)
-  records = "{totals.records.with_noun("record", "records")}, {totals.deletions} deleted"
-  pages = "{totals.used_pages.with_noun("page", "pages")}, {totals.free_pages} free"
-  Console.print("ok: {records}, {totals.levels.with_noun("level", "levels")}, {pages}")
+  session.run(store, :reading, (edit register, edit output) => {
+    totals = verify(edit register)
+    records = "{totals.records.with_noun("record", "records")}, {totals.deletions} deleted"
+    pages = "{totals.used_pages.with_noun("page", "pages")}, {totals.free_pages} free"
+    output.add_line("ok: {records}, {totals.levels.with_noun("level", "levels")}, {pages}")
+  })
 }
 
 fn run(command: Command) {

@@ -95,6 +95,18 @@ test "damage has an exit code of its own" with scenarios {
   })
 }
 
+test "a listing that meets damage still prints the records before it" with scenarios {
+  with_store(() => {
+    var pages = read_file_bytes("field/pages") else panic("the store has a page file")
+    pages[270] ^= 1
+    write_file("field/pages", pages)
+    expect run_command("list field") == CommandResult {
+      ..failure(4, "the store is damaged: page 2 fails its CRC"),
+      stdout: well_lines(7, "working"),
+    }
+  })
+}
+
 // `verify` only prints its totals if every stored summary equals the recomputed one.
 const field_state: List<Text> = ["verify field", "list field", "summary field"]
 

@@ -29,11 +29,11 @@ expect_text out '1 changed, 1 unchanged'
 
 # This listing is longer than a pipe holds, and its reader edits the store before it reads on.
 expect_exit 0 "$PROGRAM" init large
-seq 10000 39999 | awk '{ print "WP-" $1 "\tdry" }' | "$PROGRAM" load large - > out
+seq 100000 199999 | awk '{ print "WP-" $1 "\tdry" }' | "$PROGRAM" load large - > out
 "$PROGRAM" list large | {
   read -r key _
   expect_exit 0 timeout 20 "$PROGRAM" put large "$key" mended
-  [ "$(wc -l)" -eq 29999 ]
+  [ "$(wc -l)" -eq 99999 ]
 }
 
 expect_exit 1 "$PROGRAM" get hq WP-3

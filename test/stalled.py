@@ -1,5 +1,6 @@
 #!/usr/bin/env python3
 """Checks that no command keeps a store locked while it waits for its output to be read."""
+import fcntl
 import os
 import subprocess
 import time
@@ -37,6 +38,8 @@ def make_offices(value):
 
 def full_pipe():
     reader, writer = os.pipe()
+    with suppress(AttributeError):  # On Linux, the program would make room by growing the pipe.
+        fcntl.fcntl(writer, fcntl.F_SETPIPE_SZ, 1 << 20)
     os.set_blocking(writer, False)
     with suppress(BlockingIOError):
         while True:
