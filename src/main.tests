@@ -247,6 +247,17 @@ test "a damaged message is reported and kept, and the others are answered" with 
   })
 }
 
+test "a folder that's named like a message doesn't hold up the real ones" with scenarios {
+  with_two_offices(() => {
+    _ = output("offer field to-hq")
+    write_file("to-hq/0.msg/attachment", "")
+    expect run_command(hq_turn) == CommandResult {
+      ..failure(3, "to-hq/0.msg: it's a folder"),
+      stdout: "0 repairs, received 1 message (28 bytes), sent 1 message (201 bytes)\n",
+    }
+  })
+}
+
 test "an office can't reply into its own inbox" with scenarios {
   with_store(() => {
     _ = output("offer field box")
