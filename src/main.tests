@@ -1,4 +1,5 @@
 // These tests run the real main on a simulated machine.
+import file_details
 import tasks
 import server/scenarios {
   CommandResult, check_all_or_nothing, check_concurrent, read_file_bytes, run_command, write_file,
@@ -255,6 +256,37 @@ test "a folder that's named like a message doesn't hold up the real ones" with s
       ..failure(3, "to-hq/0.msg: it's a folder"),
       stdout: "0 repairs, received 1 message (28 bytes), sent 1 message (201 bytes)\n",
     }
+  })
+}
+
+test "whatever else is in the inbox, every good message is answered" with scenarios {
+  // These sort before, among and after the messages.
+  path = "to-field/{each("0", "8", "z")}.msg"
+  fault = each(0..4)
+  scenarios.run(main, autostart: false, () => {
+    for command in ["init field", "init hq", "offer field to-hq"] { _ = output(command) }
+    _ = output("load hq -", well_lines(8, "working"))
+    _ = output("{hq_turn} --message-size 1")
+
+    match fault {
+      0 => write_file(path, "RT1")
+      1 => write_file("{path}/attachment", "")
+      2 => {
+        write_file(path, first_offer)
+        scenarios.main_host().edit_disk(disk => disk.denied.push(path))
+      }
+      else => scenarios.main_host().edit_disk(disk => {
+        with Fs, Disk, FileInfo, FileControl = edit disk {
+          file_details.make_symlink("gone", system.any_path(path)) catch e { panic("{e}") }
+        }
+      })
+    }
+
+    outcome = run_command(field_turn)
+    expect output("list field") == well_lines(8, "working")
+    expect outcome.stdout.contains("8 repairs")
+    expect outcome.exit_code == if fault == 0 { 4 } else { 3 }
+    expect outcome.stderr.contains(path.trim_prefix("to-field/"))
   })
 }
 
