@@ -30,8 +30,9 @@
 - A load never deletes, and skips empty lines. A bad line or a repeated key refuses the whole file.
 - Rule 2 goes by what each office held when it wrote its message. If a record is edited or repaired
   while messages are on their way, it may be sent needlessly, or have to wait for the next exchange.
-- `answer` reads only the files in its inbox that end in `.msg` and aren't hidden. It leaves a damaged
-  one there, answers the others, and exits with 4.
+- `answer` reads only the files in its inbox that end in `.msg` and aren't hidden. It leaves any
+  that's damaged or can't be read, and answers the others. It then exits with 4 if one was damaged, and
+  otherwise with 3.
 - Messages carry no names of offices, so use one inbox and one outbox for each other office.
 - A single record, range or list of a range's keys that's over `--message-size` goes in a message of
   its own.

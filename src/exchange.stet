@@ -16,7 +16,7 @@ pub const default_message_size = 65_536
 pub data Tuning { parts: Parts, message_size: Size }
 
 // These files were left in the inbox. The others have been answered.
-pub data DamagedMessages { names: List<Text> }
+pub data LeftInInbox { damaged: List<Text> = [], unreadable: List<io.Error> = [] }
 
 type Traffic { messages: Int = 0, bytes: Int = 0 }
 
@@ -110,21 +110,26 @@ pub fn answer(store: Path, inbox: Path, outbox: Path, tuning: Tuning) {
     fail Refused { reason: "the inbox can't also be the outbox" }
   }
 
-  var tally = Tally {}, received = Traffic {}, damaged = List<Text>()
+  var tally = Tally {}, received = Traffic {}, left = LeftInInbox {}
   for name in names {
     file: Path = "{inbox}/{name}"
     session.run(store, :writing, (edit office, edit output) => {
-      // Another run may have answered it since it was listed.
-      if file_details.metadata(file, follow: false) is none { return }
-      contents = io.read(file)
+      found = read_message(file) catch e { return left.unreadable.push(e) }
+      contents = found else return
       received.add(contents)
-      items = message.decode(contents) else return damaged.push(name)
+      items = message.decode(contents) else return left.damaged.push(name)
       answer_file(edit office, file, items, outbox, tuning, edit tally, edit output)
     })
   }
 
   Console.print("{tally.repairs_text()}, received {received.text()}, sent {tally.sent.text()}")
-  if not damaged.is_empty() { fail DamagedMessages { names: damaged } }
+  if not (left.damaged.is_empty() and left.unreadable.is_empty()) { fail left }
+}
+
+// Returns none if another run has answered the message since it was listed.
+fn read_message(file: Path) -> List<u8>? {
+  if file_details.metadata(file, follow: false) is none { return none }
+  io.read(file)
 }
 
 fn answer_file(

@@ -4,7 +4,7 @@ import io
 import system
 import ./damage { Damaged }
 import ./edits { Edit, Refused }
-import ./exchange { DamagedMessages, Tuning }
+import ./exchange { LeftInInbox, Tuning }
 import ./key_range { KeyRange }
 import ./page { PageSize }
 import ./pager
@@ -151,6 +151,12 @@ fn report_error(exit_code: u8, message: Str) -> u8 {
   io.report(exit_code, "rangetree: {system.unquoted_line(message)}")
 }
 
+fn report_left(left: LeftInInbox) -> u8 {
+  for e in left.unreadable { _ = report_error(3, e.unquoted()) }
+  if left.damaged.is_empty() { return 3 }
+  report_error(4, "damaged, and left in the inbox: {left.damaged.join(", ")}")
+}
+
 fn main() -> u8 {
   command = cli.read<Command>("rangetree") catch e { return cli.report(e) }
   run(command) catch failure {
@@ -159,7 +165,7 @@ fn main() -> u8 {
       Refused(e) => report_error(2, e.reason)
       io.Error(e) => report_error(3, e.unquoted())
       Damaged(e) => report_error(4, "the store is damaged: {e.problem}")
-      DamagedMessages(e) => report_error(4, "damaged, and left in the inbox: {e.names.join(", ")}")
+      LeftInInbox(e) => report_left(e)
     }
   }
 
