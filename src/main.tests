@@ -85,6 +85,37 @@ test "bad input changes nothing" with scenarios {
   })
 }
 
+test "a key, a value or a bound that isn't UTF-8 is refused, as it is in a load" with scenarios {
+  latin_1 = system.decode_file_name(concat(["Ou", [u8(0xe9)]]))
+  with_store(() => {
+    before = output("summary field")
+    for command in [
+      "put field ? dry",
+      "put field WP-01 ?",
+      "get field ?",
+      "delete field ?",
+      "list field --from ?",
+      "offer field box --to ?",
+    ] {
+      expect run_command(command.replace("?", latin_1)) == failure(2, `Ou\x{e9} isn't UTF-8`)
+    }
+
+    expect output("summary field") == before
+  })
+}
+
+// The runtime uses this character to stand for a byte that isn't UTF-8, so it escapes a real one.
+test "an argument means the same as the same bytes in a load" with scenarios {
+  text = "z\u{10fee9}"
+  argument = system.decode_file_name(text)
+  with_store(() => {
+    _ = output("put field {argument} {argument}")
+    expect output("load field -", "{text}\t{text}") == "0 changed, 1 unchanged\n"
+    expect output("get field {argument}") == "{text}\n"
+    expect output("list field --from {argument}") == "{text}\t{text}\n"
+  })
+}
+
 test "damage has an exit code of its own" with scenarios {
   with_store(() => {
     var pages = read_file_bytes("field/pages") else panic("the store has a page file")
