@@ -52,7 +52,18 @@ data Bounds {
 
 Bounds is cli.Cli { start as "--from KEY", end as "--to KEY" }
 
-fn Bounds.range(self) -> KeyRange { KeyRange { start: @start else "", end: @end } }
+fn Bounds.range(self) -> KeyRange {
+  start = typed(@start else "")
+  end = @end else return KeyRange { start }
+  KeyRange { start, end: typed(end) }
+}
+
+// What the user typed. An argument comes with escapes in place of any bytes that aren't UTF-8.
+fn typed(argument: Str) -> Text {
+  text = system.raw_name_bytes(argument).into_text()
+    else fail Refused { reason: "{argument} isn't UTF-8" }
+  text
+}
 
 data Answering {
   parts: Parts = exchange.default_parts,  // divide a range that disagrees into this many
@@ -132,10 +143,10 @@ fn print_verdict(store: Path) {
 fn run(command: Command) {
   match command {
     :init(store, layout) => pager.create(store.path(), layout.page_size)
-    :put(store, key, value) => put(store.path(), key, value.text())
-    :delete(store, key) => delete(store.path(), key)
+    :put(store, key, value) => put(store.path(), typed(key), typed(value.text()))
+    :delete(store, key) => delete(store.path(), typed(key))
     :load(store, file) => load(store.path(), file.path())
-    :get(store, key) => get(store.path(), key)
+    :get(store, key) => get(store.path(), typed(key))
     :list(store, bounds) => list(store.path(), bounds.range())
     :summary(store, bounds) => print_summary(store.path(), bounds.range())
     :verify(store) => print_verdict(store.path())
