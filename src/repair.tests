@@ -23,6 +23,11 @@ test "another office's record can't put a control character in the report" {
   expect report.starts_with("added a") and not report.has('\u{1b}')
 }
 
+// U+009B starts a terminal's command as ESC [ does, and U+202E turns the rest of the line around.
+test "nor can its value put in one that JSON allows" {
+  expect line(none, well(1, "a\u{9b}2J\u{202e}")) == `added well: "a\u009b2J\u202e"`
+}
+
 test "the newest copy survives, whatever the order and the grouping" {
   copies = [well(1, "working"), well(2, "dry"), well(3, none)]
   arriving = [copies[each(0..3)], copies[each(0..3)], copies[each(0..3)]]
