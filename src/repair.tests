@@ -28,6 +28,19 @@ test "nor can its value put in one that JSON allows" {
   expect line(none, well(1, "a\u{9b}2J\u{202e}")) == `added well: "a\u009b2J\u202e"`
 }
 
+// Every control character and direction mark is below U+10000.
+test "whatever a record holds, its line is safe to show, and its values can be read back" {
+  var text = ""
+  for code in 1..0x1_0000 {
+    if Char.of(u32(code)) is some(char) and char is not '\t' | '\n' | '\r' { text.push_char(char) }
+  }
+
+  ours = Record { key: text, revision: 1, value: "{text}\t" }
+  report = try line(ours, Record { key: text, revision: each(1, 2), value: text })
+  expect report.char_list().filter(char => char.is_unsafe_to_print()).is_empty()
+  expect json.decode<Text>(quoted(ours.value)) == ours.value
+}
+
 test "the newest copy survives, whatever the order and the grouping" {
   copies = [well(1, "working"), well(2, "dry"), well(3, none)]
   arriving = [copies[each(0..3)], copies[each(0..3)], copies[each(0..3)]]
