@@ -147,6 +147,19 @@ pub fn Arrival.report(self) -> Text? {
   }
 }
 
+// A JSON string. JSON lets through some characters that a terminal acts on, so those are escaped
+// too.
 fn quoted(value: Value?) -> Text {
-  if value is some(text) { json.encode(text) } else { "a deletion" }
+  text = value else return "a deletion"
+  var shown = ""
+  for char in json.encode(text).chars {
+    code = Int(char)
+    if char.is_unsafe_to_print() and code <= 0xffff {
+      shown.add("\\u{code.hex(4)}")
+    } else {
+      shown.push_char(char)
+    }
+  }
+
+  shown
 }
