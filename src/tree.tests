@@ -39,6 +39,11 @@ fn Tree.list(edit self, range: KeyRange) -> List<Record> {
   records
 }
 
+fn stored_records() -> List<Record> {
+  var tree = open("store", :reading)
+  tree.list(KeyRange {})
+}
+
 fn wells(count: Size) -> List<Record> {
   List.filled_by(count, at => Record { key: "WP-{at.zero_pad(4)}", revision: 1, value: "working" })
 }
@@ -121,4 +126,16 @@ test "a leaf whose write was dropped is reported" {
   expect reopened.get("WP-0000") fails Damaged {
     problem: "page 1 doesn't match the summary in its branch",
   }
+}
+
+test "a header whose write was dropped is reported" {
+  pager.create("store", 128)
+  var tree = open("store", :writing)
+  tree.write(wells(6))
+  header = copy io.read("store/pages")[..128]
+  tree.write(wells(7)[6..])
+  _ = take tree
+
+  io.open_to_write("store/pages").write_at(0, header)
+  expect stored_records() fails Damaged { .. }
 }
