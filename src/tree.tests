@@ -139,3 +139,29 @@ test "a header whose write was dropped is reported" {
   io.open_to_write("store/pages").write_at(0, header)
   expect stored_records() fails Damaged { .. }
 }
+
+test "whichever page of a commit is dropped, the store is as it was, new, or damaged" (seed: u16) {
+  var rng = random.new(seed), before = List<Record>()
+  pager.create("store", 128)
+
+  // Values that shrink free their pages, so some commits move the root without growing the file.
+  for _ in 0..6 {
+    old_file = io.read("store/pages")
+    key = "WP-{rng.below(4)}"
+    var tree = open("store", :writing)
+    tree.write([Record { key, revision: 1, value: "v".repeat(rng.below(1 << (5 + rng.below(5)))) }])
+    after = tree.list(KeyRange {})
+    _ = take tree
+
+    new_file = io.read("store/pages")
+    for at in 0..old_file.size by 128 {
+      Fs.files["store/pages"] =
+        concat([new_file[..at], old_file[at..at + 128], new_file[at + 128..]])
+      found = stored_records() catch Damaged { .. } { continue }
+      expect found == before or found == after
+    }
+
+    Fs.files["store/pages"] = new_file
+    before = after
+  }
+}
