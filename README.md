@@ -99,7 +99,8 @@ These don't depend on the tree:
 ## What's checked as it runs
 
 Every page, journal and message has a CRC. Whenever a link is followed, the summary in it is compared
-with the one computed from the node beneath. A mismatch is reported as damage.
+with the one computed from the node beneath. So is the root's, which is in the header unless the first
+release made the last change. A mismatch is reported as damage, as is a page file that's too long.
 
 ## What's only tested
 
@@ -113,6 +114,7 @@ with the one computed from the node beneath. A mismatch is reported as damage.
 - A change is all or nothing, and every summary stays right, under simulated kills, power losses and
   disk failures. test/kill.py also kills the real `load`, `answer` and `sync`, and recomputes the
   summaries in Python.
+- If the disk drops one page of a commit, a listing gives the old records, the new ones or an error.
 - Commands that run at once take turns, and pages and messages read back as they were written.
 - The first release's messages, page file and journal still read, and messages are still written with
   the same bytes.

@@ -2,7 +2,10 @@
 // next page in its chain (4 bytes, 0 at the end), the size of its payload (2), the payload, padding
 // and a CRC (4).
 import bytes { Bytes }
+import cursor
 import ./damage { Damaged }
+import ./fields
+import ./summary { Summary }
 
 pub const min_size = 128
 pub const default_size = 4096
@@ -18,9 +21,16 @@ pub data Header {
   page_count: PageNumber = 1,
   first_free: PageNumber? = none,
   root: PageNumber? = none,
+  // No branch has the root's summary, so it's kept here.
+  root_summary: Summary? = none,
 }
 
-Header is Bytes { is_saved = true }
+// The root's summary follows the other fields, where the first release writes zeros and reads
+// nothing. So each release can use a store that the other has written.
+Header is Bytes {
+  is_saved = true
+  skip root_summary
+}
 
 pub data Page { next: PageNumber?, payload: List<u8> }
 
@@ -36,6 +46,7 @@ pub fn damaged(number: PageNumber, problem: Str) -> Damaged {
 // The header is sealed within the smallest page size, so that it can be read before that's known.
 pub fn Header.encode(self) -> List<u8> {
   var contents = concat([magic, bytes.encode(self)])
+  if @root_summary is some(summary) { fields.put_summary(edit contents, summary) }
   contents.grow_to(min_size - damage.seal_size, 0)
   var image = damage.seal(contents)
   image.grow_to(@page_size, 0)
@@ -44,8 +55,11 @@ pub fn Header.encode(self) -> List<u8> {
 
 pub fn Header.decode(image: [u8]) -> Header? {
   contents = try damage.unseal(try image.slice(0, min_size))
-  var at = 0
-  bytes.try_decode_at<Header>(try contents.strip_prefix(magic), edit at)
+  body = try contents.strip_prefix(magic)
+  var at = 0, header = try bytes.try_decode_at<Header>(body, edit at), rest = cursor.new(body[at..])
+  summary = fields.read_summary(edit rest) catch _ { return none }
+  if summary.count > 0 { header.root_summary = summary }
+  header
 }
 
 pub fn Page.encode(self, number: PageNumber, page_size: PageSize) -> List<u8> {

@@ -4,6 +4,7 @@ import io
 import ./damage { Damaged }
 import ./journal { Journal }
 import ./page { Header, Page, PageNumber, PageSize }
+import ./summary { Summary }
 
 pub type Access = reading | writing
 
@@ -35,6 +36,10 @@ pub fn open(folder: Path, access: Access) -> Pager {
   image = read_image(file, pending, 0, page.min_size)
     else fail Damaged { problem: "the header is cut off" }
   header = Header.decode(image) else fail Damaged { problem: "the header is unreadable" }
+  if file.size() > Int(header.page_count) * header.page_size {
+    fail Damaged { problem: "the page file is longer than its header says" }
+  }
+
   Pager { folder, access, _lock: lock, file, header, pending }
 }
 
@@ -116,7 +121,7 @@ fn Pager.allocate(edit self) -> PageNumber {
 }
 
 // Makes all the changes so far durable, together. If this fails, they're all saved or none are.
-pub fn Pager.commit(edit self, root: PageNumber?) {
+pub fn Pager.commit(edit self, root: PageNumber?, root_summary: Summary?) {
   require @access is :writing
 
   // The page file is only changed once the same pages have been saved in the journal.
@@ -132,7 +137,7 @@ pub fn Pager.commit(edit self, root: PageNumber?) {
 
   claim before Journal.save(saved, _) {
     not Journal.save called
-      and saved.pages.get(0) == Header { ..old @header, root }.encode()
+      and saved.pages.get(0) == Header { ..old @header, root, root_summary }.encode()
       and every offset, image in changed { offset == 0 or saved.pages.get(offset) == image }
   }
 
@@ -140,6 +145,7 @@ pub fn Pager.commit(edit self, root: PageNumber?) {
 
   if @pending.pages.is_empty() and root == @header.root { return }
   @header.root = root
+  @header.root_summary = root_summary
   @pending.pages[0] = @header.encode()
   @pending.save(@folder)
 

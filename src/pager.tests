@@ -1,4 +1,5 @@
 import system { FakeDisk, FakeLog }
+import ./summary { Checksum }
 
 with Fs, Disk, FileInfo, FileControl = FakeDisk.new()
 
@@ -6,7 +7,7 @@ fn save_root(contents: [u8]) {
   var store = open("store", :writing)
   if store.header.root is some(root) { store.free_chain(root) }
   root = store.add_chain(contents)
-  store.commit(root)
+  store.commit(root, none)
 }
 
 fn read_root() -> List<u8>? {
@@ -31,6 +32,20 @@ test "freed pages are used again" {
     save_root(sample(size))
     expect read_root() == sample(size) and Fs.files["store/pages"].size == 10 * 128
   }
+}
+
+test "the largest header fits in the smallest page" {
+  last = u32.max_value()
+  checksum = Checksum { high: u64.max_value(), low: u64.max_value() }
+  header = Header {
+    page_size: each(128, 65_536),
+    page_count: last,
+    first_free: last,
+    root: last,
+    root_summary: Summary { count: 1 << 56, checksum },
+  }
+
+  expect Header.decode(header.encode()) == header
 }
 
 test "a store is never created over another, or over its journal" {
@@ -63,7 +78,7 @@ test "a commit that can't be copied into place is kept, and the next one finishe
 
   Fs.free_bytes = 100_000
   var store = open("store", :writing)
-  store.commit(store.header.root)
+  store.commit(store.header.root, none)
   _ = take store
   expect not Fs.files.has("store/journal") and read_root() == sample(10_000)
 }

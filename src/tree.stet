@@ -46,7 +46,13 @@ spec fn store_has(nodes: Nodes) -> Bool {
 
 pub fn open(folder: Path, access: Access) -> Tree {
   var tree = Tree { pager: pager.open(folder, access) }
-  if tree.pager.header.root is some(root) { tree.root = tree.load(root).link }
+  page = tree.pager.header.root else return tree
+  root = copy tree.load(page).link
+  if tree.pager.header.root_summary is some(expected) and root.summary != expected {
+    fail damaged(page, "doesn't match the summary in the header")
+  }
+
+  tree.root = root
   tree
 }
 
@@ -305,7 +311,10 @@ pub fn Tree.write(edit self, records: [Record]) {
 
   // There's one commit, of the new root, and no page changes after it.
   claim Pager.commit.calls.size <= 1
-  claim if succeeds { Pager.commit(root: @root?.page) returned _ }
+  claim if succeeds {
+    Pager.commit(root: @root?.page, root_summary: @root?.summary) returned _
+  }
+
   claim before Pager.write_page(_, _, _) { not Pager.commit called }
 
   proof model.neighbors_give_order(records)
@@ -326,7 +335,7 @@ pub fn Tree.write(edit self, records: [Record]) {
   }
 
   @root = level.pop()
-  @pager.commit(@root?.page)
+  @pager.commit(@root?.page, @root?.summary)
 }
 
 // Puts the records in a subtree, and returns the links that take its place.

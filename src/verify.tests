@@ -21,7 +21,7 @@ fn verify_built<E>(build: fn(edit Pager) -> List<Link> fails E) -> Totals {
   var store = pager.open("store", :writing)
   links = build(edit store)
   root = add(edit store, :branch(links))
-  store.commit(root.page)
+  store.commit(root.page, root.summary)
   _ = take store
 
   var opened = tree.open("store", :reading)
