@@ -1,7 +1,7 @@
 // An office's own changes to its register.
 import ./model { Nodes, find, is_sound_tree, register }
 import ./record { Record, RecordKey, Value }
-import ./tree { Tree, is_stored }
+import ./tree { Tree, beats_what_was_found, is_stored }
 
 // An edit with no value deletes the record.
 pub data Edit { key: RecordKey, value: Value? }
@@ -31,6 +31,11 @@ fn revised(held: Record?, change: Edit) -> Record? {
 // Makes all the edits in one commit, and returns how many of them changed a record.
 pub fn apply(edit tree: Tree, take changes: List<Edit>) -> Size {
   claim Tree.write.calls.size <= 1
+
+  // What's saved beats the store's own copy, even a deleted one, so no exchange brings that back.
+  claim before Tree.write(_, saved) {
+    every record in saved { beats_what_was_found(record) }
+  }
 
   // Each edited key has its new value, and every other key has what it had.
   claim every nodes: Nodes {

@@ -3,7 +3,7 @@ import json
 import printf
 import ./model { Nodes, find, in_order, is_merge, is_sound_tree, register }
 import ./record { Record, Value }
-import ./tree { Tree, is_stored }
+import ./tree { Tree, beats_what_was_found, is_stored }
 
 // A record that has arrived, and the copy that this office held at the time.
 pub data Arrival { ours: Record?, theirs: Record }
@@ -98,12 +98,6 @@ proof fn repairs_give_newest(
   require are_the_repairs(repairs, held, best), is_newest_of(best, [], arrived)
 
   claim is_newest_of(after, held, arrived)
-}
-
-spec fn beats_what_was_found(record: Record) -> Bool {
-  any Tree.get(_, key) returned found {
-    key == record.key and (if found is some(held) { record.supersedes(held) })
-  }
 }
 
 fn best_of_each_key(records: [Record]) -> List<Record> {

@@ -132,6 +132,13 @@ pub fn Tree.get(edit self, key: Str) -> Record? {
   }
 }
 
+// The record's key has been looked up, and it beats any copy that was found.
+pub spec fn beats_what_was_found(record: Record) -> Bool {
+  any Tree.get(_, key) returned found {
+    key == record.key and (if found is some(held) { record.supersedes(held) })
+  }
+}
+
 // Visits the range's records in key order, including the deleted ones.
 pub fn Tree.each_record<E>(edit self, range: KeyRange, visit: fn(Record) fails E) {
   // No record of the range is missed, and none from outside it is visited.
