@@ -6,8 +6,15 @@
   counts a value beats a deletion, the value that sorts last beats the other, and the report calls
   it a conflict. If one office edited the record more often than the other, its edit wins as an
   ordinary update, even if it was made earlier. The report shows the value that was replaced.
+  So a new office that loads another's `list` starts every count at 1, and its first edits can lose
+  to older values. The alternative is for each record to count each office's edits, which would
+  show every such clash as a conflict, and needs new layouts.
 - **May a deleted record ever be forgotten?** For now its key stays in the store for good, since an
   office that was out of touch would otherwise bring the record back.
+- **Should a store notice that its files were replaced?** Nothing ties a journal or a running command
+  to one page file. A backup that's put back during a command, or beside a journal that a kill left,
+  can be damaged, and the command may still succeed. README.md says how to avoid that. An id in each
+  store would catch most such cases, and needs new layouts.
 
 ## Rules that must always hold
 1. Equal records give equal range checksums, however the pages happen to be split.
@@ -20,14 +27,16 @@
 8. No message replaces a different one that's still waiting in an outbox.
 9. Offices upgrade at different times, so stores and messages from an earlier release still read. One
    with an unknown magic number is reported as damaged.
+10. No command prints while it has a store locked, so its output can be piped into others that use it.
 
 ## Other rules
 - Keys and values are UTF-8 of any length, with no CR or LF. A key has no tab and isn't empty. Keys
-  are compared byte by byte.
+  are compared byte by byte. A key, a value or a bound that isn't UTF-8 is refused.
 - A checksum covers each record's key, revision and value, and a count includes deleted records. So
   two stores that list the same lines may still differ, until an exchange.
 - Putting the value that a record already has changes nothing, not even its revision.
 - A load never deletes, and skips empty lines. A bad line or a repeated key refuses the whole file.
+  A byte-order mark is dropped at the start of the file, but anywhere else it's part of the record.
 - Rule 2 goes by what each office held when it wrote its message. If a record is edited or repaired
   while messages are on their way, it may be sent needlessly, or have to wait for the next exchange.
 - `answer` reads only the files in its inbox that end in `.msg` and aren't hidden. It leaves any
@@ -36,9 +45,11 @@
 - Messages carry no names of offices, so use one inbox and one outbox for each other office.
 - A single record, range or list of a range's keys that's over `--message-size` goes in a message of
   its own.
-- No command prints while it has a store locked, so its output can be piped into others that use the
-  store. `list` therefore holds its lines in memory, and other commands may run between two messages.
+- `list` holds its lines in memory until it has read them all. `answer` and `sync` lock a store for
+  one message at a time, so other commands may run in between.
 - A message's repairs are printed after it's answered, so a kill before then can lose those lines of
   the report.
+- The report gives each value as a JSON string, with control characters and direction marks escaped.
+  If an inbox has two copies of a message, it counts the reply twice, though that makes one file.
 - A change is saved once its journal is. If the page file then can't be written, the command warns and
   succeeds. The journal is part of the store until the next change, so back up the whole folder.

@@ -51,16 +51,21 @@ Each turn reports its repairs and its bytes, as the last two do here:
 
 `list`, `summary` and `offer` can begin at `--from KEY` and stop before `--to KEY`.
 `answer` and `sync` take `--parts N` (8), where more parts mean fewer turns but more bytes, and
-`--message-size N` (65536).
+`--message-size N` (65536). Put `--` before a key or a value that may look like an option, such as `-h`.
 
 Messages may be late, repeated or lost. If one is lost, make a new offer. The offices agree when an
 offer is answered with no message. To set up a new office, `init` a store and run an exchange.
+
+Back up or restore a store's whole folder, while no command is using it. Commands wait for
+`flock STORE`, so `flock hq cp -r hq backup` is safe. When you restore, remove any journal that isn't
+the backup's.
 
 The exit code is 1 for a missing record, 2 for bad input, 3 for a file that can't be read or written,
 and 4 for a damaged store or message.
 
 On a million records (64 MB), a load takes about a second and 400 MB of memory, since a commit is
 built in memory. Repairing one difference takes 1.5 KB in nine messages, and a hundred take 90 KB.
+A hundred thousand take 18 MB and about six seconds.
 
 Checksums are 128-bit sums of SHA-256 hashes. They guard against accidents, and not against a forger.
 Messages are neither signed nor encrypted, so carry them over a channel that you trust.
@@ -118,6 +123,7 @@ release made the last change. A mismatch is reported as damage, as is a page fil
 - Commands that run at once take turns, and pages and messages read back as they were written.
 - The first release's messages, page file and journal still read, and messages are still written with
   the same bytes.
+- A command whose output is waiting to be read holds up no other (test/stalled.py).
 - What each command prints, and that `answer` and `sync` follow `--parts` and `--message-size`.
 - The reported bytes are the sizes of the message files (test/large.py, on a million records).
 
