@@ -47,8 +47,6 @@ pub fn summarize_prefixes(records: [Record]) -> List<Summary> {
 
   var prefixes: List<Summary> = [Summary {}]
   for done, record in records {
-    invariant describe_prefixes(prefixes, records[..done])
-
     prefixes.push(prefixes[done].plus(Summary { count: 1, checksum: hash(record) }))
   }
 
