@@ -27,7 +27,8 @@
 8. No message replaces a different one that's still waiting in an outbox.
 9. Offices upgrade at different times, so stores and messages from an earlier release still read. One
    with an unknown magic number is reported as damaged.
-10. No command prints while it has a store locked, so its output can be piped into others that use it.
+10. No command writes to standard output while it has a store locked, so it can be piped into others
+    that use the store.
 
 ## Other rules
 - Keys and values are UTF-8 of any length, with no CR or LF. A key has no tab and isn't empty. Keys
