@@ -1,20 +1,7 @@
 # Notes
 
 ## Open questions
-- **Whose edit wins when two offices change the same record?** The spec doesn't say. Each record
-  counts its revisions, and the higher count wins, so no office needs a correct clock. At equal
-  counts a value beats a deletion, the value that sorts last beats the other, and the report calls
-  it a conflict. If one office edited the record more often than the other, its edit wins as an
-  ordinary update, even if it was made earlier. The report shows the value that was replaced.
-  So a new office that loads another's `list` starts every count at 1, and its first edits can lose
-  to older values. The alternative is for each record to count each office's edits, which would
-  show every such clash as a conflict, and needs new layouts.
-- **May a deleted record ever be forgotten?** For now its key stays in the store for good, since an
-  office that was out of touch would otherwise bring the record back.
-- **Should a store notice that its files were replaced?** Nothing ties a journal or a running command
-  to one page file. A backup that's put back during a command, or beside a journal that a kill left,
-  can be damaged, and the command may still succeed. README.md says how to avoid that. An id in each
-  store would catch most such cases, and needs new layouts.
+None.
 
 ## Rules that must always hold
 1. Equal records give equal range checksums, however the pages happen to be split.
@@ -31,6 +18,13 @@
     that use the store.
 
 ## Other rules
+- Each record counts its revisions. When two offices change one record the higher count wins, so no
+  office needs a correct clock. At equal counts a value beats a deletion, the value that sorts last
+  beats the other, and the report calls it a conflict. Otherwise it's an ordinary update, even if the
+  winning edit was made earlier. So a new office that loads another's `list` starts every count at 1,
+  and its first edits can lose to older values.
+- A deleted record's key is kept for good, since an office that was out of touch would otherwise bring
+  the record back.
 - Keys and values are UTF-8 of any length, with no CR or LF. A key has no tab and isn't empty. Keys
   are compared byte by byte. A key, a value or a bound that isn't UTF-8 is refused.
 - A checksum covers each record's key, revision and value, and a count includes deleted records. So
