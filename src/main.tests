@@ -2,7 +2,8 @@
 import file_details
 import tasks
 import server/scenarios {
-  CommandResult, check_all_or_nothing, check_concurrent, read_file_bytes, run_command, write_file,
+  CommandResult, check_all_or_nothing, check_concurrent, read_file_bytes, remove_file, run_command,
+  write_file,
 }
 
 fn well_lines(count: Size, state: Str) -> Text {
@@ -18,6 +19,16 @@ fn output(arguments: Str, input: Str = "") -> Text {
 
 fn failure(exit_code: u8, message: Str) -> CommandResult {
   CommandResult { exit_code, stderr: "rangetree: {message}\n" }
+}
+
+fn contents_of(path: Str) -> List<u8> { read_file_bytes(path) else panic("{path} exists") }
+
+fn set_mode(path: Str, mode: u16) {
+  scenarios.main_host().edit_disk(disk => {
+    with Fs, Disk, FileInfo, FileControl = edit disk {
+      file_details.chmod(system.any_path(path), mode) catch e { panic("{e}") }
+    }
+  })
 }
 
 // Starts with a store named field, which has 20 records in several small pages.
@@ -136,6 +147,44 @@ test "a listing that meets damage still prints the records before it" with scena
       ..failure(4, "the store is damaged: page 2 fails its CRC"),
       stdout: well_lines(7, "working"),
     }
+  })
+}
+
+test "a journal beside a restored backup is refused, and can be removed" with scenarios {
+  with_store(() => {
+    backup = contents_of("field/pages")
+    for at in 0..5 { _ = output("put field WP-0{at} dry") }
+    set_mode("field/pages", 0o444)
+    expect run_command("put field WP-19 dry").stderr.contains("only in the journal")
+    set_mode("field/pages", 0o644)
+    write_file("field/pages", backup)
+
+    for command in ["init hq", "offer hq to-field"] { _ = output(command) }
+    files = scenarios.main_host().edit_disk(disk => copy disk.files)
+    for command in [
+      "put field WP-19 mended",
+      "delete field WP-19",
+      "load field -",
+      "get field WP-19",
+      "list field",
+      "summary field",
+      "verify field",
+      "offer field to-hq",
+      "answer field to-field to-hq",
+      "sync field hq",
+      "sync hq field",
+    ] {
+      expect run_command(command) == failure(
+        4,
+        "the store is damaged: the journal doesn't belong to the page file beside it, "
+          + "and can be removed: field/journal",
+      )
+      expect scenarios.main_host().edit_disk(disk => disk.files == files)
+    }
+
+    remove_file("field/journal")
+    expect output("list field") == well_lines(20, "working")
+    expect output("verify field").starts_with("ok: 20 records")
   })
 }
 
