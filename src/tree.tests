@@ -1,11 +1,13 @@
+import file_details
 import io
 import random { Rng }
-import system { FakeDisk }
+import system { FakeDisk, FakeLog }
 import ./damage { Damaged }
+import ./page { Header }
 import ./summary { summarize }
 import ./verify
 
-with Fs, Disk, FileInfo, FileControl = FakeDisk.new()
+with Fs, Disk, FileInfo, FileControl = FakeDisk.new(), Log = FakeLog.new()
 
 // Some keys are prefixes of others, and some are longer than a small page.
 fn random_key(edit rng: Rng) -> Text {
@@ -163,5 +165,135 @@ test "whichever page of a commit is dropped, the store is as it was, new, or dam
 
     Fs.files["store/pages"] = new_file
     before = after
+  }
+}
+
+fn write_to_store(records: [Record]) {
+  var tree = open("store", :writing)
+  tree.write(records)
+}
+
+// The page file can't be written, so the commit stays in the journal.
+fn write_to_journal(records: [Record]) {
+  file_details.chmod("store/pages", 0o444)
+  write_to_store(records)
+  file_details.chmod("store/pages", 0o644)
+}
+
+fn verified_records() -> List<Record> {
+  var tree = open("store", :reading)
+  _ = verify.verify(edit tree)
+  tree.list(KeyRange {})
+}
+
+// No two revisions are the same, so every edit gives the store contents that it never had.
+fn random_edit(edit rng: Rng, revision: Int) -> Record {
+  value = "v".repeat(rng.below(1 << rng.below(10)))
+  Record { key: "WP-{rng.below(40).zero_pad(4)}", revision, value }
+}
+
+fn is_refused() -> Bool {
+  _ = open("store", :reading) catch Damaged(e) { return e.problem.contains("doesn't belong") }
+  false
+}
+
+// The first release's headers have no summary, so most edits leave them as they were.
+fn drop_summary_from_header() {
+  header = Header.decode(io.read("store/pages")) else panic("the header is intact")
+  io.open_to_write("store/pages").write_at(0, Header { ..header, root_summary: none }.encode())
+}
+
+data LeftJournal { contents: List<u8>, made_from: List<u8>, records: List<Record> }
+
+test "a journal applies to the page file that it was made from, and to no other" (
+  seed: u16,
+  are_backups_old: Bool,
+) {
+  var rng = random.new(seed), backups = List<List<u8>>(), journals = List<LeftJournal>()
+  for page_size in [128, 512] {
+    pager.create("store", page_size)
+    backups.push(io.read("store/pages"))
+    write_to_store(wells(30))
+    backups.push(io.read("store/pages"))
+    io.remove("store/pages")
+  }
+
+  // Each round starts from any backup, so the store's history forks.
+  for round in 1..=5 {
+    made_from = copy backups[rng.below(backups.size)]
+    io.save("store/pages", made_from)
+    for carried in 0..=rng.below(2) {
+      write_to_journal([random_edit(edit rng, 10 * round + carried)])
+      contents = io.read("store/journal")
+      journals.push(LeftJournal { contents, made_from, records: stored_records() })
+    }
+
+    io.remove("store/journal")
+    write_to_store([random_edit(edit rng, 10 * round + 2)])
+    if are_backups_old { drop_summary_from_header() }
+    backups.push(io.read("store/pages"))
+  }
+
+  for journal in journals {
+    io.save("store/journal", journal.contents)
+    for backup in backups {
+      io.save("store/pages", backup)
+      if backup == journal.made_from {
+        expect verified_records() == journal.records
+      } else {
+        expect is_refused()
+      }
+    }
+  }
+}
+
+test "a journal never damages a store that has the same records in other pages" (seed: u16) {
+  var rng = random.new(seed), files = List<List<u8>>()
+  for _ in 0..2 {
+    io.remove_tree("store")
+    pager.create("store", 128)
+    write_to_store(wells(40))
+    var keys = ["WP-0003", "WP-0017", "WP-0038"]
+    rng.shuffle(edit keys)
+    for key in keys {
+      write_to_store([Record { key, revision: 2, value: "v".repeat(60) }])
+    }
+
+    files.push(io.read("store/pages"))
+  }
+
+  write_to_journal([random_edit(edit rng, 3)])
+  expected = stored_records()
+  io.save("store/pages", files[0])
+  expect is_refused() or verified_records() == expected
+}
+
+test "a store's own journal applies, however many commits in a row are cut short" (seed: u16) {
+  var rng = random.new(seed)
+  pager.create("store", 128 << (3 * rng.below(3)))
+  write_to_store(wells(30))
+  Disk.garbles_torn_writes = rng.below(2) == 0
+
+  // The contents that the store may have. A commit that has failed may still have been saved.
+  var possible: List<List<Record>> = [wells(30)]
+  for revision in 2..20 {
+    change = random_edit(edit rng, revision)
+    others = stored_records().filter(record => record.key != change.key)
+    possible.push((others + [change]).sorted_by(record => record.key[..]))
+    match rng.below(3) {
+      0 => Disk.power_loss_after = rng.below(16)
+      1 => Disk.failing_changes = [rng.below(16)]
+      else => Disk.syncs_before_failure = rng.below(4)
+    }
+
+    {
+      write_to_store([change])
+      possible.remove_range(0, possible.size - 1)
+    } catch io.Error { .. } {}
+
+    Disk.failing_changes = []
+    Disk.syncs_before_failure = none
+    if Disk.power_loss_after >= 0 or rng.below(4) == 0 { Disk.restart(rng.below(100)) }
+    expect possible.has(verified_records())
   }
 }
