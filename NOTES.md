@@ -16,6 +16,8 @@ None.
    with an unknown magic number is reported as damaged.
 10. No command writes to standard output while it has a store locked, so it can be piped into others
     that use the store.
+11. A leftover journal never damages a restored backup, within the limit in README.md, and a store's
+    own journal is never refused.
 
 ## Other rules
 - Each record counts its revisions. When two offices change one record the higher count wins, so no

@@ -57,8 +57,20 @@ Messages may be late, repeated or lost. If one is lost, make a new offer. The of
 offer is answered with no message. To set up a new office, `init` a store and run an exchange.
 
 Back up or restore a store's whole folder, while no command is using it. Commands wait for
-`flock STORE`, so `flock hq cp -r hq backup` is safe. When you restore, remove any journal that isn't
-the backup's.
+`flock STORE`, so `flock hq cp -r hq backup` is safe.
+
+If a restore leaves a journal beside a page file that it wasn't made from, every command that opens
+the store says so, changes nothing and exits with 4. Remove the journal, and the store is the backup.
+In these cases the two can't be told apart and the journal is applied, so it's still best to remove
+any journal that isn't the backup's:
+
+- An earlier release began the journal, even if this one has added to it. That can damage the backup.
+- In every page that the journal replaces, the backup is as a crash could have left the journal's own
+  page file: as it was, as the journal has it, or torn. That's so if the backup was made just before
+  the journal. The store then has the journal's changes.
+
+An earlier release refuses this one's journal as malformed. Before going back to one, move any journal
+into the page file with `rangetree load STORE - < /dev/null`.
 
 The exit code is 1 for a missing record, 2 for bad input, 3 for a file that can't be read or written,
 and 4 for a damaged store or message.
@@ -119,6 +131,8 @@ release made the last change. A mismatch is reported as damage, as is a page fil
 - A change is all or nothing, and every summary stays right, under simulated kills, power losses and
   disk failures. test/kill.py also kills the real `load`, `answer` and `sync`, and recomputes the
   summaries in Python.
+- A journal is refused beside a page file that it wasn't made from, within the limits above. A store's
+  own applies, however many commits in a row were cut short.
 - If the disk drops one page of a commit, a listing gives the old records, the new ones or an error.
 - Commands that run at once take turns, and pages and messages read back as they were written.
 - The first release's messages, page file and journal still read, and messages are still written with

@@ -12,6 +12,10 @@ pub data Journal {
   base_size: Size,
   // Each changed page, by its offset in the file.
   pages: Map<Size, List<u8>> = Map(),
+  // For each of those below `base_size`, the CRC of every version that the page file may hold after
+  // a crash: the one that it had, and one for each commit that this journal carries. It's none if
+  // an earlier release began the journal.
+  versions: Map<Size, List<u32>>? = none,
 }
 
 Journal is Bytes { is_saved = true }
@@ -19,6 +23,8 @@ Journal is Bytes { is_saved = true }
 pub fn pages_path(folder: Path) -> Path { "{folder}/pages" }
 
 pub fn journal_path(folder: Path) -> Path { "{folder}/journal" }
+
+pub fn empty(base_size: Size) -> Journal { Journal { base_size, versions: Map<Size, List<u32>>() } }
 
 // Returns the journal that an interrupted run left behind, if there is one.
 pub fn load(folder: Path) -> Journal? {

@@ -487,3 +487,21 @@ test "a commit that the first release left in its journal is offered and kept" w
     expect output("verify field") == "ok: 39 records, 1 deleted, 3 levels, 15 pages, 2 free\n"
   })
 }
+
+// Nothing says what the page file held before the first release's journal, so nothing is refused.
+test "a journal that carries the first release's commit applies after a power loss" with scenarios {
+  scenarios.run(main, autostart: false, () => {
+    write_file("field/pages", first_pages)
+    write_file("field/journal", first_journal)
+    _ = output("load field -")
+
+    // Those pages were in place but not synced when the next commit began, and are then lost.
+    write_file("field/journal", first_journal)
+    set_mode("field/pages", 0o444)
+    expect run_command("put field WP-39 broken").exit_code == 0
+    set_mode("field/pages", 0o644)
+    write_file("field/pages", first_pages)
+    expect output("get field WP-03") == "dry\n" and output("get field WP-39") == "broken\n"
+    expect output("verify field").starts_with("ok: 39 records")
+  })
+}

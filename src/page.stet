@@ -43,6 +43,11 @@ pub fn damaged(number: PageNumber, problem: Str) -> Damaged {
   Damaged { problem: "page {number} {problem}" }
 }
 
+// Where the CRC is, within the page at this offset in the file.
+pub fn crc_position(offset: Size, page_size: PageSize) -> Size {
+  (if offset == 0 { min_size } else { page_size }) - damage.seal_size
+}
+
 // The header is sealed within the smallest page size, so that it can be read before that's known.
 pub fn Header.encode(self) -> List<u8> {
   var contents = concat([magic, bytes.encode(self)])

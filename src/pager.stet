@@ -32,15 +32,37 @@ pub fn create(folder: Path, page_size: PageSize) {
 pub fn open(folder: Path, access: Access) -> Pager {
   lock = io.lock("{folder}/", shared: access is :reading)
   file = io.open(journal.pages_path(folder))
-  pending = journal.load(folder) else Journal { base_size: file.size() }
+  pending = journal.load(folder) else journal.empty(file.size())
   image = read_image(file, pending, 0, page.min_size)
     else fail Damaged { problem: "the header is cut off" }
   header = Header.decode(image) else fail Damaged { problem: "the header is unreadable" }
+  if has_foreign_page(file, pending, header.page_size) {
+    fail Damaged {
+      problem: "the journal doesn't belong to the page file beside it, and can be removed: "
+        + "{journal.journal_path(folder).display()}",
+    }
+  }
+
   if file.size() > Int(header.page_count) * header.page_size {
     fail Damaged { problem: "the page file is longer than its header says" }
   }
 
   Pager { folder, access, _lock: lock, file, header, pending }
+}
+
+// Whether the journal would replace a page that it wasn't made from, as after a restore. The header
+// alone won't do, since files with the same header can differ in their other pages. A page that
+// fails its CRC shows nothing, since a crash may have torn it.
+fn has_foreign_page(file: io.File, pending: Journal, page_size: PageSize) -> Bool {
+  versions = pending.versions else return false
+  for offset, known in versions {
+    at = page.crc_position(offset, page_size)
+    sealed = file.read_exact(offset, at + damage.seal_size) else continue
+    is_intact = damage.unseal(sealed, u32(offset / page_size)) is not none
+    if is_intact and not known.has(sealed.load_le32(at)) { return true }
+  }
+
+  false
 }
 
 fn read_image(file: io.File, pending: Journal, offset: Size, size: Size) -> List<u8>? {
@@ -141,12 +163,13 @@ pub fn Pager.commit(edit self, root: PageNumber?, root_summary: Summary?) {
       and every offset, image in changed { offset == 0 or saved.pages.get(offset) == image }
   }
 
-  claim never uses files except [Journal.save, Journal.checkpoint]
+  claim never uses files except [files.read, Journal.save, Journal.checkpoint]
 
   if @pending.pages.is_empty() and root == @header.root { return }
   @header.root = root
   @header.root_summary = root_summary
   @pending.pages[0] = @header.encode()
+  @note_versions()
   @pending.save(@folder)
 
   // The change is now committed, so trouble from here on mustn't be reported as its failure.
@@ -155,5 +178,22 @@ pub fn Pager.commit(edit self, root: PageNumber?, root_summary: Summary?) {
     return
   }
 
-  @pending = Journal { base_size: @offset(@header.page_count) }
+  @pending = journal.empty(@offset(@header.page_count))
+}
+
+// Ties the journal to this page file. Pages beyond its base size are left out, since a crash can
+// leave anything there.
+fn Pager.note_versions(edit self) {
+  edit versions = @pending.versions else return
+  for offset, image in @pending.pages {
+    if offset >= @pending.base_size { continue }
+    at = page.crc_position(offset, @header.page_size)
+    if not versions.has(offset) {
+      replaced = @file.read_exact(offset + at, damage.seal_size)
+        else fail Damaged { problem: "the page file is cut off" }
+      versions[offset] = [replaced.load_le32(0)]
+    }
+
+    versions[offset].push_unique(image.load_le32(at))
+  }
 }

@@ -3,6 +3,7 @@ import io
 import random { Rng }
 import system { FakeDisk, FakeLog }
 import ./damage { Damaged }
+import ./journal
 import ./page { Header }
 import ./summary { summarize }
 import ./verify
@@ -203,7 +204,19 @@ fn drop_summary_from_header() {
   io.open_to_write("store/pages").write_at(0, Header { ..header, root_summary: none }.encode())
 }
 
-data LeftJournal { contents: List<u8>, made_from: List<u8>, records: List<Record> }
+data LeftJournal {
+  contents: List<u8>,
+  made_from: List<u8>,
+  written: List<List<u8>>,  // The pages of each commit that it carries.
+  records: List<Record>,
+}
+
+// A crash leaves each page as it was, or as one of the commits wrote it.
+fn LeftJournal.could_leave(self, file: [u8]) -> Bool {
+  page_size = @written[0].size
+  own = @written + @made_from.chunks(page_size).map(image => copy image)
+  file.size >= @made_from.size and file.chunks(page_size).all(image => own.has(copy image))
+}
 
 test "a journal applies to the page file that it was made from, and to no other" (
   seed: u16,
@@ -222,10 +235,13 @@ test "a journal applies to the page file that it was made from, and to no other"
   for round in 1..=5 {
     made_from = copy backups[rng.below(backups.size)]
     io.save("store/pages", made_from)
+    var written = List<List<u8>>()
     for carried in 0..=rng.below(2) {
       write_to_journal([random_edit(edit rng, 10 * round + carried)])
+      saved = journal.load("store") else panic("a journal was left")
+      written.append(saved.pages.values())
       contents = io.read("store/journal")
-      journals.push(LeftJournal { contents, made_from, records: stored_records() })
+      journals.push(LeftJournal { contents, made_from, written, records: stored_records() })
     }
 
     io.remove("store/journal")
@@ -234,12 +250,12 @@ test "a journal applies to the page file that it was made from, and to no other"
     backups.push(io.read("store/pages"))
   }
 
-  for journal in journals {
-    io.save("store/journal", journal.contents)
+  for left in journals {
+    io.save("store/journal", left.contents)
     for backup in backups {
       io.save("store/pages", backup)
-      if backup == journal.made_from {
-        expect verified_records() == journal.records
+      if left.could_leave(backup) {
+        expect verified_records() == left.records
       } else {
         expect is_refused()
       }
