@@ -23,6 +23,12 @@ fn failure(exit_code: u8, message: Str) -> CommandResult {
 
 fn contents_of(path: Str) -> List<u8> { read_file_bytes(path) else panic("{path} exists") }
 
+fn files_in(folder: Str) -> Map<Text, List<u8>> {
+  var files = scenarios.main_host().edit_disk(disk => copy disk.files)
+  files.retain((path, _) => path.starts_with("{folder}/"))
+  files
+}
+
 fn set_mode(path: Str, mode: u16) {
   scenarios.main_host().edit_disk(disk => {
     with Fs, Disk, FileInfo, FileControl = edit disk {
@@ -367,6 +373,27 @@ test "whatever else is in the inbox, every good message is answered" with scenar
     expect outcome.stdout.contains("8 repairs")
     expect outcome.exit_code == if fault == 0 { 4 } else { 3 }
     expect outcome.stderr.contains(path.trim_prefix("to-field/"))
+  })
+}
+
+test "a write-protected inbox is answered in full" with scenarios {
+  scenarios.run(main, autostart: false, () => {
+    for command in ["init field", "init hq", "offer field to-hq"] { _ = output(command) }
+    _ = output("load hq -", well_lines(4, "working"))
+    expect output("{hq_turn} --message-size 1").ends_with("sent 4 messages (96 bytes)\n")
+
+    set_mode("to-field", 0o555)
+    outcome = run_command(field_turn)
+    expect output("list field") == well_lines(4, "working")
+    expect outcome.exit_code == 3
+    expect outcome.stdout.lines().last()
+      == "4 repairs, received 4 messages (96 bytes), sent 0 messages (0 bytes)"
+    expect outcome.stderr
+      == files_in("to-field")
+        .keys()
+        .sorted()
+        .map(path => "rangetree: answered, but can't be removed: {path}: access is denied\n")
+        .join("")
   })
 }
 
