@@ -5,6 +5,8 @@ import server/scenarios {
   CommandResult, check_all_or_nothing, check_concurrent, read_file_bytes, remove_file, run_command,
   write_file,
 }
+import ./message { Item, Packer }
+import ./record { Record }
 
 fn well_lines(count: Size, state: Str) -> Text {
   List.filled_by(count, at => "WP-{at.zero_pad(2)}\t{state}\n").join("")
@@ -394,6 +396,65 @@ test "a write-protected inbox is answered in full" with scenarios {
         .sorted()
         .map(path => "rangetree: answered, but can't be removed: {path}: access is denied\n")
         .join("")
+  })
+}
+
+fn message_of(items: [Item]) -> List<u8> {
+  var out = Packer(65_536)
+  for item in items { out.add(item) }
+  copy out.finish()[0]
+}
+
+fn traffic(files: [List<u8>]) -> Text {
+  "{files.size.with_noun("message", "messages")} ({files.sum(contents => contents.size)} bytes)"
+}
+
+type InboxEntry = good | damaged | folder | denied
+type Inbox = List<InboxEntry> where 1 <= it.size <= 6
+
+test "whatever an inbox holds, each entry is answered or named, and the totals count them all" (
+  entries: Inbox,
+  is_read_only: Bool,
+) with scenarios {
+  scenarios.run(main, autostart: false, () => {
+    _ = output("init field")
+    var received = List<List<u8>>(), listing = ""
+    for at, entry in entries {
+      path = "to-field/{at}.msg"
+      sound = message_of([:record(Record { key: "WP-{at}", revision: 1, value: "dry" })])
+      match entry {
+        :good => {
+          write_file(path, sound)
+          listing += "WP-{at}\tdry\n"
+        }
+        :damaged => write_file(path, sound[..sound.size - 1])
+        :folder => write_file("{path}/attachment", "")
+        :denied => {
+          write_file(path, sound)
+          set_mode(path, 0)
+        }
+      }
+
+      if entry is :good | :damaged { received.push(contents_of(path)) }
+    }
+
+    if is_read_only { set_mode("to-field", 0o555) }
+    outcome = run_command(field_turn)
+    expect output("list field") == listing
+
+    repairs = listing.lines().size.with_noun("repair", "repairs")
+    expect outcome.stdout.lines().last()
+      == "{repairs}, received {traffic(received)}, sent 0 messages (0 bytes)"
+
+    left = files_in("to-field").keys()
+    for at, entry in entries {
+      is_left = is_read_only or entry is not :good
+      expect left.any(path => path.contains("{at}.msg")) == is_left
+      expect outcome.stderr.contains("{at}.msg") == is_left
+    }
+
+    expect outcome.exit_code
+      == if entries.has(:damaged) { 4 } else if left.is_empty() { 0 } else { 3 }
   })
 }
 
