@@ -18,6 +18,7 @@ None.
     that use the store.
 11. A leftover journal never damages a restored backup, within the limit in README.md, and a store's
     own journal is never refused.
+12. One entry in an inbox never keeps the others from being answered.
 
 ## Other rules
 - Each record counts its revisions. When two offices change one record the higher count wins, so no
@@ -37,8 +38,9 @@ None.
 - Rule 2 goes by what each office held when it wrote its message. If a record is edited or repaired
   while messages are on their way, it may be sent needlessly, or have to wait for the next exchange.
 - `answer` reads only the files in its inbox that end in `.msg` and aren't hidden. It leaves any
-  that's damaged or can't be read, and answers the others. It then exits with 4 if one was damaged, and
-  otherwise with 3.
+  that's damaged, can't be read, or was answered but can't be removed, names it on standard error, and
+  answers the others. It then exits with 4 if one was damaged, and otherwise with 3. A message that's
+  left is answered again by the next turn. Trouble with the store or the outbox stops the turn.
 - Messages carry no names of offices, so use one inbox and one outbox for each other office.
 - A single record, range or list of a range's keys that's over `--message-size` goes in a message of
   its own.

@@ -15,8 +15,12 @@ pub const default_message_size = 65_536
 
 pub data Tuning { parts: Parts, message_size: Size }
 
-// These files were left in the inbox. The others have been answered.
-pub data LeftInInbox { damaged: List<Text> = [], unreadable: List<io.Error> = [] }
+// These files were left in the inbox. All but the damaged and unreadable ones have been answered.
+pub data LeftInInbox {
+  damaged: List<Text> = [],
+  unreadable: List<io.Error> = [],
+  unremovable: List<io.Error> = [],
+}
 
 type Traffic { messages: Int = 0, bytes: Int = 0 }
 
@@ -118,12 +122,13 @@ pub fn answer(store: Path, inbox: Path, outbox: Path, tuning: Tuning) {
       contents = found else return
       received.add(contents)
       items = message.decode(contents) else return left.damaged.push(name)
-      answer_file(edit office, file, items, outbox, tuning, edit tally, edit output)
+      refusal = answer_file(edit office, file, items, outbox, tuning, edit tally, edit output)
+      if refusal is some(e) { left.unremovable.push(e) }
     })
   }
 
   Console.print("{tally.repairs_text()}, received {received.text()}, sent {tally.sent.text()}")
-  if not (left.damaged.is_empty() and left.unreadable.is_empty()) { fail left }
+  if left != (LeftInInbox {}) { fail left }
 }
 
 // Returns none if another run has answered the message since it was listed.
@@ -132,6 +137,7 @@ fn read_message(file: Path) -> List<u8>? {
   io.read(file)
 }
 
+// Returns the error if the message was answered but can't be removed.
 fn answer_file(
   edit office: Tree,
   file: Path,
@@ -140,7 +146,7 @@ fn answer_file(
   tuning: Tuning,
   edit tally: Tally,
   edit output: Output,
-) {
+) -> io.Error? {
   // A message isn't removed until its repairs are committed and its replies are saved.
   claim before remove_message(_) {
     any respond returned replies { post(messages: replies) returned _ }
@@ -149,7 +155,8 @@ fn answer_file(
   claim never uses files except [respond, post, remove_message]
 
   post(outbox, respond(edit office, items, tuning, "", edit tally, edit output))
-  remove_message(file)
+  remove_message(file) catch e { return e }
+  none
 }
 
 // This has a name so that the claim above can tell it from the removal of a journal.

@@ -164,6 +164,10 @@ fn report_error(exit_code: u8, message: Str) -> u8 {
 
 fn report_left(left: LeftInInbox) -> u8 {
   for e in left.unreadable { _ = report_error(3, e.unquoted()) }
+  for e in left.unremovable {
+    _ = report_error(3, "answered, but can't be removed: {e.unquoted()}")
+  }
+
   if left.damaged.is_empty() { return 3 }
   report_error(4, "damaged, and left in the inbox: {left.damaged.join(", ")}")
 }
