@@ -1,0 +1,27 @@
+#!/usr/bin/env python3
+"""Checks that a huge file in an inbox doesn't keep the messages from being answered."""
+import os
+import subprocess
+
+PROGRAM = os.environ["PROGRAM"]
+
+
+def run(command):
+    return subprocess.run([PROGRAM, *command.split()], capture_output=True, text=True, timeout=60)
+
+
+def answer_beside(start, size):
+    """The file is sparse, so it takes no room on the disk. Its name sorts before the offer's."""
+    run("offer hq inbox").check_returncode()
+    with open("inbox/0.msg", "wb") as file:
+        file.write(start)
+        file.truncate(size)
+    outcome = run("answer hq inbox outbox")
+    os.remove("inbox/0.msg")
+    assert outcome.stderr == "rangetree: damaged, and left in the inbox: 0.msg\n", outcome
+    totals = f"0 repairs, received 2 messages ({size + 28} bytes), sent 0 messages (0 bytes)\n"
+    assert (outcome.returncode, outcome.stdout, os.listdir("inbox")) == (4, totals, []), outcome
+
+
+run("init hq").check_returncode()
+answer_beside(b"", 1 << 40)
