@@ -1,7 +1,9 @@
 #!/usr/bin/env python3
 """Checks that a huge file in an inbox doesn't keep the messages from being answered."""
 import os
+import resource
 import subprocess
+from pathlib import Path
 
 PROGRAM = os.environ["PROGRAM"]
 
@@ -24,4 +26,13 @@ def answer_beside(start, size):
 
 
 run("init hq").check_returncode()
+run("offer hq sample").check_returncode()
+offer = next(Path("sample").iterdir()).read_bytes()
+
+# However much of a real message it starts with, a damaged file is never held in memory.
+for kept in 0, 3, len(offer) - 4, len(offer):
+    answer_beside(offer[:kept], 1 << 29)
+    peak_mb = resource.getrusage(resource.RUSAGE_CHILDREN).ru_maxrss // 1024
+    assert peak_mb < 128, f"a file that starts with {offer[:kept]} took {peak_mb} MB"
+
 answer_beside(b"", 1 << 40)
