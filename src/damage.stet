@@ -1,5 +1,6 @@
 // Detecting bytes that a disk or a connection has changed.
 import crc
+import io
 
 // A store's files don't hold what was written to them.
 pub data Damaged { problem: Text }
@@ -16,6 +17,15 @@ pub fn seal(take contents: List<u8>, seed: u32 = 0) -> List<u8> {
 pub fn unseal(sealed: [u8], seed: u32 = 0) -> [u8]? {
   contents = try sealed.slice(0, sealed.size - seal_size)
   if sealed.le32(contents.size) == crc.crc32c(seed, contents) { contents } else { none }
+}
+
+// Whether `unseal` would accept the file, which is only read a piece at a time.
+pub fn is_sealed(file: io.File) -> Bool {
+  size = Size.of(file.size() - seal_size) else return false
+  var found: u32 = 0
+  file.read_with(max_bytes: size, piece => { found = crc.crc32c(found, piece) })
+  stored = file.read_exact(size, seal_size) else return false
+  stored.le32(0) == found
 }
 
 test "a changed byte, a cut or another seed breaks the seal" {

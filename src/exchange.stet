@@ -24,9 +24,9 @@ pub data LeftInInbox {
 
 type Traffic { messages: Int = 0, bytes: Int = 0 }
 
-fn Traffic.add(edit self, contents: [u8]) {
+fn Traffic.add(edit self, size: Size) {
   @messages += 1
-  @bytes += contents.size
+  @bytes += size
 }
 
 fn Traffic.text(self) -> Text {
@@ -55,7 +55,7 @@ fn respond(
   }
 
   replies = out.finish()
-  for reply in replies { tally.sent.add(reply) }
+  for reply in replies { tally.sent.add(reply.size) }
   replies
 }
 
@@ -86,7 +86,7 @@ fn is_message_name(name: Str) -> Bool { name.ends_with(".msg") and not name.star
 pub fn offer(store: Path, range: KeyRange, outbox: Path) {
   opening = opening_messages(store, range)
   var sent = Traffic {}
-  for contents in opening { sent.add(contents) }
+  for contents in opening { sent.add(contents.size) }
   io.make_folders(outbox)
   post(outbox, opening)
   Console.print("sent {sent.text()}")
@@ -119,9 +119,9 @@ pub fn answer(store: Path, inbox: Path, outbox: Path, tuning: Tuning) {
     file: Path = "{inbox}/{name}"
     session.run(store, :writing, (edit office, edit output) => {
       found = read_message(file) catch e { return left.unreadable.push(e) }
-      contents = found else return
-      received.add(contents)
-      items = message.decode(contents) else return left.damaged.push(name)
+      incoming = found else return
+      received.add(incoming.size)
+      items = incoming.items else return left.damaged.push(name)
       refusal = answer_file(edit office, file, items, outbox, tuning, edit tally, edit output)
       if refusal is some(e) { left.unremovable.push(e) }
     })
@@ -131,10 +131,14 @@ pub fn answer(store: Path, inbox: Path, outbox: Path, tuning: Tuning) {
   if left != (LeftInInbox {}) { fail left }
 }
 
+// A file in the inbox. It has no items if it's damaged.
+type Incoming { size: Size, items: List<Item>? }
+
 // Returns none if another run has answered the message since it was listed.
-fn read_message(file: Path) -> List<u8>? {
+fn read_message(file: Path) -> Incoming? {
   if file_details.metadata(file, follow: false) is none { return none }
-  io.read(file)
+  opened = file_details.open_regular_file(file)
+  Incoming { size: opened.size(), items: message.decode_file(opened) }
 }
 
 // Returns the error if the message was answered but can't be removed.
@@ -165,7 +169,7 @@ fn remove_message(file: Path) { io.remove(file) }
 // Runs a whole exchange between two stores on this machine, with the same messages in memory.
 pub fn sync(first: Path, second: Path, tuning: Tuning) {
   var tally = Tally {}, in_transit = opening_messages(first, KeyRange {}), turns = 0
-  for contents in in_transit { tally.sent.add(contents) }
+  for contents in in_transit { tally.sent.add(contents.size) }
   while not in_transit.is_empty() {
     // Only one store is locked at a time, so syncs in opposite directions can't deadlock.
     store = if turns % 2 == 0 { second } else { first }

@@ -1,6 +1,7 @@
 // The messages that offices exchange: a magic number, some items and a CRC. Each message can be
 // answered by itself, so they may arrive in any order.
 import cursor { Cursor }
+import io
 import leb128
 import ./damage
 import ./fields { Malformed }
@@ -108,6 +109,13 @@ pub fn decode(message: [u8]) -> List<Item>? {
   }
 
   items
+}
+
+// Like `decode`. A damaged file may be larger than memory, so it's checked before it's loaded.
+pub fn decode_file(file: io.File) -> List<Item>? {
+  start = try file.read_exact(0, magic.size)
+  if start != magic.bytes or not damage.is_sealed(file) { return none }
+  decode(file.read_all())
 }
 
 type Reader { input: Cursor, last_key: List<u8> = [] }
