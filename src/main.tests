@@ -86,6 +86,29 @@ test "a load takes CR LF, blank lines, empty values and more columns" with scena
   })
 }
 
+const mark = "\u{feff}"
+
+test "a load drops the byte-order marks of files that were joined" with scenarios {
+  scenarios.run(main, autostart: false, () => {
+    _ = output("init hq")
+    joined = "?WP-1\tworking\r\n?\r\n??WP-2\tdry\r\n?WP-3\ta?b\r\n".replace("?", mark)
+    expect output("load hq -", joined) == "3 changed, 0 unchanged\n"
+
+    write_file("twice.tsv", "WP-1\tdry\n{mark}WP-1\tbroken\n")
+    expect run_command("load hq twice.tsv") == failure(2, "the key WP-1 appears twice")
+    expect output("list hq") == "WP-1\tworking\nWP-2\tdry\nWP-3\ta{mark}b\n"
+  })
+}
+
+test "a key that's typed keeps its byte-order mark, so a lookalike can be deleted" with scenarios {
+  with_store(() => {
+    _ = output("put field {mark}WP-03 dry")
+    expect output("get field {mark}WP-03") == "dry\n" and output("get field WP-03") == "working\n"
+    _ = output("delete field {mark}WP-03")
+    expect output("list field") == well_lines(20, "working")
+  })
+}
+
 test "bad input changes nothing" with scenarios {
   with_store(() => {
     before = output("summary field")
