@@ -100,6 +100,35 @@ test "a load drops the byte-order marks of files that were joined" with scenario
   })
 }
 
+table Line    | text: Str {
+  first       | "WP-1\tdry"
+  second      | "WP-2\tworking"
+  marks_later | "WP-\u{feff}3\u{feff}\t\u{feff}dry\u{feff}"
+  empty       | ""
+  no_key      | "\tdry"
+}
+
+type MarkCount = Int where 0 <= it <= 3
+type MarkedLines = List<(MarkCount, Line)> where it.size <= 4
+
+test "marks at the start of its lines make no difference to a load" (
+  lines: MarkedLines,
+  has_cr: Bool,
+) with scenarios {
+  ending = if has_cr { "\r\n" } else { "\n" }
+  plain = lines.map(((_, line)) => "{line.text}{ending}").join("")
+  marked = lines.map(((count, line)) => "{mark.repeat(count)}{line.text}{ending}").join("")
+  scenarios.run(main, autostart: false, () => {
+    for command in ["init plain", "init marked"] { _ = output(command) }
+    outcome = run_command("load marked -", input: marked)
+    expect outcome == run_command("load plain -", input: plain)
+
+    loaded = lines.map(((_, line)) => "{line.text}\n").filter(text => text != "\n")
+    expect output("list marked")
+      == if outcome.exit_code == 0 { loaded.sorted().join("") } else { "" }
+  })
+}
+
 test "a key that's typed keeps its byte-order mark, so a lookalike can be deleted" with scenarios {
   with_store(() => {
     _ = output("put field {mark}WP-03 dry")
