@@ -34,7 +34,10 @@ None.
   two stores that list the same lines may still differ, until an exchange.
 - Putting the value that a record already has changes nothing, not even its revision.
 - A load never deletes, and skips empty lines. A bad line or a repeated key refuses the whole file.
-  A byte-order mark is dropped at the start of the file, but anywhere else it's part of the record.
+  Before any of that, it drops all the byte-order marks at the start of each line. Elsewhere in a line
+  they're kept.
+- `put`, `get` and `delete` take a key as it's typed, even one that starts with a byte-order mark. Such
+  a key loses its mark if it's listed and loaded.
 - Rule 2 goes by what each office held when it wrote its message. If a record is edited or repaired
   while messages are on their way, it may be sent needlessly, or have to wait for the next exchange.
 - `answer` reads only the files in its inbox that end in `.msg` and aren't hidden. It leaves any

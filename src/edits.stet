@@ -115,6 +115,13 @@ proof fn revisions_make_edits(after: [Record], held: [Record], records: [Record]
   }
 }
 
+// A spreadsheet's export starts with a byte-order mark, so in joined files any line may.
+pub fn without_leading_marks(line: [u8]) -> [u8] {
+  var rest = line
+  while rest.strip_prefix("\u{feff}") is some(after) { rest = after }
+  rest
+}
+
 // Reads a line as `list` prints it. The value may hold more tabs.
 pub fn parse_line(line: [u8]) -> Edit? {
   (key, value) = (try line.utf8()).cut('\t')

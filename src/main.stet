@@ -92,8 +92,9 @@ fn delete(store: Path, key: RecordKey) {
 fn load(store: Path, file: Path?) {
   // The input is read before the store is locked, since it may be piped from `list`.
   var changes = List<Edit>(), line_number = 0
-  io.reader_or_stdin(file).each_line(line => {
+  io.reader_or_stdin(file).each_line(marked => {
     line_number += 1
+    line = edits.without_leading_marks(marked)
     if line.is_empty() { return }
     change = edits.parse_line(line) else fail Refused {
       reason: "line {line_number}: expected a key, a tab and a value, in UTF-8",
