@@ -7,6 +7,7 @@ import server/scenarios {
 }
 import ./message { Item, Packer }
 import ./record { Record }
+import ./summary { Summary }
 
 fn well_lines(count: Size, state: Str) -> Text {
   List.filled_by(count, at => "WP-{at.zero_pad(2)}\t{state}\n").join("")
@@ -507,6 +508,18 @@ test "whatever an inbox holds, each entry is answered or named, and the totals c
 
     expect outcome.exit_code
       == if entries.has(:damaged) { 4 } else if left.is_empty() { 0 } else { 3 }
+  })
+}
+
+test "two copies of a message count their one reply once" with scenarios {
+  scenarios.run(main, autostart: false, () => {
+    _ = output("init hq")
+    _ = output("load hq -", "WP-1\tworking\nWP-2\tdry\nWP-3\ta{mark}b\n")
+    offer = message_of([:summary(KeyRange { start: "WP-1" }, Summary {})])
+    for name in ["a", "b"] { write_file("copies/{name}.msg", offer) }
+    expect output("answer hq copies out")
+      == "0 repairs, received 2 messages (64 bytes), sent 1 message (43 bytes)\n"
+    expect traffic(files_in("out").values()) == "1 message (43 bytes)"
   })
 }
 
