@@ -523,6 +523,36 @@ test "two copies of a message count their one reply once" with scenarios {
   })
 }
 
+// The store has WP-00 and WP-01, and either question about one is answered with that record.
+type Well = Int where 0 <= it <= 2
+type Question = request(Well) | losing_copy(Well)
+type Questions = List<Question> where 1 <= it.size <= 3
+type Messages = List<Questions> where it.size <= 4
+
+fn Question.item(self) -> Item {
+  match self {
+    :request(well) => :request("WP-0{well}")
+    :losing_copy(well) => :record(Record { key: "WP-0{well}", revision: 1, value: "dry" })
+  }
+}
+
+test "a turn reports as sent just the files that it wrote, and counts each file received" (
+  messages: Messages,
+  are_replies_split: Bool,
+) with scenarios {
+  scenarios.run(main, autostart: false, () => {
+    _ = output("init hq")
+    _ = output("load hq -", well_lines(2, "working"))
+    write_file("to-hq/notes.txt", "")
+    received = messages.map(questions => message_of(questions.map(question => question.item())))
+    for at, contents in received { write_file("to-hq/{at}.msg", contents) }
+
+    report = output(if are_replies_split { "{hq_turn} --message-size 1" } else { hq_turn })
+    sent = files_in("to-field").values()
+    expect report.ends_with("received {traffic(received)}, sent {traffic(sent)}\n")
+  })
+}
+
 test "an office can't reply into its own inbox" with scenarios {
   with_store(() => {
     _ = output("offer field box")
