@@ -19,6 +19,7 @@ None.
 11. A leftover journal never damages a restored backup, within the limit in README.md, and a store's
     own journal is never refused.
 12. One entry in an inbox never keeps the others from being answered.
+13. The messages and bytes that a turn reports as sent are those of the different files that it wrote.
 
 ## Other rules
 - Each record counts its revisions. When two offices change one record the higher count wins, so no
@@ -52,6 +53,7 @@ None.
 - A message's repairs are printed after it's answered, so a kill before then can lose those lines of
   the report.
 - The report gives each value as a JSON string, with control characters and direction marks escaped.
-  If an inbox has two copies of a message, it counts the reply twice, though that makes one file.
+- A turn counts every file received, even a copy or a damaged one. It counts each different reply once,
+  whichever messages led to it, and even if an earlier turn left the same file in the outbox.
 - A change is saved once its journal is. If the page file then can't be written, the command warns and
   succeeds. The journal is part of the store until the next change, so back up the whole folder.

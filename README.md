@@ -142,7 +142,8 @@ release made the last change. A mismatch is reported as damage, as is a page fil
 - A command whose output is waiting to be read holds up no other (test/stalled.py).
 - Byte-order marks at the start of its lines make no difference to a load.
 - What each command prints, and that `answer` and `sync` follow `--parts` and `--message-size`.
-- The reported bytes are the sizes of the message files (test/large.py, on a million records).
+- The reported bytes are the sizes of the message files, even when several messages lead to one reply.
+  test/large.py weighs them on a million records.
 
 ## The code
 

@@ -33,9 +33,14 @@ fn Traffic.text(self) -> Text {
   "{@messages.with_noun("message", "messages")} ({@bytes} bytes)"
 }
 
-type Tally { repairs: Int = 0, sent: Traffic = Traffic {} }
+// A folder, and the size of each different file that this run has written in it.
+type Outbox { folder: Path, sizes: Map<Text, Size> = Map() }
 
-fn Tally.repairs_text(self) -> Text { @repairs.with_noun("repair", "repairs") }
+fn Outbox.sent(self) -> Traffic {
+  Traffic { messages: @sizes.size, bytes: @sizes.values().sum() }
+}
+
+fn repairs_text(repairs: Int) -> Text { repairs.with_noun("repair", "repairs") }
 
 // Commits one message's repairs, reports each after the label, and returns the replies.
 fn respond(
@@ -43,31 +48,32 @@ fn respond(
   items: [Item],
   tuning: Tuning,
   label: Str,
-  edit tally: Tally,
+  edit repairs: Int,
   edit output: Output,
 ) -> List<List<u8>> {
   claim if succeeds { Tree.write returned _ }
 
   var out = Packer(tuning.message_size)
   for arrival in reconcile.answer(edit office, items, tuning.parts, edit out) {
-    if arrival.is_repair() { tally.repairs += 1 }
+    if arrival.is_repair() { repairs += 1 }
     if arrival.report() is some(line) { output.add_line("{label}{line}") }
   }
 
-  replies = out.finish()
-  for reply in replies { tally.sent.add(reply.size) }
-  replies
+  out.finish()
 }
 
-fn post(outbox: Path, messages: [List<u8>]) {
+fn post(edit outbox: Outbox, messages: [List<u8>]) {
   claim if succeeds {
     every contents in messages { io.save(data: contents, durable: true) returned _ }
   }
 
-  claim before io.save(path, contents, _) { path == message_path(outbox, contents) }
+  claim before io.save(path, contents, _) { path == message_path(old outbox.folder, contents) }
   claim never uses files except [io.save]
 
-  for contents in messages { io.save(message_path(outbox, contents), contents) }
+  for contents in messages {
+    io.save(message_path(outbox.folder, contents), contents)
+    outbox.sizes[message_name(contents)] = contents.size
+  }
 }
 
 fn message_path(outbox: Path, contents: [u8]) -> Path { "{outbox}/{message_name(contents)}" }
@@ -83,13 +89,12 @@ pub proof fn names_tell_messages_apart(a: [u8], b: [u8]) {
 // Hidden files are ones that a save or a file transfer hasn't finished.
 fn is_message_name(name: Str) -> Bool { name.ends_with(".msg") and not name.starts_with(".") }
 
-pub fn offer(store: Path, range: KeyRange, outbox: Path) {
+pub fn offer(store: Path, range: KeyRange, outbox_folder: Path) {
   opening = opening_messages(store, range)
-  var sent = Traffic {}
-  for contents in opening { sent.add(contents.size) }
-  io.make_folders(outbox)
-  post(outbox, opening)
-  Console.print("sent {sent.text()}")
+  io.make_folders(outbox_folder)
+  var outbox = Outbox { folder: outbox_folder }
+  post(edit outbox, opening)
+  Console.print("sent {outbox.sent().text()}")
 }
 
 fn opening_messages(store: Path, range: KeyRange) -> List<List<u8>> {
@@ -103,18 +108,19 @@ fn opening_messages(store: Path, range: KeyRange) -> List<List<u8>> {
 }
 
 // Answers and removes each message in the inbox. If this is interrupted, it can just be run again.
-pub fn answer(store: Path, inbox: Path, outbox: Path, tuning: Tuning) {
+pub fn answer(store: Path, inbox: Path, outbox_folder: Path, tuning: Tuning) {
   claim never uses files except [files.read, tree.open, io.make_folders, answer_file]
 
   // A store that's missing or damaged is reported even if there's nothing to answer.
   session.run(store, :reading, (edit _, edit _) => {})
   names = io.list_names(inbox).filter(name => is_message_name(name))
-  io.make_folders(outbox)
-  if io.is_same_file(inbox, outbox) {
+  io.make_folders(outbox_folder)
+  if io.is_same_file(inbox, outbox_folder) {
     fail Refused { reason: "the inbox can't also be the outbox" }
   }
 
-  var tally = Tally {}, received = Traffic {}, left = LeftInInbox {}
+  var outbox = Outbox { folder: outbox_folder }
+  var repairs = 0, received = Traffic {}, left = LeftInInbox {}
   for name in names {
     file: Path = "{inbox}/{name}"
     session.run(store, :writing, (edit office, edit output) => {
@@ -122,12 +128,13 @@ pub fn answer(store: Path, inbox: Path, outbox: Path, tuning: Tuning) {
       incoming = found else return
       received.add(incoming.size)
       items = incoming.items else return left.damaged.push(name)
-      refusal = answer_file(edit office, file, items, outbox, tuning, edit tally, edit output)
+      refusal =
+        answer_file(edit office, file, items, edit outbox, tuning, edit repairs, edit output)
       if refusal is some(e) { left.unremovable.push(e) }
     })
   }
 
-  Console.print("{tally.repairs_text()}, received {received.text()}, sent {tally.sent.text()}")
+  Console.print("{repairs_text(repairs)}, received {received.text()}, sent {outbox.sent().text()}")
   if left != (LeftInInbox {}) { fail left }
 }
 
@@ -146,9 +153,9 @@ fn answer_file(
   edit office: Tree,
   file: Path,
   items: [Item],
-  outbox: Path,
+  edit outbox: Outbox,
   tuning: Tuning,
-  edit tally: Tally,
+  edit repairs: Int,
   edit output: Output,
 ) -> io.Error? {
   // A message isn't removed until its repairs are committed and its replies are saved.
@@ -158,7 +165,7 @@ fn answer_file(
 
   claim never uses files except [respond, post, remove_message]
 
-  post(outbox, respond(edit office, items, tuning, "", edit tally, edit output))
+  post(edit outbox, respond(edit office, items, tuning, "", edit repairs, edit output))
   remove_message(file) catch e { return e }
   none
 }
@@ -168,17 +175,18 @@ fn remove_message(file: Path) { io.remove(file) }
 
 // Runs a whole exchange between two stores on this machine, with the same messages in memory.
 pub fn sync(first: Path, second: Path, tuning: Tuning) {
-  var tally = Tally {}, in_transit = opening_messages(first, KeyRange {}), turns = 0
-  for contents in in_transit { tally.sent.add(contents.size) }
+  var in_transit = opening_messages(first, KeyRange {})
+  var repairs = 0, exchanged = Traffic {}, turns = 0
   while not in_transit.is_empty() {
     // Only one store is locked at a time, so syncs in opposite directions can't deadlock.
     store = if turns % 2 == 0 { second } else { first }
     label = "{store.display()}: "
     var replies = List<List<u8>>()
     for contents in in_transit {
+      exchanged.add(contents.size)
       items = message.decode(contents) else panic("a message that was just packed reads back")
       session.run(store, :writing, (edit office, edit output) => {
-        replies.append(respond(edit office, items, tuning, label, edit tally, edit output))
+        replies.append(respond(edit office, items, tuning, label, edit repairs, edit output))
       })
     }
 
@@ -187,5 +195,5 @@ pub fn sync(first: Path, second: Path, tuning: Tuning) {
   }
 
   turns_text = turns.with_noun("turn", "turns")
-  Console.print("{tally.repairs_text()}, exchanged {tally.sent.text()} in {turns_text}")
+  Console.print("{repairs_text(repairs)}, exchanged {exchanged.text()} in {turns_text}")
 }
