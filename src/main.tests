@@ -431,6 +431,19 @@ test "whatever else is in the inbox, every good message is answered" with scenar
   })
 }
 
+test "a damaged message gives exit code 4, even if another can't be read" with scenarios {
+  with_store(() => {
+    write_file("mixed/a.msg/note.txt", "a folder\n")
+    write_file("mixed/b.msg", "junk")
+    expect run_command("answer field mixed out") == CommandResult {
+      exit_code: 4,
+      stdout: "0 repairs, received 1 message (4 bytes), sent 0 messages (0 bytes)\n",
+      stderr: "rangetree: mixed/a.msg: it's a folder\n"
+        + "rangetree: damaged, and left in the inbox: b.msg\n",
+    }
+  })
+}
+
 test "a write-protected inbox is answered in full" with scenarios {
   scenarios.run(main, autostart: false, () => {
     for command in ["init field", "init hq", "offer field to-hq"] { _ = output(command) }
