@@ -566,6 +566,17 @@ test "a turn reports as sent just the files that it wrote, and counts each file 
   })
 }
 
+test "a missing or damaged store is reported even if there's nothing to answer" with scenarios {
+  with_store(() => {
+    write_file("quiet/note.txt", "no messages\n")
+    expect run_command("answer nowhere quiet out") == failure(3, "nowhere/: no such file or folder")
+
+    write_file("field/pages", "")
+    expect run_command("answer field quiet out")
+      == failure(4, "the store is damaged: the header is cut off")
+  })
+}
+
 test "an office can't reply into its own inbox" with scenarios {
   with_store(() => {
     _ = output("offer field box")
