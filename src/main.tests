@@ -199,6 +199,17 @@ test "damage has an exit code of its own" with scenarios {
   })
 }
 
+test "a page file that's longer than its header says is damaged" with scenarios {
+  extra_bytes = each(1, 128, 256)
+  with_store(() => {
+    write_file("field/pages", contents_of("field/pages") + List.filled(extra_bytes, u8(0)))
+    for arguments in ["verify field", "list field"] {
+      expect run_command(arguments)
+        == failure(4, "the store is damaged: the page file is longer than its header says")
+    }
+  })
+}
+
 test "a listing that meets damage still prints the records before it" with scenarios {
   with_store(() => {
     var pages = read_file_bytes("field/pages") else panic("the store has a page file")
