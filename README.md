@@ -138,7 +138,7 @@ release made the last change. A mismatch is reported as damage, as is a page fil
 - The first release's messages, page file and journal still read, and messages are still written with
   the same bytes.
 - An inbox entry that's damaged, or can't be read or removed, doesn't keep the others from being
-  answered, even if it's larger than memory (test/oversized.py).
+  answered. A damaged one may be larger than memory (test/oversized.py).
 - A command whose output is waiting to be read holds up no other (test/stalled.py).
 - Byte-order marks at the start of its lines make no difference to a load.
 - What each command prints, and that `answer` and `sync` follow `--parts` and `--message-size`.

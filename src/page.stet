@@ -26,7 +26,7 @@ pub data Header {
 }
 
 // The root's summary follows the other fields, where the first release writes zeros and reads
-// nothing. So each release can use a store that the other has written.
+// nothing. So each release can use a page file that the other has written.
 Header is Bytes {
   is_saved = true
   skip root_summary
