@@ -1,39 +1,64 @@
 # Notes
 
 ## Open questions
-None.
+- Does a repair that drops only some of a record's kept edits end a conflict? We take it that it
+  doesn't: `settled` is printed only once `conflicts` has no line for the key.
+- Should an office ask an earlier release for a losing edit before it sends the winner? It doesn't,
+  since it answers such messages as that release would. So the other office drops an edit with a lower
+  revision, as it does now, and it's kept only if it arrives here.
 
 ## Rules that must always hold
 1. Equal records give equal range checksums, however the pages happen to be split.
 2. A range whose count and checksum agree is never sent, and nor is a record that both offices hold.
 3. After any kill, every stored summary equals the one recomputed from the records beneath it.
 4. A change is saved whole or not at all, and one that was reported as saved is never lost.
-5. After a finished exchange, both offices hold the newest revision that either had of each record.
-6. A late, repeated or damaged message never undoes an edit or brings back a deleted record.
+5. After a finished exchange, both offices show the newest revision that either had of each record.
+   If both run this release, they also keep the same losing edits.
+6. A late, repeated or damaged message never undoes an edit, brings back a deleted record, or brings a
+   settled edit back to the office that settled it.
 7. A range that disagrees always gets a reply, and once the edits stop, every exchange ends.
 8. No message replaces a different one that's still waiting in an outbox.
 9. Offices upgrade at different times, so stores and messages from an earlier release still read. One
-   with an unknown magic number is reported as damaged.
+   with an unknown magic number is reported as damaged. A message is answered in its own layout, and
+   an earlier release never misreads this one's stores or messages.
 10. No command writes to standard output while it has a store locked, so it can be piped into others
     that use the store.
 11. A leftover journal never damages a restored backup, within the limit in README.md, and a store's
     own journal is never refused.
 12. One entry in an inbox never keeps the others from being answered.
 13. The messages and bytes that a turn reports as sent are those of the different files that it wrote.
+14. No edit is lost unseen, within README.md's limit on earlier releases. An office drops one only for
+    an edit that replaced it or a settlement of it.
+15. A record with no kept edits has the checksum that the first release gave it, and each edit that it
+    has replaced adds at most 20 bytes when it's sent.
 
 ## Other rules
 - Each record counts its revisions. When two offices change one record the higher count wins, so no
   office needs a correct clock. At equal counts a value beats a deletion, the value that sorts last
-  beats the other, and the report calls it a conflict. Otherwise it's an ordinary update, even if the
-  winning edit was made earlier. So a new office that loads another's `list` starts every count at 1,
-  and its first edits can lose to older values.
+  beats the other. So a new office that loads another's `list` starts every count at 1, and its first
+  edits can lose to older values.
+- An edit is a revision with its value or deletion, and equal ones are the same edit. `put`, `delete`
+  and `load` replace the winner, what it had replaced, and a kept edit with the new value. `settle`
+  replaces the winner and every kept edit.
+- When edits meet, those that either office knows to be replaced are dropped first. Of the rest, a
+  higher revision replaces a lower one with the same value, and every other loser is kept.
+- An edit that an earlier release made or passed on replaces every lower revision, even if this office
+  had that edit already. It spares one that either office keeps, so an office that has dropped an edit
+  in this way keeps it after all if it arrives as a kept one.
+- A repair prints a `conflict` line for each edit that it newly keeps, strongest first. With none, it
+  prints `settled` if the record's last kept edit has gone, and otherwise the usual line. Learning only
+  what an edit replaced is saved, but isn't a repair.
+- `conflicts` shows a key as the report does, with its control characters replaced.
 - A deleted record's key is kept for good, since an office that was out of touch would otherwise bring
   the record back.
 - Keys and values are UTF-8 of any length, with no CR or LF. A key has no tab and isn't empty. Keys
   are compared byte by byte. A key, a value or a bound that isn't UTF-8 is refused.
-- A checksum covers each record's key, revision and value, and a count includes deleted records. So
-  two stores that list the same lines may still differ, until an exchange.
-- Putting the value that a record already has changes nothing, not even its revision.
+- A checksum covers each record's key, revision, value and kept edits, and a count includes deleted
+  records. So two stores that list the same lines may still differ, until an exchange.
+- A checksum doesn't cover what a record has replaced. So if two offices reach the same edit by
+  different steps, neither learns the other's. One may then keep a third office's copy of such a step,
+  until its next exchange with the office that replaced it.
+- Putting the value that a record already has changes nothing, not even its revision or its conflict.
 - A load never deletes, and skips empty lines. A bad line or a repeated key refuses the whole file.
   Before any of that, it drops all the byte-order marks at the start of each line. Elsewhere in a line
   they're kept.
