@@ -48,7 +48,7 @@
 - A repair prints a `conflict` line for each edit that it newly keeps, strongest first. With none, it
   prints `settled` if the record's last kept edit has gone, and otherwise the usual line. Learning only
   what an edit replaced is saved, but isn't a repair.
-- `conflicts` shows a key as the report does, with its control characters replaced.
+- `conflicts` prints a key as `list` does, so that it can be given to `settle`.
 - A deleted record's key is kept for good, since an office that was out of touch would otherwise bring
   the record back.
 - Keys and values are UTF-8 of any length, with no CR or LF. A key has no tab and isn't empty. Keys

@@ -5,7 +5,7 @@ import io
 import sha256
 import ./edits { Refused }
 import ./key_range { KeyRange }
-import ./message { Item, Packer }
+import ./message { Message, Packer }
 import ./reconcile { Parts }
 import ./session { Output }
 import ./tree { Tree }
@@ -45,7 +45,7 @@ fn repairs_text(repairs: Int) -> Text { repairs.with_noun("repair", "repairs") }
 // Commits one message's repairs, reports each after the label, and returns the replies.
 fn respond(
   edit office: Tree,
-  items: [Item],
+  received: Message,
   tuning: Tuning,
   label: Str,
   edit repairs: Int,
@@ -53,8 +53,8 @@ fn respond(
 ) -> List<List<u8>> {
   claim if succeeds { Tree.write returned _ }
 
-  var out = Packer(tuning.message_size)
-  for arrival in reconcile.answer(edit office, items, tuning.parts, edit out) {
+  var out = Packer(tuning.message_size, received.layout)
+  for arrival in reconcile.answer(edit office, received.items, tuning.parts, edit out) {
     if arrival.is_repair() { repairs += 1 }
     if arrival.report() is some(line) { output.add_line("{label}{line}") }
   }
@@ -127,9 +127,9 @@ pub fn answer(store: Path, inbox: Path, outbox_folder: Path, tuning: Tuning) {
       found = read_message(file) catch e { return left.unreadable.push(e) }
       incoming = found else return
       received.add(incoming.size)
-      items = incoming.items else return left.damaged.push(name)
+      intact = incoming.message else return left.damaged.push(name)
       refusal =
-        answer_file(edit office, file, items, edit outbox, tuning, edit repairs, edit output)
+        answer_file(edit office, file, intact, edit outbox, tuning, edit repairs, edit output)
       if refusal is some(e) { left.unremovable.push(e) }
     })
   }
@@ -138,21 +138,21 @@ pub fn answer(store: Path, inbox: Path, outbox_folder: Path, tuning: Tuning) {
   if left != (LeftInInbox {}) { fail left }
 }
 
-// A file in the inbox. It has no items if it's damaged.
-type Incoming { size: Size, items: List<Item>? }
+// A file in the inbox. It has no message if it's damaged.
+type Incoming { size: Size, message: Message? }
 
 // Returns none if another run has answered the message since it was listed.
 fn read_message(file: Path) -> Incoming? {
   if file_details.metadata(file, follow: false) is none { return none }
   opened = file_details.open_regular_file(file)
-  Incoming { size: opened.size(), items: message.decode_file(opened) }
+  Incoming { size: opened.size(), message: message.decode_file(opened) }
 }
 
 // Returns the error if the message was answered but can't be removed.
 fn answer_file(
   edit office: Tree,
   file: Path,
-  items: [Item],
+  received: Message,
   edit outbox: Outbox,
   tuning: Tuning,
   edit repairs: Int,
@@ -165,7 +165,7 @@ fn answer_file(
 
   claim never uses files except [respond, post, remove_message]
 
-  post(edit outbox, respond(edit office, items, tuning, "", edit repairs, edit output))
+  post(edit outbox, respond(edit office, received, tuning, "", edit repairs, edit output))
   remove_message(file) catch e { return e }
   none
 }
@@ -184,9 +184,9 @@ pub fn sync(first: Path, second: Path, tuning: Tuning) {
     var replies = List<List<u8>>()
     for contents in in_transit {
       exchanged.add(contents.size)
-      items = message.decode(contents) else panic("a message that was just packed reads back")
+      received = message.decode(contents) else panic("a message that was just packed reads back")
       session.run(store, :writing, (edit office, edit output) => {
-        replies.append(respond(edit office, items, tuning, label, edit repairs, edit output))
+        replies.append(respond(edit office, received, tuning, label, edit repairs, edit output))
       })
     }
 

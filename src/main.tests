@@ -697,7 +697,8 @@ test "a commit that the first release left in its journal is offered and kept" w
     write_file("field/pages", first_pages)
     write_file("field/journal", first_journal)
     _ = output("offer field to-hq")
-    expect read_file_bytes("to-hq/424a0e079cdb8b79.msg") == first_offer
+    offered = message.decode(files_in("to-hq").values()[0])
+    expect offered?.layout == :current and offered?.items == message.decode(first_offer)?.items
 
     _ = output("put field WP-39 {"x".repeat(200)}")
     expect read_file_bytes("field/journal") is none
@@ -721,5 +722,13 @@ test "a journal that carries the first release's commit applies after a power lo
     write_file("field/pages", first_pages)
     expect output("get field WP-03") == "dry\n" and output("get field WP-39") == "broken\n"
     expect output("verify field").starts_with("ok: 39 records")
+  })
+}
+
+test "an earlier release's offer is answered in its layout" with scenarios {
+  with_store(() => {
+    write_file("to-field/offer.msg", first_offer)
+    expect output("{field_turn} --message-size 1").contains("sent 8 messages")
+    expect files_in("to-hq").values().all(reply => reply.starts_with("RT1"))
   })
 }

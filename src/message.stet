@@ -18,14 +18,32 @@ pub type Item =
   | request(RecordKey)                // The sender needs this record.
   | record(Record)                    // The receiver lacks this record, or has another copy.
 
-const magic = "RT1"
+// Offices upgrade at different times, so a message is answered in the layout that it came in.
+pub table Layout | magic: Str {
+  earlier        | "RT1"
+  current        | "RT2"
+}
+
+const magic_size = 3
+
+pub data Message { layout: Layout, items: List<Item> }
+
+fn layout_of(contents: [u8]) -> Layout? {
+  for layout in Layout.all {
+    if contents.starts_with(layout.magic) { return layout }
+  }
+
+  none
+}
 
 // Each item starts with its kind's position here.
 type Kind = summary | inventory | request | record
 
 // Writes one message. A key is written as the number of bytes that it shares with the one before,
 // and then the rest.
-type Writer { bytes: List<u8> = copy magic.bytes, last_key: Text = "" }
+type Writer { bytes: List<u8>, last_key: Text = "" }
+
+fn Writer.new(layout: Layout) -> Writer { Writer { bytes: copy layout.magic.bytes } }
 
 fn Writer.put_key(edit self, key: Str) {
   var common = 0
@@ -73,14 +91,21 @@ fn Writer.put_item(edit self, item: Item) {
 }
 
 // Packs items into messages of at most `max_size` bytes. An item that's larger goes alone.
-pub type Packer { max_size: Size, finished: List<List<u8>> = [], current: Writer = Writer {} }
+pub type Packer {
+  pub readonly layout: Layout,
+  max_size: Size,
+  finished: List<List<u8>> = [],
+  current: Writer,
+}
 
-pub fn Packer.new(max_size: Size) -> Packer { Packer { max_size } }
+pub fn Packer.new(max_size: Size, layout: Layout = :current) -> Packer {
+  Packer { layout, max_size, current: Writer(layout) }
+}
 
 pub fn Packer.add(edit self, item: Item) {
   size_before = @current.bytes.size
   @current.put_item(item)
-  if size_before > magic.size and @current.bytes.size + damage.seal_size > @max_size {
+  if size_before > magic_size and @current.bytes.size + damage.seal_size > @max_size {
     @current.bytes.truncate(size_before)
     @end_message()
     @current.put_item(item)
@@ -88,33 +113,35 @@ pub fn Packer.add(edit self, item: Item) {
 }
 
 fn Packer.end_message(edit self) {
-  full = replace(edit @current, Writer {})
+  full = replace(edit @current, Writer(@layout))
   @finished.push(damage.seal(full.bytes))
 }
 
 pub fn Packer.finish(take self) -> List<List<u8>> {
-  if @current.bytes.size > magic.size { @end_message() }
+  if @current.bytes.size > magic_size { @end_message() }
   @finished
 }
 
 // Returns none unless the whole message is intact.
-pub fn decode(message: [u8]) -> List<Item>? {
+pub fn decode(message: [u8]) -> Message? {
   claim never panics
 
   contents = try damage.unseal(message)
-  var reader = Reader { input: cursor.new(try contents.strip_prefix(magic)) }, items = List<Item>()
+  layout = try layout_of(contents)
+  body = try contents.strip_prefix(layout.magic)
+  var reader = Reader { input: cursor.new(body) }, items = List<Item>()
   while not reader.input.is_at_end() {
     item = reader.item() catch _ { return none }
     items.push(item)
   }
 
-  items
+  Message { layout, items }
 }
 
 // Like `decode`. A damaged file may be larger than memory, so it's checked before it's loaded.
-pub fn decode_file(file: io.File) -> List<Item>? {
-  start = try file.read_exact(0, magic.size)
-  if start != magic.bytes or not damage.is_sealed(file) { return none }
+pub fn decode_file(file: io.File) -> Message? {
+  start = try file.read_exact(0, magic_size)
+  if layout_of(start) is none or not damage.is_sealed(file) { return none }
   decode(file.read_all())
 }
 

@@ -1,7 +1,7 @@
 import codec
 
-fn pack(items: [Item], max_size: Size) -> List<List<u8>> {
-  var packer = Packer(max_size)
+fn pack(items: [Item], max_size: Size, layout: Layout = :current) -> List<List<u8>> {
+  var packer = Packer(max_size, layout)
   for item in items { packer.add(item) }
   packer.finish()
 }
@@ -32,8 +32,8 @@ const first_release_hex = """
 
 test "every kind of item is read and written as the first release did" {
   message = try codec.from_hex(first_release_hex.words().list().join(""))
-  expect decode(message) == sample()
-  expect pack(sample(), 1000) == [message]
+  expect decode(message) == Message { layout: :earlier, items: sample() }
+  expect pack(sample(), 1000, :earlier) == [message]
 }
 
 test "items read back in order, from messages that keep to the size" (
@@ -43,12 +43,17 @@ test "items read back in order, from messages that keep to the size" (
   items = sample() + more
   var read_back = List<Item>()
   for message in pack(items, max_size) {
-    decoded = try decode(message)
+    decoded = try decode(message)?.items
     expect decoded.size == 1 or (decoded.size > 1 and message.size <= max_size)
     read_back.append(decoded)
   }
 
   expect read_back == items
+}
+
+test "every message of a batch is in the batch's layout" {
+  layout = each(Layout.all)
+  expect pack(sample(), 1, layout).map(message => decode(message)?.layout == layout) == [true; 5]
 }
 
 test "with nothing to say, there's no message" { expect pack([], 100).is_empty() }
@@ -65,7 +70,7 @@ test "a message with a changed byte or a lost end is refused" {
 
 test "a message with a later layout's magic number is refused, and not misread" {
   var contents = copy try damage.unseal(pack(sample(), 1000)[0])
-  contents[2] = '2'
+  contents[2] = '3'
   expect decode(damage.seal(contents)) is none
 }
 
@@ -75,8 +80,8 @@ test "nonsense under a valid CRC is refused, or reads as valid items" {
     for byte in [u8(0), 1, 2, 4, '\t', '\n', 0x7f, 0x80, 0xff] {
       var changed = copy message[..message.size - damage.seal_size]
       changed[at] = byte
-      items = decode(damage.seal(changed)) else continue
-      expect decode(pack(items, 1000)[0]) == items
+      found = decode(damage.seal(changed)) else continue
+      expect decode(pack(found.items, 1000, found.layout)[0]) == found
     }
   }
 }

@@ -109,7 +109,7 @@ fn exchange(
     if not is_reliable and rng.below(8) == 0 { continue }
     if not is_reliable and rng.below(8) == 0 { in_transit.push(letter) }
 
-    items = message.decode(letter.bytes) else panic("a message reads back")
+    items = message.decode(letter.bytes)?.items else panic("a message reads back")
     var out = Packer(max_size)
     _ = answer(edit offices[letter.to], items, parts, edit out)
     for bytes in out.finish() { in_transit.push(Letter { to: 1 - letter.to, bytes }) }
@@ -223,7 +223,7 @@ fn Agency.deliver(edit self, edit rng: Rng) {
   Posted { sender, letter } = @in_transit.swap_remove(rng.below(@in_transit.size))
   if rng.below(8) == 0 { @in_transit.push(Posted { sender, letter }) }
 
-  items = message.decode(letter.bytes) else panic("a message reads back")
+  items = message.decode(letter.bytes)?.items else panic("a message reads back")
   var out = Packer(64 << rng.below(6))
   _ = answer(edit @offices[letter.to], items, 2 + rng.below(8), edit out)
   @post(letter.to, sender, out)
