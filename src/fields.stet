@@ -1,7 +1,7 @@
 // The fields that pages and messages are made of. Numbers are varints, and text follows its size.
 import cursor { Cursor }
 import leb128
-import ./record { Record, RecordKey, Revision, Value }
+import ./record { Depth, Record, RecordKey, Revision, Stamp, Value, Version, is_possible }
 import ./summary { Checksum, Summary }
 
 must only panic explicitly
@@ -9,6 +9,18 @@ must only panic explicitly
 pub data Malformed {}
 
 const checksum_size = 16
+const digest_size = 8
+
+// This starts an entry that has more fields than an earlier release knows. It stands where that
+// release expects a number above zero, so the entry can't be misread.
+pub const extended_mark: u8 = 0
+
+// Reads the mark, if it's next.
+pub fn read_mark(edit input: Cursor) -> Bool {
+  if input.rest.first() != extended_mark { return false }
+  _ = input.u8()
+  true
+}
 
 pub fn number_size(number: u64) -> Size { max(1, Int(number.bit_width()).ceil_div(7)) }
 
@@ -31,28 +43,75 @@ pub fn read_revision(edit input: Cursor) -> Revision {
   revision
 }
 
-// A record's body is all but its key: the revision, and then 0 for a deletion, or else one more
-// than the value's size, and the value.
+// An edit is its revision, and then 0 for a deletion, or else one more than the value's size, and
+// the value.
+pub fn put_version(edit out: List<u8>, revision: Revision, value: Value?) {
+  leb128.put(edit out, u64(revision))
+  text = value else return out.push(0)
+  leb128.put(edit out, u64(text.size + 1))
+  out.extend(text)
+}
+
+fn version_size(revision: Revision, value: Value?) -> Int {
+  revision_size = number_size(u64(revision))
+  text = value else return revision_size + 1
+  revision_size + number_size(u64(text.size + 1)) + text.size
+}
+
+pub fn read_version(edit input: Cursor) -> Version {
+  revision = read_revision(edit input)
+  marker = input.varint_size()
+  if marker == 0 { return Version { revision, value: none } }
+  text = input.bytes(marker - 1).utf8() else fail Malformed {}
+  value = Value.of(text) else fail Malformed {}
+  Version { revision, value }
+}
+
+// A record's body is all but its key. A plain record's is just its winner. Any other's is the mark,
+// the winner, the depth, and the kept and the replaced edits, each after their count.
 pub fn put_body(edit out: List<u8>, record: Record) {
-  leb128.put(edit out, u64(record.revision))
-  value = record.value else return out.push(0)
-  leb128.put(edit out, u64(value.size + 1))
-  out.extend(value)
+  if record.is_plain() { return put_version(edit out, record.revision, record.value) }
+  out.push(extended_mark)
+  put_version(edit out, record.revision, record.value)
+  leb128.put(edit out, u64(record.depth))
+  leb128.put(edit out, u64(record.kept.size))
+  for loser in record.kept { put_version(edit out, loser.revision, loser.value) }
+  leb128.put(edit out, u64(record.replaced.size))
+  for stamp in record.replaced {
+    leb128.put(edit out, u64(stamp.revision))
+    out.put_be64(stamp.digest)
+  }
 }
 
 pub fn body_size(record: Record) -> Int {
-  revision_size = number_size(u64(record.revision))
-  value = record.value else return revision_size + 1
-  revision_size + number_size(u64(value.size + 1)) + value.size
+  winner_size = version_size(record.revision, record.value)
+  if record.is_plain() { return winner_size }
+  1
+    + winner_size
+    + number_size(u64(record.depth))
+    + number_size(u64(record.kept.size))
+    + record.kept.sum(loser => version_size(loser.revision, loser.value))
+    + number_size(u64(record.replaced.size))
+    + record.replaced.sum(stamp => number_size(u64(stamp.revision)) + digest_size)
+}
+
+pub fn read_plain_body(edit input: Cursor, take key: RecordKey) -> Record {
+  Version { revision, value } = take read_version(edit input)
+  Record { key, revision, value }
 }
 
 pub fn read_body(edit input: Cursor, take key: RecordKey) -> Record {
-  revision = read_revision(edit input)
-  marker = input.varint_size()
-  if marker == 0 { return Record { key, revision, value: none } }
-  text = input.bytes(marker - 1).utf8() else fail Malformed {}
-  value = Value.of(text) else fail Malformed {}
-  Record { key, revision, value }
+  if not read_mark(edit input) { return read_plain_body(edit input, key) }
+  Version { revision, value } = take read_version(edit input)
+  depth = Depth.of(input.varint()) else fail Malformed {}
+  var kept = List<Version>(), replaced = List<Stamp>()
+  for _ in 0..input.varint_size() { kept.push(read_version(edit input)) }
+  for _ in 0..input.varint_size() {
+    replaced.push(Stamp { revision: read_revision(edit input), digest: input.be64() })
+  }
+
+  if not is_possible(revision, value, kept, replaced, depth) { fail Malformed {} }
+  Record { key, revision, value, kept, replaced, depth }
 }
 
 pub fn put_checksum(edit out: List<u8>, checksum: Checksum) {

@@ -702,6 +702,7 @@ test "a commit that the first release left in its journal is offered and kept" w
 
     _ = output("put field WP-39 {"x".repeat(200)}")
     expect read_file_bytes("field/journal") is none
+    expect not contents_of("field/pages").starts_with("rangetree 1")
     expect output("get field WP-03") == "dry\n"
     expect output("verify field") == "ok: 39 records, 1 deleted, 3 levels, 15 pages, 2 free\n"
   })

@@ -18,7 +18,8 @@ pub type Item =
   | request(RecordKey)                // The sender needs this record.
   | record(Record)                    // The receiver lacks this record, or has another copy.
 
-// Offices upgrade at different times, so a message is answered in the layout that it came in.
+// Offices upgrade at different times, so a message is answered in the layout that it came in. The
+// earlier one has only the winner of each record.
 pub table Layout | magic: Str {
   earlier        | "RT1"
   current        | "RT2"
@@ -41,9 +42,9 @@ type Kind = summary | inventory | request | record
 
 // Writes one message. A key is written as the number of bytes that it shares with the one before,
 // and then the rest.
-type Writer { bytes: List<u8>, last_key: Text = "" }
+type Writer { layout: Layout, bytes: List<u8>, last_key: Text = "" }
 
-fn Writer.new(layout: Layout) -> Writer { Writer { bytes: copy layout.magic.bytes } }
+fn Writer.new(layout: Layout) -> Writer { Writer { layout, bytes: copy layout.magic.bytes } }
 
 fn Writer.put_key(edit self, key: Str) {
   var common = 0
@@ -85,7 +86,10 @@ fn Writer.put_item(edit self, item: Item) {
     :record(record) => {
       @put_kind(:record)
       @put_key(record.key)
-      fields.put_body(edit @bytes, record)
+      match @layout {
+        :earlier => fields.put_version(edit @bytes, record.revision, record.value)
+        :current => fields.put_body(edit @bytes, record)
+      }
     }
   }
 }
@@ -129,7 +133,7 @@ pub fn decode(message: [u8]) -> Message? {
   contents = try damage.unseal(message)
   layout = try layout_of(contents)
   body = try contents.strip_prefix(layout.magic)
-  var reader = Reader { input: cursor.new(body) }, items = List<Item>()
+  var reader = Reader { layout, input: cursor.new(body) }, items = List<Item>()
   while not reader.input.is_at_end() {
     item = reader.item() catch _ { return none }
     items.push(item)
@@ -145,7 +149,7 @@ pub fn decode_file(file: io.File) -> Message? {
   decode(file.read_all())
 }
 
-type Reader { input: Cursor, last_key: List<u8> = [] }
+type Reader { layout: Layout, input: Cursor, last_key: List<u8> = [] }
 
 // A range's bound is written as a key is, but needn't be a valid one.
 fn Reader.bound(edit self) -> Text {
@@ -187,7 +191,10 @@ fn Reader.item(edit self) -> Item {
     :request => :request(@key())
     :record => {
       key = @key()
-      :record(fields.read_body(edit @input, key))
+      match @layout {
+        :earlier => :record(fields.read_plain_body(edit @input, key))
+        :current => :record(fields.read_body(edit @input, key))
+      }
     }
   }
 }

@@ -1,4 +1,5 @@
 import codec
+import ./record { Stamp, Version }
 
 fn pack(items: [Item], max_size: Size, layout: Layout = :current) -> List<List<u8>> {
   var packer = Packer(max_size, layout)
@@ -34,6 +35,44 @@ test "every kind of item is read and written as the first release did" {
   message = try codec.from_hex(first_release_hex.words().list().join(""))
   expect decode(message) == Message { layout: :earlier, items: sample() }
   expect pack(sample(), 1000, :earlier) == [message]
+}
+
+fn disputed() -> Record {
+  Record {
+    key: "ê5",
+    revision: 3,
+    value: "dry",
+    kept: [Version { revision: 3, value: none }, Version { revision: 2, value: "wet" }],
+    replaced: [Stamp { revision: 1, digest: 7 }],
+    depth: 2,
+  }
+}
+
+// The magic number and the key, the winner and the depth, and then the kept and the replaced edits.
+test "a record's kept and replaced edits are written as this release first did" {
+  contents = try codec.from_hex(
+    "52543203" + "0003c3aa35" + "00030464727902" + "0203000204776574" + "01010000000000000007"
+  )
+  expect pack([:record(disputed())], 1000) == [damage.seal(contents)]
+}
+
+test "the earlier layout has only a record's winner" (record: Record) {
+  winner = Record { key: record.key, revision: record.revision, value: record.value }
+  expect decode(pack([:record(record)], 1000, :earlier)[0])
+    == Message { layout: :earlier, items: [:record(winner)] }
+}
+
+test "a record that no office could hold is refused" {
+  var contents = copy try damage.unseal(pack([:record(disputed())], 1000)[0])
+  (at, byte) = each<(Int, u8)>(
+    (2, '1'),  // It's in the earlier layout.
+    (15, 3),   // It goes back before the first revision.
+    (17, 4),   // A kept edit beats the winner.
+    (17, 1),   // The kept edits are out of order.
+    (25, 3),   // It has replaced an edit that isn't older.
+  )
+  contents[at] = byte
+  expect decode(damage.seal(contents)) is none
 }
 
 test "items read back in order, from messages that keep to the size" (
@@ -75,7 +114,7 @@ test "a message with a later layout's magic number is refused, and not misread" 
 }
 
 test "nonsense under a valid CRC is refused, or reads as valid items" {
-  message = pack(sample(), 1000)[0]
+  message = pack(sample() + [:record(disputed())], 1000, each(Layout.all))[0]
   for at in 0..message.size - damage.seal_size {
     for byte in [u8(0), 1, 2, 4, '\t', '\n', 0x7f, 0x80, 0xff] {
       var changed = copy message[..message.size - damage.seal_size]

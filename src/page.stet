@@ -26,7 +26,7 @@ pub data Header {
 }
 
 // The root's summary follows the other fields, where the first release writes zeros and reads
-// nothing. So each release can use a page file that the other has written.
+// nothing.
 Header is Bytes {
   is_saved = true
   skip root_summary
@@ -34,7 +34,10 @@ Header is Bytes {
 
 pub data Page { next: PageNumber?, payload: List<u8> }
 
-const magic = "rangetree 1\n"
+// Each commit writes this, so that an earlier release refuses the whole store, and not just the
+// pages that it can't read.
+const magic = "rangetree 2\n"
+const earlier_magic = "rangetree 1\n"
 const payload_offset = 6
 
 pub fn capacity(page_size: PageSize) -> Size { page_size - payload_offset - damage.seal_size }
@@ -60,7 +63,7 @@ pub fn Header.encode(self) -> List<u8> {
 
 pub fn Header.decode(image: [u8]) -> Header? {
   contents = try damage.unseal(try image.slice(0, min_size))
-  body = try contents.strip_prefix(magic)
+  body = try (contents.strip_prefix(magic) else contents.strip_prefix(earlier_magic))
   var at = 0, header = try bytes.try_decode_at<Header>(body, edit at), rest = cursor.new(body[at..])
   summary = fields.read_summary(edit rest) catch _ { return none }
   if summary.count > 0 { header.root_summary = summary }

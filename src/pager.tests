@@ -95,7 +95,7 @@ test "a change to any byte of the page file is reported" {
 
 test "a page file with a later layout's magic number is refused, and not misread" {
   contents = copy try damage.unseal(Header { page_size: 128 }.encode())
-  Fs.files["store/pages"] = damage.seal(contents.replace("rangetree 1", "rangetree 2"))
+  Fs.files["store/pages"] = damage.seal(contents.replace("rangetree 2", "rangetree 3"))
   expect read_root() fails Damaged { problem: "the header is unreadable" }
 }
 

@@ -5,8 +5,46 @@ pub type RecordKey = Text where is_key(it), "can't be empty, or hold a tab or a 
 pub type Value = Text where is_one_line(it), "can't hold a line break"
 pub type Revision = Int where it >= 1
 
+pub type Depth = Int where it >= 0
+
+// One edit of a record. Equal ones are the same edit, wherever they were made.
+pub data Version { revision: Revision, value: Value? }
+
+// Enough to recognize an edit without holding its value.
+pub data Stamp { revision: Revision, digest: u64 }
+
 // A deleted record stays, with no value, so that its deletion reaches the other offices.
-pub data Record { key: RecordKey, revision: Revision, value: Value? }
+pub data Record {
+  key: RecordKey,
+  // The edit that wins.
+  revision: Revision,
+  value: Value?,
+  // The edits that lost to it without being replaced, strongest first.
+  kept: List<Version> = [],
+  // The edits that it or those have replaced.
+  replaced: List<Stamp> = [],
+  // How many revisions back `replaced` goes. An earlier release's edit doesn't say what it
+  // replaced, so it has no depth.
+  depth: Depth = 0,
+} where is_possible(revision, value, kept, replaced, depth)
+
+pub fn is_possible(
+  revision: Revision,
+  value: Value?,
+  kept: [Version],
+  replaced: [Stamp],
+  depth: Depth,
+) -> Bool {
+  depth < revision
+    and (replaced.all(stamp => stamp.revision < revision))
+    and (kept.all(loser => Version { revision, value }.beats(loser)))
+    and (every at in 1..kept.size { kept[at - 1].beats(kept[at]) })
+}
+
+pub fn Record.winner(self) -> Version { Version { revision: @revision, value: @value } }
+
+// An earlier release can hold all that there is to such a record.
+pub fn Record.is_plain(self) -> Bool { @kept.is_empty() and @replaced.is_empty() and @depth == 0 }
 
 fn is_one_line(text: Str) -> Bool { not text.has('\n') and not text.has('\r') }
 
@@ -14,9 +52,11 @@ fn is_key(text: Str) -> Bool {
   not text.is_empty() and not text.has('\t') and is_one_line(text)
 }
 
-// Says whether this copy of a record replaces the other. Ties are broken by the values alone, so
-// that every office makes the same choice.
-pub fn Record.supersedes(self, other: Record) -> Bool {
+pub fn Record.supersedes(self, other: Record) -> Bool { @winner().beats(other.winner()) }
+
+// Says whether this edit wins over the other. Ties are broken by the values alone, so that every
+// office makes the same choice.
+pub fn Version.beats(self, other: Version) -> Bool {
   claim if @revision != other.revision { result == (@revision > other.revision) }
 
   // In a tie, a value beats a deletion, and the value that sorts last beats the other.
@@ -30,15 +70,13 @@ pub fn Record.supersedes(self, other: Record) -> Bool {
   value > other_value
 }
 
-// Of two different copies exactly one wins, so two offices can neither swap them nor both keep
-// their own.
-pub proof fn exactly_one_copy_wins(a: Record, b: Record) {
-  require a.key == b.key
-
-  claim if a == b { not a.supersedes(b) } else { a.supersedes(b) != b.supersedes(a) }
+// Of two different edits exactly one wins, so two offices can neither swap them nor both show their
+// own.
+pub proof fn exactly_one_edit_wins(a: Version, b: Version) {
+  claim if a == b { not a.beats(b) } else { a.beats(b) != b.beats(a) }
 }
 
 // The winner among three offices doesn't depend on which two meet first.
-pub proof fn winning_is_transitive(a: Record, b: Record, c: Record) {
-  claim if a.supersedes(b) and b.supersedes(c) { a.supersedes(c) }
+pub proof fn winning_is_transitive(a: Version, b: Version, c: Version) {
+  claim if a.beats(b) and b.beats(c) { a.beats(c) }
 }
