@@ -14,6 +14,7 @@ const digest_size = 8
 // This starts an entry that has more fields than an earlier release knows. It stands where that
 // release expects a number above zero, so the entry can't be misread.
 pub const extended_mark: u8 = 0
+pub const mark_size = 1
 
 // Reads the mark, if it's next.
 pub fn read_mark(edit input: Cursor) -> Bool {
@@ -86,7 +87,7 @@ pub fn put_body(edit out: List<u8>, record: Record) {
 pub fn body_size(record: Record) -> Int {
   winner_size = version_size(record.revision, record.value)
   if record.is_plain() { return winner_size }
-  1
+  mark_size
     + winner_size
     + number_size(u64(record.depth))
     + number_size(u64(record.kept.size))
@@ -124,14 +125,20 @@ pub fn read_checksum(edit input: Cursor) -> Checksum {
   Checksum { high, low: input.be64() }
 }
 
+// A summary ends with the kept edits' checksum only if there are any. Whatever holds the summary
+// says whether that follows.
 pub fn put_summary(edit out: List<u8>, summary: Summary) {
   leb128.put(edit out, u64(summary.count))
-  put_checksum(edit out, summary.checksum)
+  put_checksum(edit out, summary.winners)
+  if summary.has_kept() { put_checksum(edit out, summary.kept) }
 }
 
-pub fn summary_size(summary: Summary) -> Int { number_size(u64(summary.count)) + checksum_size }
+pub fn summary_size(summary: Summary) -> Int {
+  number_size(u64(summary.count)) + checksum_size * if summary.has_kept() { 2 } else { 1 }
+}
 
-pub fn read_summary(edit input: Cursor) -> Summary {
+pub fn read_summary(edit input: Cursor, has_kept: Bool) -> Summary {
   count = input.varint_size()
-  Summary { count, checksum: read_checksum(edit input) }
+  winners = read_checksum(edit input)
+  Summary { count, winners, kept: if has_kept { read_checksum(edit input) } else { Checksum {} } }
 }

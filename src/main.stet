@@ -127,7 +127,7 @@ fn list(store: Path, range: KeyRange) {
 
 fn print_summary(store: Path, range: KeyRange) {
   session.run(store, :reading, (edit register, edit output) => {
-    summary = register.summary(range)
+    summary = register.summary(range).fingerprint(:current)
     output.add_line("{summary.count} {summary.checksum.hex()}")
   })
 }

@@ -7,7 +7,7 @@ import server/scenarios {
 }
 import ./message { Item, Packer }
 import ./record { Record }
-import ./summary { Summary }
+import ./summary { Fingerprint }
 
 fn well_lines(count: Size, state: Str) -> Text {
   List.filled_by(count, at => "WP-{at.zero_pad(2)}\t{state}\n").join("")
@@ -539,7 +539,7 @@ test "two copies of a message count their one reply once" with scenarios {
   scenarios.run(main, autostart: false, () => {
     _ = output("init hq")
     _ = output("load hq -", "WP-1\tworking\nWP-2\tdry\nWP-3\ta{mark}b\n")
-    offer = message_of([:summary(KeyRange { start: "WP-1" }, Summary {})])
+    offer = message_of([:summary(KeyRange { start: "WP-1" }, Fingerprint {})])
     for name in ["a", "b"] { write_file("copies/{name}.msg", offer) }
     expect output("answer hq copies out")
       == "0 repairs, received 2 messages (64 bytes), sent 1 message (43 bytes)\n"

@@ -7,13 +7,13 @@ import ./damage
 import ./fields { Malformed }
 import ./key_range { KeyRange }
 import ./record { Record, RecordKey, Revision }
-import ./summary { Checksum, Summary }
+import ./summary { Checksum, Fingerprint }
 
 // Enough about a record to tell whether another copy is older, newer or the same.
 pub data Entry { key: RecordKey, revision: Revision, checksum: Checksum }
 
 pub type Item =
-  | summary(KeyRange, Summary)        // The sender's count and checksum for a range.
+  | summary(KeyRange, Fingerprint)    // The sender's count and checksum for a range.
   | inventory(KeyRange, List<Entry>)  // An entry for each record that the sender has in a range.
   | request(RecordKey)                // The sender needs this record.
   | record(Record)                    // The receiver lacks this record, or has another copy.
@@ -64,10 +64,11 @@ fn Writer.put_kind(edit self, kind: Kind) { @bytes.push(u8(Int(kind))) }
 
 fn Writer.put_item(edit self, item: Item) {
   match item {
-    :summary(range, summary) => {
+    :summary(range, fingerprint) => {
       @put_kind(:summary)
       @put_range(range)
-      fields.put_summary(edit @bytes, summary)
+      leb128.put(edit @bytes, u64(fingerprint.count))
+      fields.put_checksum(edit @bytes, fingerprint.checksum)
     }
     :inventory(range, entries) => {
       @put_kind(:inventory)
@@ -172,6 +173,11 @@ fn Reader.range(edit self) -> KeyRange {
   KeyRange { start, end }
 }
 
+fn Reader.fingerprint(edit self) -> Fingerprint {
+  count = @input.varint_size()
+  Fingerprint { count, checksum: fields.read_checksum(edit @input) }
+}
+
 fn Reader.entries(edit self) -> List<Entry> {
   var entries = List<Entry>()
   for _ in 0..@input.varint_size() {
@@ -186,7 +192,7 @@ fn Reader.entries(edit self) -> List<Entry> {
 fn Reader.item(edit self) -> Item {
   kind = Kind.all.get(@input.u8()) else fail Malformed {}
   match kind {
-    :summary => :summary(@range(), fields.read_summary(edit @input))
+    :summary => :summary(@range(), @fingerprint())
     :inventory => :inventory(@range(), @entries())
     :request => :request(@key())
     :record => {

@@ -11,7 +11,7 @@ fn pack(items: [Item], max_size: Size, layout: Layout = :current) -> List<List<u
 fn sample() -> List<Item> {
   checksum = Checksum { high: 1, low: 2 }
   [
-    :summary(KeyRange { end: "é" }, Summary { count: 300, checksum }),
+    :summary(KeyRange { end: "é" }, Fingerprint { count: 300, checksum }),
     :inventory(KeyRange { start: "é" }, [Entry { key: "ê1", revision: 2, checksum }]),
     :request("ê2"),
     :record(Record { key: "ê3", revision: 1, value: "dry" }),

@@ -81,6 +81,7 @@ pub fn Node.encode(self) -> List<u8> {
     :branch(links) => {
       out.push(branch_tag)
       for link in links {
+        if link.summary.has_kept() { out.push(fields.extended_mark) }
         fields.put_text(edit out, link.first_key)
         out.put_le32(link.page)
         fields.put_summary(edit out, link.summary)
@@ -105,17 +106,23 @@ fn read_node(edit input: Cursor) -> Node {
 
   var node: Node = if tag == leaf_tag { :leaf([]) } else { :branch([]) }
   while not input.is_at_end() {
-    key = fields.to_key(input.length_prefixed())
     match edit node {
-      :leaf(records) => records.push(fields.read_body(edit input, key))
-      :branch(links) => {
-        page = PageNumber.of(input.le32()) else fail Malformed {}
-        links.push(Link { first_key: key, page, summary: fields.read_summary(edit input) })
+      :leaf(records) => {
+        key = fields.to_key(input.length_prefixed())
+        records.push(fields.read_body(edit input, key))
       }
+      :branch(links) => links.push(read_link(edit input))
     }
   }
 
   node
+}
+
+fn read_link(edit input: Cursor) -> Link {
+  has_kept = fields.read_mark(edit input)
+  first_key = fields.to_key(input.length_prefixed())
+  page = PageNumber.of(input.le32()) else fail Malformed {}
+  Link { first_key, page, summary: fields.read_summary(edit input, has_kept) }
 }
 
 // These rules make every child's count lower than its parent's, so links can't form a cycle.
@@ -142,7 +149,11 @@ fn has_possible_counts(links: [Link]) -> Bool {
 fn record_size(record: Record) -> Int { fields.text_size(record.key) + fields.body_size(record) }
 
 fn link_size(link: Link) -> Int {
-  fields.text_size(link.first_key) + page_number_size + fields.summary_size(link.summary)
+  mark_size = if link.summary.has_kept() { fields.mark_size } else { 0 }
+  mark_size
+    + fields.text_size(link.first_key)
+    + page_number_size
+    + fields.summary_size(link.summary)
 }
 
 // Shares the records among leaves of at most `capacity` bytes. A larger record gets its own.

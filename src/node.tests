@@ -1,3 +1,5 @@
+import ./record { Stamp, Version }
+
 fn well(number: Int) -> Record {
   Record { key: "WP-{number.zero_pad(2)}", revision: 1, value: "ok" }
 }
@@ -9,7 +11,17 @@ fn link_to(record: Record) -> Link {
 fn wells(count: Size) -> List<Record> { List.filled_by(count, number => well(number)) }
 
 test "a node reads back, and is as large as the split expects" (first: Record, rest: List<Record>) {
-  var records = (rest + [first]).sorted_by(record => record.key[..])
+  disputed = Record {
+    ..well(0),
+    revision: 200,
+    kept: [Version { revision: 130, value: "dry" }, Version { revision: 2, value: none }],
+    replaced: [Stamp { revision: 199, digest: 7 }],
+    depth: 150,
+  }
+
+  var records = (rest + [first] + if each(false, true) { [disputed] } else { [] }).sorted_by(
+    record => record.key[..]
+  )
   records.dedup_by(record => record.key[..])
   leaf = Node.leaf(records)
   expect Node.decode(leaf.encode()) == leaf

@@ -65,7 +65,9 @@ pub fn Header.decode(image: [u8]) -> Header? {
   contents = try damage.unseal(try image.slice(0, min_size))
   body = try (contents.strip_prefix(magic) else contents.strip_prefix(earlier_magic))
   var at = 0, header = try bytes.try_decode_at<Header>(body, edit at), rest = cursor.new(body[at..])
-  summary = fields.read_summary(edit rest) catch _ { return none }
+
+  // With no kept edits, the padding reads as their checksum.
+  summary = fields.read_summary(edit rest, has_kept: true) catch _ { return none }
   if summary.count > 0 { header.root_summary = summary }
   header
 }

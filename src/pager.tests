@@ -42,7 +42,7 @@ test "the largest header fits in the smallest page" {
     page_count: last,
     first_free: last,
     root: last,
-    root_summary: Summary { count: 1 << 56, checksum },
+    root_summary: Summary { count: 1 << 56, winners: checksum, kept: checksum },
   }
 
   expect Header.decode(header.encode()) == header

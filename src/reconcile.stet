@@ -4,11 +4,11 @@
 //
 // Nothing is remembered between messages, so a lost or repeated one can't confuse either side.
 import ./key_range { KeyRange }
-import ./message { Entry, Item, Packer }
+import ./message { Entry, Item, Layout, Packer }
 import ./model { Nodes, below, inside, is_sound_tree, register }
 import ./record { Record }
 import ./repair { Arrival, is_newest_of }
-import ./summary { Summary, hash }
+import ./summary { Checksum, Fingerprint, Summary, summarize_one }
 import ./tree { Tree, is_stored, was_visited }
 
 // How many parts a range is divided into. More take fewer turns, and more bytes.
@@ -16,7 +16,7 @@ pub type Parts = Int where it >= 2
 
 // Opens an exchange.
 pub fn offer(edit tree: Tree, range: KeyRange, edit out: Packer) {
-  out.add(:summary(range, tree.summary(range)))
+  out.add(:summary(range, tree.summary(range).fingerprint(out.layout)))
 }
 
 // Saves the repairs that one message brings, and adds its replies to `out`.
@@ -71,19 +71,23 @@ spec fn has_answered_summaries(items: [Item], parts: Parts) -> Bool {
 fn answer_summary(
   edit tree: Tree,
   range: KeyRange,
-  theirs: Summary,
+  theirs: Fingerprint,
   parts: Parts,
   edit out: Packer,
 ) {
   // Nothing is sent in reply unless this office's summary of the range differs.
   claim before Packer.add(_, _) {
-    any Tree.summary(_, asked) returned ours { asked == range and ours != theirs }
+    any Tree.summary(_, asked) returned ours {
+      asked == range and ours.fingerprint(old out.layout) != theirs
+    }
   }
 
   // And if it does differ, in any way, there's a reply.
-  claim every nodes: Nodes {
+  claim every nodes: Nodes, ours: Summary {
     held = inside(register(nodes, old tree.root), range)
-    if succeeds and is_stored(nodes, old tree.root) { theirs.describes(held) or Packer.add called }
+    if succeeds and is_stored(nodes, old tree.root) and ours.describes(held) {
+      ours.fingerprint(old out.layout) == theirs or Packer.add called
+    }
   }
 
   // A range is divided as `--parts` says, and by its true count.
@@ -93,15 +97,16 @@ fn answer_summary(
       and any Tree.summary(_, asked) returned ours { asked == range and ours.count == count }
   }
 
-  ours = tree.summary(range)
+  ours = tree.summary(range).fingerprint(out.layout)
   if ours == theirs { return }
 
-  if theirs == (Summary {}) {
+  if theirs == (Fingerprint {}) {
     send_range(edit tree, range, edit out)
   } else if ours.count <= parts {
     var entries = List<Entry>()
     tree.each_record(range, record => {
-      entries.push(Entry { key: record.key, revision: record.revision, checksum: hash(record) })
+      checksum = checksum_of(record, out.layout)
+      entries.push(Entry { key: record.key, revision: record.revision, checksum })
     })
 
     out.add(:inventory(range, entries))
@@ -228,7 +233,7 @@ fn separator(before: Str, after: Str) -> Text {
 fn answer_inventory(edit tree: Tree, range: KeyRange, entries: [Entry], edit out: Packer) {
   var unmatched = Map.of(entries, entry => (copy entry.key, entry))
   tree.each_record(range, ours => {
-    match next_move(ours, unmatched.swap_remove(ours.key)) {
+    match next_move(ours, unmatched.swap_remove(ours.key), out.layout) {
       :send => out.add(:record(ours))
       :request => out.add(:request(ours.key))
       :nothing => {}
@@ -240,14 +245,19 @@ fn answer_inventory(edit tree: Tree, range: KeyRange, entries: [Entry], edit out
   }
 }
 
+fn checksum_of(record: Record, layout: Layout) -> Checksum {
+  summarize_one(record).fingerprint(layout).checksum
+}
+
 type Move = send | request | nothing
 
 // A tie can only be settled with both values in hand, so ours is sent. If it loses, theirs comes
 // back.
-fn next_move(ours: Record, theirs: Entry?) -> Move {
-  claim (result is :nothing) == (theirs is some(entry) and entry.checksum == hash(ours))
+fn next_move(ours: Record, theirs: Entry?, layout: Layout) -> Move {
+  claim (result is :nothing)
+    == (theirs is some(entry) and entry.checksum == checksum_of(ours, layout))
 
   entry = theirs else return :send
-  if entry.checksum == hash(ours) { return :nothing }
+  if entry.checksum == checksum_of(ours, layout) { return :nothing }
   if entry.revision > ours.revision { :request } else { :send }
 }

@@ -28,7 +28,7 @@ fn records_of(edit office: Tree) -> List<Record> {
 test "a summary that's off in its count, or in either half of its checksum, gets a reply" {
   records = List.filled_by(each(0, 1, 9), at => Record { key: "{at}", revision: 1, value: "dry" })
   var office = open_office("hq", 128, records)
-  var theirs = office.summary(KeyRange {}), out = Packer(1000)
+  var theirs = office.summary(KeyRange {}).fingerprint(:current), out = Packer(1000)
   match each(0..3) {
     0 => theirs.count ^= 1
     1 => theirs.checksum.high ^= 1

@@ -1,42 +1,76 @@
 // The count and checksum of a set of records.
 //
-// A checksum is the sum of its records' hashes. Sums can be added in any grouping, which is why the
-// shape of a tree doesn't matter, and subtracted, which gives a range from two prefixes.
+// A checksum is the sum of the hashes of its records' edits, both winning and kept. Sums can be
+// added in any grouping, which is why the shape of a tree doesn't matter, and subtracted, which
+// gives a range from two prefixes.
 import sha256 { Sha256 }
-import ./record { Record }
+import ./message { Layout }
+import ./record { Record, Revision, Value }
 
 // Each half is summed by itself, modulo 2^64.
 pub data Checksum { high: u64 = 0, low: u64 = 0 }
-pub data Summary { count: Size = 0, checksum: Checksum = Checksum {} }
 
-// The first 16 bytes of a SHA-256. No key holds a tab, so no two records give it the same input.
-pub fn hash(record: Record) -> Checksum {
+// The kept edits are summed apart, since an earlier release compares only the winners.
+pub data Summary { count: Size = 0, winners: Checksum = Checksum {}, kept: Checksum = Checksum {} }
+
+// What offices compare.
+pub data Fingerprint { count: Size = 0, checksum: Checksum = Checksum {} }
+
+// The first 16 bytes of a SHA-256. No key holds a tab, so no two edits give it the same input.
+pub fn hash_edit(key: Str, revision: Revision, value: Value?) -> Checksum {
   var hasher = Sha256.new()
-  hasher.add(u64(record.revision).be_bytes())
-  hasher.add(record.key)
-  if record.value is some(value) {
+  hasher.add(u64(revision).be_bytes())
+  hasher.add(key)
+  if value is some(text) {
     hasher.add("\t")
-    hasher.add(value)
+    hasher.add(text)
   }
 
   digest = hasher.digest()
   Checksum { high: digest.load_be64(0), low: digest.load_be64(8) }
 }
 
+// The hash of the record's winner.
+pub fn hash(record: Record) -> Checksum { hash_edit(record.key, record.revision, record.value) }
+
+pub fn hash_kept(record: Record) -> Checksum {
+  claim if record.kept.is_empty() { result == Checksum {} }
+
+  var sum = Checksum {}
+  for loser in record.kept {
+    sum = sum.plus(hash_edit(record.key, loser.revision, loser.value))
+  }
+
+  sum
+}
+
+pub fn summarize_one(record: Record) -> Summary {
+  Summary { count: 1, winners: hash(record), kept: hash_kept(record) }
+}
+
 // What it means for a summary to be right. It mentions only the records, and no pages.
 pub spec fn Summary.describes(self, records: [Record]) -> Bool {
   @count == records.size
-    and @checksum.high == records.sum(record => hash(record).high) % (1 << 64)
-    and @checksum.low == records.sum(record => hash(record).low) % (1 << 64)
+    and @winners.high == records.sum(record => hash(record).high) % (1 << 64)
+    and @winners.low == records.sum(record => hash(record).low) % (1 << 64)
+    and @kept.high == records.sum(record => hash_kept(record).high) % (1 << 64)
+    and @kept.low == records.sum(record => hash_kept(record).low) % (1 << 64)
+}
+
+pub fn Summary.fingerprint(self, layout: Layout) -> Fingerprint {
+  checksum = match layout {
+    :earlier => @winners
+    :current => @winners.plus(@kept)
+  }
+
+  Fingerprint { count: @count, checksum }
 }
 
 pub fn summarize(records: [Record]) -> Summary {
   claim result.describes(records)
 
   var total = Summary {}
-  for record in records {
-    total = total.plus(Summary { count: 1, checksum: hash(record) })
-  }
+  for record in records { total = total.plus(summarize_one(record)) }
 
   total
 }
@@ -46,9 +80,7 @@ pub fn summarize_prefixes(records: [Record]) -> List<Summary> {
   claim describe_prefixes(result, records)
 
   var prefixes: List<Summary> = [Summary {}]
-  for done, record in records {
-    prefixes.push(prefixes[done].plus(Summary { count: 1, checksum: hash(record) }))
-  }
+  for done, record in records { prefixes.push(prefixes[done].plus(summarize_one(record))) }
 
   prefixes
 }
@@ -61,10 +93,8 @@ pub spec fn describe_prefixes(prefixes: [Summary], records: [Record]) -> Bool {
 pub fn Summary.plus(self, other: Summary) -> Summary {
   Summary {
     count: @count + other.count,
-    checksum: Checksum {
-      high: @checksum.high +% other.checksum.high,
-      low: @checksum.low +% other.checksum.low,
-    },
+    winners: @winners.plus(other.winners),
+    kept: @kept.plus(other.kept),
   }
 }
 
@@ -73,12 +103,20 @@ pub fn Summary.minus(self, part: Summary) -> Summary {
 
   Summary {
     count: @count - part.count,
-    checksum: Checksum {
-      high: @checksum.high -% part.checksum.high,
-      low: @checksum.low -% part.checksum.low,
-    },
+    winners: @winners.minus(part.winners),
+    kept: @kept.minus(part.kept),
   }
 }
+
+fn Checksum.plus(self, other: Checksum) -> Checksum {
+  Checksum { high: @high +% other.high, low: @low +% other.low }
+}
+
+fn Checksum.minus(self, part: Checksum) -> Checksum {
+  Checksum { high: @high -% part.high, low: @low -% part.low }
+}
+
+pub fn Summary.has_kept(self) -> Bool { @kept != Checksum {} }
 
 pub fn Checksum.hex(self) -> Text { "{@high.hex(16)}{@low.hex(16)}" }
 

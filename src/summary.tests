@@ -1,3 +1,5 @@
+import ./record { Stamp, Version }
+
 const well = Record { key: "WP-1", revision: 1, value: "working" }
 const removed = Record { key: "WP-2", revision: 3, value: none }
 
@@ -23,4 +25,31 @@ test "swapping two records' values changes the checksum" {
   other = Record { key: "WP-2", revision: 1, value: "dry" }
   swapped = [Record { ..well, value: other.value }, Record { ..other, value: well.value }]
   expect summarize([well, other]) != summarize(swapped)
+}
+
+fn checksum(record: Record, layout: Layout) -> Text {
+  summarize([record]).fingerprint(layout).checksum.hex()
+}
+
+const dry = Version { revision: 1, value: "dry" }
+
+test "a checksum covers the kept edits, except for an earlier release, and they don't count" {
+  disputed = Record { ..well, kept: [dry] }
+  expect checksum(disputed, :current) == "731e788b42460715c2f8921b790dd929"
+  expect checksum(disputed, :earlier) == hash(well).hex()
+  expect summarize([disputed]).count == 1
+
+  choices: List<List<Version>> = [
+    [],
+    [dry],
+    [Version { ..dry, revision: 2 }],
+    [Version { ..dry, value: "" }],
+    [dry, Version { ..dry, value: none }],
+  ]
+  expect Set.of(choices.map(kept => checksum(Record { ..removed, kept }, :current))).size == 5
+}
+
+test "what a record has replaced makes no difference to its checksum" {
+  traced = Record { ..removed, replaced: [Stamp { revision: 2, digest: 7 }], depth: 1 }
+  expect checksum(traced, each(Layout.all)) == hash(removed).hex()
 }

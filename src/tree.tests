@@ -5,6 +5,7 @@ import system { FakeDisk, FakeLog }
 import ./damage { Damaged }
 import ./journal
 import ./page { Header }
+import ./record { Stamp, Value, Version }
 import ./summary { summarize }
 import ./verify
 
@@ -20,11 +21,12 @@ fn random_batch(edit rng: Rng) -> List<Record> {
   keys = Set.of(List.filled_by(rng.below(1 << rng.below(8)), _ => random_key(edit rng)))
   keys.keys().sorted().map(key => {
     size = rng.below(1 << rng.below(10))
-    Record {
-      key,
-      revision: 1 + rng.below(3),
-      value: if size == 1 { none } else { "v".repeat(size) },
-    }
+    revision = 1 + rng.below(3)
+    value: Value? = if size == 1 { none } else { "v".repeat(size) }
+    if revision == 1 or rng.below(4) > 0 { return Record { key, revision, value } }
+    kept: List<Version> = [Version { revision: 1, value: "dry" }]
+    replaced: List<Stamp> = [Stamp { revision: 1, digest: 7 }]
+    Record { key, revision, value, kept, replaced, depth: 1 }
   })
 }
 

@@ -35,13 +35,14 @@ test "a sound tree is counted" {
 }
 
 test "a wrong count, checksum or first key is found" {
-  mistake = each(0..4)
+  mistake = each(0..5)
   expect verify_built((edit store) => {
     var link = add_leaf(edit store, ["a"])
     match mistake {
       0 => link.summary.count = 2
-      1 => link.summary.checksum.low ^= 1
-      2 => link.summary.checksum.high ^= 1
+      1 => link.summary.winners.low ^= 1
+      2 => link.summary.winners.high ^= 1
+      3 => link.summary.kept.low ^= 1
       else => link.first_key = "aa"
     }
 
