@@ -1,4 +1,5 @@
 // An office's own changes to its register.
+import ./conflict
 import ./model { Nodes, find, is_sound_tree, register }
 import ./record { Record, RecordKey, Value }
 import ./tree { Tree, beats_what_was_found, is_stored }
@@ -23,9 +24,11 @@ fn revised(held: Record?, change: Edit) -> Record? {
   before = held else return Record { key: change.key, revision: 1, value: try change.value }
 
   if before.value == change.value { return none }
-  revision = before.revision.checked_add(1)
-    else fail Refused { reason: "{change.key} has run out of revisions" }
-  Record { key: change.key, revision, value: change.value }
+  if before.revision == Int.max_value() {
+    fail Refused { reason: "{change.key} has run out of revisions" }
+  }
+
+  conflict.overwrite(before, change.value)
 }
 
 // Makes all the edits in one commit, and returns how many of them changed a record.

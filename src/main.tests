@@ -56,7 +56,7 @@ test "records can be put, read, listed and deleted" with scenarios {
     expect output("delete field WP-02") == ""
     expect output("list field --from WP-01 --to WP-04")
       == "WP-01\t-1.29,36.82 dry\nWP-03\tworking\n"
-    expect output("verify field") == "ok: 19 records, 1 deleted, 2 levels, 4 pages, 0 free\n"
+    expect output("verify field") == "ok: 19 records, 1 deleted, 2 levels, 5 pages, 0 free\n"
 
     for command in ["get", "delete"] {
       for key in ["WP-02", "WP-99"] {
@@ -342,13 +342,13 @@ test "offices take turns, and each reports its repairs and its bytes" with scena
         sent 1 message (28 bytes)
         0 repairs, received 1 message (28 bytes), sent 1 message (201 bytes)
         0 repairs, received 1 message (201 bytes), sent 1 message (244 bytes)
-        0 repairs, received 1 message (244 bytes), sent 1 message (42 bytes)
+        0 repairs, received 1 message (244 bytes), sent 1 message (55 bytes)
         conflict WP-12: "mended" wins over "broken"
         added WP-20: "new"
-        2 repairs, received 1 message (42 bytes), sent 1 message (26 bytes)
+        2 repairs, received 1 message (55 bytes), sent 1 message (52 bytes)
         updated WP-03: "dry", was "working"
         deleted WP-07: was "working"
-        2 repairs, received 1 message (26 bytes), sent 0 messages (0 bytes)
+        2 repairs, received 1 message (52 bytes), sent 0 messages (0 bytes)
         """
         + "\n"
     expect_all_repaired()
@@ -621,7 +621,7 @@ test "an edit during a turn is kept, and reaches the other office" with scenario
   })
 }
 
-// 541 is the sum of the bytes that the offices sent when they took turns, above.
+// 580 is the sum of the bytes that the offices sent when they took turns, above.
 test "sync makes the same exchange in one command" with scenarios {
   with_two_offices(() => {
     expect output("sync field hq").lines() == [
@@ -629,7 +629,7 @@ test "sync makes the same exchange in one command" with scenarios {
       `field: added WP-20: "new"`,
       `hq: updated WP-03: "dry", was "working"`,
       `hq: deleted WP-07: was "working"`,
-      "4 repairs, exchanged 5 messages (541 bytes) in 5 turns",
+      "4 repairs, exchanged 5 messages (580 bytes) in 5 turns",
     ]
     expect_all_repaired()
     expect output("sync hq field") == "0 repairs, exchanged 1 message (28 bytes) in 1 turn\n"
@@ -638,9 +638,9 @@ test "sync makes the same exchange in one command" with scenarios {
 
 test "sync follows --parts and --message-size" with scenarios {
   (options, traffic) = each(
-    ("--parts 2", "8 messages (804 bytes) in 8 turns"),
-    ("--parts 21", "4 messages (543 bytes) in 4 turns"),
-    ("--message-size 1", "19 messages (699 bytes) in 5 turns"),
+    ("--parts 2", "8 messages (856 bytes) in 8 turns"),
+    ("--parts 21", "4 messages (595 bytes) in 4 turns"),
+    ("--message-size 1", "19 messages (738 bytes) in 5 turns"),
   )
   with_two_offices(() => {
     expect output("sync field hq {options}").lines().last() == "4 repairs, exchanged {traffic}"
@@ -731,5 +731,26 @@ test "an earlier release's offer is answered in its layout" with scenarios {
     write_file("to-field/offer.msg", first_offer)
     expect output("{field_turn} --message-size 1").contains("sent 8 messages")
     expect files_in("to-hq").values().all(reply => reply.starts_with("RT1"))
+  })
+}
+
+// The size of the message that brings an empty office up to date.
+fn bytes_to_send(office: Str) -> Size {
+  write_file("ask/all.msg", message_of([:summary(KeyRange {}, Fingerprint {})]))
+  before = files_in("sent")
+  _ = output("answer {office} ask sent")
+  files_in("sent").filter_map((path, sent) => if before.has(path) { none } else { sent.size }).sum()
+}
+
+test "a record's first replaced edit adds 13 bytes when it's sent, and each other 9"
+    with scenarios {
+  scenarios.run(main, autostart: false, () => {
+    _ = output("init hq")
+    sizes = List.filled_by(4, at => {
+      _ = output("put hq WP-1 {"{at}".repeat(50)}")
+      bytes_to_send("hq")
+    })
+
+    expect sizes == [66, 79, 88, 97]
   })
 }

@@ -25,6 +25,12 @@ fn records_of(edit office: Tree) -> List<Record> {
   records
 }
 
+fn plain(record: Record) -> Record {
+  Record { key: record.key, revision: record.revision, value: record.value }
+}
+
+fn winners_of(edit office: Tree) -> List<Record> { records_of(edit office).map(plain) }
+
 test "a summary that's off in its count, or in either half of its checksum, gets a reply" {
   records = List.filled_by(each(0, 1, 9), at => Record { key: "{at}", revision: 1, value: "dry" })
   var office = open_office("hq", 128, records)
@@ -228,12 +234,12 @@ fn Agency.deliver(edit self, edit rng: Rng) {
   _ = answer(edit @offices[letter.to], items, 2 + rng.below(8), edit out)
   @post(letter.to, sender, out)
 
-  arrived = items.filter_map(item => if item is :record(record) { copy record } else { none })
+  arrived = items.filter_map(item => if item is :record(record) { plain(record) } else { none })
   if not arrived.is_empty() {
     @models[letter.to] = newest_of([@models[letter.to], arrived])
   }
 
-  expect records_of(edit @offices[letter.to]) == @models[letter.to]
+  expect winners_of(edit @offices[letter.to]) == @models[letter.to]
 }
 
 test "three offices that edit while messages are on their way lose nothing" (
@@ -273,7 +279,7 @@ test "three offices that edit while messages are on their way lose nothing" (
   }
 
   for edit office in agency.offices {
-    expect records_of(edit office) == newest_of(agency.models)
+    expect winners_of(edit office) == newest_of(agency.models)
     expect verify(edit office) succeeds
   }
 }
