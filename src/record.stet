@@ -13,6 +13,8 @@ pub data Version { revision: Revision, value: Value? }
 // Enough to recognize an edit without holding its value.
 pub data Stamp { revision: Revision, digest: u64 }
 
+Stamp is Ordered
+
 // A deleted record stays, with no value, so that its deletion reaches the other offices.
 pub data Record {
   key: RecordKey,
@@ -42,6 +44,10 @@ pub fn is_possible(
 }
 
 pub fn Record.winner(self) -> Version { Version { revision: @revision, value: @value } }
+
+// The highest revision that came from an earlier release, or else 1. That edit replaces every lower
+// revision that isn't kept.
+pub fn Record.floor(self) -> Revision { @revision - @depth }
 
 // An earlier release can hold all that there is to such a record.
 pub fn Record.is_plain(self) -> Bool { @kept.is_empty() and @replaced.is_empty() and @depth == 0 }
