@@ -56,7 +56,7 @@ fn respond(
   var out = Packer(tuning.message_size, received.layout)
   for arrival in reconcile.answer(edit office, received.items, tuning.parts, edit out) {
     if arrival.is_repair() { repairs += 1 }
-    if arrival.report() is some(line) { output.add_line("{label}{line}") }
+    for line in arrival.report() { output.add_line("{label}{line}") }
   }
 
   out.finish()

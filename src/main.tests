@@ -345,10 +345,11 @@ test "offices take turns, and each reports its repairs and its bytes" with scena
         0 repairs, received 1 message (244 bytes), sent 1 message (55 bytes)
         conflict WP-12: "mended" wins over "broken"
         added WP-20: "new"
-        2 repairs, received 1 message (55 bytes), sent 1 message (52 bytes)
+        2 repairs, received 1 message (55 bytes), sent 1 message (86 bytes)
         updated WP-03: "dry", was "working"
         deleted WP-07: was "working"
-        2 repairs, received 1 message (52 bytes), sent 0 messages (0 bytes)
+        conflict WP-12: "mended" wins over "broken"
+        3 repairs, received 1 message (86 bytes), sent 0 messages (0 bytes)
         """
         + "\n"
     expect_all_repaired()
@@ -621,7 +622,7 @@ test "an edit during a turn is kept, and reaches the other office" with scenario
   })
 }
 
-// 580 is the sum of the bytes that the offices sent when they took turns, above.
+// 614 is the sum of the bytes that the offices sent when they took turns, above.
 test "sync makes the same exchange in one command" with scenarios {
   with_two_offices(() => {
     expect output("sync field hq").lines() == [
@@ -629,7 +630,8 @@ test "sync makes the same exchange in one command" with scenarios {
       `field: added WP-20: "new"`,
       `hq: updated WP-03: "dry", was "working"`,
       `hq: deleted WP-07: was "working"`,
-      "4 repairs, exchanged 5 messages (580 bytes) in 5 turns",
+      `hq: conflict WP-12: "mended" wins over "broken"`,
+      "5 repairs, exchanged 5 messages (614 bytes) in 5 turns",
     ]
     expect_all_repaired()
     expect output("sync hq field") == "0 repairs, exchanged 1 message (28 bytes) in 1 turn\n"
@@ -638,12 +640,12 @@ test "sync makes the same exchange in one command" with scenarios {
 
 test "sync follows --parts and --message-size" with scenarios {
   (options, traffic) = each(
-    ("--parts 2", "8 messages (856 bytes) in 8 turns"),
-    ("--parts 21", "4 messages (595 bytes) in 4 turns"),
-    ("--message-size 1", "19 messages (738 bytes) in 5 turns"),
+    ("--parts 2", "8 messages (864 bytes) in 8 turns"),
+    ("--parts 21", "4 messages (603 bytes) in 4 turns"),
+    ("--message-size 1", "20 messages (782 bytes) in 5 turns"),
   )
   with_two_offices(() => {
-    expect output("sync field hq {options}").lines().last() == "4 repairs, exchanged {traffic}"
+    expect output("sync field hq {options}").lines().last() == "5 repairs, exchanged {traffic}"
     expect_all_repaired()
   })
 }

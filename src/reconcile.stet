@@ -7,7 +7,7 @@ import ./key_range { KeyRange }
 import ./message { Entry, Item, Layout, Packer }
 import ./model { Nodes, below, inside, is_sound_tree, register }
 import ./record { Record }
-import ./repair { Arrival, is_newest_of }
+import ./repair { Arrival }
 import ./summary { Checksum, Fingerprint, Summary, summarize_one }
 import ./tree { Tree, is_stored, was_visited }
 
@@ -21,18 +21,6 @@ pub fn offer(edit tree: Tree, range: KeyRange, edit out: Packer) {
 
 // Saves the repairs that one message brings, and adds its replies to `out`.
 pub fn answer(edit tree: Tree, items: [Item], parts: Parts, edit out: Packer) -> List<Arrival> {
-  // Whatever the message says, the store ends with the newest of its own records and the message's.
-  claim every nodes: Nodes {
-    if succeeds and is_stored(nodes, old tree.root) {
-      is_sound_tree(nodes, tree.root)
-        and is_newest_of(
-          register(nodes, tree.root),
-          register(nodes, old tree.root),
-          records_in(items),
-        )
-    }
-  }
-
   // No summary is passed over.
   claim if succeeds { has_answered_summaries(items, parts) }
 
@@ -50,10 +38,18 @@ pub fn answer(edit tree: Tree, items: [Item], parts: Parts, edit out: Packer) ->
 
   arrivals = repair.receive(edit tree, records)
   for arrival in arrivals {
-    if arrival.ours is some(ours) and ours.supersedes(arrival.theirs) { out.add(:record(ours)) }
+    if is_behind(arrival.theirs, arrival.merged, out.layout) { out.add(:record(arrival.merged)) }
   }
 
   arrivals
+}
+
+// Whether the sender of a copy lacks something that its layout can carry.
+fn is_behind(theirs: Record, merged: Record, layout: Layout) -> Bool {
+  match layout {
+    :earlier => merged.supersedes(theirs)
+    :current => not merged.has_same_edits(theirs)
+  }
 }
 
 spec fn records_in(items: [Item]) -> [Record] {
@@ -251,8 +247,8 @@ fn checksum_of(record: Record, layout: Layout) -> Checksum {
 
 type Move = send | request | nothing
 
-// A tie can only be settled with both values in hand, so ours is sent. If it loses, theirs comes
-// back.
+// Two copies can only be merged with both in hand, so just one is sent. If the merge has more than
+// that copy, it comes back.
 fn next_move(ours: Record, theirs: Entry?, layout: Layout) -> Move {
   claim (result is :nothing)
     == (theirs is some(entry) and entry.checksum == checksum_of(ours, layout))

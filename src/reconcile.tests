@@ -93,6 +93,16 @@ fn newest_of(registers: [List<Record>]) -> List<Record> {
   newest.values()
 }
 
+// The registers' records are plain, so each replaces every lower revision, and only ties are kept.
+fn merge_of(registers: [List<Record>]) -> List<Record> {
+  all = registers.flat_map(records => records)
+  newest_of(registers).map(winner => {
+    tied = all.filter(record => record.key == winner.key and record.revision == winner.revision)
+    losers = tied.filter(record => record.value != winner.value)
+    Record { ..winner, kept: losers.map(loser => loser.winner()) }
+  })
+}
+
 data Letter { to: Size, bytes: List<u8> }
 
 // Runs an exchange to its end, with the messages in a random order, and returns every item that was
@@ -137,7 +147,7 @@ test "an exchange leaves both offices with the newest of everything" (seed: u16)
   _ = exchange(edit offices, edit rng)
 
   for edit office in offices {
-    expect records_of(edit office) == newest_of(registers)
+    expect records_of(edit office) == merge_of(registers)
     expect verify(edit office) succeeds
   }
 
@@ -152,9 +162,10 @@ test "an offer of a range repairs all of that range, and nothing outside it" (se
   var offices = open_both(registers)
   _ = exchange(edit offices, edit rng, range: range)
 
-  repairs = newest_of(registers).filter(record => range.start <= record.key < (range.end else "~"))
+  repairs = merge_of(registers).filter(record => range.start <= record.key < (range.end else "~"))
   for at, edit office in offices {
-    expect records_of(edit office) == newest_of([registers[at], repairs])
+    others = registers[at].filter(record => not repairs.any(repair => repair.key == record.key))
+    expect records_of(edit office) == (others + repairs).sorted_by(record => record.key[..])
   }
 }
 
@@ -278,8 +289,10 @@ test "three offices that edit while messages are on their way lose nothing" (
     agency.offices.push(first)
   }
 
+  kept = records_of(edit agency.offices[0]).map(record => copy record.kept)
   for edit office in agency.offices {
     expect winners_of(edit office) == newest_of(agency.models)
+    expect records_of(edit office).map(record => copy record.kept) == kept
     expect verify(edit office) succeeds
   }
 }

@@ -45,6 +45,10 @@ pub fn is_possible(
 
 pub fn Record.winner(self) -> Version { Version { revision: @revision, value: @value } }
 
+pub fn Record.has_same_edits(self, other: Record) -> Bool {
+  @revision == other.revision and @value == other.value and @kept == other.kept
+}
+
 // The highest revision that came from an earlier release, or else 1. That edit replaces every lower
 // revision that isn't kept.
 pub fn Record.floor(self) -> Revision { @revision - @depth }

@@ -1,143 +1,72 @@
 // Taking in the records that another office has sent.
 import json
 import printf
-import ./model { Nodes, find, in_order, is_merge, is_sound_tree, register }
-import ./record { Record, Value }
-import ./tree { Tree, beats_what_was_found, is_stored }
+import ./conflict { merge }
+import ./record { Record, Value, Version }
+import ./tree { Tree }
 
-// A record that has arrived, and the copy that this office held at the time.
-pub data Arrival { ours: Record?, theirs: Record }
+// A record that has arrived, the copy that this office held at the time, and the one that it now
+// holds.
+pub data Arrival { ours: Record?, theirs: Record, merged: Record }
 
+pub fn Arrival.new(take ours: Record?, take theirs: Record) -> Arrival {
+  merged = if ours is some(held) { merge(held, theirs) } else { copy theirs }
+  Arrival { ours, theirs, merged }
+}
+
+// Just learning what an edit has replaced isn't a repair.
 pub fn Arrival.is_repair(self) -> Bool {
-  if @ours is some(ours) { @theirs.supersedes(ours) } else { true }
+  if @ours is some(ours) { not @merged.has_same_edits(ours) } else { true }
 }
 
-// Both offices made the same revision, with different results.
-pub fn Arrival.is_conflict(self) -> Bool {
-  @ours is some(ours) and ours.revision == @theirs.revision and ours.value != @theirs.value
-}
-
-// One of the records is this one, or a copy that beats it.
-pub spec fn has_as_new(records: [Record], record: Record) -> Bool {
-  any kept in records { kept.key == record.key and not record.supersedes(kept) }
-}
-
-// `after` has the newest copy of each record that was held or has arrived, and nothing else.
-pub spec fn is_newest_of(after: [Record], held: [Record], arrived: [Record]) -> Bool {
-  in_order(after)
-    and (every record in held { has_as_new(after, record) })
-    and (every record in arrived { has_as_new(after, record) })
-    and (every record in after { held.has(record) or arrived.has(record) })
-}
-
-// Saves the records that are new or newer, in one commit. Returns an arrival for each key, in
-// order.
+// Merges the records into the store, in one commit. Returns an arrival for each key, in order.
 pub fn receive(edit tree: Tree, records: [Record]) -> List<Arrival> {
-  // Whatever arrives, a record is only saved if its key was looked up, and it beats what was found.
-  claim before Tree.write(_, saved) {
-    every record in saved { beats_what_was_found(record) }
-  }
-
   claim Tree.write.calls.size <= 1
   claim if succeeds { Tree.write returned _ }
 
-  // Every record that's newer is saved, and none that's late or repeated undoes an edit.
-  claim every nodes: Nodes {
-    if succeeds and is_stored(nodes, old tree.root) {
-      is_sound_tree(nodes, tree.root)
-        and is_newest_of(register(nodes, tree.root), register(nodes, old tree.root), records)
-    }
-  }
-
-  best = best_of_each_key(records)
-  var arrivals = List<Arrival>(), repairs = List<Record>()
-  for done, theirs in best {
-    invariant tree.root == old tree.root
-    invariant every nodes: Nodes {
-      if is_stored(nodes, tree.root) {
-        are_the_repairs(repairs, register(nodes, tree.root), best[..done])
-      }
-    }
-
-    arrival = Arrival { ours: tree.get(theirs.key), theirs }
-    if arrival.is_repair() { repairs.push(theirs) }
+  var arrivals = List<Arrival>(), changed = List<Record>()
+  for theirs in one_for_each_key(records) {
+    arrival = Arrival(tree.get(theirs.key), theirs)
+    if arrival.ours != arrival.merged { changed.push(arrival.merged) }
     arrivals.push(arrival)
   }
 
-  tree.write(repairs)
-  prove every nodes: Nodes {
-    if is_stored(nodes, old tree.root) {
-      is_newest_of(register(nodes, tree.root), register(nodes, old tree.root), records)
-    }
-  } by {
-    repairs_give_newest(
-      register(nodes, tree.root),
-      register(nodes, old tree.root),
-      repairs,
-      best,
-      records,
-    )
-  }
-
+  tree.write(changed)
   arrivals
 }
 
-spec fn are_the_repairs(repairs: [Record], held: [Record], arrived: [Record]) -> Bool {
-  (every record in repairs { arrived.has(record) and not has_as_new(held, record) })
-    and (every record in arrived { repairs.has(record) or has_as_new(held, record) })
-}
-
-proof fn repairs_give_newest(
-  after: [Record],
-  held: [Record],
-  repairs: [Record],
-  best: [Record],
-  arrived: [Record],
-) {
-  require in_order(held), in_order(best), is_merge(after, held, repairs)
-  require are_the_repairs(repairs, held, best), is_newest_of(best, [], arrived)
-
-  claim is_newest_of(after, held, arrived)
-}
-
-fn best_of_each_key(records: [Record]) -> List<Record> {
-  claim is_newest_of(result, [], records)
-
-  var best = copy records
-  best.sort_with((a, b) => comes_first(a, b))
-  proof first_of_each_key_is_newest(best)
-  best.dedup_by(record => record.key[..])
-  best
-}
-
-fn comes_first(a: Record, b: Record) -> Bool {
-  if a.key == b.key { a.supersedes(b) } else { a.key < b.key }
-}
-
-proof fn first_of_each_key_is_newest(records: [Record]) {
-  require records.sorted((a, b) => comes_first(a, b))
-
-  claim is_newest_of(records.deduped_by(record => record.key[..]), [], records)
-
-  if records.size > 0 { first_of_each_key_is_newest(records[..records.size - 1]) }
-}
-
-// The report's line for this arrival, or none if it was old news.
-pub fn Arrival.report(self) -> Text? {
-  key = printf.replace_control_chars(@theirs.key)
-  before = quoted(@ours?.value)
-  after = quoted(@theirs.value)
-  if @is_conflict() {
-    (winner, loser) = if @is_repair() { (after, before) } else { (before, after) }
-    return "conflict {key}: {winner} wins over {loser}"
+fn one_for_each_key(records: [Record]) -> List<Record> {
+  var merged = List<Record>()
+  for record in records.sorted_by(each => each.key[..]) {
+    last = merged.size - 1
+    if last >= 0 and merged[last].key == record.key {
+      merged[last] = merge(merged[last], record)
+    } else {
+      merged.push(record)
+    }
   }
 
-  if not @is_repair() { return none }
-  match (@ours?.value is not none, @theirs.value is not none) {
-    (false, true) => "added {key}: {after}"
-    (true, true) => "updated {key}: {after}, was {before}"
-    (true, false) => "deleted {key}: was {before}"
-    (false, false) => "deleted {key}"
+  merged
+}
+
+// The report's lines for this arrival. There are none if it was old news.
+pub fn Arrival.report(self) -> List<Text> {
+  if not @is_repair() { return [] }
+  key = printf.replace_control_chars(@merged.key)
+  before = quoted(@ours?.value)
+  after = quoted(@merged.value)
+  kept_before: [Version] = if @ours is some(ours) { ours.kept } else { [] }
+  newly_kept = @merged.kept.filter(loser => not kept_before.has(loser))
+  if not newly_kept.is_empty() {
+    return newly_kept.map(loser => "conflict {key}: {after} wins over {quoted(loser.value)}")
+  }
+
+  if @merged.kept.is_empty() and not kept_before.is_empty() { return ["settled {key}: {after}"] }
+  match (@ours?.value is not none, @merged.value is not none) {
+    (false, true) => ["added {key}: {after}"]
+    (true, true) => ["updated {key}: {after}, was {before}"]
+    (true, false) => ["deleted {key}: was {before}"]
+    (false, false) => ["deleted {key}"]
   }
 }
 

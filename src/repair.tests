@@ -1,11 +1,16 @@
 import system { FakeDisk }
+import ./conflict { overwrite }
 import ./pager
 
 with Fs, Disk, FileInfo, FileControl = FakeDisk.new()
 
 fn well(revision: Int, take value: Value?) -> Record { Record { key: "well", revision, value } }
 
-fn line(take ours: Record?, take theirs: Record) -> Text? { Arrival { ours, theirs }.report() }
+fn line(take ours: Record?, take theirs: Record) -> Text? {
+  lines = Arrival(ours, theirs).report()
+  expect Arrival(ours, theirs).is_repair() == not lines.is_empty()
+  if lines.is_empty() { none } else { lines.join("\n") }
+}
 
 test line {
   none, well(1, "dry")            => `added well: "dry"`
@@ -16,6 +21,35 @@ test line {
   well(2, "dry"), well(2, none)   => `conflict well: "dry" wins over a deletion`
   well(2, "dry"), well(2, "dry")  => none
   well(2, none), well(1, "dry")   => none
+}
+
+fn disputed() -> Record { merge(well(2, "wet"), well(2, "dry")) }
+
+test "each edit that's newly kept is reported once, in place of the usual line" {
+  expect line(none, disputed()) == `conflict well: "wet" wins over "dry"`
+  expect line(disputed(), each(disputed(), well(2, "dry"), well(2, "wet"))) is none
+  expect line(disputed(), merge(well(2, "zinc"), well(2, none)))
+    == `conflict well: "zinc" wins over "wet"` + "\n" + `conflict well: "zinc" wins over a deletion`
+  expect line(disputed(), well(3, "low")) == `updated well: "low", was "wet"`
+}
+
+test "a conflict is reported as settled once nothing is kept" {
+  expect line(disputed(), overwrite(disputed(), "dry")) == `settled well: "dry"`
+  with_deletion = merge(well(2, "wet"), well(2, none))
+  expect line(with_deletion, overwrite(with_deletion, none)) == "settled well: a deletion"
+  expect line(merge(disputed(), with_deletion), overwrite(disputed(), "dry"))
+    == `updated well: "dry", was "wet"`
+}
+
+test "what an edit has replaced is saved when it's learned, with no report" {
+  ours = overwrite(well(1, "wet"), "low")
+  theirs = overwrite(well(1, "dry"), "low")
+  pager.create("store", 128)
+  var store = tree.open("store", :writing)
+  store.write([ours])
+  for arriving in [theirs, well(1, "dry")] {
+    expect receive(edit store, [arriving])[0].report().is_empty()
+  }
 }
 
 test "another office's record can't put a control character in the report" {
