@@ -10,7 +10,7 @@ import ./page { PageSize }
 import ./pager
 import ./reconcile { Parts }
 import ./record { RecordKey, Value }
-import ./repair
+import ./repair { quoted }
 import ./session
 import ./tree
 import ./verify { verify }
@@ -29,6 +29,7 @@ type Command =
   | load(store: cli.File, file: cli.FileOrDash)  // put each line of KEY, tab, VALUE, in one commit
   | get(store: cli.File, key: RecordKey)  // print a record's value
   | list(store: cli.File, Bounds)  // print the records in key order
+  | conflicts(store: cli.File, Bounds)  // print each edit that has lost and is kept
   | summary(store: cli.File, Bounds)  // print a range's count and checksum
   | verify(store: cli.File)  // recompute every stored summary, and check every page
   | offer(store: cli.File, outbox: cli.File, Bounds)  // write the message that opens an exchange
@@ -125,6 +126,16 @@ fn list(store: Path, range: KeyRange) {
   })
 }
 
+fn print_conflicts(store: Path, range: KeyRange) {
+  session.run(store, :reading, (edit register, edit output) => {
+    register.each_record(range, record => {
+      for loser in record.kept {
+        output.add_line("{record.key}\t{quoted(record.value)}\t{quoted(loser.value)}")
+      }
+    })
+  })
+}
+
 fn print_summary(store: Path, range: KeyRange) {
   session.run(store, :reading, (edit register, edit output) => {
     summary = register.summary(range).fingerprint(:current)
@@ -149,6 +160,7 @@ fn run(command: Command) {
     :load(store, file) => load(store.path(), file.path())
     :get(store, key) => get(store.path(), typed(key))
     :list(store, bounds) => list(store.path(), bounds.range())
+    :conflicts(store, bounds) => print_conflicts(store.path(), bounds.range())
     :summary(store, bounds) => print_summary(store.path(), bounds.range())
     :verify(store) => print_verdict(store.path())
     :offer(store, outbox, bounds) => exchange.offer(store.path(), bounds.range(), outbox.path())

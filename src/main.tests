@@ -239,6 +239,7 @@ test "a journal beside a restored backup is refused, and can be removed" with sc
       "load field -",
       "get field WP-19",
       "list field",
+      "conflicts field",
       "summary field",
       "verify field",
       "offer field to-hq",
@@ -754,5 +755,89 @@ test "a record's first replaced edit adds 13 bytes when it's sent, and each othe
     })
 
     expect sizes == [66, 79, 88, 97]
+  })
+}
+
+// Three offices that all have WP-1. Out of touch, hq then repairs it, and field finds it
+// contaminated.
+fn with_dispute(scene: fn()) {
+  scenarios.run(main, autostart: false, () => {
+    for office in ["hq", "field", "remote"] {
+      run_all(["init {office}", "put {office} WP-1 working"])
+    }
+
+    run_all(["put hq WP-1 dry", "put hq WP-1 repaired", "put field WP-1 contaminated"])
+    scene()
+  })
+}
+
+fn run_all(commands: [Text]) {
+  for command in commands { _ = output(command) }
+}
+
+// What a sync prints before its totals.
+fn synced(offices: Str) -> List<Text> {
+  report = output("sync {offices}")
+  lines = report.lines()
+  lines[..lines.size - 1].map(line => "{line}")
+}
+
+const dispute = `conflict WP-1: "repaired" wins over "contaminated"`
+const dispute_listed = "WP-1\t\"repaired\"\t\"contaminated\"\n"
+
+test "the edit that loses is kept by both offices, and reaches a third" with scenarios {
+  with_dispute(() => {
+    expect output("conflicts hq") == ""
+    expect synced(each("hq field", "field hq")) == ["field: {dispute}", "hq: {dispute}"]
+    expect synced("field remote") == ["remote: {dispute}"]
+    for office in ["hq", "field", "remote"] {
+      expect output("conflicts {office}") == dispute_listed
+      expect output("get {office} WP-1") == "repaired\n"
+      expect output("list {office}") == "WP-1\trepaired\n"
+      expect output("summary {office}") == output("summary hq")
+    }
+
+    expect output("sync hq remote") == "0 repairs, exchanged 1 message (28 bytes) in 1 turn\n"
+  })
+}
+
+test "catching up through another office is no conflict, but a kept edit changes the checksum"
+    with scenarios {
+  with_dispute(() => {
+    expect synced("hq remote") == [`remote: updated WP-1: "repaired", was "working"`]
+    run_all(["init new", "put new WP-1 working", "put new WP-1 dry"])
+    expect synced("remote new") == [`new: updated WP-1: "repaired", was "dry"`]
+
+    _ = output("sync hq field")
+    expect output("summary hq") != output("summary remote")
+      and output("summary hq").starts_with("1 ")
+  })
+}
+
+test "a kept edit outlasts put, delete and load, until one gives the record its value"
+    with scenarios {
+  with_dispute(() => {
+    run_all(["sync hq field", "put hq WP-1 repaired", "put hq WP-1 low", "delete hq WP-1"])
+    expect output("conflicts hq") == "WP-1\ta deletion\t\"contaminated\"\n"
+    _ = output("load hq -", "WP-1\trepaired")
+    expect output("conflicts hq") == dispute_listed
+
+    _ = output("load hq -", "WP-1\tcontaminated")
+    expect output("conflicts hq") == ""
+    expect synced("hq field") == [`field: settled WP-1: "contaminated"`]
+  })
+}
+
+test "conflicts are listed in key order, with the strongest loser first, within the bounds"
+    with scenarios {
+  with_dispute(() => {
+    run_all(["delete remote WP-1", "put hq WP-0 a", "put field WP-0 b", "put hq WP-2 c"])
+    run_all(["sync hq field", "sync hq remote"])
+    first = "WP-0\t\"b\"\t\"a\"\n"
+    rest = dispute_listed + "WP-1\t\"repaired\"\ta deletion\n"
+    expect output("conflicts hq") == first + rest
+    expect output("conflicts hq --from WP-1") == rest and output("conflicts hq --to WP-1") == first
+    expect output("conflicts hq --from WP-2") == ""
+    expect run_command("conflicts hq --from b --to a").exit_code == 2
   })
 }

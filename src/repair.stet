@@ -72,7 +72,7 @@ pub fn Arrival.report(self) -> List<Text> {
 
 // A JSON string. JSON lets through some characters that a terminal acts on, so those are escaped
 // too.
-fn quoted(value: Value?) -> Text {
+pub fn quoted(value: Value?) -> Text {
   text = value else return "a deletion"
   var shown = ""
   for char in json.encode(text).chars {
