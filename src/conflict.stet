@@ -18,6 +18,15 @@ pub fn overwrite(held: Record, take value: Value?) -> Record {
   assemble(held.key, winner, held.kept, replaced, held.floor())
 }
 
+// The record after a settlement, which also replaces all that's kept.
+pub fn settle(held: Record, take value: Value?) -> Record {
+  require held.revision < Int.max_value()
+
+  winner = Version { revision: held.revision + 1, value }
+  settled = ([held.winner()] + held.kept).map(version => stamp(held.key, version))
+  assemble(held.key, winner, [], held.replaced + settled, held.floor())
+}
+
 // The record after two copies of it have met.
 pub fn merge(a: Record, b: Record) -> Record {
   require a.key == b.key

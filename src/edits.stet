@@ -24,11 +24,23 @@ fn revised(held: Record?, change: Edit) -> Record? {
   before = held else return Record { key: change.key, revision: 1, value: try change.value }
 
   if before.value == change.value { return none }
-  if before.revision == Int.max_value() {
-    fail Refused { reason: "{change.key} has run out of revisions" }
-  }
-
+  check_revisions_left(before)
   conflict.overwrite(before, change.value)
+}
+
+fn check_revisions_left(record: Record) {
+  if record.revision == Int.max_value() {
+    fail Refused { reason: "{record.key} has run out of revisions" }
+  }
+}
+
+// Replaces a record's winner and all that it keeps. Returns false if it keeps nothing.
+pub fn settle(edit tree: Tree, change: Edit) -> Bool {
+  held = tree.get(change.key) else return false
+  if held.kept.is_empty() { return false }
+  check_revisions_left(held)
+  tree.write([conflict.settle(held, change.value)])
+  true
 }
 
 // Makes all the edits in one commit, and returns how many of them changed a record.

@@ -15,8 +15,8 @@ import ./session
 import ./tree
 import ./verify { verify }
 
-// Records only change by an edit or a repair, so the claims of those two cover every command.
-claim never uses pager.Pager.commit except [edits.apply, repair.receive]
+// Records only change by an edit, a settlement or a repair, so their claims cover every command.
+claim never uses pager.Pager.commit except [edits.apply, edits.settle, repair.receive]
 
 // So no command prints while it has a store locked.
 claim never uses pager.open except [session.run]
@@ -27,6 +27,7 @@ type Command =
   | put(store: cli.File, key: RecordKey, value: cli.AnyText)  // add or change a record
   | delete(store: cli.File, key: RecordKey)  // delete a record
   | load(store: cli.File, file: cli.FileOrDash)  // put each line of KEY, tab, VALUE, in one commit
+  | settle(store: cli.File, key: RecordKey, value: cli.AnyText?, Settling)  // end a conflict
   | get(store: cli.File, key: RecordKey)  // print a record's value
   | list(store: cli.File, Bounds)  // print the records in key order
   | conflicts(store: cli.File, Bounds)  // print each edit that has lost and is kept
@@ -43,6 +44,12 @@ data Layout {
 }
 
 Layout is cli.Cli
+
+data Settling {
+  delete: Bool,  // delete the record, in place of giving it a value
+}
+
+Settling is cli.Cli
 
 data Bounds {
   start: Text?,  // begin at this key
@@ -76,9 +83,15 @@ Answering is cli.Cli
 fn Answering.tuning(self) -> Tuning { Tuning { parts: @parts, message_size: @message_size } }
 
 data NoSuchRecord { key: Text }
+data NoConflict { key: Text }
 
-fn put(store: Path, key: RecordKey, text: Str) {
-  value = Value.of(text) else fail Refused { reason: "a value can't hold a line break" }
+fn typed_value(argument: cli.AnyText) -> Value {
+  value = Value.of(typed(argument.text()))
+    else fail Refused { reason: "a value can't hold a line break" }
+  value
+}
+
+fn put(store: Path, key: RecordKey, value: Value) {
   session.run(store, :writing, (edit register, edit _) => {
     _ = edits.apply(edit register, [Edit { key, value }])
   })
@@ -87,6 +100,18 @@ fn put(store: Path, key: RecordKey, text: Str) {
 fn delete(store: Path, key: RecordKey) {
   session.run(store, :writing, (edit register, edit _) => {
     if edits.apply(edit register, [Edit { key, value: none }]) == 0 { fail NoSuchRecord { key } }
+  })
+}
+
+fn settle(store: Path, key: RecordKey, argument: cli.AnyText?, options: Settling) {
+  value: Value? = match (argument, options.delete) {
+    (some(text), false) => typed_value(text)
+    (none, true) => none
+    else => fail Refused { reason: "settle needs either a value or --delete" }
+  }
+
+  session.run(store, :writing, (edit register, edit _) => {
+    if not edits.settle(edit register, Edit { key, value }) { fail NoConflict { key } }
   })
 }
 
@@ -155,9 +180,10 @@ fn print_verdict(store: Path) {
 fn run(command: Command) {
   match command {
     :init(store, layout) => pager.create(store.path(), layout.page_size)
-    :put(store, key, value) => put(store.path(), typed(key), typed(value.text()))
+    :put(store, key, value) => put(store.path(), typed(key), typed_value(value))
     :delete(store, key) => delete(store.path(), typed(key))
     :load(store, file) => load(store.path(), file.path())
+    :settle(store, key, value, options) => settle(store.path(), typed(key), value, options)
     :get(store, key) => get(store.path(), typed(key))
     :list(store, bounds) => list(store.path(), bounds.range())
     :conflicts(store, bounds) => print_conflicts(store.path(), bounds.range())
@@ -190,6 +216,7 @@ fn main() -> u8 {
   run(command) catch failure {
     return match failure {
       NoSuchRecord(e) => report_error(1, "no record has the key {e.key}")
+      NoConflict(e) => report_error(1, "no conflict for the key {e.key}")
       Refused(e) => report_error(2, e.reason)
       io.Error(e) => report_error(3, e.unquoted())
       Damaged(e) => report_error(4, "the store is damaged: {e.problem}")

@@ -166,6 +166,8 @@ test "a key, a value or a bound that isn't UTF-8 is refused, as it is in a load"
       "put field WP-01 ?",
       "get field ?",
       "delete field ?",
+      "settle field ? dry",
+      "settle field WP-01 ?",
       "list field --from ?",
       "offer field box --to ?",
     ] {
@@ -237,6 +239,7 @@ test "a journal beside a restored backup is refused, and can be removed" with sc
       "put field WP-19 mended",
       "delete field WP-19",
       "load field -",
+      "settle field WP-19 mended",
       "get field WP-19",
       "list field",
       "conflicts field",
@@ -839,5 +842,107 @@ test "conflicts are listed in key order, with the strongest loser first, within 
     expect output("conflicts hq --from WP-1") == rest and output("conflicts hq --to WP-1") == first
     expect output("conflicts hq --from WP-2") == ""
     expect run_command("conflicts hq --from b --to a").exit_code == 2
+  })
+}
+
+test "a settlement ends the conflict at every office" with scenarios {
+  (argument, shown) = each(
+    ("repaired", `"repaired"`),
+    ("contaminated", `"contaminated"`),
+    ("-1.29,36.82", `"-1.29,36.82"`),
+    ("''", `""`),
+    ("-- --delete", `"--delete"`),
+    ("--delete", "a deletion"),
+  )
+  with_dispute(() => {
+    run_all(["sync hq field", "sync hq remote"])
+    expect output("settle field WP-1 {argument}") == ""
+    expect synced("hq field") == ["hq: settled WP-1: {shown}"]
+    expect synced("hq remote") == ["remote: settled WP-1: {shown}"]
+    for office in ["hq", "field", "remote"] { expect output("conflicts {office}") == "" }
+  })
+}
+
+test "an edit that the settling office hadn't seen still conflicts" with scenarios {
+  with_dispute(() => {
+    run_all(["sync hq field", "put remote WP-1 low", "settle hq WP-1 flushed", "sync hq remote"])
+    expect output("conflicts hq") == "WP-1\t\"flushed\"\t\"low\"\n"
+  })
+}
+
+test "two settlements conflict, unless they're the same" with scenarios {
+  (value, listed) = each(("flushed", ""), ("capped", "WP-1\t\"flushed\"\t\"capped\"\n"))
+  with_dispute(() => {
+    run_all(["sync hq field", "settle hq WP-1 flushed", "settle field WP-1 {value}"])
+    _ = output("sync hq field")
+    expect output("conflicts hq") == listed and output("conflicts field") == listed
+  })
+}
+
+test "settle changes nothing without a conflict, or without just one of a value and --delete"
+    with scenarios {
+  with_dispute(() => {
+    _ = output("sync hq field")
+    before = [files_in("hq"), files_in("remote")]
+    for key in ["WP-1", "WP-2"] {
+      expect run_command("settle remote {key} dry") == failure(1, "no conflict for the key {key}")
+    }
+
+    for arguments in ["hq WP-1", "hq WP-1 dry --delete", "hq WP-1 --delete dry", "remote WP-1"] {
+      expect run_command("settle {arguments}")
+        == failure(2, "settle needs either a value or --delete")
+    }
+
+    expect run_command("settle hq WP-1 'a\nb'") == failure(2, "a value can't hold a line break")
+    expect [files_in("hq"), files_in("remote")] == before
+  })
+}
+
+const dispute_state: List<Text> = ["verify hq", "list hq", "conflicts hq", "summary hq"]
+
+test "whatever fails, a settlement is all or nothing" with scenarios {
+  with_dispute(() => {
+    _ = output("sync hq field")
+    check_all_or_nothing("settle hq WP-1 flushed", reads: dispute_state)
+  })
+}
+
+test "a settlement and another command at once act as if one ran after the other" with scenarios {
+  other = each("settle hq WP-1 --delete", "put hq WP-1 contaminated", "answer hq late out")
+  with_dispute(() => {
+    _ = output("sync hq field")
+    write_file("late/a.msg", message_of([
+      :record(Record { key: "WP-1", revision: 2, value: "low" }),
+    ]))
+    check_concurrent("settle hq WP-1 flushed", other, reads: dispute_state)
+  })
+}
+
+test "an earlier release's edits are kept and settled, and a late one doesn't come back"
+    with scenarios {
+  scenarios.run(main, autostart: false, () => {
+    _ = output("init hq")
+    _ = output("load hq -", "WP-15\tdry\nWP-16\tbroken\tpump\nWP-17\tworking\n")
+    write_file(
+      "earlier/a.msg",
+      "RT1\u{3}\u{0}\u{5}WP-15\u{1}\u{8}working\u{3}\u{4}\u{1}6\u{1}\tlow flow"
+        + "\u{3}\u{4}\u{1}7\u{2}\u{4}drygXZ\u{10}",
+    )
+    expect output("answer hq earlier out").lines() == [
+      `conflict WP-15: "working" wins over "dry"`,
+      `conflict WP-16: "low flow" wins over "broken\tpump"`,
+      `updated WP-17: "dry", was "working"`,
+      "3 repairs, received 1 message (47 bytes), sent 0 messages (0 bytes)",
+    ]
+
+    _ = output("delete hq WP-16")
+    expect output("conflicts hq")
+      == "WP-15\t\"working\"\t\"dry\"\nWP-16\ta deletion\t\"broken\\tpump\"\n"
+    expect output("settle hq WP-15 working") == ""
+
+    write_file("late/a.msg", "RT1\u{3}\u{0}\u{5}WP-15\u{1}\u{4}dry\u{1d}9,D")
+    expect output("answer hq late out")
+      == "0 repairs, received 1 message (20 bytes), sent 1 message (24 bytes)\n"
+    expect run_command("settle hq WP-15 --delete") == failure(1, "no conflict for the key WP-15")
   })
 }
