@@ -1,3 +1,5 @@
+import random { Rng }
+
 // An edit as an earlier release passes it on.
 fn earlier(revision: Revision, take value: Value?) -> Record {
   Record { key: "well", revision, value }
@@ -64,4 +66,147 @@ test "an earlier release's edit replaces every lower revision, except one that's
   // An office that has dropped the edit keeps it after all, so that the two agree.
   dropped = merge(after(["contaminated"]), earlier(5, "new"))
   expect dropped.text() == "5 new" and met(dropped, disputed) == "5 new, 2 contaminated"
+}
+
+// The model follows the ticket's words: each edit has its own list of whole edits that it replaced.
+data Known {
+  version: Version,
+  replaced: List<Version> = [],
+  replaces_below: Int = 0,
+  is_kept: Bool = false,
+}
+
+fn Known.inherit(edit self, other: Known) {
+  for version in other.replaced { @replaced.push_unique(version) }
+  @replaces_below = max(@replaces_below, other.replaces_below)
+}
+
+fn Known.replace(edit self, other: Known) {
+  @inherit(other)
+  @replaced.push_unique(other.version)
+}
+
+// An office's edits are in this order, so its winner is last.
+fn strength(version: Version) -> (Int, Bool, Text) {
+  (version.revision, version.value is not none, copy (version.value else ""))
+}
+
+fn model_edit(held: [Known], take value: Value?, is_settlement: Bool) -> List<Known> {
+  shown = held[held.size - 1]
+  var made = Known { version: Version { revision: shown.version.revision + 1, value } }
+  var standing = List<Known>()
+  for known in held {
+    if known == shown or is_settlement or known.version.value == made.version.value {
+      made.replace(known)
+    } else {
+      standing.push(known)
+    }
+  }
+
+  standing + [made]
+}
+
+fn model_meet(ours: [Known], theirs: [Known]) -> List<Known> {
+  var all = List<Known>()
+  for known in (ours + theirs).sorted_by(each => strength(each.version)) {
+    if all.last()?.version != known.version { all.push(known) }
+    edit same = all[all.size - 1]
+    same.inherit(known)
+    same.is_kept = same.is_kept or known.is_kept
+  }
+
+  var unreplaced = List<Known>()
+  while not all.is_empty() {
+    known = all.remove(0)
+    if all.find_where(later => later.replaced.has(known.version)) is some(at) {
+      all[at].replace(known)
+    } else if not known.is_kept
+        and all.find_where(later => known.version.revision < later.replaces_below) is some(at) {
+      all[at].inherit(known)
+    } else {
+      unreplaced.push(known)
+    }
+  }
+
+  var standing = List<Known>()
+  while not unreplaced.is_empty() {
+    known = unreplaced.remove(0)
+    match unreplaced.find_where(later => later.version.value == known.version.value) {
+      some(at) => unreplaced[at].replace(known)
+      none => standing.push(Known { ..known, is_kept: not unreplaced.is_empty() })
+    }
+  }
+
+  standing
+}
+
+// One office's copy of the record, or one that's on its way.
+data Replica { record: Record, model: List<Known> }
+
+fn from_earlier(version: Version) -> Replica {
+  Replica {
+    record: earlier(version.revision, version.value),
+    model: [Known { version, replaces_below: version.revision }],
+  }
+}
+
+fn Replica.meet(self, other: Replica) -> Replica {
+  Replica { record: merge(@record, other.record), model: model_meet(@model, other.model) }
+}
+
+fn Record.edits(self) -> List<Version> { [@winner()] + @kept }
+
+fn random_value(edit rng: Rng) -> Value? {
+  values: List<Value?> = [none, "", "broken", "dry", "low", "working"]
+  values[rng.below(values.size)]
+}
+
+test "offices that edit, settle and meet in any order agree with the model" (
+  seed: u32,
+  has_earlier_offices: Bool,
+) {
+  var rng = random.new(seed), offices = List.filled(4, from_earlier(after([]).winner()))
+  var posted = copy offices, settled = List.filled(4, List<Version>())
+  for _ in 0..100 {
+    at = rng.below(4)
+    held = copy offices[at]
+    value = random_value(edit rng)
+    late = copy posted[rng.below(posted.size)]
+    match rng.below(8) {
+      0 | 1 => if value != held.record.value {
+        offices[at] = Replica {
+          record: overwrite(held.record, value),
+          model: model_edit(held.model, value, false),
+        }
+      }
+      2 => if not held.record.kept.is_empty() {
+        settled[at].append(held.record.edits())
+        offices[at] = Replica {
+          record: settle(held.record, value),
+          model: model_edit(held.model, value, true),
+        }
+      }
+      3 if has_earlier_offices => {
+        made = Version { revision: late.record.revision + 1, value }
+        offices[at] =
+          held.meet(from_earlier(if rng.below(2) == 0 { made } else { late.record.winner() }))
+      }
+      4 | 5 => offices[at] = held.meet(late)
+      else => {
+        // One copy goes out and the merge comes back, which has to be enough.
+        other = rng.below(4)
+        strongest = [held.record.winner(), offices[other].record.winner()].max_by(strength)
+        offices[at] = held.meet(offices[other])
+        offices[other] = offices[other].meet(offices[at])
+        expect offices[at].record == offices[other].record
+        expect offices[at].record.winner() == strongest
+      }
+    }
+
+    posted.push(offices[at])
+    for index, office in offices {
+      expect office.record.edits() == office.model.reversed().map(known => copy known.version)
+      expect not office.record.edits().any(version => settled[index].has(version))
+    }
+  }
 }
