@@ -1,7 +1,9 @@
 import random { Rng }
 import system { FakeDisk }
+import ./conflict
 import ./edits { Edit }
 import ./pager
+import ./record { Version }
 import ./verify { verify }
 
 with Fs, Disk, FileInfo, FileControl = FakeDisk.new()
@@ -27,6 +29,10 @@ fn records_of(edit office: Tree) -> List<Record> {
 
 fn plain(record: Record) -> Record {
   Record { key: record.key, revision: record.revision, value: record.value }
+}
+
+fn kept_by(edit office: Tree) -> List<List<Version>> {
+  records_of(edit office).map(record => copy record.kept)
 }
 
 fn winners_of(edit office: Tree) -> List<Record> { records_of(edit office).map(plain) }
@@ -112,10 +118,11 @@ fn exchange(
   edit rng: Rng,
   is_reliable: Bool = true,
   range: KeyRange = KeyRange {},
+  layout: Layout = :current,
 ) -> List<(Size, Item)> {
   parts = 2 + rng.below(8)
   max_size = 1 << rng.below(12)
-  var opening = Packer(max_size)
+  var opening = Packer(max_size, layout)
   offer(edit offices[0], range, edit opening)
 
   var in_transit = opening.finish().map(bytes => Letter { to: 1, bytes })
@@ -126,7 +133,7 @@ fn exchange(
     if not is_reliable and rng.below(8) == 0 { in_transit.push(letter) }
 
     items = message.decode(letter.bytes)?.items else panic("a message reads back")
-    var out = Packer(max_size)
+    var out = Packer(max_size, layout)
     _ = answer(edit offices[letter.to], items, parts, edit out)
     for bytes in out.finish() { in_transit.push(Letter { to: 1 - letter.to, bytes }) }
     for item in items { delivered.push((letter.to, item)) }
@@ -169,17 +176,55 @@ test "an offer of a range repairs all of that range, and nothing outside it" (se
   }
 }
 
-test "what agrees is never sent" (seed: u16) {
+// As `random_registers`, but some records keep an edit, in either register or in both.
+fn disputed_registers(edit rng: Rng) -> List<List<Record>> {
+  var registers = random_registers(edit rng)
+  for edit register in registers {
+    for edit record in register {
+      if record.key.ends_with("7") != (rng.below(16) == 0) {
+        record = conflict.merge(record, Record { ..plain(record), value: "capped" })
+      }
+    }
+  }
+
+  registers
+}
+
+test "an exchange in the earlier layout gives both offices the same winners, and then rests" (
+  seed: u16,
+) {
   var rng = random.new(seed)
-  registers = random_registers(edit rng)
+  registers = disputed_registers(edit rng)
+  var offices = open_both(registers)
+  _ = exchange(edit offices, edit rng, layout: :earlier)
+  for at, edit office in offices {
+    expect winners_of(edit office) == newest_of(registers).map(plain)
+
+    // Only an edit with the same value can have replaced one that was kept.
+    for before in registers[at] {
+      after = try office.get(before.key)
+      for loser in before.kept {
+        expect ([after.winner()] + after.kept).any(version => version.value == loser.value)
+      }
+    }
+  }
+
+  expect exchange(edit offices, edit rng, layout: :earlier).size == 1
+}
+
+test "what agrees is never sent" (seed: u16, has_conflicts: Bool) {
+  var rng = random.new(seed)
+  registers = if has_conflicts { disputed_registers(edit rng) } else { random_registers(edit rng) }
+  layout = each(Layout.all)
+  compared = if layout is :current { copy registers } else { registers.map(all => all.map(plain)) }
   var offices = open_both(registers), agreed = List<KeyRange>(), sent = List<Record>()
   offered = each(KeyRange {}, random_range(edit rng))
-  for (receiver, item) in exchange(edit offices, edit rng, range: offered) {
+  for (receiver, item) in exchange(edit offices, edit rng, range: offered, layout: layout) {
     match item {
       :summary(range, _) | :inventory(range, _) => {
         // Once a range is found to agree, no part of it is mentioned again.
         expect not agreed.any(earlier => earlier.has(range.start) or range.has(earlier.start))
-        sides = registers.map(register => register.filter(record => range.has(record.key)))
+        sides = compared.map(register => register.filter(record => range.has(record.key)))
         if sides[0] == sides[1] {
           expect item is :summary(_, _)
           agreed.push(range)
@@ -187,7 +232,9 @@ test "what agrees is never sent" (seed: u16) {
       }
       :request(key) => expect not agreed.any(range => range.has(key))
       :record(record) => {
-        expect not registers[receiver].has(record) and not sent.has(record)
+        expect not (compared[receiver] + sent).any(
+          other => other.key == record.key and other.has_same_edits(record)
+        )
         sent.push(record)
       }
     }
@@ -205,6 +252,7 @@ type Agency {
   models: List<List<Record>>,
   in_transit: List<Posted> = [],
   opened: List<Opened> = [],
+  settled: List<(Size, Record)> = [],  // Each office that has settled a record, and what it held.
 }
 
 fn Agency.post(edit self, sender: Size, to: Size, take out: Packer) {
@@ -221,6 +269,17 @@ fn Agency.make_edit(edit self, edit rng: Rng) {
   if held?.value == value { return }
   edited = Record { key, revision: (held?.revision else 0) + 1, value }
   @models[at] = newest_of([@models[at], [edited]])
+}
+
+fn Agency.settle_one(edit self, edit rng: Rng) {
+  (at, value) = (rng.below(3), random_value(edit rng))
+  disputed = records_of(edit @offices[at]).filter(record => not record.kept.is_empty())
+  held = rng.choice(disputed) else return
+  expect edits.settle(edit @offices[at], Edit { key: held.key, value })
+
+  settlement = Record { key: held.key, revision: held.revision + 1, value }
+  @models[at] = newest_of([@models[at], [settlement]])
+  @settled.push((at, copy held))
 }
 
 fn Agency.make_offer(edit self, edit rng: Rng) {
@@ -251,6 +310,10 @@ fn Agency.deliver(edit self, edit rng: Rng) {
   }
 
   expect winners_of(edit @offices[letter.to]) == @models[letter.to]
+  for (at, before) in @settled {
+    now = @offices[at].get(before.key) else panic("a record is never removed")
+    expect not now.kept.any(loser => loser == before.winner() or before.kept.has(loser))
+  }
 }
 
 test "three offices that edit while messages are on their way lose nothing" (
@@ -263,10 +326,11 @@ test "three offices that edit while messages are on their way lose nothing" (
   agency.offices.push(open_office("remote", 256, agency.models[2]))
 
   for _ in 0..60 {
-    match rng.below(10) {
+    match rng.below(11) {
       0 => agency.make_offer(edit rng)
       1..=3 => agency.make_edit(edit rng)
       4 if loses_messages => _ = agency.in_transit.pop()
+      5 => agency.settle_one(edit rng)
       else => if not agency.in_transit.is_empty() { agency.deliver(edit rng) }
     }
   }
@@ -285,14 +349,13 @@ test "three offices that edit while messages are on their way lose nothing" (
   // Once the edits stop, three exchanges around the ring bring every office up to date.
   for _ in 0..3 {
     _ = exchange(edit agency.offices, edit rng)
+    expect kept_by(edit agency.offices[0]) == kept_by(edit agency.offices[1])
     first = agency.offices.remove(0)
     agency.offices.push(first)
   }
 
-  kept = records_of(edit agency.offices[0]).map(record => copy record.kept)
   for edit office in agency.offices {
     expect winners_of(edit office) == newest_of(agency.models)
-    expect records_of(edit office).map(record => copy record.kept) == kept
     expect verify(edit office) succeeds
   }
 }

@@ -16,6 +16,7 @@ PROGRAM = os.environ["PROGRAM"]
 PAGE_SIZES = {"field": 256, "hq": 1024}
 SMALL_MESSAGES = "--message-size", "8192"  # Each message is a commit, so a turn has several.
 LEAF = 1
+EMPTY = 0, 0, 0, 0, 0
 
 
 def run(*arguments):
@@ -23,28 +24,55 @@ def run(*arguments):
 
 
 @cache
-def record_summary(key, revision, value):
-    """A deleted record's value is None."""
+def edit_hash(key, revision, value):
+    """A deletion's value is None."""
     ending = b"" if value is None else b"\t" + value
     digest = hashlib.sha256(revision.to_bytes(8, "big") + key + ending).digest()
-    return 1, int.from_bytes(digest[:8], "big"), int.from_bytes(digest[8:16], "big")
+    return int.from_bytes(digest[:8], "big"), int.from_bytes(digest[8:16], "big")
+
+
+def record_summary(key, edits):
+    """A record is its edits, with the winner first. Those that it keeps are summed apart."""
+    kept = [(0, 0, 0, *edit_hash(key, *edit)) for edit in edits[1:]]
+    return total([(1, *edit_hash(key, *edits[0]), 0, 0), *kept])
 
 
 def total(summaries):
-    return tuple(sum(column) % 2**64 for column in zip((0, 0, 0), *summaries))
+    return tuple(sum(column) % 2**64 for column in zip(EMPTY, *summaries))
 
 
 def model_summary(model):
-    return total(record_summary(key, *record) for key, record in model.items())
+    return total(record_summary(key, record) for key, record in model.items())
 
 
 def printed(summary):
-    return "%d %016x%016x\n" % summary
+    count, high, low, kept_high, kept_low = summary
+    return "%d %016x%016x\n" % (count, (high + kept_high) % 2**64, (low + kept_low) % 2**64)
 
 
 def varint(stream):
     byte = stream.read(1)[0]
     return byte if byte < 128 else byte - 128 + 128 * varint(stream)
+
+
+def read_mark(stream):
+    is_marked = stream.read(1) == b"\0"
+    stream.seek(0 if is_marked else -1, os.SEEK_CUR)
+    return is_marked
+
+
+def read_edit(stream):
+    revision, marker = varint(stream), varint(stream)
+    return revision, stream.read(marker - 1) if marker else None
+
+
+def read_edits(stream):
+    if not read_mark(stream):
+        return [read_edit(stream)]
+    winner, _depth = read_edit(stream), varint(stream)
+    kept = [read_edit(stream) for _ in range(varint(stream))]
+    _replaced = [(varint(stream), stream.read(8)) for _ in range(varint(stream))]
+    return [winner, *kept]
 
 
 def read_nodes(path, page_size):
@@ -70,23 +98,24 @@ def recompute(nodes):
         node = nodes[number]
         stream, summaries = BytesIO(node[1:]), []
         while stream.tell() < len(node) - 1:
+            has_kept = read_mark(stream)
             key = stream.read(varint(stream))
             if node[0] == LEAF:
-                revision, marker = varint(stream), varint(stream)
-                records[key] = revision, stream.read(marker - 1) if marker else None
-                summaries.append(record_summary(key, *records[key]))
+                records[key] = read_edits(stream)
+                summaries.append(record_summary(key, records[key]))
             else:
                 child = int.from_bytes(stream.read(4), "little")
-                stored = varint(stream), *(int.from_bytes(stream.read(8), "big") for _ in range(2))
+                count, sums = varint(stream), stream.read(32 if has_kept else 16)
+                stored = count, *(int.from_bytes(sums[at : at + 8], "big") for at in (0, 8, 16, 24))
                 summaries.append(summary_of(child))
                 assert stored == summaries[-1], f"page {number} has a wrong summary of page {child}"
         return total(summaries)
 
-    return max(map(summary_of, nodes), default=(0, 0, 0)), records
+    return max(map(summary_of, nodes), default=EMPTY), records
 
 
 def checked_records(store):
-    """Checks every summary in a store, and returns each key's revision and value."""
+    """Checks every summary in a store, and returns each key's edits."""
     run("verify", store)
 
     # An empty load moves a journal's pages into place. That's done in a copy, so that the next
@@ -126,35 +155,49 @@ def run_and_kill(*arguments):
     return exit_code == 0
 
 
+def edited(edits, value):
+    revision = edits[0][0] + 1 if edits else 1
+    return [(revision, value), *(loser for loser in edits[1:] if loser[1] != value)]
+
+
 def write_batch(model, size, visit):
     """Writes a file to load, and returns what the model will be once it's loaded."""
     keys = [b"WP-%d" % number for number in rng.sample(range(10_000), size)]
     batch = {key: f"visit {visit} ".encode() * rng.choice([1, 1, 1, 50]) for key in keys}
     with open("batch", "wb") as file:
         file.writelines(key + b"\t" + value + b"\n" for key, value in batch.items())
-    return model | {key: (model.get(key, [0])[0] + 1, value) for key, value in batch.items()}
+    return model | {key: edited(model.get(key, []), value) for key, value in batch.items()}
 
 
 def delete_some(store):
     model = models[store]
-    living = sorted(key for key, (_, value) in model.items() if value is not None)
+    living = sorted(key for key, edits in model.items() if edits[0][1] is not None)
     for key in rng.sample(living, min(10, len(living))):
         run("delete", store, key.decode())
-        model[key] = model[key][0] + 1, None
+        model[key] = edited(model[key], None)
+
+
+def rank(edit):
+    revision, value = edit
+    return revision, value is not None, value or b""
+
+
+def merged(key):
+    """An edit that both offices had after their last exchange is replaced if either has lost it."""
+    field, hq, common = (set(held.get(key, [])) for held in (*models.values(), agreed))
+    standing = sorted(((field | hq) - common) | (field & hq), key=rank)
+    latest = {value: revision for revision, value in standing}
+    return [(revision, value) for revision, value in standing[::-1] if latest[value] == revision]
 
 
 def drift_apart(visit):
-    """Edits both stores, and returns the newest copy of each record."""
+    """Edits both stores, and returns what an exchange will leave of each record."""
     for store in models:
         models[store] = write_batch(models[store], 300, f"{visit} by {store}")
         run("load", store, "batch")
         delete_some(store)
 
-    def rank(copy):
-        _, (revision, value) = copy
-        return revision, value is not None, value or b""
-
-    return dict(sorted([*models["field"].items(), *models["hq"].items()], key=rank))
+    return {key: merged(key) for key in models["field"] | models["hq"]}
 
 
 def check_partly_repaired(store, newest):
@@ -168,6 +211,7 @@ def check_repaired(newest):
     for store in models:
         models[store] = checked_records(store)
         assert models[store] == newest, f"{store} lacks a repair"
+    agreed.update(newest)
 
 
 def kill_loads():
@@ -215,6 +259,7 @@ def kill_syncs():
 
 rng = random.Random(1)
 models = {store: {} for store in PAGE_SIZES}
+agreed = {}
 kills, journals_left = Counter(), Counter()
 for name, size in PAGE_SIZES.items():
     run("init", name, "--page-size", str(size))
@@ -222,5 +267,6 @@ for name, size in PAGE_SIZES.items():
 kill_loads()
 kill_answers()
 kill_syncs()
+assert any(len(edits) > 1 for edits in agreed.values()), "no edit was kept"
 for command, count in kills.items():
     print(f"{command}: {journals_left[command]} of {count} kills left a journal")

@@ -29,7 +29,7 @@ def exchange():
         all_sizes += sizes
         folders = f"to-{office}", f"to-{other}"
         report = run("answer", office, *folders, "--message-size", str(MESSAGE_SIZE))
-        repairs += int(report.splitlines()[-1].split()[0])
+        repairs += int(report.splitlines()[-1].split()[0].replace(",", ""))
         office, other = other, office
 
 
@@ -53,6 +53,19 @@ expected = as_lines(register)
 for office in "hq", "field":
     assert run("list", office) == expected
     assert run("verify", office).startswith("ok: 1,000,000 records, 20 deleted")
+assert exchange() == (0, [30])
+
+# Both offices change the same records, and one of them then settles some.
+disputed = sorted(random.Random(2).sample(sorted(register), 1000))
+for office, state in ("hq", "repaired"), ("field", "contaminated"):
+    run("load", office, "-", lines=as_lines(dict.fromkeys(disputed, state)))
+assert exchange()[0] == 2000
+for key in disputed[:10]:
+    run("settle", "field", key, "flushed")
+assert exchange()[0] == 10
+for office in "hq", "field":
+    listed = as_lines(dict.fromkeys(disputed[10:], '"repaired"\t"contaminated"'))
+    assert run("conflicts", office) == listed
 assert exchange() == (0, [30])
 
 # A record may be far larger than a page or a message.
