@@ -57,7 +57,8 @@
   records. So two stores that list the same lines may still differ, until an exchange.
 - A checksum doesn't cover what a record has replaced. So if two offices reach the same edit by
   different steps, neither learns the other's. One may then keep a third office's copy of such a step,
-  until its next exchange with the office that replaced it.
+  until its next exchange with an office that knows better. But an office that's sent a record does
+  tell the sender of any replaced edits that it lacks.
 - Putting the value that a record already has changes nothing, not even its revision or its conflict.
 - A load never deletes, and skips empty lines. A bad line or a repeated key refuses the whole file.
   Before any of that, it drops all the byte-order marks at the start of each line. Elsewhere in a line

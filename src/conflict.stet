@@ -48,6 +48,12 @@ pub fn merge(a: Record, b: Record) -> Record {
   assemble(a.key, winner, rivals, replaced, floor)
 }
 
+// The copy that another office has, if it says that this one has also replaced these edits. Some
+// may be too new for that, if this office has since restored a backup.
+pub fn with_replaced(held: Record, stamps: [Stamp]) -> Record {
+  Record { ..held, replaced: held.replaced + stamps.filter(each => each.revision < held.revision) }
+}
+
 // Keeps the winner's rivals, except that of two edits with the same value, the higher revision
 // replaces the lower.
 fn assemble(

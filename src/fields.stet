@@ -68,6 +68,23 @@ pub fn read_version(edit input: Cursor) -> Version {
   Version { revision, value }
 }
 
+pub fn put_stamps(edit out: List<u8>, stamps: [Stamp]) {
+  leb128.put(edit out, u64(stamps.size))
+  for stamp in stamps {
+    leb128.put(edit out, u64(stamp.revision))
+    out.put_be64(stamp.digest)
+  }
+}
+
+pub fn read_stamps(edit input: Cursor) -> List<Stamp> {
+  var stamps = List<Stamp>()
+  for _ in 0..input.varint_size() {
+    stamps.push(Stamp { revision: read_revision(edit input), digest: input.be64() })
+  }
+
+  stamps
+}
+
 // A record's body is all but its key. A plain record's is just its winner. Any other's is the mark,
 // the winner, the depth, and the kept and the replaced edits, each after their count.
 pub fn put_body(edit out: List<u8>, record: Record) {
@@ -77,11 +94,7 @@ pub fn put_body(edit out: List<u8>, record: Record) {
   leb128.put(edit out, u64(record.depth))
   leb128.put(edit out, u64(record.kept.size))
   for loser in record.kept { put_version(edit out, loser.revision, loser.value) }
-  leb128.put(edit out, u64(record.replaced.size))
-  for stamp in record.replaced {
-    leb128.put(edit out, u64(stamp.revision))
-    out.put_be64(stamp.digest)
-  }
+  put_stamps(edit out, record.replaced)
 }
 
 pub fn body_size(record: Record) -> Int {
@@ -105,12 +118,9 @@ pub fn read_body(edit input: Cursor, take key: RecordKey) -> Record {
   if not read_mark(edit input) { return read_plain_body(edit input, key) }
   Version { revision, value } = take read_version(edit input)
   depth = Depth.of(input.varint()) else fail Malformed {}
-  var kept = List<Version>(), replaced = List<Stamp>()
+  var kept = List<Version>()
   for _ in 0..input.varint_size() { kept.push(read_version(edit input)) }
-  for _ in 0..input.varint_size() {
-    replaced.push(Stamp { revision: read_revision(edit input), digest: input.be64() })
-  }
-
+  replaced = read_stamps(edit input)
   if not is_possible(revision, value, kept, replaced, depth) { fail Malformed {} }
   Record { key, revision, value, kept, replaced, depth }
 }

@@ -817,6 +817,18 @@ test "catching up through another office is no conflict, but a kept edit changes
   })
 }
 
+test "both offices learn that the higher of two equal values has replaced the lower"
+    with scenarios {
+  with_dispute(() => {
+    run_all(["put hq WP-1 contaminated", "sync field remote"])
+    expect synced(each("hq field", "field hq"))
+      == [`field: updated WP-1: "contaminated", was "contaminated"`]
+
+    _ = output("put hq WP-1 flushed")
+    expect synced("hq remote") == [`remote: updated WP-1: "flushed", was "contaminated"`]
+  })
+}
+
 test "a kept edit outlasts put, delete and load, until one gives the record its value"
     with scenarios {
   with_dispute(() => {

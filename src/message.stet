@@ -6,7 +6,7 @@ import leb128
 import ./damage
 import ./fields { Malformed }
 import ./key_range { KeyRange }
-import ./record { Record, RecordKey, Revision }
+import ./record { Record, RecordKey, Revision, Stamp }
 import ./summary { Checksum, Fingerprint }
 
 // Enough about a record to tell whether another copy is older, newer or the same.
@@ -17,6 +17,7 @@ pub type Item =
   | inventory(KeyRange, List<Entry>)  // An entry for each record that the sender has in a range.
   | request(RecordKey)                // The sender needs this record.
   | record(Record)                    // The receiver lacks this record, or has another copy.
+  | replaced(RecordKey, List<Stamp>)  // The receiver's copy has also replaced these edits.
 
 // Offices upgrade at different times, so a message is answered in the layout that it came in. The
 // earlier one has only the winner of each record.
@@ -38,7 +39,7 @@ fn layout_of(contents: [u8]) -> Layout? {
 }
 
 // Each item starts with its kind's position here.
-type Kind = summary | inventory | request | record
+type Kind = summary | inventory | request | record | replaced
 
 // Writes one message. A key is written as the number of bytes that it shares with the one before,
 // and then the rest.
@@ -91,6 +92,11 @@ fn Writer.put_item(edit self, item: Item) {
         :earlier => fields.put_version(edit @bytes, record.revision, record.value)
         :current => fields.put_body(edit @bytes, record)
       }
+    }
+    :replaced(key, stamps) => {
+      @put_kind(:replaced)
+      @put_key(key)
+      fields.put_stamps(edit @bytes, stamps)
     }
   }
 }
@@ -202,5 +208,7 @@ fn Reader.item(edit self) -> Item {
         :current => :record(fields.read_body(edit @input, key))
       }
     }
+    :replaced if @layout is :earlier => fail Malformed {}
+    :replaced => :replaced(@key(), fields.read_stamps(edit @input))
   }
 }

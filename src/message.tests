@@ -56,6 +56,13 @@ test "a record's kept and replaced edits are written as this release first did" 
   expect pack([:record(disputed())], 1000) == [damage.seal(contents)]
 }
 
+test "word of replaced edits is only read in this release's layout" {
+  item = Item.replaced("a", [Stamp { revision: 1, digest: 7 }])
+  contents = try codec.from_hex("52543204" + "000161" + "01010000000000000007")
+  expect pack([item], 1000) == [damage.seal(contents)]
+  expect decode(damage.seal(contents.replace("RT2", "RT1"))) is none
+}
+
 test "the earlier layout has only a record's winner" (record: Record) {
   winner = Record { key: record.key, revision: record.revision, value: record.value }
   expect decode(pack([:record(record)], 1000, :earlier)[0])

@@ -3,6 +3,7 @@
 // send and which to request.
 //
 // Nothing is remembered between messages, so a lost or repeated one can't confuse either side.
+import ./conflict
 import ./key_range { KeyRange }
 import ./message { Entry, Item, Layout, Packer }
 import ./model { Nodes, below, inside, is_sound_tree, register }
@@ -33,23 +34,33 @@ pub fn answer(edit tree: Tree, items: [Item], parts: Parts, edit out: Packer) ->
       :inventory(range, entries) => answer_inventory(edit tree, range, entries, edit out)
       :request(key) => if tree.get(key) is some(record) { out.add(:record(record)) }
       :record(record) => records.push(record)
+      :replaced(key, stamps) => if tree.get(key) is some(held) {
+        records.push(conflict.with_replaced(held, stamps))
+      }
     }
   }
 
   arrivals = repair.receive(edit tree, records)
   for arrival in arrivals {
-    if is_behind(arrival.theirs, arrival.merged, out.layout) { out.add(:record(arrival.merged)) }
+    if reply_to(arrival.theirs, arrival.merged, out.layout) is some(item) { out.add(item) }
   }
 
   arrivals
 }
 
-// Whether the sender of a copy lacks something that its layout can carry.
-fn is_behind(theirs: Record, merged: Record, layout: Layout) -> Bool {
-  match layout {
-    :earlier => merged.supersedes(theirs)
-    :current => not merged.has_same_edits(theirs)
+// What the sender of a copy lacks, as far as its layout can carry that.
+fn reply_to(theirs: Record, merged: Record, layout: Layout) -> Item? {
+  if layout is :earlier {
+    return if merged.supersedes(theirs) { :record(merged) } else { none }
   }
+
+  if not merged.has_same_edits(theirs) { return :record(merged) }
+  if merged.replaced == theirs.replaced { return none }
+
+  // The checksums now agree, so no later exchange would tell the sender of these.
+  known = Set.of(theirs.replaced)
+  unknown = merged.replaced.filter(stamp => not known.has(stamp))
+  if unknown.is_empty() { none } else { :replaced(merged.key, unknown) }
 }
 
 spec fn records_in(items: [Item]) -> [Record] {

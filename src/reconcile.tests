@@ -3,7 +3,7 @@ import system { FakeDisk }
 import ./conflict
 import ./edits { Edit }
 import ./pager
-import ./record { Version }
+import ./record { Stamp, Version }
 import ./verify { verify }
 
 with Fs, Disk, FileInfo, FileControl = FakeDisk.new()
@@ -49,6 +49,15 @@ test "a summary that's off in its count, or in either half of its checksum, gets
 
   _ = answer(edit office, [:summary(KeyRange {}, theirs)], 8, edit out)
   expect out.finish().size == 1
+}
+
+test "word of replaced edits is saved with no reply, unless they're too new for the record" {
+  held = Record { key: "a", revision: 2, value: "dry" }
+  stamps = List.filled_by(3, at => Stamp { revision: at + 1, digest: 7 })
+  var office = open_office("hq", 128, [held]), out = Packer(1000)
+  _ = answer(edit office, [:replaced("a", stamps), :replaced("b", stamps)], 8, edit out)
+  expect records_of(edit office) == [Record { ..held, replaced: [stamps[0]] }]
+  expect out.finish().is_empty()
 }
 
 fn random_value(edit rng: Rng) -> Text? {
@@ -231,6 +240,10 @@ test "what agrees is never sent" (seed: u16, has_conflicts: Bool) {
         }
       }
       :request(key) => expect not agreed.any(range => range.has(key))
+      :replaced(key, stamps) => {
+        held = try registers[receiver].first_where(record => record.key == key)
+        expect not stamps.any(stamp => held.replaced.has(stamp))
+      }
       :record(record) => {
         expect not (compared[receiver] + sent).any(
           other => other.key == record.key and other.has_same_edits(record)
