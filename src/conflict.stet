@@ -9,9 +9,42 @@ pub fn stamp(key: Str, version: Version) -> Stamp {
   Stamp { revision: version.revision, digest: hash_edit(key, version.revision, version.value).high }
 }
 
+// The edit is the record's winner, or is kept with it.
+pub spec fn holds(record: Record, version: Version) -> Bool {
+  record.winner() == version or record.kept.has(version)
+}
+
+spec fn has_replaced(record: Record, version: Version) -> Bool {
+  record.replaced.has(stamp(record.key, version))
+}
+
+// Nothing is lost or forgotten between the two. Each edit is still held or is noted as replaced,
+// except that a winner may be dropped for an earlier release's higher revision.
+pub spec fn absorbs(after: Record, before: Record) -> Bool {
+  after.key == before.key
+    and not before.supersedes(after)
+    and after.floor() >= before.floor()
+    and (every known in before.replaced { after.replaced.has(known) })
+    and (every loser in before.kept { after.kept.has(loser) or has_replaced(after, loser) })
+    and (holds(after, before.winner())
+      or has_replaced(after, before.winner())
+      or before.revision < after.floor())
+}
+
 // The record after an office's own edit.
 pub fn overwrite(held: Record, take value: Value?) -> Record {
   require held.revision < Int.max_value()
+
+  claim result.revision == held.revision + 1 and result.value == value
+  claim absorbs(result, held), has_replaced(result, held.winner()), result.floor() == held.floor()
+
+  // No conflict is made, and a kept edit outlasts this one unless a later edit has its value.
+  claim every loser in result.kept { held.kept.has(loser) and loser.value != value }
+  claim every loser in held.kept {
+    result.kept.has(loser) or loser.value == value or any later in held.kept {
+      later.revision > loser.revision and later.value == loser.value
+    }
+  }
 
   winner = Version { revision: held.revision + 1, value }
   replaced = held.replaced + [stamp(held.key, held.winner())]
@@ -22,6 +55,11 @@ pub fn overwrite(held: Record, take value: Value?) -> Record {
 pub fn settle(held: Record, take value: Value?) -> Record {
   require held.revision < Int.max_value()
 
+  claim result.revision == held.revision + 1 and result.value == value and result.kept.is_empty()
+  claim absorbs(result, held), result.floor() == held.floor()
+  claim has_replaced(result, held.winner()),
+    every loser in held.kept { has_replaced(result, loser) }
+
   winner = Version { revision: held.revision + 1, value }
   settled = ([held.winner()] + held.kept).map(version => stamp(held.key, version))
   assemble(held.key, winner, [], held.replaced + settled, held.floor())
@@ -31,21 +69,87 @@ pub fn settle(held: Record, take value: Value?) -> Record {
 pub fn merge(a: Record, b: Record) -> Record {
   require a.key == b.key
 
-  (winner, loser) = if b.supersedes(a) {
-    (b.winner(), a.winner())
-  } else {
-    (a.winner(), b.winner())
+  claim result.winner() == a.winner() or result.winner() == b.winner()
+  claim absorbs(result, a), absorbs(result, b), result.floor() == max(a.floor(), b.floor())
+
+  // A loser is kept if, and only if, it stands and no higher revision that stands has its value.
+  claim every loser: Version {
+    result.kept.has(loser)
+      == (loser != result.winner() and stands(a, b, loser) and not is_repeated(a, b, loser))
   }
 
-  floor = max(a.floor(), b.floor())
+  (stronger, weaker) = if b.supersedes(a) { (b, a) } else { (a, b) }
+  winner = stronger.winner()
+  rivals = rivals_of(stronger, weaker)
+  prove stands(a, b, winner)
+  prove every each: Version { stands(a, b, each) == stands(stronger, weaker, each) }
+  prove every each in rivals { stands(a, b, each) }
+  prove every each: Version {
+    if is_outdone(each, winner, rivals) { is_repeated(a, b, each) }
+  }
 
-  // A loser below the floor isn't noted as replaced, since another office may already keep it.
-  var rivals = a.kept + b.kept
-  if loser.revision >= floor and loser != winner { rivals.push(loser) }
+  prove every each: Version {
+    if is_repeated(a, b, each) { is_outdone(each, winner, rivals) }
+  }
 
-  replaced = a.replaced + b.replaced
-  rivals.retain(rival => not replaced.has(stamp(a.key, rival)))
-  assemble(a.key, winner, rivals, replaced, floor)
+  assemble(a.key, winner, rivals, a.replaced + b.replaced, max(a.floor(), b.floor()))
+}
+
+// The edits that stand, other than the stronger copy's winner.
+fn rivals_of(stronger: Record, weaker: Record) -> List<Version> {
+  proved require stronger.key == weaker.key and not weaker.supersedes(stronger)
+
+  claim every rival in result {
+    rival != stronger.winner() and stands(stronger, weaker, rival)
+  }
+
+  claim every rival: Version {
+    if rival != stronger.winner() and stands(stronger, weaker, rival) { result.has(rival) }
+  }
+
+  // A winner below the floor isn't noted as replaced, since another office may already keep it.
+  var losers = stronger.kept + weaker.kept
+  if stronger.supersedes(weaker) and weaker.revision >= stronger.floor() {
+    losers.push(weaker.winner())
+  }
+
+  losers.filter(loser => {
+    found = stamp(stronger.key, loser)
+    not stronger.replaced.has(found) and not weaker.replaced.has(found)
+  })
+}
+
+// One of the copies holds the edit, and nothing that either knows of has replaced it.
+spec fn stands(a: Record, b: Record, version: Version) -> Bool {
+  is_kept = a.kept.has(version) or b.kept.has(version)
+  (holds(a, version) or holds(b, version))
+    and not has_replaced(a, version)
+    and not has_replaced(b, version)
+    and (is_kept or version.revision >= max(a.floor(), b.floor()))
+}
+
+spec fn is_repeated(a: Record, b: Record, version: Version) -> Bool {
+  any later: Version {
+    stands(a, b, later) and later.revision > version.revision and later.value == version.value
+  }
+}
+
+// Whichever office does the merging, the same edit wins and the same ones are kept.
+pub proof fn offices_merge_alike(a: Record, b: Record, version: Version) {
+  require a.key == b.key
+
+  claim if merge(a, b) returns here and merge(b, a) returns there {
+    here.winner() == there.winner() and here.kept.has(version) == there.kept.has(version)
+  }
+}
+
+// No copy, however late, brings back an edit that an office has settled or otherwise replaced.
+pub proof fn replaced_edits_stay_away(ours: Record, late: Record, version: Version) {
+  require ours.key == late.key, has_replaced(ours, version)
+
+  claim if merge(ours, late) returns after {
+    not holds(after, version) and has_replaced(after, version)
+  }
 }
 
 // The copy that another office has, if it says that this one has also replaced these edits. Some
@@ -63,9 +167,22 @@ fn assemble(
   take replaced: List<Stamp>,
   floor: Revision,
 ) -> Record {
+  claim result.key == key and result.winner() == winner and result.floor() == floor
+  claim every known in old replaced { result.replaced.has(known) }
+  claim every rival in rivals { result.kept.has(rival) or has_replaced(result, rival) }
+  claim every rival: Version {
+    result.kept.has(rival) == (rivals.has(rival) and not is_outdone(rival, winner, rivals))
+  }
+
   var kept = List<Version>()
-  for rival in rivals {
-    if repeats(winner, rival) or rivals.any(other => repeats(other, rival)) {
+  for done, rival in rivals {
+    invariant every known in old replaced { replaced.has(known) }
+    invariant every each in rivals[..done] { kept.has(each) or replaced.has(stamp(key, each)) }
+    invariant every each: Version {
+      kept.has(each) == (rivals[..done].has(each) and not is_outdone(each, winner, rivals))
+    }
+
+    if is_outdone(rival, winner, rivals) {
       replaced.push(stamp(key, rival))
     } else {
       kept.push(rival)
@@ -78,6 +195,10 @@ fn assemble(
   replaced.dedup()
   Version { revision, value } = take winner
   Record { key, revision, value, kept, replaced, depth: revision - floor }
+}
+
+fn is_outdone(rival: Version, winner: Version, rivals: [Version]) -> Bool {
+  repeats(winner, rival) or rivals.any(other => repeats(other, rival))
 }
 
 fn repeats(later: Version, earlier: Version) -> Bool {

@@ -1,8 +1,8 @@
 // An office's own changes to its register.
-import ./conflict
+import ./conflict { absorbs }
 import ./model { Nodes, find, is_sound_tree, register }
 import ./record { Record, RecordKey, Value }
-import ./tree { Tree, beats_what_was_found, is_stored }
+import ./tree { Tree, builds_on_what_was_found, is_stored }
 
 // An edit with no value deletes the record.
 pub data Edit { key: RecordKey, value: Value? }
@@ -12,13 +12,15 @@ pub data Refused { reason: Text }
 
 // Returns the record to save, or none if it already has this value.
 fn revised(held: Record?, change: Edit) -> Record? {
+  require held is none or held?.key == change.key
+
   claim if succeeds { (result is none) == (held?.value == change.value) }
 
   // An edit always wins over the copy that it replaced, so that copy can't come back by a repair.
   claim if succeeds and result is some(record) {
     record.key == change.key
       and record.value == change.value
-      and (if held is some(before) { record.supersedes(before) })
+      and (if held is some(before) { record.supersedes(before) and absorbs(record, before) })
   }
 
   before = held else return Record { key: change.key, revision: 1, value: try change.value }
@@ -36,6 +38,31 @@ fn check_revisions_left(record: Record) {
 
 // Replaces a record's winner and all that it keeps. Returns false if it keeps nothing.
 pub fn settle(edit tree: Tree, change: Edit) -> Bool {
+  claim Tree.write.calls.size <= 1
+  claim if succeeds { result == Tree.write returned _ }
+  claim before Tree.write(_, saved) {
+    every record in saved {
+      beats_what_was_found(record) and builds_on_what_was_found(record)
+    }
+  }
+
+  // It settles just the records that keep an edit, and leaves every other record alone.
+  claim every nodes: Nodes {
+    held = register(nodes, old tree.root)
+    after = register(nodes, tree.root)
+    if succeeds and is_stored(nodes, old tree.root) {
+      is_sound_tree(nodes, tree.root)
+        and result == (find(held, change.key) is some(before) and not before.kept.is_empty())
+        and (if result {
+          is_edited(after, held, [change])
+            and find(after, change.key) is some(settled)
+            and settled.kept.is_empty()
+        } else {
+          after == held
+        })
+    }
+  }
+
   held = tree.get(change.key) else return false
   if held.kept.is_empty() { return false }
   check_revisions_left(held)
@@ -49,7 +76,9 @@ pub fn apply(edit tree: Tree, take changes: List<Edit>) -> Size {
 
   // What's saved beats the store's own copy, even a deleted one, so no exchange brings that back.
   claim before Tree.write(_, saved) {
-    every record in saved { beats_what_was_found(record) }
+    every record in saved {
+      beats_what_was_found(record) and builds_on_what_was_found(record)
+    }
   }
 
   // Each edited key has its new value, and every other key has what it had.
@@ -96,6 +125,12 @@ pub fn apply(edit tree: Tree, take changes: List<Edit>) -> Size {
   }
 
   records.size
+}
+
+spec fn beats_what_was_found(record: Record) -> Bool {
+  any Tree.get(_, key) returned found {
+    key == record.key and (if found is some(held) { record.supersedes(held) })
+  }
 }
 
 spec fn is_edited(after: [Record], held: [Record], changes: [Edit]) -> Bool {

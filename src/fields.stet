@@ -9,7 +9,6 @@ must only panic explicitly
 pub data Malformed {}
 
 const checksum_size = 16
-const digest_size = 8
 
 // This starts an entry that has more fields than an earlier release knows. It stands where that
 // release expects a number above zero, so the entry can't be misread.
@@ -98,15 +97,10 @@ pub fn put_body(edit out: List<u8>, record: Record) {
 }
 
 pub fn body_size(record: Record) -> Int {
-  winner_size = version_size(record.revision, record.value)
-  if record.is_plain() { return winner_size }
-  mark_size
-    + winner_size
-    + number_size(u64(record.depth))
-    + number_size(u64(record.kept.size))
-    + record.kept.sum(loser => version_size(loser.revision, loser.value))
-    + number_size(u64(record.replaced.size))
-    + record.replaced.sum(stamp => number_size(u64(stamp.revision)) + digest_size)
+  if record.is_plain() { return version_size(record.revision, record.value) }
+  var body = List<u8>()
+  put_body(edit body, record)
+  body.size
 }
 
 pub fn read_plain_body(edit input: Cursor, take key: RecordKey) -> Record {

@@ -62,6 +62,10 @@ pub fn total(links: [Link]) -> Summary {
       if describe_each(links, children) { sum.describes(children[..at].flat_map(child => child)) }
     }
 
+    invariant every nodes: Nodes {
+      if are_sound(nodes, links) { sum.describes(beneath_all(nodes, links[..at])) }
+    }
+
     sum = sum.plus(link.summary)
   }
 

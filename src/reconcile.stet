@@ -8,8 +8,8 @@ import ./key_range { KeyRange }
 import ./message { Entry, Item, Layout, Packer }
 import ./model { Nodes, below, inside, is_sound_tree, register }
 import ./record { Record }
-import ./repair { Arrival }
-import ./summary { Checksum, Fingerprint, Summary, summarize_one }
+import ./repair { Arrival, has_winner, is_union_of }
+import ./summary { Checksum, Fingerprint, summarize_one }
 import ./tree { Tree, is_stored, was_visited }
 
 // How many parts a range is divided into. More take fewer turns, and more bytes.
@@ -22,12 +22,32 @@ pub fn offer(edit tree: Tree, range: KeyRange, edit out: Packer) {
 
 // Saves the repairs that one message brings, and adds its replies to `out`.
 pub fn answer(edit tree: Tree, items: [Item], parts: Parts, edit out: Packer) -> List<Arrival> {
+  // Whatever the message says, the store ends with the merge of its own records and the message's.
+  claim every nodes: Nodes {
+    if succeeds and is_stored(nodes, old tree.root) {
+      is_sound_tree(nodes, tree.root)
+        and is_union_of(
+          register(nodes, tree.root),
+          register(nodes, old tree.root),
+          records_in(items),
+        )
+    }
+  }
+
   // No summary is passed over.
   claim if succeeds { has_answered_summaries(items, parts) }
 
   var records = List<Record>()
   for done, item in items {
-    invariant tree.root == old tree.root and records == records_in(items[..done])
+    invariant tree.root == old tree.root
+    invariant every record in records_in(items[..done]) { records.has(record) }
+    invariant every nodes: Nodes {
+      if is_stored(nodes, tree.root) {
+        every record in records {
+          records_in(items[..done]).has(record) or has_winner(register(nodes, tree.root), record)
+        }
+      }
+    }
 
     match item {
       :summary(range, theirs) => answer_summary(edit tree, range, theirs, parts, edit out)
@@ -90,10 +110,10 @@ fn answer_summary(
   }
 
   // And if it does differ, in any way, there's a reply.
-  claim every nodes: Nodes, ours: Summary {
+  claim every nodes: Nodes {
     held = inside(register(nodes, old tree.root), range)
-    if succeeds and is_stored(nodes, old tree.root) and ours.describes(held) {
-      ours.fingerprint(old out.layout) == theirs or Packer.add called
+    if succeeds and is_stored(nodes, old tree.root) {
+      theirs.describes(held, old out.layout) or Packer.add called
     }
   }
 
@@ -104,7 +124,16 @@ fn answer_summary(
       and any Tree.summary(_, asked) returned ours { asked == range and ours.count == count }
   }
 
-  ours = tree.summary(range).fingerprint(out.layout)
+  stored = tree.summary(range)
+  ours = stored.fingerprint(out.layout)
+  prove every nodes: Nodes {
+    if is_stored(nodes, tree.root) {
+      ours.describes(inside(register(nodes, tree.root), range), out.layout)
+    }
+  } by {
+    summary.fingerprint_is_right(stored, inside(register(nodes, tree.root), range), out.layout)
+  }
+
   if ours == theirs { return }
 
   if theirs == (Fingerprint {}) {
@@ -118,7 +147,11 @@ fn answer_summary(
 
     out.add(:inventory(range, entries))
   } else {
-    for part in divide(edit tree, range, ours.count, parts) { offer(edit tree, part, edit out) }
+    for done, part in divide(edit tree, range, ours.count, parts) {
+      invariant done == 0 or Packer.add called
+
+      offer(edit tree, part, edit out)
+    }
   }
 }
 

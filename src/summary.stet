@@ -34,7 +34,9 @@ pub fn hash_edit(key: Str, revision: Revision, value: Value?) -> Checksum {
 pub fn hash(record: Record) -> Checksum { hash_edit(record.key, record.revision, record.value) }
 
 pub fn hash_kept(record: Record) -> Checksum {
-  claim if record.kept.is_empty() { result == Checksum {} }
+  spec hashes = record.kept.map(loser => hash_edit(record.key, loser.revision, loser.value))
+  claim result.high == hashes.sum(each => each.high) % (1 << 64)
+  claim result.low == hashes.sum(each => each.low) % (1 << 64)
 
   var sum = Checksum {}
   for loser in record.kept {
@@ -57,6 +59,17 @@ pub spec fn Summary.describes(self, records: [Record]) -> Bool {
     and @kept.low == records.sum(record => hash_kept(record).low) % (1 << 64)
 }
 
+// An earlier release's checksum is of the winners alone, and this one's is of every edit.
+pub spec fn Fingerprint.describes(self, records: [Record], layout: Layout) -> Bool {
+  high = records.sum(record => hash(record).high)
+  low = records.sum(record => hash(record).low)
+  kept_high = if layout is :current { records.sum(record => hash_kept(record).high) } else { 0 }
+  kept_low = if layout is :current { records.sum(record => hash_kept(record).low) } else { 0 }
+  @count == records.size
+    and @checksum.high == (high + kept_high) % (1 << 64)
+    and @checksum.low == (low + kept_low) % (1 << 64)
+}
+
 pub fn Summary.fingerprint(self, layout: Layout) -> Fingerprint {
   checksum = match layout {
     :earlier => @winners
@@ -64,6 +77,12 @@ pub fn Summary.fingerprint(self, layout: Layout) -> Fingerprint {
   }
 
   Fingerprint { count: @count, checksum }
+}
+
+pub proof fn fingerprint_is_right(summary: Summary, records: [Record], layout: Layout) {
+  require summary.describes(records)
+
+  claim summary.fingerprint(layout).describes(records, layout)
 }
 
 pub fn summarize(records: [Record]) -> Summary {

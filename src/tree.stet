@@ -2,6 +2,7 @@
 //
 // Records are replaced but never removed, so nodes split and never merge.
 import lru { Lru }
+import ./conflict { absorbs }
 import ./key_range { KeyRange }
 import ./model {
   Nodes, are_sound, below, beneath, beneath_all, find, in_order, inside, is_level, is_merge,
@@ -132,10 +133,10 @@ pub fn Tree.get(edit self, key: Str) -> Record? {
   }
 }
 
-// The record's key has been looked up, and it beats any copy that was found.
-pub spec fn beats_what_was_found(record: Record) -> Bool {
+// The record's key has been looked up, and it has absorbed any copy that was found.
+pub spec fn builds_on_what_was_found(record: Record) -> Bool {
   any Tree.get(_, key) returned found {
-    key == record.key and (if found is some(held) { record.supersedes(held) })
+    key == record.key and (if found is some(held) { absorbs(record, held) })
   }
 }
 
@@ -198,7 +199,7 @@ pub fn Tree.summary(edit self, range: KeyRange) -> Summary {
   }
 
   // An exchange asks about each leaf many times, so its records are only hashed as it's read.
-  claim never uses summary.hash except [Tree.load]
+  claim never uses summary.hash_edit except [Tree.load]
 
   through_end = match range.end {
     some(end) => @summary_below(end)
@@ -260,7 +261,7 @@ pub fn Tree.key_at(edit self, start: Str, position: Size) -> RecordKey? {
     }
   }
 
-  claim never uses summary.hash except [Tree.load]
+  claim never uses summary.hash_edit except [Tree.load]
 
   var link = try @root, to_skip = @summary_below(start).count + position
   if to_skip >= link.summary.count { return none }
