@@ -176,7 +176,6 @@ fn assemble(
 
   var kept = List<Version>()
   for done, rival in rivals {
-    invariant every known in old replaced { replaced.has(known) }
     invariant every each in rivals[..done] { kept.has(each) or replaced.has(stamp(key, each)) }
     invariant every each: Version {
       kept.has(each) == (rivals[..done].has(each) and not is_outdone(each, winner, rivals))

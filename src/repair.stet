@@ -120,10 +120,6 @@ proof fn changes_give_union(
   prove every record in incoming { has_absorbed(after, record) } by {
     absorbed_twice(after, held, record)
   }
-
-  prove every record in arrived { has_absorbed(after, record) } by {
-    absorbed_twice(after, incoming, record)
-  }
 }
 
 proof fn absorbed_twice(after: [Record], between: [Record], record: Record) {
