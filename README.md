@@ -33,9 +33,9 @@ move the files from one office's outbox to the other's inbox, by any means.
 Each turn reports its repairs and its bytes, as the last two do here:
 
     updated WP-1234: "dry", was "working"
-    1 repair, received 1 message (29 bytes), sent 1 message (19 bytes)
+    1 repair, received 1 message (42 bytes), sent 1 message (32 bytes)
     deleted WP-4000: was "working"
-    1 repair, received 1 message (19 bytes), sent 0 messages (0 bytes)
+    1 repair, received 1 message (32 bytes), sent 0 messages (0 bytes)
 
 | Command | What it does |
 |-|-|
@@ -43,13 +43,15 @@ Each turn reports its repairs and its bytes, as the last two do here:
 | `put STORE KEY VALUE`, `get STORE KEY`, `delete STORE KEY` | Sets, prints or deletes one record |
 | `load STORE FILE` | Puts each line of KEY, tab, VALUE, in one commit. `-` is standard input |
 | `list STORE` | Prints the records as such lines, in key order |
+| `conflicts STORE` | Prints a line of KEY, tab, winner, tab, loser for each edit that has lost and is kept |
+| `settle STORE KEY VALUE`, `settle STORE KEY --delete` | Ends a record's conflict, with a new revision |
 | `summary STORE` | Prints the count and the checksum |
 | `verify STORE` | Recomputes every stored summary, and checks every page |
 | `offer STORE OUTBOX` | Writes the message that opens an exchange |
 | `answer STORE INBOX OUTBOX` | Saves each message's repairs, writes its replies, and removes it |
 | `sync STORE OTHER` | Runs a whole exchange between two stores on one machine |
 
-`list`, `summary` and `offer` can begin at `--from KEY` and stop before `--to KEY`.
+`list`, `conflicts`, `summary` and `offer` can begin at `--from KEY` and stop before `--to KEY`.
 `answer` and `sync` take `--parts N` (8), where more parts mean fewer turns but more bytes, and
 `--message-size N` (65536). Put `--` before a key or a value that may look like an option, such as `-h`.
 
@@ -69,18 +71,61 @@ any journal that isn't the backup's:
   page file: as it was, as the journal has it, or torn. That's so if the backup was made just before
   the journal. The store then has the journal's changes.
 
-An earlier release refuses this one's journal as malformed. Before going back to one, move any journal
-into the page file with `rangetree load STORE - < /dev/null`.
+The exit code is 1 for a missing record or no conflict to settle, 2 for bad input, 3 for a file that
+can't be read or written, and 4 for a damaged store or message.
 
-The exit code is 1 for a missing record, 2 for bad input, 3 for a file that can't be read or written,
-and 4 for a damaged store or message.
-
-On a million records (64 MB), a load takes about a second and 400 MB of memory, since a commit is
-built in memory. Repairing one difference takes 1.5 KB in nine messages, and a hundred take 90 KB.
-A hundred thousand take 18 MB and about six seconds.
+On a million records (64 MB), a load takes about a second and 450 MB of memory, since a commit is
+built in memory. One that changes them all takes two seconds and 700 MB. Repairing one difference
+takes 1.6 KB in nine messages, and a hundred take 90 KB. A hundred thousand take 24 MB and about three
+seconds. If every record is in conflict, an exchange takes 220 MB and about 15 seconds.
 
 Checksums are 128-bit sums of SHA-256 hashes. They guard against accidents, and not against a forger.
 Messages are neither signed nor encrypted, so carry them over a channel that you trust.
+
+## Conflicts
+
+If two offices edit a record and neither edit has replaced the other, the higher revision wins, and
+the loser is kept with the record. It travels to every office, and stays until someone settles it or
+gives the record that value. Of two edits with the same value, the higher just replaces the lower.
+
+    $ rangetree put hq WP-0001 dry
+    $ rangetree put hq WP-0001 repaired
+    $ rangetree put field WP-0001 contaminated
+    $ rangetree sync hq field
+    field: conflict WP-0001: "repaired" wins over "contaminated"
+    hq: conflict WP-0001: "repaired" wins over "contaminated"
+    …
+    $ rangetree conflicts hq
+    WP-0001	"repaired"	"contaminated"
+    $ rangetree settle hq WP-0001 "repaired, and flushed"
+    $ rangetree sync hq field
+    field: settled WP-0001: "repaired, and flushed"
+    …
+
+To tell catching up from a conflict, a record carries the revision and 64 bits of the hash of each
+edit that it has replaced, for good. This is what that adds to it, in a message or on a page:
+
+| Edits replaced | 0 | 1 | 2 | 100 | 999 |
+|-|-|-|-|-|-|
+| Bytes added | 0 | 13 | 22 | 904 | 9,869 |
+
+So the first costs 13 bytes, and each other 9, or 10 from revision 128. A kept edit costs its value
+and about 2 bytes.
+
+## Earlier releases
+
+Their stores still open, with the same checksums, so upgrading sends nothing. Once this release has
+made or changed a store, they report it as damaged, so back it up first if you may go back. They
+report this release's offers as damaged too. So the office with the earlier release has to make the
+offer. That exchange is in its layout, and gives both offices the same winners, with these limits:
+
+- **An edit that an earlier release made or passed on doesn't say what it replaced.** It replaces
+  every lower revision, except one that's already kept, so such an edit can still be lost unseen. That
+  goes for every edit that a store held when it was upgraded.
+- An office with an earlier release keeps no losers, and isn't sent any. It drops its own edit when a
+  winner arrives.
+- Kept edits and settlements only travel in an exchange that this release opens. So make a new offer
+  once both offices have upgraded.
 
 ## What's proved
 
@@ -90,12 +135,15 @@ every node reads back as it was stored (`is_stored` in src/tree.stet). That node
 tested, so the proofs stop above the node cache, the node's bytes and the reuse of pages.
 
 - A range's summary is the count of just its records and the sum of their hashes, whatever the tree's
-  shape. A lookup finds its key's record, and a walk of a range misses none.
+  shape. That takes in their kept edits, except for an earlier release. A lookup finds its key's
+  record, and a walk of a range misses none.
 - A write leaves the tree sound. It adds its records, loses only those that they replace, and invents
   none.
-- Edits give their keys the new values, and leave every other record alone.
-- After a message is answered, the store has the newest copy of each record that it held or that the
-  message brought, and nothing else.
+- Edits give their keys the new values, and leave every other record alone. So does `settle`, which leaves
+  nothing kept for its key, and changes nothing if nothing was.
+- After a message is answered, each record shows the newest winner that the store held or the message
+  brought. Each of their other edits is kept or is noted as replaced, unless it was a winner below an
+  earlier release's revision. No edit that was noted as replaced is forgotten.
 - A summary gets a reply if, and only if, it differs from that of this office's records in the range.
   What the reply says, its packing into messages, and the answer to a list of keys or a request are
   only tested.
@@ -104,8 +152,14 @@ tested, so the proofs stop above the node cache, the node's bytes and the reuse 
 
 These don't depend on the tree:
 
-- Of two different copies of a record exactly one wins, by the rule in NOTES.md, and winning is
-  transitive. An edit beats the copy that it replaced. Only edits and repairs commit to a store.
+- Of two different edits exactly one wins, by the rule in NOTES.md, and winning is transitive. An edit
+  beats the copy that it replaced. Only edits, settlements and repairs commit to a store.
+- When two copies of a record are merged, just the losers that the rules in NOTES.md name are kept,
+  whichever office merges them. An office's own edit drops a kept one only for a higher revision with
+  the same value.
+- An edit notes the winner as replaced, and a settlement notes the kept edits too. No copy that's
+  merged in later brings back an edit that's so noted. That nothing else is noted is only tested, and
+  two edits of one record and revision are taken for the same if 64 bits of their hashes are.
 - A write makes one commit, whose journal has every changed page and the new root. Pages are copied
   into the page file only after the journal is saved, and it's removed only after all of them are
   written and the file is synced. A message is removed only after its repairs are committed and its
@@ -126,8 +180,12 @@ release made the last change. A mismatch is reported as damage, as is a page fil
 - An exchange ends, and leaves both offices with the newest of each record in its range, even after
   one whose messages were lost or repeated. Left undisturbed, it sends no record that its receiver
   holds, and changes nothing outside its range.
-- Three offices that keep editing while messages are late, repeated or lost end with the newest of
-  each record.
+- Three offices that keep editing and settling while messages are late, repeated or lost end with the
+  newest of each record. Two that then finish an exchange keep the same edits.
+- Edits, settlements and merges in any order, with or without earlier releases, agree with a model in
+  which each edit lists all that it replaced. So catching up is no conflict, within NOTES.md's limit
+  on offices that reach the same edit by different steps.
+- An exchange in the earlier layout ends with the same winners, and the next offer gets no reply.
 - A change is all or nothing, and every summary stays right, under simulated kills, power losses and
   disk failures. test/kill.py also kills the real `load`, `answer` and `sync`, and recomputes the
   summaries in Python.
@@ -135,8 +193,8 @@ release made the last change. A mismatch is reported as damage, as is a page fil
   own applies, however many commits in a row were cut short.
 - If the disk drops one page of a commit, a listing gives the old records, the new ones or an error.
 - Commands that run at once take turns, and pages and messages read back as they were written.
-- The first release's messages, page file and journal still read, and messages are still written with
-  the same bytes.
+- The first release's messages, page file and journal still read, and messages in its layout are
+  still written with the same bytes.
 - An inbox entry that's damaged, or can't be read or removed, doesn't keep the others from being
   answered. A damaged one may be larger than memory (test/oversized.py).
 - A command whose output is waiting to be read holds up no other (test/stalled.py).
@@ -148,7 +206,7 @@ release made the last change. A mismatch is reported as damage, as is a page fil
 ## The code
 
 From the bottom up, src/ has the page file (`page`, `journal`, `pager`), the tree (`record`,
-`summary`, `node`, `tree`, `edits`, `verify`), the exchange (`message`, `repair`, `reconcile`,
-`exchange`) and the command (`session`, `main`). `model` defines the words that the tree's claims use,
-with its lemmas in src/proofs/, and `stet doc src/tree.stet --code` prints a file without its proofs.
-NOTES.md has the rules, and the questions that the spec leaves open.
+`summary`, `conflict`, `node`, `tree`, `edits`, `verify`), the exchange (`message`, `repair`,
+`reconcile`, `exchange`) and the command (`session`, `main`). `model` defines the words that the tree's
+claims use, with its lemmas in src/proofs/, and `stet doc src/tree.stet --code` prints a file without
+its proofs. NOTES.md has the rules, and the questions that the spec leaves open.
