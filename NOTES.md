@@ -1,11 +1,9 @@
 # Notes
 
 ## Open questions
-- Does a repair that drops only some of a record's kept edits end a conflict? We take it that it
-  doesn't: `settled` is printed only once `conflicts` has no line for the key.
-- Should an office ask an earlier release for a losing edit before it sends the winner? It doesn't,
-  since it answers such messages as that release would. So the other office drops an edit with a lower
-  revision, as it does now, and it's kept only if it arrives here.
+- Is the hidden file that a killed command was saving one of "the store's own files"? We take it that
+  it is, so `compact` counts it and removes it. A killed `compact` may leave one itself, and the folder
+  is then larger until the next `compact`.
 
 ## Rules that must always hold
 1. Equal records give equal range checksums, however the pages happen to be split.
@@ -31,6 +29,12 @@
     an edit that replaced it or a settlement of it.
 15. A record with no kept edits has the checksum that the first release gave it, and each edit that it
     has replaced adds at most 20 bytes when it's sent.
+16. `list` and `get` give the same answers after `compact` as before it. It keeps every record whole,
+    with its deletion and its kept and replaced edits, so no other office can tell.
+17. `compact` never ends with a store larger than it found it, even if it fails, and a second one
+    straight after gains nothing.
+18. After `compact`, a store has its page size and no free pages, and is at most 5% larger than a new
+    one that `sync` sets up from it. Nothing else in its folder is counted or touched.
 
 ## Other rules
 - Each record counts its revisions. When two offices change one record the higher count wins, so no
@@ -46,8 +50,10 @@
   had that edit already. It spares one that either office keeps, so an office that has dropped an edit
   in this way keeps it after all if it arrives as a kept one.
 - A repair prints a `conflict` line for each edit that it newly keeps, strongest first. With none, it
-  prints `settled` if the record's last kept edit has gone, and otherwise the usual line. Learning only
-  what an edit replaced is saved, but isn't a repair.
+  prints `settled` if the record's last kept edit has gone, and otherwise the usual line, even if some
+  have gone. Learning only what an edit replaced is saved, but isn't a repair.
+- An earlier release isn't asked for its losing edit before it's sent the winner. So it drops an edit
+  with a lower revision, which is only kept if it arrives here.
 - `conflicts` prints a key as `list` does, so that it can be given to `settle`.
 - A deleted record's key is kept for good, since an office that was out of touch would otherwise bring
   the record back.
@@ -82,4 +88,7 @@
 - A turn counts every file received, even a copy or a damaged one. It counts each different reply once,
   whichever messages led to it, and even if an earlier turn left the same file in the outbox.
 - A change is saved once its journal is. If the page file then can't be written, the command warns and
-  succeeds. The journal is part of the store until the next change, so back up the whole folder.
+  succeeds. The journal is part of the store until the next change or `compact`, so back up the whole
+  folder.
+- `compact` first checks all that `verify` does, and changes nothing in a damaged store. It doesn't
+  rewrite a page file that has no free pages and wouldn't shrink. No other command compacts.
