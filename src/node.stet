@@ -160,18 +160,53 @@ fn link_size(link: Link) -> Int {
     + fields.summary_size(link.summary)
 }
 
-// Shares the records among leaves of at most `capacity` bytes. A larger record gets its own.
-pub fn split_leaf(records: [Record], capacity: Size) -> List<[Record]> {
-  split(records, records.map(record_size), capacity - tag_size, 1)
+// How entries are shared among nodes. A write makes them about equally full, so that a page that
+// has just overflowed splits in half. Compacting fills each in turn, up to this many pages.
+pub type Fill = even | full(pages: Size)
+
+// Shares the records among leaves, for pages of `capacity` bytes. A record that's larger than a
+// leaf gets its own.
+pub fn split_leaf(records: [Record], capacity: Size, fill: Fill = :even) -> List<[Record]> {
+  split(records, records.map(record_size), fill.room(capacity), 1, fill is :even)
 }
 
 // Each branch gets two links even if they overflow its page, or long keys would make a tall tree.
-pub fn split_branch(links: [Link], capacity: Size) -> List<[Link]> {
-  split(links, links.map(link_size), capacity - tag_size, 2)
+pub fn split_branch(links: [Link], capacity: Size, fill: Fill = :even) -> List<[Link]> {
+  split(links, links.map(link_size), fill.room(capacity), 2, fill is :even)
 }
 
-// Makes the pieces about equally full, so that a page that has just overflowed splits in half.
-fn split<T: Equal>(entries: [T], sizes: [Int], room: Int, min_entries: Size) -> List<[T]> {
+fn Fill.room(self, capacity: Size) -> Int {
+  match self {
+    :even => capacity - tag_size
+    :full(pages) => pages * capacity - tag_size
+  }
+}
+
+// No series of writes can put these records in fewer pages, whatever its order and its batches.
+pub fn fewest_pages(records: [Record], capacity: Size) -> Int {
+  shortest = records.min_by(record => record.key.size) else return 0
+  leaves = split_leaf(records, capacity, :full(1))
+  var pages = leaves.sum(leaf => (tag_size + leaf.sum(record_size)).ceil_div(capacity))
+
+  // Any key may begin a leaf. A branch only overflows its page with two links or three.
+  smallest_link = link_size(Link { first_key: shortest.key, page: 1, summary: Summary {} })
+  most_links = max(3, (capacity - tag_size) / smallest_link)
+  var level = leaves.size
+  while level > 1 {
+    level = level.ceil_div(most_links)
+    pages += level
+  }
+
+  pages
+}
+
+fn split<T: Equal>(
+  entries: [T],
+  sizes: [Int],
+  room: Int,
+  min_entries: Size,
+  is_even: Bool,
+) -> List<[T]> {
   from entries
   require sizes.size == entries.size, room > 0, 1 <= min_entries <= entries.size
 
@@ -184,7 +219,7 @@ fn split<T: Equal>(entries: [T], sizes: [Int], room: Int, min_entries: Size) -> 
     invariant start == entries.size or start + min_entries <= entries.size
     invariant pieces.flat_map(piece => piece) == entries[..start]
 
-    target = bytes_left / bytes_left.ceil_div(room)
+    target = if is_even { bytes_left / bytes_left.ceil_div(room) } else { room }
     var end = start + min_entries, filled = sizes[start..end].sum()
     while end < entries.size and filled < target and filled + sizes[end] <= room {
       filled += sizes[end]

@@ -55,11 +55,24 @@ test "a full leaf stays whole, and one that overflows splits in half" {
   expect split_leaf(wells(30), 101).map(piece => piece.size) == [10, 10, 10]
 }
 
+test "compacting fills each leaf in turn, with as many pages as it's given" {
+  expect split_leaf(wells(11), 101, :full(1)).map(piece => piece.size) == [10, 1]
+  expect split_leaf(wells(45), 101, :full(2)).map(piece => piece.size) == [20, 20, 5]
+}
+
+test "the fewest pages take in full leaves, long records, and each level of branches" {
+  for (count, pages) in [(0, 0), (10, 1), (11, 2 + 1), (30, 3 + 1), (100, 10 + 4 + 2 + 1)] {
+    expect fewest_pages(wells(count), 101) == pages
+  }
+
+  expect fewest_pages([Record { ..well(0), value: "v".repeat(300) }, well(1)], 101) == 4 + 1 + 1
+}
+
 test "a piece only overflows if it has too few entries to split" (drawn: List<u8>) {
   sizes = drawn.map(size => Int(size) + 1)
   min_entries = each(1, 2)
   if sizes.size < min_entries { return }
-  for piece in split(sizes, sizes, 200, min_entries) {
+  for piece in split(sizes, sizes, 200, min_entries, each(true, false)) {
     expect piece.sum() <= 200 or piece.size < 2 * min_entries
   }
 }

@@ -66,6 +66,7 @@ test "the tree agrees with a plain map" (seed: u16, has_small_pages: Bool) {
       all = model.values().sorted_by(record => record.key[..])
       expect tree.list(KeyRange {}) == all
       expect verify.verify(edit tree).records == all.count(record => record.value is not none)
+      expect verify.verify(edit tree).used_pages >= node.fewest_pages(all, tree.pager.capacity())
 
       key = random_key(edit rng)
       expect tree.get(key) == model.get(key)
