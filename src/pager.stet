@@ -1,5 +1,6 @@
 // An open store, seen as byte strings that are each kept in a chain of pages. Most chains are one
 // page long, and the longer ones let a record be any size.
+import file_trees
 import io
 import ./damage { Damaged }
 import ./journal { Journal }
@@ -196,4 +197,44 @@ fn Pager.note_versions(edit self) {
 
     versions[offset].push_unique(image.load_le32(at))
   }
+}
+
+// The bytes in the store's own files.
+pub fn Pager.size_on_disk(self) -> Int {
+  paths = [journal.pages_path(@folder), journal.journal_path(@folder)] + @unfinished_saves()
+  paths.sum(path => io.stat(path)?.size else 0)
+}
+
+// The hidden files that runs were saving the page file or the journal in when they were killed.
+fn Pager.unfinished_saves(self) -> List<Path> {
+  var paths = List<Path>()
+  for name in io.list_names(@folder) {
+    if name.split('.').list() is ["", "pages" | "journal", _, _]
+        and file_trees.is_unfinished(name) {
+      paths.push("{@folder}/{name}")
+    }
+  }
+
+  paths
+}
+
+// Clears up after interrupted runs, so that the page file is the whole store.
+pub fn Pager.tidy(edit self) {
+  require @access is :writing
+
+  for path in @unfinished_saves() { io.remove(path) }
+
+  // Such a run may have saved or removed its journal without making that durable.
+  io.sync(@folder)
+  if @pending.pages.is_empty() { return }
+  @pending.checkpoint(@folder) catch e {
+    // The journal still has the pages that were added, so their space can be given back.
+    if io.exists(journal.journal_path(@folder)) {
+      io.open_to_write(journal.pages_path(@folder), create: false).resize(@pending.base_size)
+    }
+
+    fail e
+  }
+
+  @pending = journal.empty(@offset(@header.page_count))
 }

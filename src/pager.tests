@@ -1,3 +1,4 @@
+import file_details
 import system { FakeDisk, FakeLog }
 import ./summary { Checksum }
 
@@ -128,4 +129,52 @@ test "a page that's in use is never handed out as free" {
   var store = open("store", :writing)
   store.header.first_free = store.header.root
   expect store.add_chain([1]) fails Damaged { problem: "page 1 is both free and in use" }
+}
+
+// There's room for the journal, but not for a second copy of its pages.
+fn leave_journal() {
+  create("store", 128)
+  Fs.free_bytes = 15_000
+  save_root(sample(10_000))
+}
+
+fn tidy_store() {
+  var store = open("store", :writing)
+  store.tidy()
+}
+
+test "tidying leaves just the page file, and other people's files" with Log = FakeLog.new() {
+  leave_journal()
+  Fs.free_bytes = 100_000
+  size = Fs.files.values().sum(contents => contents.size)
+  unfinished = "380681e886cb2118.saving~"
+  for name in ["pages", "journal"] { Fs.files["store/.{name}.{unfinished}"] = sample(7) }
+  others: List<Text> = ["pages.new", ".pages.a.b", ".pages.old.{unfinished}", ".a.{unfinished}"]
+  for name in others { Fs.files["store/{name}"] = sample(1) }
+  expect open("store", :reading).size_on_disk() == size + 14
+
+  tidy_store()
+  expect io.list_names("store") == (others + ["pages"]).sorted() and read_root() == sample(10_000)
+  expect open("store", :reading).size_on_disk() == Fs.files["store/pages"].size
+}
+
+test "tidying that runs out of space leaves the store no larger" with Log = FakeLog.new() {
+  leave_journal()
+  size = open("store", :reading).size_on_disk()
+  Fs.free_bytes += 1000
+  expect tidy_store() fails io.Error { reason: :full, .. }
+  expect open("store", :reading).size_on_disk() <= size and read_root() == sample(10_000)
+}
+
+test "tidying keeps the journal's commit, whichever change fails" with Log = FakeLog.new() {
+  create("store", 128)
+  file_details.chmod("store/pages", 0o444)
+  save_root(sample(200))
+  file_details.chmod("store/pages", 0o644)
+  Disk.failing_changes = [each(0..10)]
+  tidy_store() catch io.Error { .. } {}
+  expect read_root() == sample(200)
+
+  Disk.restart(each(0..4))
+  expect read_root() == sample(200)
 }
