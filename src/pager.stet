@@ -238,3 +238,20 @@ pub fn Pager.tidy(edit self) {
 
   @pending = journal.empty(@offset(@header.page_count))
 }
+
+// Begins a new page file in memory, with no pages but its header. Only `replace_file` may save it.
+pub fn Pager.start_over(edit self) {
+  @header = Header { page_size: @header.page_size }
+  @pending = journal.empty(0)
+}
+
+// Puts the file that `start_over` began in place of the page file, whole or not at all. There must
+// be no journal, since it wouldn't belong to the new file.
+pub fn Pager.replace_file(self, root: PageNumber?, root_summary: Summary?) {
+  require @access is :writing, @pending.base_size == 0
+
+  io.save_with(journal.pages_path(@folder), add => {
+    add(Header { ..@header, root, root_summary }.encode())
+    for number in 1..@header.page_count { add(@pending.pages[@offset(number)]) }
+  })
+}

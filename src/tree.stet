@@ -8,13 +8,16 @@ import ./model {
   Nodes, are_sound, below, beneath, beneath_all, find, in_order, inside, is_level, is_merge,
   replaces, is_sound, is_sound_tree, register,
 }
-import ./node { Link, Node, split_branch, split_leaf, total }
+import ./node { Fill, Link, Node, fewest_pages, split_branch, split_leaf, total }
 import ./page { PageNumber, damaged }
 import ./pager { Access, Pager }
 import ./record { Record, RecordKey }
 import ./summary { Summary, describe_prefixes, summarize_prefixes }
 
 const cached_nodes = 2048
+
+// How much larger a compacted store may be than one that was set up by an exchange.
+const spare_percent = 5
 
 // A node, the link that its parent should have, and for a leaf, the summary of each prefix.
 pub type Loaded { pub readonly node: Node, link: Link, prefixes: List<Summary> }
@@ -480,14 +483,56 @@ spec fn precedes(earlier: [Record], records: [Record], at: Int) -> Bool {
   }
 }
 
-fn Tree.add_leaves(edit self, records: [Record]) -> List<Link> {
+// Packs the records into a new page file, with no free pages. Afterwards, drop the tree and open it
+// again.
+pub fn Tree.compact(edit self) {
+  var records = List<Record>()
+  if @root is some(root) { @collect(copy root, edit records) }
+  @pager.tidy()
+
+  found = @pager.header
+  smallest = 1 + fewest_pages(records, @pager.capacity())
+  limit = min(Int(found.page_count), smallest + smallest * spare_percent / 100)
+
+  // Full leaves may happen to begin with long keys, and then need larger branches than emptier ones
+  // would. Nodes of more pages need fewer links, and a single leaf is always within the limit.
+  var node_pages: Size = 1
+  loop {
+    @rebuild(records, :full(node_pages))
+    if @pager.header.page_count <= limit { break }
+    node_pages *= 2
+  }
+
+  if @pager.header.page_count < found.page_count or found.first_free is not none {
+    @pager.replace_file(@root?.page, @root?.summary)
+  }
+}
+
+// Adds the records beneath the link to the list.
+fn Tree.collect(edit self, link: Link, edit records: List<Record>) {
+  match @child(link).node {
+    :leaf(held) => records.extend(held)
+    :branch(links) => for child in links { @collect(child, edit records) }
+  }
+}
+
+// Makes this a tree of just these records, in new pages that aren't saved yet.
+fn Tree.rebuild(edit self, records: [Record], fill: Fill) {
+  @pager.start_over()
+  @cache.clear()
+  var level: List<Link> = if records.is_empty() { [] } else { @add_leaves(records, fill) }
+  while level.size > 1 { level = @add_branches(level, fill) }
+  @root = level.pop()
+}
+
+fn Tree.add_leaves(edit self, records: [Record], fill: Fill = :even) -> List<Link> {
   claim every nodes: Nodes {
     if succeeds and store_has(nodes) and in_order(records) {
       are_sound(nodes, result) and beneath_all(nodes, result) == records
     }
   }
 
-  pieces = split_leaf(records, @pager.capacity())
+  pieces = split_leaf(records, @pager.capacity(), fill)
   var added = List<Link>()
   for at, piece in pieces {
     invariant every nodes: Nodes {
@@ -509,14 +554,14 @@ fn Tree.add_leaves(edit self, records: [Record]) -> List<Link> {
   added
 }
 
-fn Tree.add_branches(edit self, links: [Link]) -> List<Link> {
+fn Tree.add_branches(edit self, links: [Link], fill: Fill = :even) -> List<Link> {
   claim every nodes: Nodes {
     if succeeds and store_has(nodes) and is_level(nodes, links) {
       are_sound(nodes, result) and beneath_all(nodes, result) == beneath_all(nodes, links)
     }
   }
 
-  pieces = split_branch(links, @pager.capacity())
+  pieces = split_branch(links, @pager.capacity(), fill)
   var added = List<Link>()
   for at, piece in pieces {
     invariant every nodes: Nodes {

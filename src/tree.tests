@@ -316,3 +316,82 @@ test "a store's own journal applies, however many commits in a row are cut short
     expect possible.has(verified_records())
   }
 }
+
+fn compact_store() {
+  var tree = open("store", :writing)
+  tree.compact()
+}
+
+fn file_size(store: Str) -> Size { Fs.files["{store}/pages"].size }
+
+// Compacts the store, and checks the rules for that. `rival` is the size of another with its
+// records.
+fn check_compacting(rival: Size) {
+  records = stored_records()
+  found = open("store", :reading).pager.header
+  compact_store()
+  expect verified_records() == records
+
+  header = open("store", :reading).pager.header
+  expect header.page_size == found.page_size and header.first_free is none
+  expect header.page_count <= found.page_count and file_size("store") * 100 <= rival * 105
+
+  packed = io.read("store/pages")
+  compact_store()
+  expect io.read("store/pages") == packed
+}
+
+test "compacting keeps every record, and takes little more room than any writes would" (seed: u16) {
+  var rng = random.new(seed)
+  page_size = 128 << rng.below(4)
+  pager.create("store", page_size)
+  for _ in 0..3 {
+    for _ in 0..rng.below(4) { write_to_store(random_batch(edit rng)) }
+
+    io.remove_tree("rival")
+    pager.create("rival", page_size)
+    var rival = open("rival", :writing)
+    for batch in stored_records().chunks(1 << (2 + rng.below(8))) { rival.write(batch) }
+    check_compacting(file_size("rival"))
+  }
+}
+
+// Two records fill a page, and after the first, the keys are short and long by turns.
+fn alternating_keys(pairs: Size) -> List<Record> {
+  List.filled_by(1 + 2 * pairs, at => {
+    (key_size, value_size) = if at > 0 and at % 2 == 0 { (200, 0) } else { (0, 200) }
+    Record {
+      key: at.zero_pad(4) + "k".repeat(key_size),
+      revision: 1,
+      value: "v".repeat(value_size),
+    }
+  })
+}
+
+test "compacting doesn't grow a store whose full leaves would begin with long keys" {
+  records = alternating_keys(each(3, 50))
+  pager.create("store", 512)
+
+  // The first record gets a leaf to itself, so the other leaves begin with short keys.
+  write_to_store([Record { ..records[0], value: "v".repeat(400) }] + records[1..])
+  write_to_store(records[..1])
+  size = file_size("store")
+
+  var tree = open("store", :writing)
+  tree.rebuild(records, :full(1))
+  expect Int(tree.pager.header.page_count) * 512 > size
+  _ = take tree
+
+  check_compacting(size)
+}
+
+test "compacting gives ordinary records nodes of one page, all full but the last" {
+  pager.create("store", 512)
+  for batch in wells(600).chunks(20) { write_to_store(batch) }
+  compact_store()
+
+  // A leaf holds 29 of them, and a branch 17 links.
+  var tree = open("store", :reading)
+  expect verify.verify(edit tree)
+    == verify.Totals { records: 600, levels: 3, used_pages: 21 + 2 + 1 }
+}
