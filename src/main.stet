@@ -33,6 +33,7 @@ type Command =
   | conflicts(store: cli.File, Bounds)  // print each edit that has lost and is kept
   | summary(store: cli.File, Bounds)  // print a range's count and checksum
   | verify(store: cli.File)  // recompute every stored summary, and check every page
+  | compact(store: cli.File)  // pack the store, and give the rest of its space back
   | offer(store: cli.File, outbox: cli.File, Bounds)  // write the message that opens an exchange
   | answer(store: cli.File, inbox: cli.File, outbox: cli.File, Answering)  // repair, and reply
   | sync(store: cli.File, other: cli.File, Answering)  // run a whole exchange between two stores
@@ -177,6 +178,15 @@ fn print_verdict(store: Path) {
   })
 }
 
+fn compact(store: Path) {
+  session.run(store, :writing, (edit register, edit output) => {
+    _ = verify(edit register)
+    before = register.pager.size_on_disk()
+    register.compact()
+    output.add_line("{register.pager.size_on_disk()} bytes, was {before}")
+  })
+}
+
 fn run(command: Command) {
   match command {
     :init(store, layout) => pager.create(store.path(), layout.page_size)
@@ -189,6 +199,7 @@ fn run(command: Command) {
     :conflicts(store, bounds) => print_conflicts(store.path(), bounds.range())
     :summary(store, bounds) => print_summary(store.path(), bounds.range())
     :verify(store) => print_verdict(store.path())
+    :compact(store) => compact(store.path())
     :offer(store, outbox, bounds) => exchange.offer(store.path(), bounds.range(), outbox.path())
     :answer(store, inbox, outbox, options) => {
       exchange.answer(store.path(), inbox.path(), outbox.path(), options.tuning())
