@@ -395,3 +395,20 @@ test "compacting gives ordinary records nodes of one page, all full but the last
   expect verify.verify(edit tree)
     == verify.Totals { records: 600, levels: 3, used_pages: 21 + 2 + 1 }
 }
+
+test "a write that follows a failed compact is all or nothing, even if the power then fails" {
+  pager.create("store", 128)
+  for batch in wells(12).chunks(4) { write_to_store(batch) }
+  if each(false, true) { write_to_journal(wells(13)[12..]) }
+  before = stored_records()
+
+  Disk.failing_changes = [each(0..20)]
+  compact_store() catch io.Error { .. } {}
+  Disk.failing_changes = []
+
+  change = Record { key: "WP-9999", revision: 1, value: "dry" }
+  Disk.power_loss_after = each(0..8)
+  write_to_store([change]) catch io.Error { .. } {}
+  Disk.restart(each(0..8))
+  expect verified_records() == before or verified_records() == before + [change]
+}
