@@ -257,6 +257,28 @@ def kill_syncs():
         check_repaired(newest)
 
 
+def kill_compacts():
+    """Most kills come as the new page file is written. Some meet the journal of a killed load."""
+    for attempt in range(12):
+        write_batch(models["field"], 2000, f"compact {attempt}")
+        run_and_kill("load", "field", "batch")
+        models["field"] = checked_records("field")
+
+        earlier = set(os.listdir("field"))
+        process = subprocess.Popen([PROGRAM, "compact", "field"], stdout=subprocess.DEVNULL)
+        while attempt % 3 and process.poll() is None and set(os.listdir("field")) <= earlier:
+            pass
+        time.sleep(rng.uniform(0, rng.choice([0, 0.001, 0.03])))
+        process.kill()
+        assert process.wait() in (0, -9)
+        assert checked_records("field") == models["field"], "compact changed a record"
+
+        before = sum(entry.stat().st_size for entry in os.scandir("field"))
+        report = run("compact", "field")
+        assert report == f"{os.path.getsize('field/pages')} bytes, was {before}\n"
+        assert os.listdir("field") == ["pages"] and checked_records("field") == models["field"]
+
+
 rng = random.Random(1)
 models = {store: {} for store in PAGE_SIZES}
 agreed = {}
@@ -267,6 +289,7 @@ for name, size in PAGE_SIZES.items():
 kill_loads()
 kill_answers()
 kill_syncs()
+kill_compacts()
 assert any(len(edits) > 1 for edits in agreed.values()), "no edit was kept"
 for command, count in kills.items():
     print(f"{command}: {journals_left[command]} of {count} kills left a journal")
