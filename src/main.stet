@@ -18,6 +18,10 @@ import ./verify { verify }
 // Records only change by an edit, a settlement or a repair, so their claims cover every command.
 claim never uses pager.Pager.commit except [edits.apply, edits.settle, repair.receive]
 
+// The only other way to the page file is `compact`, which keeps the records as they are.
+claim never uses pager.Pager.replace_file except [tree.Tree.compact]
+claim never uses tree.Tree.compact except [compact]
+
 // So no command prints while it has a store locked.
 claim never uses pager.open except [session.run]
 
@@ -179,6 +183,9 @@ fn print_verdict(store: Path) {
 }
 
 fn compact(store: Path) {
+  // A damaged store is left as it is.
+  claim before tree.Tree.compact(_) { verify returned _ }
+
   session.run(store, :writing, (edit register, edit output) => {
     _ = verify(edit register)
     before = register.pager.size_on_disk()
@@ -188,6 +195,9 @@ fn compact(store: Path) {
 }
 
 fn run(command: Command) {
+  // No other command compacts by itself.
+  claim if command is not :compact(_) { compact never called }
+
   match command {
     :init(store, layout) => pager.create(store.path(), layout.page_size)
     :put(store, key, value) => put(store.path(), typed(key), typed_value(value))

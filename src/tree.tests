@@ -378,7 +378,7 @@ test "compacting doesn't grow a store whose full leaves would begin with long ke
   size = file_size("store")
 
   var tree = open("store", :writing)
-  tree.rebuild(records, :full(1))
+  _ = tree.rebuild(records, :full(1))
   expect Int(tree.pager.header.page_count) * 512 > size
   _ = take tree
 
