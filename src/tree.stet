@@ -550,7 +550,6 @@ fn Tree.collect(edit self, link: Link, edit records: List<Record>) {
   match @child(link).node {
     :leaf(held) => records.extend(held)
     :branch(links) => for done, child in links {
-      invariant @pager.header == old @pager.header
       invariant every nodes: Nodes {
         if is_stored(nodes, link) { records == old records + beneath_all(nodes, links[..done]) }
       }

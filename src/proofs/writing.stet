@@ -72,9 +72,6 @@ pub proof fn child_is_merged(
 
   claim replaces(nodes, rewritten + added, beneath_all(nodes, links[..at + 1]), done + share)
 
-  prove beneath_all(nodes, links[..at + 1])
-    == beneath_all(nodes, links[..at]) + beneath(nodes, links[at])
-
   // The link's first key separates both what was held and what comes in.
   first_key_separates(nodes, links, at)
   merges_join(
