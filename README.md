@@ -47,6 +47,7 @@ Each turn reports its repairs and its bytes, as the last two do here:
 | `settle STORE KEY VALUE`, `settle STORE KEY --delete` | Ends a record's conflict, with a new revision |
 | `summary STORE` | Prints the count and the checksum |
 | `verify STORE` | Recomputes every stored summary, and checks every page |
+| `compact STORE` | Packs the store, and gives the rest of its disk space back |
 | `offer STORE OUTBOX` | Writes the message that opens an exchange |
 | `answer STORE INBOX OUTBOX` | Saves each message's repairs, writes its replies, and removes it |
 | `sync STORE OTHER` | Runs a whole exchange between two stores on one machine |
@@ -81,6 +82,30 @@ seconds. If every record is in conflict, an exchange takes 220 MB and about 15 s
 
 Checksums are 128-bit sums of SHA-256 hashes. They guard against accidents, and not against a forger.
 Messages are neither signed nor encrypted, so carry them over a channel that you trust.
+
+## Giving back disk space
+
+A store grows as it's edited, since a full page splits in half. `compact` packs it again, with the
+same page size, and prints the bytes in the store's own files:
+
+    $ rangetree compact hq
+    69828608 bytes, was 135237632
+
+It checks the store as `verify` does, writes a packed page file beside the old one, and renames it
+into place. Other commands wait meanwhile. That run was on a million records (66 MB), a tenth of
+them edited:
+
+| Time | Memory | Spare disk space |
+|-|-|-|
+| 1.2 seconds | 270 MB | 70 MB, the size of the packed store |
+
+Memory grows with the records, which are all held at once. The same register takes 480 MB with the
+largest pages, and 590 MB and five seconds with the smallest. A store with nothing to gain needs no
+spare space. If a journal was left, its new pages need room in the page file first.
+
+With too little space, `compact` exits with 3 and leaves the store no larger. If it's killed, the store
+is as it was or packed, and the next `compact` removes the hidden file that may be left. The pages end
+up full, so edits all over the register soon make the store grow again.
 
 ## Conflicts
 
@@ -141,6 +166,8 @@ tested, so the proofs stop above the node cache, the node's bytes and the reuse 
   none.
 - Edits give their keys the new values, and leave every other record alone. So does `settle`, which leaves
   nothing kept for its key, and changes nothing if nothing was.
+- `compact` reads just the tree's records, each whole, and builds a sound tree of just those. So
+  lookups and summaries give the same answers. That the new file holds that tree is only tested.
 - After a message is answered, each record shows the newest winner that the store held or the message
   brought. Each of their other edits is kept or is noted as replaced, unless it was a winner below an
   earlier release's revision. No edit that was noted as replaced is forgotten.
@@ -154,6 +181,8 @@ These don't depend on the tree:
 
 - Of two different edits exactly one wins, by the rule in NOTES.md, and winning is transitive. An edit
   beats the copy that it replaced. Only edits, settlements and repairs commit to a store.
+- Only the `compact` command replaces the page file, and only once the store has passed `verify`. The
+  new header has the same page size, and counts no more pages than the old.
 - When two copies of a record are merged, just the losers that the rules in NOTES.md name are kept,
   whichever office merges them. An office's own edit drops a kept one only for a higher revision with
   the same value.
@@ -173,6 +202,9 @@ Every page, journal and message has a CRC. Whenever a link is followed, the summ
 with the one computed from the node beneath. So is the root's, which is in the header unless the first
 release made the last change. A mismatch is reported as damage, as is a page file that's too long.
 
+`compact` only saves a tree that's within 5% of the fewest pages that it reckons any writes could use.
+If long keys keep it above that, or above the store's present size, it tries nodes of several pages.
+
 ## What's only tested
 
 - The tree, on its pages, agrees with a plain map, and lists its records in order. A record's hash
@@ -189,6 +221,9 @@ release made the last change. A mismatch is reported as damage, as is a page fil
 - A change is all or nothing, and every summary stays right, under simulated kills, power losses and
   disk failures. test/kill.py also kills the real `load`, `answer` and `sync`, and recomputes the
   summaries in Python.
+- After `compact`, a store lists the same, has no free pages, is no larger, and is within 5% of one that
+  `sync` sets up (test/compact.py). A second gains nothing, and other files are left alone. It's all or
+  nothing under the same faults, and test/kill.py kills it too.
 - A journal is refused beside a page file that it wasn't made from, within the limits above. A store's
   own applies, however many commits in a row were cut short.
 - If the disk drops one page of a commit, a listing gives the old records, the new ones or an error.
