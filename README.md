@@ -154,45 +154,52 @@ offer. That exchange is in its layout, and gives both offices the same winners, 
 
 ## What's proved
 
-A tree is *sound* if its records are in key order, and every link has the first key and the summary
-of the records beneath it. These hold for each call on a sound tree that succeeds, provided that
-every node reads back as it was stored (`is_stored` in src/tree.stet). That nodes do read back is only
-tested, so the proofs stop above the node cache, the node's bytes and the reuse of pages.
+A tree is *sound* if its records are in key order, and each branch has the right first key and summary
+for each of its children. These hold whenever an operation on a sound tree succeeds:
 
 - A range's summary is the count of just its records and the sum of their hashes, whatever the tree's
-  shape. That takes in their kept edits, except for an earlier release. A lookup finds its key's
-  record, and a walk of a range misses none.
+  shape. It covers their kept edits too, unless it's for an earlier release.
+- A lookup finds its key's record, and a walk of a range misses none.
 - A write leaves the tree sound. It adds its records, loses only those that they replace, and invents
   none.
-- Edits give their keys the new values, and leave every other record alone. So does `settle`, which leaves
-  nothing kept for its key, and changes nothing if nothing was.
-- `compact` reads just the tree's records, each whole, and builds a sound tree of just those. So
-  lookups and summaries give the same answers. That the new file holds that tree is only tested.
-- After a message is answered, each record shows the newest winner that the store held or the message
-  brought. Each of their other edits is kept or is noted as replaced, unless it was a winner below an
-  earlier release's revision. No edit that was noted as replaced is forgotten.
-- A summary gets a reply if, and only if, it differs from that of this office's records in the range.
-  What the reply says, its packing into messages, and the answer to a list of keys or a request are
-  only tested.
+- `put`, `delete`, `load` and `settle` give their keys the new values, and leave every other record
+  alone. `settle` leaves no kept edit for its key, and changes nothing if there was none.
+- `compact` reads every record whole, and builds a sound tree of just those, so lookups and summaries
+  in it give the same answers. That the new page file holds that tree is only tested.
+- After a message is answered, each record shows the newest edit that the store held or the message
+  brought. An edit that was noted as replaced stays so.
+- A summary gets a reply if, and only if, it differs from this office's summary of that range. What
+  the reply says, its packing into messages, and the answer to a list of keys or a request are only
+  tested.
 - The parts of a divided range leave no gap, and each has fewer of this office's records than the
   whole. That a whole exchange therefore ends is only tested.
 
-These don't depend on the tree:
+Those proofs assume that each node of the tree reads back as it was stored (`is_stored` in
+src/tree.stet). That it does is only tested, and so is reading a command's input and printing its
+answer. They also leave out any message after which a leaf has the same edits as before, and differs
+only in what they're known to have replaced.
 
-- Of two different edits exactly one wins, by the rule in NOTES.md, and winning is transitive. An edit
-  beats the copy that it replaced. Only edits, settlements and repairs commit to a store.
-- Only the `compact` command replaces the page file, and only once the store has passed `verify`. The
-  new header has the same page size, and counts no more pages than the old.
-- When two copies of a record are merged, just the losers that the rules in NOTES.md name are kept,
-  whichever office merges them. An office's own edit drops a kept one only for a higher revision with
-  the same value.
-- An edit notes the winner as replaced, and a settlement notes the kept edits too. No copy that's
-  merged in later brings back an edit that's so noted. That nothing else is noted is only tested, and
-  two edits of one record and revision are taken for the same if 64 bits of their hashes are.
-- A write makes one commit, whose journal has every changed page and the new root. Pages are copied
-  into the page file only after the journal is saved, and it's removed only after all of them are
-  written and the file is synced. A message is removed only after its repairs are committed and its
-  replies are saved. That this order survives a crash is only tested.
+**That no edit is lost unseen is only partly proved.** The rules below are proved for a single record,
+in src/conflict.stet. That the commands and exchanges follow them is only tested, and REVIEWS.md has a
+case with an earlier release's offer in which an edit is lost.
+
+- Of two different edits exactly one wins, by the rule in NOTES.md. The winner among several doesn't
+  depend on the order in which they meet, and an edit beats the one that it replaced.
+- Merging two copies of a record keeps just the losers that NOTES.md says, whichever office does it.
+- An office's own edit drops a kept one only for a higher revision with the same value.
+- An edit notes the old winner as replaced, and a settlement notes the kept edits too. No later merge
+  brings those back. That nothing else is noted is only tested, and two edits of one record and
+  revision are taken for the same if 64 bits of their hashes are.
+
+About the files:
+
+- Only edits, settlements and repairs commit to a store.
+- Only the `compact` command compacts, and only once the store has passed `verify`. The packed tree has
+  the same page size, and no more pages than the old file.
+- A write makes one commit, whose journal has every changed page and the new root. The journal is
+  saved before its pages are copied into the page file, and is removed only after they're all written
+  and synced. A message is removed only after its repairs are committed and its replies are saved.
+  That this order survives a crash is only tested.
 - Two messages get the same file name only if 64 bits of their SHA-256 hashes are the same.
 - No bytes make the decoder of a message or a node panic.
 
