@@ -65,3 +65,62 @@ README.md or NOTES.md names each of these, and each was seen.
 - **A huge key slows the whole store.** Keys may be any length. With a 4 MB key that sorts first, setting
   up an office from a million records takes three minutes, and not 1.3 seconds, compacted or not. A real
   register is unlikely to have one, so it isn't counted as a bug.
+
+## 2027-01-08, a second look, at 40296a7
+
+Two more bugs, neither of which loses data. The code hasn't changed, so the two above are still open.
+
+**Tried:** 2,559 drawn histories of two to four offices, through message files that were late, lost,
+repeated or sent to the wrong office, with offers of ranges and the smallest parts and messages. Half
+were checked against a model of what each edit had replaced. A quarter mixed in two earlier releases,
+and were only checked to end in agreement. 1,714 runs of seven commands with a system call made to
+fail, with and without a journal left. Write-protected files, signals, closed streams, mistyped options,
+odd paths and odd names in an inbox. Twelve loops at once on three stores, one of which kept being
+replaced under `flock`. A million random keys with the smallest and largest pages, and writes beside
+readers. A real power loss and a network disk weren't tried.
+
+### Bugs
+
+**1. Readers that overlap keep every edit and exchange waiting, for as long as they go on.** Here hq
+has a million records, and one `list` takes 0.3 seconds.
+
+    for i in 1 2 3 4; do
+      timeout 120 sh -c 'while rangetree list hq > /dev/null; do :; done' &
+      sleep 0.1
+    done
+    sleep 1; time rangetree put hq WP-0000001 broken
+
+- *Right answer:* the `put` ends within a second or so, after the listings that were under way.
+  README.md says that commands that run at once take turns.
+- *What it did:* hundreds of later listings went first, and the `put` took 119 seconds, until the loops
+  stopped. It said to "end the run that has" the lock, though no run had it for long.
+- Two such loops are enough to hold up an exchange. A `sync` of 100,000 differences takes 4 seconds by
+  itself. Beside them it took 152, and only ended once they had stopped. Four loops of `get` did no harm.
+
+**2. A store whose path ends in `/.` can't be used (minor).** Run `rangetree init hq`, and then
+`rangetree list hq/.`, as a script does with `"$PWD/$dir"` when `dir` is `.`.
+
+- *Right answer:* the listing, since that's the same folder. `.`, `..` and `hq/` all work, and so does
+  an inbox or an outbox that ends in `/.`.
+- *What it did:* `list`, `put` and `compact` exited with 3, and printed "(an invalid path, …): the path
+  or the operation is invalid", which doesn't say which path. `init new/.` made the folder, and then
+  failed in the same way.
+
+### Known gaps that could hurt, for the owner to decide
+
+Each follows from a rule in README.md or NOTES.md, and each was seen.
+
+- **A second report of the same fault is dropped with no conflict.** Both offices hold "working". hq
+  puts "dry" and then "repaired". Later the field finds the well dry again, and puts "dry". That counts
+  as hq's old edit, so `sync` prints `updated WP-1: "repaired", was "dry"`, and keeps nothing. This is
+  the first gap above, but it needs no new office, only a register with a few usual values.
+- **A mistyped `--delete` settles the conflict with that word.** `settle hq WP-1 --delet` exits with 0
+  and prints nothing. The record's value is then "--delet", and both edits are gone, at every office
+  that it reaches. `-d` does the same, and so does `settle hq -- WP-1 --delete`.
+- **A write-protected page file doesn't protect the store, and makes it slow.** After
+  `chmod a-w hq/pages`, each change warns and succeeds, and rewrites a journal that keeps growing.
+  Setting up an office from a million records takes 71 seconds, and not 3, and leaves them all in the
+  journal. Anyone may read that journal (mode 644), even if only its owner may read the page file.
+- **A key with a NUL byte can be loaded, but never deleted.** `printf '\0\0WP-9\tdry\n' | rangetree load
+  hq -` adds one, as a file that a crash partly filled with zeros might. No argument can hold a NUL, so
+  `get`, `delete` and `settle` can't name it, and a load never deletes.
