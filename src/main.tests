@@ -960,6 +960,36 @@ test "an earlier release's edits are kept and settled, and a late one doesn't co
   })
 }
 
+// The first release wrote the same offer as this one, but for its magic number.
+fn make_earlier_offer(arguments: Str) {
+  _ = output("offer field to-hq {arguments}")
+  for path, offer in files_in("to-hq") {
+    write_file(path, damage.seal(concat(["RT1", offer[3..offer.size - damage.seal_size]])))
+  }
+}
+
+test "an offer that arrives after both offices have upgraded loses no edit" with scenarios {
+  scenarios.run(main, autostart: false, () => {
+    run_all(["init hq", "init field", "put hq WP-1 working", "sync hq field"])
+    make_earlier_offer("")
+    run_all(["put hq WP-1 dry", "put hq WP-1 repaired", "put field WP-1 contaminated"])
+    finish_exchange()
+    for office in ["hq", "field"] { expect output("conflicts {office}") == dispute_listed }
+    expect synced("hq field") == []
+  })
+}
+
+test "such an offer doesn't make a later exchange lose a third office's edit" with scenarios {
+  with_dispute(() => {
+    remove_file("field/pages")
+    run_all(["init field", "put remote WP-1 contaminated"])
+    make_earlier_offer("")
+    _ = output("sync hq field")
+    finish_exchange()
+    expect synced("remote field") == ["field: {dispute}", "remote: {dispute}"]
+  })
+}
+
 test "compact gives back the pages of a value that has shrunk" with scenarios {
   scenarios.run(main, autostart: false, () => {
     _ = output("init hq")
