@@ -52,6 +52,9 @@
 - A repair prints a `conflict` line for each edit that it newly keeps, strongest first. With none, it
   prints `settled` if the record's last kept edit has gone, and otherwise the usual line, even if some
   have gone. Learning only what an edit replaced is saved, but isn't a repair.
+- Each message that this release writes in the earlier layout has a mark after its magic number: the
+  bytes 1, 0, 0, 1, 0, 0, 0. That lists no keys for an empty range, so earlier releases pass over it.
+  It counts toward `--message-size`, and is never sent alone.
 - An earlier release isn't asked for its losing edit before it's sent the winner. So it drops an edit
   with a lower revision, which is only kept if it arrives here.
 - `conflicts` prints a key as `list` does, so that it can be given to `settle`.

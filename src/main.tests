@@ -541,15 +541,21 @@ test "whatever an inbox holds, each entry is answered or named, and the totals c
   })
 }
 
+// The first release wrote the same offer as this one, but for its magic number.
+fn with_magic(magic: Str, offer: [u8]) -> List<u8> {
+  damage.seal(concat([magic, offer[magic.size..offer.size - damage.seal_size]]))
+}
+
 test "two copies of a message count their one reply once" with scenarios {
+  (magic, sent) = each(("RT2", "1 message (43 bytes)"), ("RT1", "1 message (50 bytes)"))
   scenarios.run(main, autostart: false, () => {
     _ = output("init hq")
     _ = output("load hq -", "WP-1\tworking\nWP-2\tdry\nWP-3\ta{mark}b\n")
     offer = message_of([:summary(KeyRange { start: "WP-1" }, Fingerprint {})])
-    for name in ["a", "b"] { write_file("copies/{name}.msg", offer) }
+    for name in ["a", "b"] { write_file("copies/{name}.msg", with_magic(magic, offer)) }
     expect output("answer hq copies out")
-      == "0 repairs, received 2 messages (64 bytes), sent 1 message (43 bytes)\n"
-    expect traffic(files_in("out").values()) == "1 message (43 bytes)"
+      == "0 repairs, received 2 messages (64 bytes), sent {sent}\n"
+    expect traffic(files_in("out").values()) == sent
   })
 }
 
@@ -955,17 +961,14 @@ test "an earlier release's edits are kept and settled, and a late one doesn't co
 
     write_file("late/a.msg", "RT1\u{3}\u{0}\u{5}WP-15\u{1}\u{4}dry\u{1d}9,D")
     expect output("answer hq late out")
-      == "0 repairs, received 1 message (20 bytes), sent 1 message (24 bytes)\n"
+      == "0 repairs, received 1 message (20 bytes), sent 1 message (31 bytes)\n"
     expect run_command("settle hq WP-15 --delete") == failure(1, "no conflict for the key WP-15")
   })
 }
 
-// The first release wrote the same offer as this one, but for its magic number.
 fn make_earlier_offer(arguments: Str) {
   _ = output("offer field to-hq {arguments}")
-  for path, offer in files_in("to-hq") {
-    write_file(path, damage.seal(concat(["RT1", offer[3..offer.size - damage.seal_size]])))
-  }
+  for path, offer in files_in("to-hq") { write_file(path, with_magic("RT1", offer)) }
 }
 
 test "an offer that arrives after both offices have upgraded loses no edit" with scenarios {

@@ -28,7 +28,11 @@ pub table Layout | magic: Str {
 
 const magic_size = 3
 
-pub data Message { layout: Layout, items: List<Item> }
+// This release begins its messages in the earlier layout with this mark. To an earlier release it's
+// an inventory of an empty range, which needs no reply.
+const mark: [u8; 7] = [1, 0, 0, 1, 0, 0, 0]
+
+pub data Message { layout: Layout, is_marked: Bool = false, items: List<Item> }
 
 fn layout_of(contents: [u8]) -> Layout? {
   for layout in Layout.all {
@@ -43,9 +47,13 @@ type Kind = summary | inventory | request | record | replaced
 
 // Writes one message. A key is written as the number of bytes that it shares with the one before,
 // and then the rest.
-type Writer { layout: Layout, bytes: List<u8>, last_key: Text = "" }
+type Writer { layout: Layout, empty_size: Size, bytes: List<u8>, last_key: Text = "" }
 
-fn Writer.new(layout: Layout) -> Writer { Writer { layout, bytes: copy layout.magic.bytes } }
+fn Writer.new(layout: Layout) -> Writer {
+  var bytes = copy layout.magic.bytes
+  if layout is :earlier { bytes.extend(mark) }
+  Writer { layout, empty_size: bytes.size, bytes }
+}
 
 fn Writer.put_key(edit self, key: Str) {
   var common = 0
@@ -116,7 +124,7 @@ pub fn Packer.new(max_size: Size, layout: Layout = :current) -> Packer {
 pub fn Packer.add(edit self, item: Item) {
   size_before = @current.bytes.size
   @current.put_item(item)
-  if size_before > magic_size and @current.bytes.size + damage.seal_size > @max_size {
+  if size_before > @current.empty_size and @current.bytes.size + damage.seal_size > @max_size {
     @current.bytes.truncate(size_before)
     @end_message()
     @current.put_item(item)
@@ -129,7 +137,7 @@ fn Packer.end_message(edit self) {
 }
 
 pub fn Packer.finish(take self) -> List<List<u8>> {
-  if @current.bytes.size > magic_size { @end_message() }
+  if @current.bytes.size > @current.empty_size { @end_message() }
   @finished
 }
 
@@ -139,14 +147,16 @@ pub fn decode(message: [u8]) -> Message? {
 
   contents = try damage.unseal(message)
   layout = try layout_of(contents)
-  body = try contents.strip_prefix(layout.magic)
+  var body = try contents.strip_prefix(layout.magic)
+  is_marked = layout is :earlier and body.starts_with(mark)
+  if is_marked { body = body[mark.size..] }
   var reader = Reader { layout, input: cursor.new(body) }, items = List<Item>()
   while not reader.input.is_at_end() {
     item = reader.item() catch _ { return none }
     items.push(item)
   }
 
-  Message { layout, items }
+  Message { layout, is_marked, items }
 }
 
 // Like `decode`. A damaged file may be larger than memory, so it's checked before it's loaded.

@@ -31,10 +31,22 @@ const first_release_hex = """
   25e485d2
   """
 
-test "every kind of item is read and written as the first release did" {
+test "every kind of item is read and written as the first release did, but for the mark" {
   message = try codec.from_hex(first_release_hex.words().list().join(""))
   expect decode(message) == Message { layout: :earlier, items: sample() }
-  expect pack(sample(), 1000, :earlier) == [message]
+
+  marked =
+    damage.seal(concat(["RT1", [u8(1), 0, 0, 1, 0, 0, 0], (try damage.unseal(message))[3..]]))
+  expect pack(sample(), 1000, :earlier) == [marked]
+  expect decode(marked) == Message { layout: :earlier, is_marked: true, items: sample() }
+}
+
+test "anywhere else, the mark is what an earlier release takes it for: no keys in an empty range" {
+  nothing = Item.inventory(KeyRange { end: "" }, [])
+  expect decode(damage.seal(concat(["RT2", mark])))
+    == Message { layout: :current, items: [nothing] }
+  expect decode(damage.seal(concat(["RT1\u{2}\u{0}\u{1}a", mark])))
+    == Message { layout: :earlier, items: [:request("a"), nothing] }
 }
 
 fn disputed() -> Record {
@@ -66,7 +78,7 @@ test "word of replaced edits is only read in this release's layout" {
 test "the earlier layout has only a record's winner" (record: Record) {
   winner = Record { key: record.key, revision: record.revision, value: record.value }
   expect decode(pack([:record(record)], 1000, :earlier)[0])
-    == Message { layout: :earlier, items: [:record(winner)] }
+    == Message { layout: :earlier, is_marked: true, items: [:record(winner)] }
 }
 
 test "a record that no office could hold is refused" {
@@ -102,7 +114,13 @@ test "every message of a batch is in the batch's layout" {
   expect pack(sample(), 1, layout).map(message => decode(message)?.layout == layout) == [true; 5]
 }
 
-test "with nothing to say, there's no message" { expect pack([], 100).is_empty() }
+test "the mark counts toward a message's size, and is never sent alone" {
+  items: List<Item> = [:request("a"), :request("b")]
+  expect pack(items, 22, :earlier).map(message => message.size) == [22]
+  expect pack(items, each(0, 14, 21), :earlier).map(message => message.size) == [18, 18]
+}
+
+test "with nothing to say, there's no message" { expect pack([], 100, each(Layout.all)).is_empty() }
 
 test "a message with a changed byte or a lost end is refused" {
   message = pack(sample(), 1000)[0]
@@ -127,7 +145,8 @@ test "nonsense under a valid CRC is refused, or reads as valid items" {
       var changed = copy message[..message.size - damage.seal_size]
       changed[at] = byte
       found = decode(damage.seal(changed)) else continue
-      expect decode(pack(found.items, 1000, found.layout)[0]) == found
+      expect decode(pack(found.items, 1000, found.layout)[0])
+        == Message { ..found, is_marked: found.layout is :earlier }
     }
   }
 }
