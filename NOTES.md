@@ -17,8 +17,9 @@
 7. A range that disagrees always gets a reply, and once the edits stop, every exchange ends.
 8. No message replaces a different one that's still waiting in an outbox.
 9. Offices upgrade at different times, so stores and messages from an earlier release still read. One
-   with an unknown magic number is reported as damaged. A message is answered in its own layout, and
-   an earlier release never misreads this one's stores or messages.
+   with an unknown magic number is reported as damaged. An earlier release is answered in its own
+   layout, and never misreads this one's stores or messages. An exchange that it opens ends, with the
+   same winners at both offices.
 10. No command writes to standard output while it has a store locked, so it can be piped into others
     that use the store.
 11. A leftover journal never damages a restored backup, within the limit in README.md, and a store's
@@ -35,6 +36,8 @@
     straight after gains nothing.
 18. After `compact`, a store has its page size and no free pages, and is at most 5% larger than a new
     one that `sync` sets up from it. Nothing else in its folder is counted or touched.
+19. A late offer from before an upgrade never makes upgraded offices lose an edit unseen, then or in a
+    later exchange.
 
 ## Other rules
 - Each record counts its revisions. When two offices change one record the higher count wins, so no
@@ -55,6 +58,9 @@
 - Each message that this release writes in the earlier layout has a mark after its magic number: the
   bytes 1, 0, 0, 1, 0, 0, 0. That lists no keys for an empty range, so earlier releases pass over it.
   It counts toward `--message-size`, and is never sent alone.
+- An unmarked message in that layout counts as an earlier release's. A marked one repairs nothing by
+  itself, and is answered in this release's layout, within its own ranges and keys. Its records are
+  asked for again, whole, and its lists of keys are compared again, which can take two more turns.
 - An earlier release isn't asked for its losing edit before it's sent the winner. So it drops an edit
   with a lower revision, which is only kept if it arrives here.
 - `conflicts` prints a key as `list` does, so that it can be given to `settle`.

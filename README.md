@@ -149,8 +149,15 @@ offer. That exchange is in its layout, and gives both offices the same winners, 
   goes for every edit that a store held when it was upgraded.
 - An office with an earlier release keeps no losers, and isn't sent any. It drops its own edit when a
   winner arrives.
-- Kept edits and settlements only travel in an exchange that this release opens. So make a new offer
-  once both offices have upgraded.
+- Kept edits and settlements are only sure to travel in an exchange that this release opens. So make a
+  new offer once both offices have upgraded.
+
+An offer may still be on its way when its office upgrades. So this release marks what it writes in the
+earlier layout, and an office that sees the mark carries the exchange on in this release's, within the
+range that was offered. Such an offer loses no edit. But **an unmarked message in that layout counts as
+an earlier release's,** however late it comes, so the first limit above applies to the records in it.
+That includes replies from the releases that kept conflicts but had no mark, and those releases take a
+marked message for an earlier release's too.
 
 ## What's proved
 
@@ -166,8 +173,10 @@ for each of its children. These hold whenever an operation on a sound tree succe
   alone. `settle` leaves no kept edit for its key, and changes nothing if there was none.
 - `compact` reads every record whole, and builds a sound tree of just those, so lookups and summaries
   in it give the same answers. That the new page file holds that tree is only tested.
-- After a message is answered, each record shows the newest edit that the store held or the message
-  brought. An edit that was noted as replaced stays so.
+- After an unmarked message is answered, each record shows the newest edit that the store held or the
+  message brought. An edit that was noted as replaced stays so.
+- A marked message changes no record. Reading the mark, and the replies to such a message, are only
+  tested.
 - A summary gets a reply if, and only if, it differs from this office's summary of that range. What
   the reply says, its packing into messages, and the answer to a list of keys or a request are only
   tested.
@@ -180,8 +189,7 @@ answer. They also leave out any message after which a leaf has the same edits as
 only in what they're known to have replaced.
 
 **That no edit is lost unseen is only partly proved.** The rules below are proved for a single record,
-in src/conflict.stet. That the commands and exchanges follow them is only tested, and REVIEWS.md has a
-case with an earlier release's offer in which an edit is lost.
+in src/conflict.stet. That the commands and exchanges follow them is only tested.
 
 - Of two different edits exactly one wins, by the rule in NOTES.md. The winner among several doesn't
   depend on the order in which they meet, and an edit beats the one that it replaced.
@@ -224,7 +232,10 @@ If long keys keep it above that, or above the store's present size, it tries nod
 - Edits, settlements and merges in any order, with or without earlier releases, agree with a model in
   which each edit lists all that it replaced. So catching up is no conflict, within NOTES.md's limit
   on offices that reach the same edit by different steps.
-- An exchange in the earlier layout ends with the same winners, and the next offer gets no reply.
+- An exchange in the earlier layout ends with the same winners, and the next offer gets no reply. It
+  gives the same winners, in just its range, if the office that opened it upgrades on the way.
+- Three offices that answer offers from before their upgrade end with just the edits that nobody wrote
+  over or settled.
 - A change is all or nothing, and every summary stays right, under simulated kills, power losses and
   disk failures. test/kill.py also kills the real `load`, `answer` and `sync`, and recomputes the
   summaries in Python.
@@ -236,7 +247,7 @@ If long keys keep it above that, or above the store's present size, it tries nod
 - If the disk drops one page of a commit, a listing gives the old records, the new ones or an error.
 - Commands that run at once take turns, and pages and messages read back as they were written.
 - The first release's messages, page file and journal still read, and messages in its layout are
-  still written with the same bytes.
+  still written with the same bytes, but for the mark.
 - An inbox entry that's damaged, or can't be read or removed, doesn't keep the others from being
   answered. A damaged one may be larger than memory (test/oversized.py).
 - A command whose output is waiting to be read holds up no other (test/stalled.py).

@@ -51,7 +51,19 @@ fn respond(
   edit repairs: Int,
   edit output: Output,
 ) -> List<List<u8>> {
-  claim if succeeds { Tree.write returned _ }
+  claim if succeeds and not received.is_marked { Tree.write returned _ }
+
+  // An edit that this release sent without what it replaced never passes for an earlier release's.
+  claim if received.is_marked { Tree.write never called }
+
+  if received.is_marked {
+    var out = Packer(tuning.message_size)
+    for item in received.items {
+      reconcile.carry_on(edit office, item, tuning.parts, edit out)
+    }
+
+    return out.finish()
+  }
 
   var out = Packer(tuning.message_size, received.layout)
   for arrival in reconcile.answer(edit office, received.items, tuning.parts, edit out) {

@@ -966,15 +966,15 @@ test "an earlier release's edits are kept and settled, and a late one doesn't co
   })
 }
 
-fn make_earlier_offer(arguments: Str) {
-  _ = output("offer field to-hq {arguments}")
+fn make_earlier_offer() {
+  _ = output("offer field to-hq")
   for path, offer in files_in("to-hq") { write_file(path, with_magic("RT1", offer)) }
 }
 
 test "an offer that arrives after both offices have upgraded loses no edit" with scenarios {
   scenarios.run(main, autostart: false, () => {
     run_all(["init hq", "init field", "put hq WP-1 working", "sync hq field"])
-    make_earlier_offer("")
+    make_earlier_offer()
     run_all(["put hq WP-1 dry", "put hq WP-1 repaired", "put field WP-1 contaminated"])
     finish_exchange()
     for office in ["hq", "field"] { expect output("conflicts {office}") == dispute_listed }
@@ -986,10 +986,10 @@ test "such an offer doesn't make a later exchange lose a third office's edit" wi
   with_dispute(() => {
     remove_file("field/pages")
     run_all(["init field", "put remote WP-1 contaminated"])
-    make_earlier_offer("")
+    make_earlier_offer()
     _ = output("sync hq field")
     finish_exchange()
-    expect synced("remote field") == ["field: {dispute}", "remote: {dispute}"]
+    expect synced("remote field") == ["remote: {dispute}", "field: {dispute}"]
   })
 }
 

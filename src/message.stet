@@ -19,8 +19,8 @@ pub type Item =
   | record(Record)                    // The receiver lacks this record, or has another copy.
   | replaced(RecordKey, List<Stamp>)  // The receiver's copy has also replaced these edits.
 
-// Offices upgrade at different times, so a message is answered in the layout that it came in. The
-// earlier one has only the winner of each record.
+// Offices upgrade at different times, so an earlier release is answered in its own layout, which
+// has only the winner of each record.
 pub table Layout | magic: Str {
   earlier        | "RT1"
   current        | "RT2"

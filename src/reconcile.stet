@@ -68,6 +68,24 @@ pub fn answer(edit tree: Tree, items: [Item], parts: Parts, edit out: Packer) ->
   arrivals
 }
 
+// Answers an item that this release had to write in the earlier layout. That left out its records'
+// kept and replaced edits, so nothing is saved until they come again whole.
+pub fn carry_on(edit tree: Tree, item: Item, parts: Parts, edit out: Packer) {
+  require out.layout is :current
+
+  match item {
+    :summary(range, theirs) => answer_summary(edit tree, range, theirs, parts, edit out)
+    :request(key) => if tree.get(key) is some(record) { out.add(:record(record)) }
+    :record(theirs) if tree.get(theirs.key)?.winner() != theirs.winner() => {
+      out.add(:request(theirs.key))
+    }
+    // Copies with the same winner may or may not keep the same edits, so they're compared again.
+    :record(theirs) => offer(edit tree, KeyRange.only(theirs.key), edit out)
+    :inventory(range, _) => offer(edit tree, range, edit out)
+    :replaced(_, _) => panic("the earlier layout has no replaced edits")
+  }
+}
+
 // What the sender of a copy lacks, as far as its layout can carry that.
 fn reply_to(theirs: Record, merged: Record, layout: Layout) -> Item? {
   if layout is :earlier {

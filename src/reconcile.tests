@@ -1,6 +1,7 @@
 import random { Rng }
 import system { FakeDisk }
 import ./conflict
+import ./damage
 import ./edits { Edit }
 import ./pager
 import ./record { Stamp, Version }
@@ -120,32 +121,54 @@ fn merge_of(registers: [List<Record>]) -> List<Record> {
 
 data Letter { to: Size, bytes: List<u8> }
 
+fn unmarked(bytes: [u8]) -> List<u8> {
+  rest = bytes.strip_prefix(concat(["RT1", [u8(1), 0, 0, 1, 0, 0, 0]])) else return bytes
+  damage.seal(concat(["RT1", rest[..rest.size - damage.seal_size]]))
+}
+
 // Runs an exchange to its end, with the messages in a random order, and returns every item that was
-// delivered, with its receiver. An unreliable link loses some messages and repeats others.
+// delivered, with its receiver. An unreliable link loses some messages and repeats others. The
+// first office opens it in `layout`. If that's the earlier one, it acts as an earlier release until
+// it has answered `upgrades_after` messages.
 fn exchange(
   edit offices: List<Tree>,
   edit rng: Rng,
   is_reliable: Bool = true,
   range: KeyRange = KeyRange {},
   layout: Layout = :current,
+  upgrades_after: Size? = none,
 ) -> List<(Size, Item)> {
   parts = 2 + rng.below(8)
   max_size = 1 << rng.below(12)
   var opening = Packer(max_size, layout)
   offer(edit offices[0], range, edit opening)
 
-  var in_transit = opening.finish().map(bytes => Letter { to: 1, bytes })
-  var delivered = List<(Size, Item)>()
+  var in_transit = opening.finish().map(bytes => Letter { to: 1, bytes: unmarked(bytes) })
+  var delivered = List<(Size, Item)>(), answered = 0
   while not in_transit.is_empty() {
     letter = in_transit.swap_remove(rng.below(in_transit.size))
     if not is_reliable and rng.below(8) == 0 { continue }
     if not is_reliable and rng.below(8) == 0 { in_transit.push(letter) }
 
-    items = message.decode(letter.bytes)?.items else panic("a message reads back")
-    var out = Packer(max_size, layout)
-    _ = answer(edit offices[letter.to], items, parts, edit out)
-    for bytes in out.finish() { in_transit.push(Letter { to: 1 - letter.to, bytes }) }
-    for item in items { delivered.push((letter.to, item)) }
+    is_earlier = letter.to == 0 and not (upgrades_after is some(count) and answered >= count)
+    if letter.to == 0 { answered += 1 }
+    received = message.decode(letter.bytes) else panic("a message reads back")
+    sees_mark = received.is_marked and not is_earlier
+    var out = Packer(max_size, if sees_mark { :current } else { received.layout })
+    if sees_mark {
+      for item in received.items { carry_on(edit offices[letter.to], item, parts, edit out) }
+    } else {
+      _ = answer(edit offices[letter.to], received.items, parts, edit out)
+    }
+
+    for bytes in out.finish() {
+      in_transit.push(Letter {
+        to: 1 - letter.to,
+        bytes: if is_earlier { unmarked(bytes) } else { bytes },
+      })
+    }
+
+    for item in received.items { delivered.push((letter.to, item)) }
   }
 
   delivered
@@ -219,6 +242,50 @@ test "an exchange in the earlier layout gives both offices the same winners, and
   }
 
   expect exchange(edit offices, edit rng, layout: :earlier).size == 1
+}
+
+test "whenever its opener upgrades, an exchange ends with the same winners in just its range" (
+  seed: u16,
+) {
+  var rng = random.new(seed)
+  registers = disputed_registers(edit rng)
+  range = each(KeyRange {}, random_range(edit rng))
+  upgrades_after = rng.below(1 << rng.below(5))
+  var offices = open_both(registers)
+  delivered =
+    exchange(edit offices, edit rng, range: range, layout: :earlier, upgrades_after: upgrades_after)
+  for (_, item) in delivered {
+    expect match item {
+      :summary(part, _) | :inventory(part, _) => {
+        range.start <= part.start and (part.end else "~") <= (range.end else "~")
+      }
+      :request(key) | :replaced(key, _) => range.has(key)
+      :record(record) => range.has(record.key)
+    }
+  }
+
+  for at, edit office in offices {
+    expect winners_of(edit office).filter(record => range.has(record.key))
+      == newest_of(registers).filter(record => range.has(record.key)).map(plain)
+    expect records_of(edit office).filter(record => not range.has(record.key))
+      == registers[at].filter(record => not range.has(record.key))
+  }
+}
+
+test "a marked message neither sends nor asks for a record whose winner both offices hold" {
+  held = Record {
+    key: "a",
+    revision: 2,
+    value: "dry",
+    kept: [Version { revision: 1, value: "wet" }],
+  }
+
+  range = KeyRange { start: "a", end: "a\u{0}" }
+  entry = Entry { key: "a", revision: 2, checksum: summary.hash(held) }
+  var office = open_office("hq", 128, [held, Record { ..held, key: "a\u{0}" }]), out = Packer(1000)
+  carry_on(edit office, each<Item>(:record(plain(held)), :inventory(range, [entry])), 8, edit out)
+  expect (try message.decode(out.finish()[0])).items
+    == [:summary(range, summarize_one(held).fingerprint(:current))]
 }
 
 test "what agrees is never sent" (seed: u16, has_conflicts: Bool) {
