@@ -917,6 +917,28 @@ test "settle changes nothing without a conflict, or without just one of a value 
   })
 }
 
+test "a mistyped option doesn't become the value" with scenarios {
+  scenarios.run(main, autostart: false, () => {
+    run_all(["init hq", "put hq WP-15 -1.29,36.82"])
+    write_file("late/a.msg", "RT1\u{3}\u{0}\u{5}WP-15\u{1}\u{4}dry\u{1d}9,D")
+    expect output("answer hq late out").lines() == [
+      `conflict WP-15: "dry" wins over "-1.29,36.82"`,
+      "1 repair, received 1 message (20 bytes), sent 0 messages (0 bytes)",
+    ]
+
+    for (command, word) in [("settle", "--delet"), ("put", "--delete"), ("put", "--help")] {
+      expect run_command("{command} hq WP-15 {word}") == option_refused(word)
+    }
+
+    expect output("put hq WP-15 -- -d") == ""
+    expect output("conflicts hq") == "WP-15\t\"-d\"\t\"-1.29,36.82\"\n"
+  })
+}
+
+fn option_refused(word: Str) -> CommandResult {
+  failure(2, "{word} looks like an option. If it's the value, put -- before it")
+}
+
 const dispute_state: List<Text> = ["verify hq", "list hq", "conflicts hq", "summary hq"]
 
 test "whatever fails, a settlement is all or nothing" with scenarios {
