@@ -939,6 +939,73 @@ fn option_refused(word: Str) -> CommandResult {
   failure(2, "{word} looks like an option. If it's the value, put -- before it")
 }
 
+table Start   | text: Str | is_option: Bool {
+  long        | "--x"     | true
+  dashes      | "---"     | true
+  long_number | "--1"     | true
+  help        | "--help"  | true
+  short_help  | "-h"      | true
+  lower       | "-a"      | true
+  upper       | "-Z"      | true
+  number      | "-1"      | false
+  accent      | "-é"      | false
+  sign        | "-_"      | false
+  space       | "- "      | false
+  word        | "a-"      | false
+}
+
+table Ending | text: Str {
+  nothing    | ""
+  letters    | "elete"
+  joined     | "=x"
+  dashes     | "--"
+}
+
+test "put and settle save just the value that was typed, or refuse it and change nothing" (
+  ending: Ending,
+  settles: Bool,
+  place: u8,
+) with scenarios {
+  (arguments, is_escaped) = [
+    ("hq WP-1 ?", false),
+    ("hq WP-1 ? --", false),
+    ("hq WP-1 -- ?", true),
+    ("hq -- WP-1 ?", true),
+    ("-- hq WP-1 ?", true),
+  ][place % 5]
+  command = if settles { "settle {arguments}" } else { "put {arguments}" }
+  with_dispute(() => {
+    _ = output("sync hq field")
+    before = contents_of("hq/pages")
+    for start in Start.all {
+      word = "{start.text}{ending.text}"
+      outcome = run_command(command.replace("?", "'{word}'"))
+      if start.is_option and not is_escaped {
+        expect outcome == option_refused(word) and files_in("hq").values() == [before]
+      } else {
+        expect outcome == (CommandResult {}) and output("get hq WP-1") == "{word}\n"
+        write_file("hq/pages", before)
+      }
+    }
+  })
+}
+
+test "a lone dash is a value, and help and --delete work in their own places" with scenarios {
+  with_dispute(() => {
+    run_all(["sync hq field", "put hq WP-1 -"])
+    for arguments in ["--help", "-h hq WP-1", "hq --help -x", "hq WP-1 dry --help"] {
+      for command in ["put", "settle"] {
+        expect output("{command} {arguments}").starts_with("usage: rangetree {command} ")
+      }
+    }
+
+    expect run_command("settle hq --delete WP-1 -f") == option_refused("-f")
+    expect output("get hq WP-1") == "-\n"
+    _ = output("settle {each("--delete hq WP-1", "hq --delete WP-1", "hq WP-1 --delete --")}")
+    expect output("list hq") == ""
+  })
+}
+
 const dispute_state: List<Text> = ["verify hq", "list hq", "conflicts hq", "summary hq"]
 
 test "whatever fails, a settlement is all or nothing" with scenarios {
