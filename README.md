@@ -54,7 +54,11 @@ Each turn reports its repairs and its bytes, as the last two do here:
 
 `list`, `conflicts`, `summary` and `offer` can begin at `--from KEY` and stop before `--to KEY`.
 `answer` and `sync` take `--parts N` (8), where more parts mean fewer turns but more bytes, and
-`--message-size N` (65536). Put `--` before a key or a value that may look like an option, such as `-h`.
+`--message-size N` (65536).
+
+Put `--` before a key or a value that may look like an option, as in `put hq WP-1 -- -h`. Without it,
+`put` and `settle` refuse a value that starts with two dashes, or with a dash and an ASCII letter, even
+`-h` or `--help`. Values such as `-1.29,36.82` and `-` don't need it.
 
 Messages may be late, repeated or lost. If one is lost, make a new offer. The offices agree when an
 offer is answered with no message. To set up a new office, `init` a store and run an exchange.
@@ -252,6 +256,7 @@ If long keys keep it above that, or above the store's present size, it tries nod
   answered. A damaged one may be larger than memory (test/oversized.py).
 - A command whose output is waiting to be read holds up no other (test/stalled.py).
 - Byte-order marks at the start of its lines make no difference to a load.
+- `put` and `settle` save a value as it was typed, or refuse it and change nothing.
 - What each command prints, and that `answer` and `sync` follow `--parts` and `--message-size`.
 - The reported bytes are the sizes of the message files, even when several messages lead to one reply.
   test/large.py weighs them on a million records.

@@ -96,6 +96,18 @@ fn typed_value(argument: cli.AnyText) -> Value {
   value
 }
 
+fn looks_like_option(word: Str) -> Bool { word.bytes is ['-', '-' | 'a'..='z' | 'A'..='Z', ..] }
+
+// cli would take a mistyped option for the value, and would print its help for `-h` in that place.
+fn refuse_option_as_value(arguments: [Str]) {
+  var words = copy arguments[..arguments.find("--") else arguments.size]
+  if words is ["settle", ..] { words.retain(word => word != "--delete") }
+  ["put" | "settle", store, key, value, ..] = words else return
+  if looks_like_option(value) and not looks_like_option(store) and not looks_like_option(key) {
+    fail Refused { reason: "{value} looks like an option. If it's the value, put -- before it" }
+  }
+}
+
 fn put(store: Path, key: RecordKey, value: Value) {
   session.run(store, :writing, (edit register, edit _) => {
     _ = edits.apply(edit register, [Edit { key, value }])
@@ -233,9 +245,13 @@ fn report_left(left: LeftInInbox) -> u8 {
 }
 
 fn main() -> u8 {
-  command = cli.read<Command>("rangetree") catch e { return cli.report(e) }
-  run(command) catch failure {
+  arguments = Env.args()
+  {
+    refuse_option_as_value(arguments.map(argument => argument[..]))
+    run(cli.read<Command>("rangetree"))
+  } catch failure {
     return match failure {
+      cli.Error(e) => cli.report(e)
       NoSuchRecord(e) => report_error(1, "no record has the key {e.key}")
       NoConflict(e) => report_error(1, "no conflict for the key {e.key}")
       Refused(e) => report_error(2, e.reason)
