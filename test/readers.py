@@ -1,0 +1,57 @@
+#!/usr/bin/env python3
+"""Checks that changes get their turn beside listings that keep overlapping."""
+import os
+import subprocess
+import threading
+import time
+
+PROGRAM = os.environ["PROGRAM"]
+LOOPS = 4
+
+
+def start(command):
+    return subprocess.Popen([PROGRAM, *command.split()], stdout=subprocess.DEVNULL)
+
+
+def run(command, lines=""):
+    return subprocess.check_output([PROGRAM, *command.split()], input=lines, text=True, timeout=30)
+
+
+def wells(step, state):
+    return "".join(f"WP-{number:07}\t{state}\n" for number in range(0, 400_000, step))
+
+
+def expect_turn(command, most_listings):
+    """The command has to end before that many listings do, whatever the machine's speed."""
+    exit_codes, has_ended = [], threading.Event()
+
+    def keep_listing():
+        while not has_ended.is_set() and len(exit_codes) < LOOPS + most_listings:
+            exit_codes.append(start("list hq").wait())
+
+    loops = [threading.Thread(target=keep_listing) for _ in range(LOOPS)]
+    for loop in loops:
+        loop.start()
+    while len(exit_codes) < LOOPS:
+        time.sleep(0.01)
+    exit_code = start(command).wait()
+    listings = len(exit_codes) - LOOPS
+    has_ended.set()
+    for loop in loops:
+        loop.join()
+    print(f"{command}: {listings} listings")
+    assert exit_code == 0 and not any(exit_codes)
+    assert listings < most_listings, f"{command} waited until the listings stopped"
+
+
+for office in "hq", "field":
+    run(f"init {office}")
+    run(f"load {office} -", wells(1, "working"))
+
+for state in "dry", "broken", "repaired":
+    expect_turn(f"put hq WP-0000001 {state}", 5 * LOOPS)
+
+# hq has to answer hundreds of messages, in a few turns.
+run("load field -", wells(1000, "dry"))
+expect_turn("sync field hq --message-size 200", 40 * LOOPS)
+assert run("summary hq") == run("summary field")
