@@ -1,0 +1,70 @@
+import io
+import system { FakeDisk }
+import tasks
+
+with Fs, Disk, FileInfo, FileControl = FakeDisk.new()
+
+fn pause(ms: Int) { _ = tasks.sleep(Duration.from_ms(ms)) }
+
+fn replace_page_file() { io.save("hq/pages", io.read("hq/pages")) }
+
+// What's done under `flock hq` at the start.
+type Upkeep = nothing | backup | restore | remove_and_restore
+
+type Ms = Int where 20 <= it <= 200
+data Change { starts: Ms, lasts: Ms, compacts: Bool }
+type Changes = List<Change> where 1 <= it.size <= 3
+
+fn Upkeep.run(self) {
+  if self is :nothing { return }
+  _lock = io.lock("hq/")
+  pages = io.read("hq/pages")
+  if self is :remove_and_restore { io.remove("hq/pages") }
+  pause(300)
+  if self is not :backup { io.save("hq/pages", pages) }
+}
+
+test "however long readers keep coming, each change gets its turn" (
+  reading: Ms,
+  changes: Changes,
+  upkeep: Upkeep,
+) {
+  pager.create("hq", 128)
+
+  // Each change may wait for one round of readers, and a waiter may take a while to notice its
+  // turn.
+  allowed_ms = 500 + changes.sum(change => reading + change.lasts + 200)
+  deadline = Clock.monotonic() + Duration.from_ms(allowed_ms)
+  _ = tasks.map_index(4 + changes.size, task => match task {
+    0 => upkeep.run()
+    1..=3 => {
+      pause(task * reading / 3)
+      while Clock.monotonic() < deadline {
+        run("hq", :reading, (edit _, edit _) => pause(reading + 7 * task))
+      }
+    }
+    else => {
+      change = changes[task - 4]
+      pause(change.starts)
+      run("hq", :writing, (edit _, edit _) => {
+        expect Clock.monotonic() < deadline
+        pause(change.lasts)
+        if change.compacts { replace_page_file() }
+      })
+    }
+  })
+}
+
+test "readers run together, and flock holds off both them and changes" {
+  pager.create("hq", 128)
+  run("hq", :reading, (edit _, edit _) => run("hq", :reading, (edit _, edit _) => {}))
+
+  access = each(Access.all)
+  upkeep = each<Upkeep>(:backup, :restore, :remove_and_restore)
+  started = Clock.monotonic()
+  _ = tasks.map_index(2, task => {
+    if task == 0 { return upkeep.run() }
+    pause(20)
+    run("hq", access, (edit _, edit _) => { expect Clock.monotonic() - started >= 300ms })
+  })
+}
