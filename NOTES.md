@@ -38,6 +38,8 @@
     one that `sync` sets up from it. Nothing else in its folder is counted or touched.
 19. A late offer from before an upgrade never makes upgraded offices lose an edit unseen, then or in a
     later exchange.
+20. However long readers keep coming, a waiting change gets its turn. Readers run together and need no
+    permission to write, `flock STORE` holds off every command, and a killed one holds up no other.
 
 ## Other rules
 - Each record counts its revisions. When two offices change one record the higher count wins, so no
@@ -89,6 +91,9 @@
 - Messages carry no names of offices, so use one inbox and one outbox for each other office.
 - A single record, range or list of a range's keys that's over `--message-size` goes in a message of
   its own.
+- A change that has to wait makes the empty folder `.change-waiting` in the store, and later readers
+  wait for its lock on that. If it's killed, the folder does no harm, and the next change removes it.
+  A command that can't make a folder there, and so couldn't save a journal, waits for a gap instead.
 - `list` holds its lines in memory until it has read them all. `answer` and `sync` lock a store for
   one message at a time, so other commands may run in between.
 - A message's repairs are printed after it's answered, so a kill before then can lose those lines of

@@ -63,6 +63,9 @@ Put `--` before a key or a value that may look like an option, as in `put hq WP-
 Messages may be late, repeated or lost. If one is lost, make a new offer. The offices agree when an
 offer is answered with no message. To set up a new office, `init` a store and run an exchange.
 
+Commands that only read run together. A change waits for those that are under way, and later ones wait
+behind it. Readers from earlier releases don't, so a stream of those can still hold it up.
+
 Back up or restore a store's whole folder, while no command is using it. Commands wait for
 `flock STORE`, so `flock hq cp -r hq backup` is safe.
 
@@ -250,6 +253,8 @@ If long keys keep it above that, or above the store's present size, it tries nod
   own applies, however many commits in a row were cut short.
 - If the disk drops one page of a commit, a listing gives the old records, the new ones or an error.
 - Commands that run at once take turns, and pages and messages read back as they were written.
+- A change gets its turn beside readers that never stop, even if the page file is replaced while it
+  waits. test/readers.py tries the real `put` and `sync`, and kills a change that's waiting.
 - The first release's messages, page file and journal still read, and messages in its layout are
   still written with the same bytes, but for the mark.
 - An inbox entry that's damaged, or can't be read or removed, doesn't keep the others from being
@@ -263,7 +268,7 @@ If long keys keep it above that, or above the store's present size, it tries nod
 
 ## The code
 
-From the bottom up, src/ has the page file (`page`, `journal`, `pager`), the tree (`record`,
+From the bottom up, src/ has the page file (`page`, `journal`, `locking`, `pager`), the tree (`record`,
 `summary`, `conflict`, `node`, `tree`, `edits`, `verify`), the exchange (`message`, `repair`,
 `reconcile`, `exchange`) and the command (`session`, `main`). `model` defines the words that the tree's
 claims use, with its lemmas in src/proofs/, and `stet doc src/tree.stet --code` prints a file without

@@ -4,6 +4,7 @@ import file_trees
 import io
 import ./damage { Damaged }
 import ./journal { Journal }
+import ./locking { lock_to_read, lock_to_write }
 import ./page { Header, Page, PageNumber, PageSize }
 import ./summary { Summary }
 
@@ -23,7 +24,7 @@ pub type Pager {
 // Makes an empty store, and fails if the folder already has one.
 pub fn create(folder: Path, page_size: PageSize) {
   io.make_folders(folder)
-  _lock = io.lock("{folder}/")
+  _lock = lock_to_write(folder)
   journal_path = journal.journal_path(folder)
   if io.exists(journal_path) { fail io.error(journal_path, :exists) }
   io.save_new(journal.pages_path(folder), Header { page_size }.encode())
@@ -31,7 +32,7 @@ pub fn create(folder: Path, page_size: PageSize) {
 
 // Waits until no other run is writing the store, and for `:writing`, until none is reading it.
 pub fn open(folder: Path, access: Access) -> Pager {
-  lock = io.lock("{folder}/", shared: access is :reading)
+  lock = if access is :reading { lock_to_read(folder) } else { lock_to_write(folder) }
   file = io.open(journal.pages_path(folder))
   pending = journal.load(folder) else journal.empty(file.size())
   image = read_image(file, pending, 0, page.min_size)

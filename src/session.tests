@@ -20,7 +20,9 @@ fn Upkeep.run(self) {
   _lock = io.lock("hq/")
   pages = io.read("hq/pages")
   if self is :remove_and_restore { io.remove("hq/pages") }
+  names = io.list_names("hq")
   pause(300)
+  expect io.list_names("hq") == names
   if self is not :backup { io.save("hq/pages", pages) }
 }
 
@@ -67,4 +69,23 @@ test "readers run together, and flock holds off both them and changes" {
     pause(20)
     run("hq", access, (edit _, edit _) => { expect Clock.monotonic() - started >= 300ms })
   })
+}
+
+test "a change still gets its turn if the folder is cleared out while it waits, and leaves nothing" {
+  pager.create("hq", 128)
+  deadline = Clock.monotonic() + 1s
+  _ = tasks.map_index(4, task => {
+    pause(30 * task)
+    match task {
+      0 | 1 => while Clock.monotonic() < deadline {
+        run("hq", :reading, (edit _, edit _) => pause(200))
+      }
+      2 => run("hq", :writing, (edit _, edit _) => { expect Clock.monotonic() < deadline })
+      else => for name in io.list_names("hq") {
+        if name != "pages" { io.remove("hq/{name}") }
+      }
+    }
+  })
+
+  expect io.list_names("hq") == ["pages"]
 }

@@ -1,5 +1,6 @@
 #!/usr/bin/env python3
 """Checks that changes get their turn beside listings that keep overlapping."""
+import fcntl
 import os
 import subprocess
 import threading
@@ -55,3 +56,22 @@ for state in "dry", "broken", "repaired":
 run("load field -", wells(1000, "dry"))
 expect_turn("sync field hq --message-size 200", 40 * LOOPS)
 assert run("summary hq") == run("summary field")
+
+# A later reader waits behind a change, but not once that's been killed.
+folder = os.open("hq", os.O_RDONLY)
+fcntl.flock(folder, fcntl.LOCK_SH)
+change = start("put hq WP-0000001 lost")
+try:
+    for _ in range(1000):
+        reader = start("get hq WP-0000001")
+        reader.wait(timeout=1)
+    raise AssertionError("readers keep passing a change that's waiting")
+except subprocess.TimeoutExpired:
+    pass
+finally:
+    change.kill()
+    change.wait()
+assert reader.wait(timeout=30) == 0
+os.close(folder)
+assert run("get hq WP-0000001") == "repaired\n"
+run("put hq WP-0000001 dry")
