@@ -18,8 +18,14 @@ def run(command, lines=""):
     return subprocess.check_output([PROGRAM, *command.split()], input=lines, text=True, timeout=30)
 
 
+def seconds(command):
+    started = time.monotonic()
+    assert start(command).wait() == 0
+    return time.monotonic() - started
+
+
 def wells(step, state):
-    return "".join(f"WP-{number:07}\t{state}\n" for number in range(0, 400_000, step))
+    return "".join(f"WP-{number:07}\t{state}\n" for number in range(0, 10**6, step))
 
 
 def expect_turn(command, most_listings):
@@ -40,7 +46,7 @@ def expect_turn(command, most_listings):
     has_ended.set()
     for loop in loops:
         loop.join()
-    print(f"{command}: {listings} listings")
+    print(f"{command}: {listings} listings, of {most_listings:.0f} allowed")
     assert exit_code == 0 and not any(exit_codes)
     assert listings < most_listings, f"{command} waited until the listings stopped"
 
@@ -52,9 +58,11 @@ for office in "hq", "field":
 for state in "dry", "broken", "repaired":
     expect_turn(f"put hq WP-0000001 {state}", 5 * LOOPS)
 
-# hq has to answer hundreds of messages, in a few turns.
-run("load field -", wells(1000, "dry"))
-expect_turn("sync field hq --message-size 200", 40 * LOOPS)
+# hq has to answer over a hundred messages, and mustn't wait for a round of listings before each.
+run("load field -", wells(20, "dry"))
+rounds = seconds("sync field hq") / seconds("list hq")
+run("load field -", wells(20, "low"))
+expect_turn("sync field hq", (2 * rounds + 20) * LOOPS)
 assert run("summary hq") == run("summary field")
 
 # A later reader waits behind a change, but not once that's been killed.
