@@ -95,9 +95,10 @@
   wait for its lock on that. If it's killed, the folder does no harm, and the next change removes it.
   A command that can't make a folder there, and so couldn't save a journal, waits for a gap instead.
 - `list` holds its lines in memory until it has read them all. `answer` and `sync` lock a store for
-  one message at a time, so other commands may run in between.
-- A message's repairs are printed after it's answered, so a kill before then can lose those lines of
-  the report.
+  one message at a time, so other commands may run in between. But if they had to wait for it, they
+  keep it for about as long again, and answer more messages.
+- A message's repairs are printed once the store is unlocked, so a kill before then can lose those
+  lines of the report.
 - The report gives each value as a JSON string, with control characters and direction marks escaped.
 - A turn counts every file received, even a copy or a damaged one. It counts each different reply once,
   whichever messages led to it, and even if an earlier turn left the same file in the outbox.

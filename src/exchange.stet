@@ -133,18 +133,15 @@ pub fn answer(store: Path, inbox: Path, outbox_folder: Path, tuning: Tuning) {
 
   var outbox = Outbox { folder: outbox_folder }
   var repairs = 0, received = Traffic {}, left = LeftInInbox {}
-  for name in names {
+  session.change_for_each(store, names, (name, edit office, edit output) => {
     file: Path = "{inbox}/{name}"
-    session.run(store, :writing, (edit office, edit output) => {
-      found = read_message(file) catch e { return left.unreadable.push(e) }
-      incoming = found else return
-      received.add(incoming.size)
-      intact = incoming.message else return left.damaged.push(name)
-      refusal =
-        answer_file(edit office, file, intact, edit outbox, tuning, edit repairs, edit output)
-      if refusal is some(e) { left.unremovable.push(e) }
-    })
-  }
+    found = read_message(file) catch e { return left.unreadable.push(e) }
+    incoming = found else return
+    received.add(incoming.size)
+    intact = incoming.message else return left.damaged.push(name)
+    refusal = answer_file(edit office, file, intact, edit outbox, tuning, edit repairs, edit output)
+    if refusal is some(e) { left.unremovable.push(e) }
+  })
 
   Console.print("{repairs_text(repairs)}, received {received.text()}, sent {outbox.sent().text()}")
   if left != (LeftInInbox {}) { fail left }
@@ -194,13 +191,11 @@ pub fn sync(first: Path, second: Path, tuning: Tuning) {
     store = if turns % 2 == 0 { second } else { first }
     label = "{store.display()}: "
     var replies = List<List<u8>>()
-    for contents in in_transit {
+    session.change_for_each(store, in_transit, (contents, edit office, edit output) => {
       exchanged.add(contents.size)
       received = message.decode(contents) else panic("a message that was just packed reads back")
-      session.run(store, :writing, (edit office, edit output) => {
-        replies.append(respond(edit office, received, tuning, label, edit repairs, edit output))
-      })
-    }
+      replies.append(respond(edit office, received, tuning, label, edit repairs, edit output))
+    })
 
     in_transit = replies
     turns += 1

@@ -1,11 +1,12 @@
 import random { Rng }
-import system { FakeDisk }
+import system { FakeDisk, FakeStdout }
 import ./damage
 import ./edits { Edit }
 import ./pager
 import ./record { Record }
 
 with Fs, Disk, FileInfo, FileControl = FakeDisk.new()
+with Stdout, Console = FakeStdout.new()
 
 test "no message replaces another that's waiting, and a repeated one makes no second file" {
   messages = List.filled_by(1000, number => "message {number}".into_bytes())

@@ -27,6 +27,24 @@ pub fn run<E>(store: Path, access: Access, work: fn(edit Tree, edit Output) fail
   output.print()
 }
 
+// Changes the store for each item, and lets other commands in between. But it keeps the store for
+// as long as it had to wait for it, or else it might wait for a round of listings before every
+// item.
+pub fn change_for_each<T, E>(store: Path, items: [T], work: fn(T, edit Tree, edit Output) fails E) {
+  var done = 0
+  while done < items.size {
+    asked = Clock.monotonic()
+    run(store, :writing, (edit opened, edit output) => {
+      granted = Clock.monotonic()
+      for item in items[done..] {
+        work(item, edit opened, edit output)
+        done += 1
+        if Clock.monotonic() - granted >= granted - asked { break }
+      }
+    })
+  }
+}
+
 fn Output.print(self) {
   lines = @text.strip_suffix("\n") else return
   Console.print(lines)

@@ -1,8 +1,9 @@
 import io
-import system { FakeDisk }
+import system { FakeDisk, FakeStdout }
 import tasks
 
 with Fs, Disk, FileInfo, FileControl = FakeDisk.new()
+with Stdout, Console = FakeStdout.new()
 
 fn pause(ms: Int) { _ = tasks.sleep(Duration.from_ms(ms)) }
 
@@ -88,4 +89,20 @@ test "a change still gets its turn if the folder is cleared out while it waits, 
   })
 
   expect io.list_names("hq") == ["pages"]
+}
+
+test "a run of changes keeps the store for as long as it waited, and then lets go after each" {
+  pager.create("hq", 128)
+  _ = tasks.map_index(2, task => {
+    if task == 0 { return run("hq", :reading, (edit _, edit _) => pause(260)) }
+    pause(10)
+    var printed = List<Size>()
+    change_for_each("hq", [1, 2, 3, 4, 5], (item, edit _, edit output) => {
+      printed.push(Stdout.out.count(byte => byte == '\n'))
+      output.add_line("{item}")
+      pause(100)
+    })
+
+    expect printed == [0, 0, 0, 3, 4] and Stdout.out == "1\n2\n3\n4\n5\n".bytes
+  })
 }
