@@ -157,6 +157,28 @@ test "bad input changes nothing" with scenarios {
   })
 }
 
+test "a load refuses a key with a NUL, but not such a value" with scenarios {
+  key = each("??WP-9", "WP?9", "WP-9?", "{mark}?").replace("?", "\u{0}")
+  with_store(() => {
+    before = files_in("field")
+    expect run_command("load field -", input: "WP-15\tbroken\n{key}\tdry\n")
+      == failure(2, "line 2: a key can't hold a NUL")
+    expect files_in("field") == before
+
+    _ = output("load field -", "WP-15\t{key}\n")
+    expect output("get field WP-15") == "{key}\n"
+  })
+}
+
+test "a message or a store that already has a key with a NUL still reads" with scenarios {
+  with_store(() => {
+    record = Record { key: "\u{0}WP-9", revision: 1, value: "dry" }
+    write_file("to-field/a.msg", message_of([:record(record)]))
+    run_all([field_turn, "compact field", "init hq", "sync hq field"])
+    expect output("list hq --to WP") == "\u{0}WP-9\tdry\n"
+  })
+}
+
 test "a key, a value or a bound that isn't UTF-8 is refused, as it is in a load" with scenarios {
   latin_1 = system.decode_file_name(concat(["Ou", [u8(0xe9)]]))
   with_store(() => {
