@@ -60,6 +60,9 @@ Put `--` before a key or a value that may look like an option, as in `put hq WP-
 `put` and `settle` refuse a value that starts with two dashes, or with a dash and an ASCII letter, even
 `-h` or `--help`. Values such as `-1.29,36.82` and `-` don't need it.
 
+No argument can hold a NUL, so `load` refuses a line whose key has one. A store or a message that
+already has such a key still reads, and `list` shows the record, but it can't be changed or deleted.
+
 Messages may be late, repeated or lost. If one is lost, make a new offer. The offices agree when an
 offer is answered with no message. To set up a new office, `init` a store and run an exchange.
 
@@ -262,6 +265,7 @@ If long keys keep it above that, or above the store's present size, it tries nod
 - A command whose output is waiting to be read holds up no other (test/stalled.py).
 - Byte-order marks at the start of its lines make no difference to a load.
 - `put` and `settle` save a value as it was typed, or refuse it and change nothing.
+- No byte in a key that loads keeps `get` and `delete` from naming it (test/keys.py).
 - What each command prints, and that `answer` and `sync` follow `--parts` and `--message-size`.
 - The reported bytes are the sizes of the message files, even when several messages lead to one reply.
   test/large.py weighs them on a million records.

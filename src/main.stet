@@ -143,6 +143,11 @@ fn load(store: Path, file: Path?) {
       reason: "line {line_number}: expected a key, a tab and a value, in UTF-8",
     }
 
+    // No argument could name such a key. It's still a RecordKey, since older stores may have one.
+    if change.key.has('\u{0}') {
+      fail Refused { reason: "line {line_number}: a key can't hold a NUL" }
+    }
+
     changes.push(change)
   })
 

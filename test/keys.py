@@ -22,5 +22,5 @@ for byte in range(256):
             loaded += 1
         assert run("list", "hq") == (0, b""), key
 
-# That's all of ASCII but NUL, tab, CR and LF. A tab after the key starts the value.
-assert loaded == 2 * 124 + 1, loaded
+# That's all of ASCII but NUL, tab, CR and LF. An LF before the key, or a tab after it, isn't in it.
+assert loaded == 2 * 124 + 2, loaded
