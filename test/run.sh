@@ -40,5 +40,8 @@ expect_exit 1 "$PROGRAM" get hq WP-3
 expect_exit 3 "$PROGRAM" list missing
 expect_text err 'no such file or folder'
 
+expect_exit 3 sh -c '"$PROGRAM" list hq > /dev/full'
+expect_text err 'standard output'
+
 expect_exit 0 "$PROGRAM" --help
 expect_text out usage
