@@ -83,7 +83,8 @@ any journal that isn't the backup's:
   the journal. The store then has the journal's changes.
 
 The exit code is 1 for a missing record or no conflict to settle, 2 for bad input, 3 for a file that
-can't be read or written, and 4 for a damaged store or message.
+can't be read or written, and 4 for a damaged store or message. A command that succeeds, but can't
+write its output, says so and exits with 3. What it saved stays saved. A closed pipe ends it quietly.
 
 On a million records (64 MB), a load takes about a second and 450 MB of memory, since a commit is
 built in memory. One that changes them all takes two seconds and 700 MB. Repairing one difference
@@ -266,6 +267,7 @@ If long keys keep it above that, or above the store's present size, it tries nod
 - Byte-order marks at the start of its lines make no difference to a load.
 - `put` and `settle` save a value as it was typed, or refuse it and change nothing.
 - No byte in a key that loads keeps `get` and `delete` from naming it (test/keys.py).
+- Output that can't be written changes no command's work, or other failure (test/lost_output.py).
 - What each command prints, and that `answer` and `sync` follow `--parts` and `--message-size`.
 - The reported bytes are the sizes of the message files, even when several messages lead to one reply.
   test/large.py weighs them on a million records.

@@ -249,11 +249,13 @@ fn report_left(left: LeftInInbox) -> u8 {
   report_error(4, "damaged, and left in the inbox: {left.damaged.join(", ")}")
 }
 
-fn main() -> u8 {
+fn run_and_report() -> u8 {
   arguments = Env.args()
   {
     refuse_option_as_value(arguments.map(argument => argument[..]))
-    run(cli.read<Command>("rangetree"))
+
+    // If `read` printed the help, it would exit before main could see whether that was written.
+    run(cli.read<Command>("rangetree", prints_help: false))
   } catch failure {
     return match failure {
       cli.Error(e) => cli.report(e)
@@ -267,4 +269,16 @@ fn main() -> u8 {
   }
 
   0
+}
+
+fn main() -> u8 {
+  exit_code = run_and_report()
+
+  // A flush fails if any of the output was lost, however long ago. The runtime sees to a closed
+  // pipe.
+  if exit_code == 0 and Stdout.flush() is :failed(reason) and reason is not :closed {
+    return report_error(3, "standard output can't be written: {reason}")
+  }
+
+  exit_code
 }
