@@ -1,10 +1,5 @@
 # Notes
 
-## Open questions
-- Is the hidden file that a killed command was saving one of "the store's own files"? We take it that
-  it is, so `compact` counts it and removes it. A killed `compact` may leave one itself, and the folder
-  is then larger until the next `compact`.
-
 ## Rules that must always hold
 1. Equal records give equal range checksums, however the pages happen to be split.
 2. A range whose count and checksum agree is never sent, and nor is a record that both offices hold.
@@ -107,3 +102,5 @@
   folder.
 - `compact` first checks all that `verify` does, and changes nothing in a damaged store. It doesn't
   rewrite a page file that has no free pages and wouldn't shrink. No other command compacts.
+- The hidden file that a killed command was saving is the store's own, so `compact` counts it and
+  removes it. A killed `compact` may leave one itself, and the folder is then larger until the next.
