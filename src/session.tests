@@ -1,3 +1,4 @@
+import file_details
 import io
 import system { FakeDisk, FakeStdout }
 import tasks
@@ -7,7 +8,10 @@ with Stdout, Console = FakeStdout.new()
 
 fn pause(ms: Int) { _ = tasks.sleep(Duration.from_ms(ms)) }
 
-fn replace_page_file() { io.save("hq/pages", io.read("hq/pages")) }
+fn replace_page_file(pages: [u8]) {
+  io.remove("hq/pages")
+  io.save("hq/pages", pages)
+}
 
 // What's done under `flock hq` at the start.
 type Upkeep = nothing | backup | restore | remove_and_restore
@@ -24,15 +28,17 @@ fn Upkeep.run(self) {
   names = io.list_names("hq")
   pause(300)
   expect io.list_names("hq") == names
-  if self is not :backup { io.save("hq/pages", pages) }
+  if self is not :backup { replace_page_file(pages) }
 }
 
 test "however long readers keep coming, each change gets its turn" (
   reading: Ms,
   changes: Changes,
   upkeep: Upkeep,
+  is_write_protected: Bool,
 ) {
   pager.create("hq", 128)
+  if is_write_protected { file_details.chmod("hq/pages", 0o444) }
 
   // Each change may wait for one round of readers, and a waiter may take a while to notice its
   // turn.
@@ -52,7 +58,7 @@ test "however long readers keep coming, each change gets its turn" (
       run("hq", :writing, (edit _, edit _) => {
         expect Clock.monotonic() < deadline
         pause(change.lasts)
-        if change.compacts { replace_page_file() }
+        if change.compacts { replace_page_file(io.read("hq/pages")) }
       })
     }
   })
@@ -105,4 +111,12 @@ test "a run of changes keeps the store for as long as it waited, and then lets g
 
     expect printed == [0, 0, 0, 3, 4] and Stdout.out == "1\n2\n3\n4\n5\n".bytes
   })
+}
+
+test "a reader needs no permission to write, even where a killed change has left its gate" {
+  pager.create("hq", 128)
+  if each(false, true) { io.make_folders("hq/.change-waiting") }
+  for name in io.list_names("hq") { file_details.chmod("hq/{name}", 0o555) }
+  file_details.chmod("hq", 0o555)
+  expect run("hq", :reading, (edit _, edit _) => {}) succeeds
 }
