@@ -67,7 +67,9 @@ Messages may be late, repeated or lost. If one is lost, make a new offer. The of
 offer is answered with no message. To set up a new office, `init` a store and run an exchange.
 
 Commands that only read run together. A change waits for those that are under way, and later ones wait
-behind it. Readers from earlier releases don't, so a stream of those can still hold it up.
+behind it. Readers from earlier releases don't, and nor do those that the umask of the change keeps
+out, so a stream of those can still hold it up. Don't run commands under `flock --shared STORE`: they
+may wait behind a change that's waiting for that lock.
 
 Back up or restore a store's whole folder, while no command is using it. Commands wait for
 `flock STORE`, so `flock hq cp -r hq backup` is safe.
@@ -89,7 +91,8 @@ write its output, says so and exits with 3. What it saved stays saved. A closed 
 On a million records (64 MB), a load takes about a second and 450 MB of memory, since a commit is
 built in memory. One that changes them all takes two seconds and 700 MB. Repairing one difference
 takes 1.6 KB in nine messages, and a hundred take 90 KB. A hundred thousand take 24 MB and about three
-seconds. If every record is in conflict, an exchange takes 220 MB and about 15 seconds.
+seconds. If every record is in conflict, an exchange takes 220 MB and about 15 seconds. Beside four
+loops of `list`, a `put` takes a third of a second, and those hundred thousand repairs take six.
 
 Checksums are 128-bit sums of SHA-256 hashes. They guard against accidents, and not against a forger.
 Messages are neither signed nor encrypted, so carry them over a channel that you trust.
@@ -267,15 +270,16 @@ If long keys keep it above that, or above the store's present size, it tries nod
 - Byte-order marks at the start of its lines make no difference to a load.
 - `put` and `settle` save a value as it was typed, or refuse it and change nothing.
 - No byte in a key that loads keeps `get` and `delete` from naming it (test/keys.py).
-- Output that can't be written changes no command's work, or other failure (test/lost_output.py).
+- A command whose output can't be written leaves the same files, and keeps the exit code of any other
+  failure (test/lost_output.py).
 - What each command prints, and that `answer` and `sync` follow `--parts` and `--message-size`.
 - The reported bytes are the sizes of the message files, even when several messages lead to one reply.
   test/large.py weighs them on a million records.
 
 ## The code
 
-From the bottom up, src/ has the page file (`page`, `journal`, `locking`, `pager`), the tree (`record`,
-`summary`, `conflict`, `node`, `tree`, `edits`, `verify`), the exchange (`message`, `repair`,
-`reconcile`, `exchange`) and the command (`session`, `main`). `model` defines the words that the tree's
-claims use, with its lemmas in src/proofs/, and `stet doc src/tree.stet --code` prints a file without
-its proofs. NOTES.md has the rules, and the questions that the spec leaves open.
+From the bottom up, src/ has the page file (`page`, `journal`, `locking`, `pager`), the tree
+(`record`, `summary`, `conflict`, `node`, `tree`, `edits`, `verify`), the exchange (`message`,
+`repair`, `reconcile`, `exchange`) and the command (`session`, `main`). `model` defines the words that
+the tree's claims use, with its lemmas in src/proofs/, and `stet doc src/tree.stet --code` prints a
+file without its proofs. NOTES.md has the rules.

@@ -1,5 +1,8 @@
 # Reviews
 
+Of the bugs below, only the path that ends in `/.` is still open. Two of the gaps have been closed too:
+a mistyped `--delete`, and loading a key with a NUL.
+
 ## 2027-01-08, at aac6820
 
 Two bugs, of which the first loses data. None was found in `compact`'s own work.
