@@ -64,7 +64,7 @@ No argument can hold a NUL, so `load` refuses a line whose key has one. A store 
 already has such a key still reads, and `list` shows the record, but it can't be changed or deleted.
 
 Messages may be late, repeated or lost. If one is lost, make a new offer. The offices agree when an
-offer is answered with no message. To set up a new office, `init` a store and run an exchange.
+offer is answered with no message. `answer` only reads files whose names end in `.msg`. To set up a new office, `init` a store and run an exchange.
 
 Commands that only read run together. A change waits for those that are under way, and later ones wait
 behind it. Readers from earlier releases don't, and nor do those that the umask of the change keeps
@@ -150,6 +150,11 @@ edit that it has replaced, for good. This is what that adds to it, in a message 
 
 So the first costs 13 bytes, and each other 9, or 10 from revision 128. A kept edit costs its value
 and about 2 bytes.
+
+**Equal edits are one edit.** An edit is just its revision and its value. If headquarters puts "dry"
+and then "repaired", and the field puts "dry" at that same revision, the field's report is dropped with
+no conflict. A new office that loads another's `list` can meet the same, since it starts every record
+at revision 1.
 
 ## Earlier releases
 
