@@ -1104,6 +1104,32 @@ test "such an offer doesn't make a later exchange lose a third office's edit" wi
   })
 }
 
+test "a marked message's record is asked for again, and isn't saved" with scenarios {
+  scenarios.run(main, autostart: false, () => {
+    _ = output("init hq --page-size 128")
+    write_file("wells.tsv", "WP-1\tworking\nWP-2\tà sec\nWP-3\tlow\tflow\n")
+    expect output("load hq wells.tsv") == "3 changed, 0 unchanged\n"
+    _ = output("init field")
+    expect output("sync field hq").lines() == [
+      `field: added WP-1: "working"`,
+      `field: added WP-2: "à sec"`,
+      `field: added WP-3: "low\tflow"`,
+      "3 repairs, exchanged 2 messages (77 bytes) in 2 turns",
+    ]
+
+    write_file(
+      "marked/a.msg",
+      "RT1\u{1}\u{0}\u{0}\u{1}\u{0}\u{0}\u{0}\u{3}\u{0}\u{4}WP-2\u{7}\u{4}dry\u{7f}\u{4}p\u{16}",
+    )
+    expect output("answer field marked out")
+      == "0 repairs, received 1 message (26 bytes), sent 1 message (14 bytes)\n"
+    expect files_in("out").values() == [message_of([:request("WP-2")])]
+    expect output("get field WP-2") == "à sec\n"
+    expect output("summary field --from WP-2") == "2 e091be7429e5209f4a41bb1100e722eb\n"
+    expect output("offer field to-hq --from WP-2 --to WP-3") == "sent 1 message (35 bytes)\n"
+  })
+}
+
 test "compact gives back the pages of a value that has shrunk" with scenarios {
   scenarios.run(main, autostart: false, () => {
     _ = output("init hq")
