@@ -166,7 +166,7 @@ proof fn revisions_make_edits(after: [Record], held: [Record], records: [Record]
 }
 
 // A spreadsheet's export starts with a byte-order mark, so in joined files any line may.
-pub fn without_leading_marks(line: [u8]) -> [u8] {
+pub fn without_byte_order_marks(line: [u8]) -> [u8] {
   var rest = line
   while rest.strip_prefix("\u{feff}") is some(after) { rest = after }
   rest

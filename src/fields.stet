@@ -12,12 +12,12 @@ const checksum_size = 16
 
 // This starts an entry that has more fields than an earlier release knows. It stands where that
 // release expects a number above zero, so the entry can't be misread.
-pub const extended_mark: u8 = 0
-pub const mark_size = 1
+pub const extension_flag: u8 = 0
+pub const flag_size = 1
 
-// Reads the mark, if it's next.
-pub fn read_mark(edit input: Cursor) -> Bool {
-  if input.rest.first() != extended_mark { return false }
+// Reads the flag, if it's next.
+pub fn read_extension_flag(edit input: Cursor) -> Bool {
+  if input.rest.first() != extension_flag { return false }
   _ = input.u8()
   true
 }
@@ -84,11 +84,11 @@ pub fn read_stamps(edit input: Cursor) -> List<Stamp> {
   stamps
 }
 
-// A record's body is all but its key. A plain record's is just its winner. Any other's is the mark,
+// A record's body is all but its key. A plain record's is just its winner. Any other's is the flag,
 // the winner, the depth, and the kept and the replaced edits, each after their count.
 pub fn put_body(edit out: List<u8>, record: Record) {
   if record.is_plain() { return put_version(edit out, record.revision, record.value) }
-  out.push(extended_mark)
+  out.push(extension_flag)
   put_version(edit out, record.revision, record.value)
   leb128.put(edit out, u64(record.depth))
   leb128.put(edit out, u64(record.kept.size))
@@ -109,7 +109,7 @@ pub fn read_plain_body(edit input: Cursor, take key: RecordKey) -> Record {
 }
 
 pub fn read_body(edit input: Cursor, take key: RecordKey) -> Record {
-  if not read_mark(edit input) { return read_plain_body(edit input, key) }
+  if not read_extension_flag(edit input) { return read_plain_body(edit input, key) }
   Version { revision, value } = take read_version(edit input)
   depth = Depth.of(input.varint()) else fail Malformed {}
   var kept = List<Version>()

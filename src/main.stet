@@ -27,7 +27,7 @@ claim never uses pager.open except [session.run]
 
 // Keeps a register in a page tree, and repairs the differences between two copies of it.
 type Command =
-  | init(store: cli.File, Layout)  // make an empty store in a folder
+  | init(store: cli.File, Paging)  // make an empty store in a folder
   | put(store: cli.File, key: RecordKey, value: cli.AnyText)  // add or change a record
   | delete(store: cli.File, key: RecordKey)  // delete a record
   | load(store: cli.File, file: cli.FileOrDash)  // put each line of KEY, tab, VALUE, in one commit
@@ -44,11 +44,11 @@ type Command =
 
 Command is cli.Cli
 
-data Layout {
+data Paging {
   page_size: PageSize = page.default_size,  // bytes in a page
 }
 
-Layout is cli.Cli
+Paging is cli.Cli
 
 data Settling {
   delete: Bool,  // delete the record, in place of giving it a value
@@ -135,9 +135,9 @@ fn settle(store: Path, key: RecordKey, argument: cli.AnyText?, options: Settling
 fn load(store: Path, file: Path?) {
   // The input is read before the store is locked, since it may be piped from `list`.
   var changes = List<Edit>(), line_number = 0
-  io.reader_or_stdin(file).each_line(marked => {
+  io.reader_or_stdin(file).each_line(raw_line => {
     line_number += 1
-    line = edits.without_leading_marks(marked)
+    line = edits.without_byte_order_marks(raw_line)
     if line.is_empty() { return }
     change = edits.parse_line(line) else fail Refused {
       reason: "line {line_number}: expected a key, a tab and a value, in UTF-8",
@@ -216,7 +216,7 @@ fn run(command: Command) {
   claim if command is not :compact(_) { compact never called }
 
   match command {
-    :init(store, layout) => pager.create(store.path(), layout.page_size)
+    :init(store, paging) => pager.create(store.path(), paging.page_size)
     :put(store, key, value) => put(store.path(), typed(key), typed_value(value))
     :delete(store, key) => delete(store.path(), typed(key))
     :load(store, file) => load(store.path(), file.path())

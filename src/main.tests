@@ -87,54 +87,54 @@ test "a load takes CR LF, blank lines, empty values and more columns" with scena
   })
 }
 
-const mark = "\u{feff}"
+const bom = "\u{feff}"  // A byte-order mark.
 
 test "a load drops the byte-order marks of files that were joined" with scenarios {
   scenarios.run(main, autostart: false, () => {
     _ = output("init hq")
-    joined = "?WP-1\tworking\r\n?\r\n??WP-2\tdry\r\n?WP-3\ta?b\r\n".replace("?", mark)
+    joined = "?WP-1\tworking\r\n?\r\n??WP-2\tdry\r\n?WP-3\ta?b\r\n".replace("?", bom)
     expect output("load hq -", joined) == "3 changed, 0 unchanged\n"
 
-    write_file("twice.tsv", "WP-1\tdry\n{mark}WP-1\tbroken\n")
+    write_file("twice.tsv", "WP-1\tdry\n{bom}WP-1\tbroken\n")
     expect run_command("load hq twice.tsv") == failure(2, "the key WP-1 appears twice")
-    expect output("list hq") == "WP-1\tworking\nWP-2\tdry\nWP-3\ta{mark}b\n"
+    expect output("list hq") == "WP-1\tworking\nWP-2\tdry\nWP-3\ta{bom}b\n"
   })
 }
 
-table Line    | text: Str {
-  first       | "WP-1\tdry"
-  second      | "WP-2\tworking"
-  marks_later | "WP-\u{feff}3\u{feff}\t\u{feff}dry\u{feff}"
-  empty       | ""
-  no_key      | "\tdry"
+table Line   | text: Str {
+  first      | "WP-1\tdry"
+  second     | "WP-2\tworking"
+  boms_later | "WP-\u{feff}3\u{feff}\t\u{feff}dry\u{feff}"
+  empty      | ""
+  no_key     | "\tdry"
 }
 
-type MarkCount = Int where 0 <= it <= 3
-type MarkedLines = List<(MarkCount, Line)> where it.size <= 4
+type BomCount = Int where 0 <= it <= 3
+type LinesAfterBoms = List<(BomCount, Line)> where it.size <= 4
 
 test "marks at the start of its lines make no difference to a load" (
-  lines: MarkedLines,
+  lines: LinesAfterBoms,
   has_cr: Bool,
 ) with scenarios {
   ending = if has_cr { "\r\n" } else { "\n" }
   plain = lines.map(((_, line)) => "{line.text}{ending}").join("")
-  marked = lines.map(((count, line)) => "{mark.repeat(count)}{line.text}{ending}").join("")
+  with_boms = lines.map(((count, line)) => "{bom.repeat(count)}{line.text}{ending}").join("")
   scenarios.run(main, autostart: false, () => {
-    for command in ["init plain", "init marked"] { _ = output(command) }
-    outcome = run_command("load marked -", input: marked)
+    for command in ["init plain", "init joined"] { _ = output(command) }
+    outcome = run_command("load joined -", input: with_boms)
     expect outcome == run_command("load plain -", input: plain)
 
     loaded = lines.map(((_, line)) => "{line.text}\n").filter(text => text != "\n")
-    expect output("list marked")
+    expect output("list joined")
       == if outcome.exit_code == 0 { loaded.sorted().join("") } else { "" }
   })
 }
 
 test "a key that's typed keeps its byte-order mark, so a lookalike can be deleted" with scenarios {
   with_store(() => {
-    _ = output("put field {mark}WP-03 dry")
-    expect output("get field {mark}WP-03") == "dry\n" and output("get field WP-03") == "working\n"
-    _ = output("delete field {mark}WP-03")
+    _ = output("put field {bom}WP-03 dry")
+    expect output("get field {bom}WP-03") == "dry\n" and output("get field WP-03") == "working\n"
+    _ = output("delete field {bom}WP-03")
     expect output("list field") == well_lines(20, "working")
   })
 }
@@ -158,7 +158,7 @@ test "bad input changes nothing" with scenarios {
 }
 
 test "a load refuses a key with a NUL, but not such a value" with scenarios {
-  key = each("??WP-9", "WP?9", "WP-9?", "{mark}?").replace("?", "\u{0}")
+  key = each("??WP-9", "WP?9", "WP-9?", "{bom}?").replace("?", "\u{0}")
   with_store(() => {
     before = files_in("field")
     expect run_command("load field -", input: "WP-15\tbroken\n{key}\tdry\n")
@@ -572,7 +572,7 @@ test "two copies of a message count their one reply once" with scenarios {
   (magic, sent) = each(("RT2", "1 message (43 bytes)"), ("RT1", "1 message (50 bytes)"))
   scenarios.run(main, autostart: false, () => {
     _ = output("init hq")
-    _ = output("load hq -", "WP-1\tworking\nWP-2\tdry\nWP-3\ta{mark}b\n")
+    _ = output("load hq -", "WP-1\tworking\nWP-2\tdry\nWP-3\ta{bom}b\n")
     offer = message_of([:summary(KeyRange { start: "WP-1" }, Fingerprint {})])
     for name in ["a", "b"] { write_file("copies/{name}.msg", with_magic(magic, offer)) }
     expect output("answer hq copies out")

@@ -6,6 +6,7 @@ import leb128
 import ./damage
 import ./fields { Malformed }
 import ./key_range { KeyRange }
+import ./layout { Layout }
 import ./record { Record, RecordKey, Revision, Stamp }
 import ./summary { Checksum, Fingerprint }
 
@@ -18,13 +19,6 @@ pub type Item =
   | request(RecordKey)                // The sender needs this record.
   | record(Record)                    // The receiver lacks this record, or has another copy.
   | replaced(RecordKey, List<Stamp>)  // The receiver's copy has also replaced these edits.
-
-// Offices upgrade at different times, so an earlier release is answered in its own layout, which
-// has only the winner of each record.
-pub table Layout | magic: Str {
-  earlier        | "RT1"
-  current        | "RT2"
-}
 
 const magic_size = 3
 

@@ -85,7 +85,7 @@ pub fn Node.encode(self) -> List<u8> {
     :branch(links) => {
       out.push(branch_tag)
       for link in links {
-        if link.summary.has_kept() { out.push(fields.extended_mark) }
+        if link.summary.has_kept() { out.push(fields.extension_flag) }
         fields.put_text(edit out, link.first_key)
         out.put_le32(link.page)
         fields.put_summary(edit out, link.summary)
@@ -123,7 +123,7 @@ fn read_node(edit input: Cursor) -> Node {
 }
 
 fn read_link(edit input: Cursor) -> Link {
-  has_kept = fields.read_mark(edit input)
+  has_kept = fields.read_extension_flag(edit input)
   first_key = fields.to_key(input.length_prefixed())
   page = PageNumber.of(input.le32()) else fail Malformed {}
   Link { first_key, page, summary: fields.read_summary(edit input, has_kept) }
@@ -153,8 +153,8 @@ fn has_possible_counts(links: [Link]) -> Bool {
 fn record_size(record: Record) -> Int { fields.text_size(record.key) + fields.body_size(record) }
 
 fn link_size(link: Link) -> Int {
-  mark_size = if link.summary.has_kept() { fields.mark_size } else { 0 }
-  mark_size
+  flag_size = if link.summary.has_kept() { fields.flag_size } else { 0 }
+  flag_size
     + fields.text_size(link.first_key)
     + page_number_size
     + fields.summary_size(link.summary)

@@ -5,7 +5,8 @@
 // Nothing is remembered between messages, so a lost or repeated one can't confuse either side.
 import ./conflict
 import ./key_range { KeyRange }
-import ./message { Entry, Item, Layout, Packer }
+import ./layout { Layout }
+import ./message { Entry, Item, Packer }
 import ./model { Nodes, below, inside, is_sound_tree, register }
 import ./record { Record }
 import ./repair { Arrival, has_winner, is_union_of }

@@ -4,7 +4,7 @@
 // added in any grouping, which is why the shape of a tree doesn't matter, and subtracted, which
 // gives a range from two prefixes.
 import sha256 { Sha256 }
-import ./message { Layout }
+import ./layout { Layout }
 import ./record { Record, Revision, Value }
 
 // Each half is summed by itself, modulo 2^64.

@@ -20,7 +20,7 @@ pub fn verify(edit tree: Tree) -> Totals {
   var walk = Walk {}
   if tree.root is some(root) { walk.visit(edit tree, root, 1) }
   if tree.pager.header.first_free is some(first) {
-    walk.totals.free_pages = walk.mark_chain(tree.pager, first)
+    walk.totals.free_pages = walk.note_chain(tree.pager, first)
   }
 
   for number in 1..tree.pager.header.page_count {
@@ -33,7 +33,7 @@ pub fn verify(edit tree: Tree) -> Totals {
 // `Tree.child` checks each link against the node beneath it, so following them all checks every
 // summary against the leaves.
 fn Walk.visit(edit self, edit tree: Tree, link: Link, level: Int) {
-  @totals.used_pages += @mark_chain(tree.pager, link.page)
+  @totals.used_pages += @note_chain(tree.pager, link.page)
   match tree.child(link).node {
     :branch(links) => for child in links { @visit(edit tree, child, level + 1) }
     :leaf(records) => {
@@ -50,7 +50,7 @@ fn Walk.visit(edit self, edit tree: Tree, link: Link, level: Int) {
 }
 
 // Returns the number of pages in the chain.
-fn Walk.mark_chain(edit self, pager: Pager, first: PageNumber) -> Size {
+fn Walk.note_chain(edit self, pager: Pager, first: PageNumber) -> Size {
   pages = pager.read_chain(first).pages
   for number in pages {
     if @seen.has(number) { fail damaged(number, "is used twice") }

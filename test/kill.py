@@ -55,10 +55,10 @@ def varint(stream):
     return byte if byte < 128 else byte - 128 + 128 * varint(stream)
 
 
-def read_mark(stream):
-    is_marked = stream.read(1) == b"\0"
-    stream.seek(0 if is_marked else -1, os.SEEK_CUR)
-    return is_marked
+def read_extension_flag(stream):
+    is_extended = stream.read(1) == b"\0"
+    stream.seek(0 if is_extended else -1, os.SEEK_CUR)
+    return is_extended
 
 
 def read_edit(stream):
@@ -67,7 +67,7 @@ def read_edit(stream):
 
 
 def read_edits(stream):
-    if not read_mark(stream):
+    if not read_extension_flag(stream):
         return [read_edit(stream)]
     winner, _depth = read_edit(stream), varint(stream)
     kept = [read_edit(stream) for _ in range(varint(stream))]
@@ -98,7 +98,7 @@ def recompute(nodes):
         node = nodes[number]
         stream, summaries = BytesIO(node[1:]), []
         while stream.tell() < len(node) - 1:
-            has_kept = read_mark(stream)
+            has_kept = read_extension_flag(stream)
             key = stream.read(varint(stream))
             if node[0] == LEAF:
                 records[key] = read_edits(stream)
