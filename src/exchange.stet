@@ -6,14 +6,12 @@ import sha256
 import ./edits { Refused }
 import ./key_range { KeyRange }
 import ./message { Message, Packer }
-import ./reconcile { Parts }
+import ./reconcile { Tuning }
 import ./session { Output }
 import ./tree { Tree }
 
 pub const default_parts = 8
 pub const default_message_size = 65_536
-
-pub data Tuning { parts: Parts, message_size: Size }
 
 // These files were left in the inbox. All but the damaged and unreadable ones have been answered.
 pub data LeftInInbox {
@@ -51,27 +49,18 @@ fn respond(
   edit repairs: Int,
   edit output: Output,
 ) -> List<List<u8>> {
-  claim if succeeds and not received.is_marked { Tree.write returned _ }
+  claim if succeeds and received.kind is not :marked { Tree.write returned _ }
 
   // An edit that this release sent without what it replaced never passes for an earlier release's.
-  claim if received.is_marked { Tree.write never called }
+  claim if received.kind is :marked { Tree.write never called }
 
-  if received.is_marked {
-    var out = Packer(tuning.message_size)
-    for item in received.items {
-      reconcile.carry_on(edit office, item, tuning.parts, edit out)
-    }
-
-    return out.finish()
-  }
-
-  var out = Packer(tuning.message_size, received.layout)
-  for arrival in reconcile.answer(edit office, received.items, tuning.parts, edit out) {
+  response = reconcile.answer(edit office, received, tuning)
+  for arrival in response.arrivals {
     if arrival.is_repair() { repairs += 1 }
     for line in arrival.report() { output.add_line("{label}{line}") }
   }
 
-  out.finish()
+  response.replies
 }
 
 fn post(edit outbox: Outbox, messages: [List<u8>]) {

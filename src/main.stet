@@ -4,11 +4,11 @@ import io
 import system
 import ./damage { Damaged }
 import ./edits { Edit, Refused }
-import ./exchange { LeftInInbox, Tuning }
+import ./exchange { LeftInInbox }
 import ./key_range { KeyRange }
 import ./page { PageSize }
 import ./pager
-import ./reconcile { Parts }
+import ./reconcile { Parts, Tuning }
 import ./record { RecordKey, Value }
 import ./repair { quoted }
 import ./session

@@ -733,7 +733,7 @@ test "a commit that the first release left in its journal is offered and kept" w
     write_file("field/journal", first_journal)
     _ = output("offer field to-hq")
     offered = message.decode(files_in("to-hq").values()[0])
-    expect offered?.layout == :current and offered?.items == message.decode(first_offer)?.items
+    expect offered?.kind == :current and offered?.items == message.decode(first_offer)?.items
 
     _ = output("put field WP-39 {"x".repeat(200)}")
     expect read_file_bytes("field/journal") is none

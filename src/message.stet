@@ -26,7 +26,13 @@ const magic_size = 3
 // an inventory of an empty range, which needs no reply.
 const mark: [u8; 7] = [1, 0, 0, 1, 0, 0, 0]
 
-pub data Message { layout: Layout, is_marked: Bool = false, items: List<Item> }
+// Which release wrote a message, and so how much its records say.
+pub type Kind =
+  | earlier  // An earlier release wrote it, and knew only each record's winner.
+  | marked   // This release wrote it in the earlier layout, which left out all but the winners.
+  | current  // This release wrote it in its own layout, so its records are whole.
+
+pub data Message { kind: Kind, items: List<Item> }
 
 fn layout_of(contents: [u8]) -> Layout? {
   for layout in Layout.all {
@@ -36,8 +42,8 @@ fn layout_of(contents: [u8]) -> Layout? {
   none
 }
 
-// Each item starts with its kind's position here.
-type Kind = summary | inventory | request | record | replaced
+// Each item starts with its tag's position here.
+type Tag = summary | inventory | request | record | replaced
 
 // Writes one message. A key is written as the number of bytes that it shares with the one before,
 // and then the rest.
@@ -63,18 +69,18 @@ fn Writer.put_range(edit self, range: KeyRange) {
   if range.end is some(end) { @put_key(end) }
 }
 
-fn Writer.put_kind(edit self, kind: Kind) { @bytes.push(u8(Int(kind))) }
+fn Writer.put_tag(edit self, tag: Tag) { @bytes.push(u8(Int(tag))) }
 
 fn Writer.put_item(edit self, item: Item) {
   match item {
     :summary(range, fingerprint) => {
-      @put_kind(:summary)
+      @put_tag(:summary)
       @put_range(range)
       leb128.put(edit @bytes, u64(fingerprint.count))
       fields.put_checksum(edit @bytes, fingerprint.checksum)
     }
     :inventory(range, entries) => {
-      @put_kind(:inventory)
+      @put_tag(:inventory)
       @put_range(range)
       leb128.put(edit @bytes, u64(entries.size))
       for entry in entries {
@@ -84,11 +90,11 @@ fn Writer.put_item(edit self, item: Item) {
       }
     }
     :request(key) => {
-      @put_kind(:request)
+      @put_tag(:request)
       @put_key(key)
     }
     :record(record) => {
-      @put_kind(:record)
+      @put_tag(:record)
       @put_key(record.key)
       match @layout {
         :earlier => fields.put_version(edit @bytes, record.revision, record.value)
@@ -96,7 +102,7 @@ fn Writer.put_item(edit self, item: Item) {
       }
     }
     :replaced(key, stamps) => {
-      @put_kind(:replaced)
+      @put_tag(:replaced)
       @put_key(key)
       fields.put_stamps(edit @bytes, stamps)
     }
@@ -141,16 +147,20 @@ pub fn decode(message: [u8]) -> Message? {
 
   contents = try damage.unseal(message)
   layout = try layout_of(contents)
-  var body = try contents.strip_prefix(layout.magic)
-  is_marked = layout is :earlier and body.starts_with(mark)
-  if is_marked { body = body[mark.size..] }
+  rest = try contents.strip_prefix(layout.magic)
+  (kind, body) = match (layout, rest.strip_prefix(mark)) {
+    (:earlier, none) => (Kind.earlier, rest)
+    (:earlier, some(after_mark)) => (Kind.marked, after_mark)
+    (:current, _) => (Kind.current, rest)
+  }
+
   var reader = Reader { layout, input: cursor.new(body) }, items = List<Item>()
   while not reader.input.is_at_end() {
     item = reader.item() catch _ { return none }
     items.push(item)
   }
 
-  Message { layout, is_marked, items }
+  Message { kind, items }
 }
 
 // Like `decode`. A damaged file may be larger than memory, so it's checked before it's loaded.
@@ -200,8 +210,8 @@ fn Reader.entries(edit self) -> List<Entry> {
 }
 
 fn Reader.item(edit self) -> Item {
-  kind = Kind.all.get(@input.u8()) else fail Malformed {}
-  match kind {
+  tag = Tag.all.get(@input.u8()) else fail Malformed {}
+  match tag {
     :summary => :summary(@range(), @fingerprint())
     :inventory => :inventory(@range(), @entries())
     :request => :request(@key())

@@ -33,20 +33,19 @@ const first_release_hex = """
 
 test "every kind of item is read and written as the first release did, but for the mark" {
   message = try codec.from_hex(first_release_hex.words().list().join(""))
-  expect decode(message) == Message { layout: :earlier, items: sample() }
+  expect decode(message) == Message { kind: :earlier, items: sample() }
 
   marked =
     damage.seal(concat(["RT1", [u8(1), 0, 0, 1, 0, 0, 0], (try damage.unseal(message))[3..]]))
   expect pack(sample(), 1000, :earlier) == [marked]
-  expect decode(marked) == Message { layout: :earlier, is_marked: true, items: sample() }
+  expect decode(marked) == Message { kind: :marked, items: sample() }
 }
 
 test "anywhere else, the mark is what an earlier release takes it for: no keys in an empty range" {
   nothing = Item.inventory(KeyRange { end: "" }, [])
-  expect decode(damage.seal(concat(["RT2", mark])))
-    == Message { layout: :current, items: [nothing] }
+  expect decode(damage.seal(concat(["RT2", mark]))) == Message { kind: :current, items: [nothing] }
   expect decode(damage.seal(concat(["RT1\u{2}\u{0}\u{1}a", mark])))
-    == Message { layout: :earlier, items: [:request("a"), nothing] }
+    == Message { kind: :earlier, items: [:request("a"), nothing] }
 }
 
 fn disputed() -> Record {
@@ -78,7 +77,7 @@ test "word of replaced edits is only read in this release's layout" {
 test "the earlier layout has only a record's winner" (record: Record) {
   winner = Record { key: record.key, revision: record.revision, value: record.value }
   expect decode(pack([:record(record)], 1000, :earlier)[0])
-    == Message { layout: :earlier, is_marked: true, items: [:record(winner)] }
+    == Message { kind: :marked, items: [:record(winner)] }
 }
 
 test "a record that no office could hold is refused" {
@@ -110,8 +109,8 @@ test "items read back in order, from messages that keep to the size" (
 }
 
 test "every message of a batch is in the batch's layout" {
-  layout = each(Layout.all)
-  expect pack(sample(), 1, layout).map(message => decode(message)?.layout == layout) == [true; 5]
+  (layout, kind) = each<(Layout, Kind)>((:earlier, :marked), (:current, :current))
+  expect pack(sample(), 1, layout).map(message => decode(message)?.kind == kind) == [true; 5]
 }
 
 test "the mark counts toward a message's size, and is never sent alone" {
@@ -145,8 +144,9 @@ test "nonsense under a valid CRC is refused, or reads as valid items" {
       var changed = copy message[..message.size - damage.seal_size]
       changed[at] = byte
       found = decode(damage.seal(changed)) else continue
-      expect decode(pack(found.items, 1000, found.layout)[0])
-        == Message { ..found, is_marked: found.layout is :earlier }
+      layout: Layout = if found.kind is :current { :current } else { :earlier }
+      kind: Kind = if layout is :earlier { :marked } else { :current }
+      expect decode(pack(found.items, 1000, layout)[0]) == Message { ..found, kind }
     }
   }
 }

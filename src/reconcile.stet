@@ -6,7 +6,7 @@
 import ./conflict
 import ./key_range { KeyRange }
 import ./layout { Layout }
-import ./message { Entry, Item, Packer }
+import ./message { Entry, Item, Kind, Message, Packer }
 import ./model { Nodes, below, inside, is_sound_tree, register }
 import ./record { Record }
 import ./repair { Arrival, has_winner, is_union_of }
@@ -16,32 +16,44 @@ import ./tree { Tree, is_stored, was_visited }
 // How many parts a range is divided into. More take fewer turns, and more bytes.
 pub type Parts = Int where it >= 2
 
+pub data Tuning { parts: Parts, message_size: Size }
+
+// What came of one message: the records that it brought, and the messages to send back.
+pub data Response { arrivals: List<Arrival>, replies: List<List<u8>> }
+
 // Opens an exchange.
 pub fn offer(edit tree: Tree, range: KeyRange, edit out: Packer) {
   out.add(:summary(range, tree.summary(range).fingerprint(out.layout)))
 }
 
-// Saves the repairs that one message brings, and adds its replies to `out`.
-pub fn answer(edit tree: Tree, items: [Item], parts: Parts, edit out: Packer) -> List<Arrival> {
+// A mark shows that the sender runs this release, so the exchange carries on in its layout.
+table reply_layout(kind: Kind) -> Layout {
+  :earlier            => :earlier
+  :marked or :current => :current
+}
+
+// Saves the repairs that one message brings, and packs its replies.
+pub fn answer(edit tree: Tree, received: Message, tuning: Tuning) -> Response {
   // Whatever the message says, the store ends with the merge of its own records and the message's.
   claim every nodes: Nodes {
-    if succeeds and is_stored(nodes, old tree.root) {
+    if succeeds and received.kind is not :marked and is_stored(nodes, old tree.root) {
       is_sound_tree(nodes, tree.root)
         and is_union_of(
           register(nodes, tree.root),
           register(nodes, old tree.root),
-          records_in(items),
+          records_in(received.items),
         )
     }
   }
 
   // No summary is passed over.
-  claim if succeeds { has_answered_summaries(items, parts) }
+  claim if succeeds { has_answered_summaries(received.items, tuning.parts) }
 
-  var records = List<Record>()
+  Message { kind, items } = received
+  var out = Packer(tuning.message_size, reply_layout(kind)), records = List<Record>()
   for done, item in items {
     invariant tree.root == old tree.root
-    invariant every record in records_in(items[..done]) { records.has(record) }
+    invariant kind is :marked or every record in records_in(items[..done]) { records.has(record) }
     invariant every nodes: Nodes {
       if is_stored(nodes, tree.root) {
         every record in records {
@@ -51,9 +63,11 @@ pub fn answer(edit tree: Tree, items: [Item], parts: Parts, edit out: Packer) ->
     }
 
     match item {
-      :summary(range, theirs) => answer_summary(edit tree, range, theirs, parts, edit out)
+      :summary(range, theirs) => answer_summary(edit tree, range, theirs, tuning.parts, edit out)
+      :inventory(range, _) if kind is :marked => offer(edit tree, range, edit out)
       :inventory(range, entries) => answer_inventory(edit tree, range, entries, edit out)
       :request(key) => if tree.get(key) is some(record) { out.add(:record(record)) }
+      :record(record) if kind is :marked => ask_again(edit tree, record, edit out)
       :record(record) => records.push(record)
       :replaced(key, stamps) => if tree.get(key) is some(held) {
         records.push(conflict.with_replaced(held, stamps))
@@ -61,29 +75,25 @@ pub fn answer(edit tree: Tree, items: [Item], parts: Parts, edit out: Packer) ->
     }
   }
 
+  // A marked message has left out its records' kept and replaced edits, so nothing is saved until
+  // they come again whole.
+  if kind is :marked { return Response { arrivals: [], replies: out.finish() } }
+
   arrivals = repair.receive(edit tree, records)
   for arrival in arrivals {
     if reply_to(arrival.theirs, arrival.merged, out.layout) is some(item) { out.add(item) }
   }
 
-  arrivals
+  Response { arrivals, replies: out.finish() }
 }
 
-// Answers an item that this release had to write in the earlier layout. That left out its records'
-// kept and replaced edits, so nothing is saved until they come again whole.
-pub fn carry_on(edit tree: Tree, item: Item, parts: Parts, edit out: Packer) {
-  require out.layout is :current
-
-  match item {
-    :summary(range, theirs) => answer_summary(edit tree, range, theirs, parts, edit out)
-    :request(key) => if tree.get(key) is some(record) { out.add(:record(record)) }
-    :record(theirs) if tree.get(theirs.key)?.winner() != theirs.winner() => {
-      out.add(:request(theirs.key))
-    }
-    // Copies with the same winner may or may not keep the same edits, so they're compared again.
-    :record(theirs) => offer(edit tree, KeyRange.only(theirs.key), edit out)
-    :inventory(range, _) => offer(edit tree, range, edit out)
-    :replaced(_, _) => panic("the earlier layout has no replaced edits")
+// Asks for the whole of a record of which just the winner has come. Copies with the same winner may
+// or may not keep the same edits, so those are compared first.
+fn ask_again(edit tree: Tree, theirs: Record, edit out: Packer) {
+  if tree.get(theirs.key)?.winner() == theirs.winner() {
+    offer(edit tree, KeyRange.only(theirs.key), edit out)
+  } else {
+    out.add(:request(theirs.key))
   }
 }
 

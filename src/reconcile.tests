@@ -38,27 +38,30 @@ fn kept_by(edit office: Tree) -> List<List<Version>> {
 
 fn winners_of(edit office: Tree) -> List<Record> { records_of(edit office).map(plain) }
 
+fn replies_to(edit office: Tree, kind: Kind, take items: List<Item>) -> List<List<u8>> {
+  answer(edit office, Message { kind, items }, Tuning { parts: 8, message_size: 1000 }).replies
+}
+
 test "a summary that's off in its count, or in either half of its checksum, gets a reply" {
   records = List.filled_by(each(0, 1, 9), at => Record { key: "{at}", revision: 1, value: "dry" })
   var office = open_office("hq", 128, records)
-  var theirs = office.summary(KeyRange {}).fingerprint(:current), out = Packer(1000)
+  var theirs = office.summary(KeyRange {}).fingerprint(:current)
   match each(0..3) {
     0 => theirs.count ^= 1
     1 => theirs.checksum.high ^= 1
     else => theirs.checksum.low ^= 1
   }
 
-  _ = answer(edit office, [:summary(KeyRange {}, theirs)], 8, edit out)
-  expect out.finish().size == 1
+  expect replies_to(edit office, :current, [:summary(KeyRange {}, theirs)]).size == 1
 }
 
 test "word of replaced edits is saved with no reply, unless they're too new for the record" {
   held = Record { key: "a", revision: 2, value: "dry" }
   stamps = List.filled_by(3, at => Stamp { revision: at + 1, digest: 7 })
-  var office = open_office("hq", 128, [held]), out = Packer(1000)
-  _ = answer(edit office, [:replaced("a", stamps), :replaced("b", stamps)], 8, edit out)
+  var office = open_office("hq", 128, [held])
+  replies = replies_to(edit office, :current, [:replaced("a", stamps), :replaced("b", stamps)])
   expect records_of(edit office) == [Record { ..held, replaced: [stamps[0]] }]
-  expect out.finish().is_empty()
+  expect replies.is_empty()
 }
 
 fn random_value(edit rng: Rng) -> Text? {
@@ -138,9 +141,8 @@ fn exchange(
   layout: Layout = :current,
   upgrades_after: Size? = none,
 ) -> List<(Size, Item)> {
-  parts = 2 + rng.below(8)
-  max_size = 1 << rng.below(12)
-  var opening = Packer(max_size, layout)
+  tuning = Tuning { parts: 2 + rng.below(8), message_size: 1 << rng.below(12) }
+  var opening = Packer(tuning.message_size, layout)
   offer(edit offices[0], range, edit opening)
 
   var in_transit = opening.finish().map(bytes => Letter { to: 1, bytes: unmarked(bytes) })
@@ -152,16 +154,11 @@ fn exchange(
 
     is_earlier = letter.to == 0 and not (upgrades_after is some(count) and answered >= count)
     if letter.to == 0 { answered += 1 }
-    received = message.decode(letter.bytes) else panic("a message reads back")
-    sees_mark = received.is_marked and not is_earlier
-    var out = Packer(max_size, if sees_mark { :current } else { received.layout })
-    if sees_mark {
-      for item in received.items { carry_on(edit offices[letter.to], item, parts, edit out) }
-    } else {
-      _ = answer(edit offices[letter.to], received.items, parts, edit out)
-    }
 
-    for bytes in out.finish() {
+    // An earlier release neither sees the mark nor writes it.
+    received = message.decode(if is_earlier { unmarked(letter.bytes) } else { letter.bytes })
+      else panic("a message reads back")
+    for bytes in answer(edit offices[letter.to], received, tuning).replies {
       in_transit.push(Letter {
         to: 1 - letter.to,
         bytes: if is_earlier { unmarked(bytes) } else { bytes },
@@ -282,9 +279,9 @@ test "a marked message neither sends nor asks for a record whose winner both off
 
   range = KeyRange { start: "a", end: "a\u{0}" }
   entry = Entry { key: "a", revision: 2, checksum: summary.hash(held) }
-  var office = open_office("hq", 128, [held, Record { ..held, key: "a\u{0}" }]), out = Packer(1000)
-  carry_on(edit office, each<Item>(:record(plain(held)), :inventory(range, [entry])), 8, edit out)
-  expect (try message.decode(out.finish()[0])).items
+  var office = open_office("hq", 128, [held, Record { ..held, key: "a\u{0}" }])
+  item = each<Item>(:record(plain(held)), :inventory(range, [entry]))
+  expect (try message.decode(replies_to(edit office, :marked, [item])[0])).items
     == [:summary(range, summarize_one(held).fingerprint(:current))]
 }
 
@@ -335,8 +332,8 @@ type Agency {
   settled: List<(Size, Record)> = [],  // Each office that has settled a record, and what it held.
 }
 
-fn Agency.post(edit self, sender: Size, to: Size, take out: Packer) {
-  for bytes in out.finish() {
+fn Agency.post(edit self, sender: Size, to: Size, messages: [List<u8>]) {
+  for bytes in messages {
     @in_transit.push(Posted { sender, letter: Letter { to, bytes } })
   }
 }
@@ -368,7 +365,7 @@ fn Agency.make_offer(edit self, edit rng: Rng) {
   range = random_range(edit rng)
   var out = Packer(1000)
   offer(edit @offices[sender], range, edit out)
-  @post(sender, to, out)
+  @post(sender, to, out.finish())
 
   owed = newest_of([@models[sender], @models[to]]).filter(record => range.has(record.key))
   @opened.push(Opened { offices: (sender, to), owed })
@@ -379,12 +376,12 @@ fn Agency.deliver(edit self, edit rng: Rng) {
   Posted { sender, letter } = @in_transit.swap_remove(rng.below(@in_transit.size))
   if rng.below(8) == 0 { @in_transit.push(Posted { sender, letter }) }
 
-  items = message.decode(letter.bytes)?.items else panic("a message reads back")
-  var out = Packer(64 << rng.below(6))
-  _ = answer(edit @offices[letter.to], items, 2 + rng.below(8), edit out)
-  @post(letter.to, sender, out)
+  received = message.decode(letter.bytes) else panic("a message reads back")
+  tuning = Tuning { message_size: 64 << rng.below(6), parts: 2 + rng.below(8) }
+  @post(letter.to, sender, answer(edit @offices[letter.to], received, tuning).replies)
 
-  arrived = items.filter_map(item => if item is :record(record) { plain(record) } else { none })
+  arrived =
+    received.items.filter_map(item => if item is :record(record) { plain(record) } else { none })
   if not arrived.is_empty() {
     @models[letter.to] = newest_of([@models[letter.to], arrived])
   }
