@@ -1,7 +1,7 @@
 import random { Rng }
 import system { FakeDisk, FakeStdout }
-import ./damage
 import ./edits { Edit }
+import ./message { as_earlier_release }
 import ./pager
 import ./record { Record }
 
@@ -91,10 +91,7 @@ test "whenever offers from before an upgrade arrive, just the edits that nobody 
     agency.offer(from, (from + 1 + rng.below(2)) % 3, KeyRange { start })
   }
 
-  // The first release wrote the same offers, but for their magic number.
-  for edit letter in agency.in_transit {
-    letter.contents = damage.seal(concat(["RT1", (try damage.unseal(letter.contents))[3..]]))
-  }
+  for edit letter in agency.in_transit { letter.contents = as_earlier_release(letter.contents) }
 
   for step in 0..80 {
     from = rng.below(3)

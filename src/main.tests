@@ -5,7 +5,7 @@ import server/scenarios {
   CommandResult, check_all_or_nothing, check_concurrent, read_file_bytes, remove_file, run_command,
   write_file,
 }
-import ./message { Item, Packer }
+import ./message { Item, Packer, as_earlier_release }
 import ./record { Record }
 import ./summary { Fingerprint }
 
@@ -563,18 +563,14 @@ test "whatever an inbox holds, each entry is answered or named, and the totals c
   })
 }
 
-// The first release wrote the same offer as this one, but for its magic number.
-fn with_magic(magic: Str, offer: [u8]) -> List<u8> {
-  damage.seal(concat([magic, offer[magic.size..offer.size - damage.seal_size]]))
-}
-
 test "two copies of a message count their one reply once" with scenarios {
-  (magic, sent) = each(("RT2", "1 message (43 bytes)"), ("RT1", "1 message (50 bytes)"))
+  offer = message_of([:summary(KeyRange { start: "WP-1" }, Fingerprint {})])
+  (contents, sent) =
+    each((offer, "1 message (43 bytes)"), (as_earlier_release(offer), "1 message (50 bytes)"))
   scenarios.run(main, autostart: false, () => {
     _ = output("init hq")
     _ = output("load hq -", "WP-1\tworking\nWP-2\tdry\nWP-3\ta{bom}b\n")
-    offer = message_of([:summary(KeyRange { start: "WP-1" }, Fingerprint {})])
-    for name in ["a", "b"] { write_file("copies/{name}.msg", with_magic(magic, offer)) }
+    for name in ["a", "b"] { write_file("copies/{name}.msg", contents) }
     expect output("answer hq copies out")
       == "0 repairs, received 2 messages (64 bytes), sent {sent}\n"
     expect traffic(files_in("out").values()) == sent
@@ -1079,7 +1075,7 @@ test "an earlier release's edits are kept and settled, and a late one doesn't co
 
 fn make_earlier_offer() {
   _ = output("offer field to-hq")
-  for path, offer in files_in("to-hq") { write_file(path, with_magic("RT1", offer)) }
+  for path, offer in files_in("to-hq") { write_file(path, as_earlier_release(offer)) }
 }
 
 test "an offer that arrives after both offices have upgraded loses no edit" with scenarios {

@@ -7,6 +7,13 @@ fn pack(items: [Item], max_size: Size, layout: Layout = :current) -> List<List<u
   packer.finish()
 }
 
+// The message as an earlier release would have written it, with its magic number and no mark. The
+// items' bytes are left as they are, so this suits an offer, or any message in the earlier layout.
+pub fn as_earlier_release(message: [u8]) -> List<u8> {
+  body = message[3..message.size - damage.seal_size]
+  damage.seal(concat(["RT1", body.strip_prefix([1, 0, 0, 1, 0, 0, 0]) else body]))
+}
+
 // Two of these keys share half of a character.
 fn sample() -> List<Item> {
   checksum = Checksum { high: 1, low: 2 }
@@ -38,6 +45,7 @@ test "every kind of item is read and written as the first release did, but for t
   marked =
     damage.seal(concat(["RT1", [u8(1), 0, 0, 1, 0, 0, 0], (try damage.unseal(message))[3..]]))
   expect pack(sample(), 1000, :earlier) == [marked]
+  expect as_earlier_release(marked) == message
   expect decode(marked) == Message { kind: :marked, items: sample() }
 }
 

@@ -1,8 +1,8 @@
 import random { Rng }
 import system { FakeDisk }
 import ./conflict
-import ./damage
 import ./edits { Edit }
+import ./message { as_earlier_release }
 import ./pager
 import ./record { Stamp, Version }
 import ./verify { verify }
@@ -124,11 +124,6 @@ fn merge_of(registers: [List<Record>]) -> List<Record> {
 
 data Letter { to: Size, bytes: List<u8> }
 
-fn unmarked(bytes: [u8]) -> List<u8> {
-  rest = bytes.strip_prefix(concat(["RT1", [u8(1), 0, 0, 1, 0, 0, 0]])) else return bytes
-  damage.seal(concat(["RT1", rest[..rest.size - damage.seal_size]]))
-}
-
 // Runs an exchange to its end, with the messages in a random order, and returns every item that was
 // delivered, with its receiver. An unreliable link loses some messages and repeats others. The
 // first office opens it in `layout`. If that's the earlier one, it acts as an earlier release until
@@ -145,23 +140,28 @@ fn exchange(
   var opening = Packer(tuning.message_size, layout)
   offer(edit offices[0], range, edit opening)
 
-  var in_transit = opening.finish().map(bytes => Letter { to: 1, bytes: unmarked(bytes) })
+  var in_transit = opening.finish().map(bytes => {
+    Letter { to: 1, bytes: if layout is :earlier { as_earlier_release(bytes) } else { bytes } }
+  })
+
   var delivered = List<(Size, Item)>(), answered = 0
   while not in_transit.is_empty() {
     letter = in_transit.swap_remove(rng.below(in_transit.size))
     if not is_reliable and rng.below(8) == 0 { continue }
     if not is_reliable and rng.below(8) == 0 { in_transit.push(letter) }
 
-    is_earlier = letter.to == 0 and not (upgrades_after is some(count) and answered >= count)
+    has_upgraded = layout is :current or (upgrades_after is some(count) and answered >= count)
+    is_earlier = letter.to == 0 and not has_upgraded
     if letter.to == 0 { answered += 1 }
 
     // An earlier release neither sees the mark nor writes it.
-    received = message.decode(if is_earlier { unmarked(letter.bytes) } else { letter.bytes })
-      else panic("a message reads back")
+    received = message.decode(
+      if is_earlier { as_earlier_release(letter.bytes) } else { letter.bytes }
+    ) else panic("a message reads back")
     for bytes in answer(edit offices[letter.to], received, tuning).replies {
       in_transit.push(Letter {
         to: 1 - letter.to,
-        bytes: if is_earlier { unmarked(bytes) } else { bytes },
+        bytes: if is_earlier { as_earlier_release(bytes) } else { bytes },
       })
     }
 
