@@ -68,7 +68,8 @@ test "an earlier release's edit replaces every lower revision, except one that's
   expect dropped.text() == "5 new" and met(dropped, disputed) == "5 new, 2 contaminated"
 }
 
-// The model follows the ticket's words: each edit has its own list of whole edits that it replaced.
+// The model follows the rules on conflicts in NOTES.md. Unlike the code, it gives each edit its own
+// list of the whole edits that it replaced.
 data Known {
   version: Version,
   replaced: List<Version> = [],

@@ -20,6 +20,10 @@ fn output(arguments: Str, input: Str = "") -> Text {
   outcome.stdout
 }
 
+fn run_all(commands: [Text]) {
+  for command in commands { _ = output(command) }
+}
+
 fn failure(exit_code: u8, message: Str) -> CommandResult {
   CommandResult { exit_code, stderr: "rangetree: {message}\n" }
 }
@@ -40,9 +44,19 @@ fn set_mode(path: Str, mode: u16) {
   })
 }
 
+// Runs a change while the page file of field is write-protected, so that it stays in the journal.
+fn leave_journal(command: Str) {
+  set_mode("field/pages", 0o444)
+  outcome = run_command(command)
+  expect outcome.exit_code == 0 and outcome.stderr.contains("only in the journal")
+  set_mode("field/pages", 0o644)
+}
+
+fn with_no_store(scene: fn()) { scenarios.run(main, autostart: false, scene) }
+
 // Starts with a store named field, which has 20 records in several small pages.
 fn with_store(scene: fn()) {
-  scenarios.run(main, autostart: false, () => {
+  with_no_store(() => {
     _ = output("init field --page-size 128")
     _ = output("load field -", well_lines(20, "working"))
     scene()
@@ -90,7 +104,7 @@ test "a load takes CR LF, blank lines, empty values and more columns" with scena
 const bom = "\u{feff}"  // A byte-order mark.
 
 test "a load drops the byte-order marks of files that were joined" with scenarios {
-  scenarios.run(main, autostart: false, () => {
+  with_no_store(() => {
     _ = output("init hq")
     joined = "?WP-1\tworking\r\n?\r\n??WP-2\tdry\r\n?WP-3\ta?b\r\n".replace("?", bom)
     expect output("load hq -", joined) == "3 changed, 0 unchanged\n"
@@ -119,8 +133,8 @@ test "marks at the start of its lines make no difference to a load" (
   ending = if has_cr { "\r\n" } else { "\n" }
   plain = lines.map(((_, line)) => "{line.text}{ending}").join("")
   with_boms = lines.map(((count, line)) => "{bom.repeat(count)}{line.text}{ending}").join("")
-  scenarios.run(main, autostart: false, () => {
-    for command in ["init plain", "init joined"] { _ = output(command) }
+  with_no_store(() => {
+    run_all(["init plain", "init joined"])
     outcome = run_command("load joined -", input: with_boms)
     expect outcome == run_command("load plain -", input: plain)
 
@@ -214,7 +228,7 @@ test "an argument means the same as the same bytes in a load" with scenarios {
 
 test "damage has an exit code of its own" with scenarios {
   with_store(() => {
-    var pages = read_file_bytes("field/pages") else panic("the store has a page file")
+    var pages = contents_of("field/pages")
     pages[140] ^= 1
     write_file("field/pages", pages)
     for arguments in ["verify field", "get field WP-00", "put field WP-00 dry"] {
@@ -236,7 +250,7 @@ test "a page file that's longer than its header says is damaged" with scenarios 
 
 test "a listing that meets damage still prints the records before it" with scenarios {
   with_store(() => {
-    var pages = read_file_bytes("field/pages") else panic("the store has a page file")
+    var pages = contents_of("field/pages")
     pages[270] ^= 1
     write_file("field/pages", pages)
     expect run_command("list field") == CommandResult {
@@ -250,12 +264,10 @@ test "a journal beside a restored backup is refused, and can be removed" with sc
   with_store(() => {
     backup = contents_of("field/pages")
     for at in 0..5 { _ = output("put field WP-0{at} dry") }
-    set_mode("field/pages", 0o444)
-    expect run_command("put field WP-19 dry").stderr.contains("only in the journal")
-    set_mode("field/pages", 0o644)
+    leave_journal("put field WP-19 dry")
     write_file("field/pages", backup)
 
-    for command in ["init hq", "offer hq to-field"] { _ = output(command) }
+    run_all(["init hq", "offer hq to-field"])
     files = scenarios.main_host().edit_disk(disk => copy disk.files)
     for command in [
       "put field WP-19 mended",
@@ -327,12 +339,8 @@ fn with_two_offices(scene: fn()) {
   with_store(() => {
     _ = output("init hq")
     _ = output("load hq -", well_lines(20, "working"))
-    for command in ["put field WP-03 dry", "delete field WP-07", "put hq WP-20 new"] {
-      _ = output(command)
-    }
-
-    _ = output("put field WP-12 broken")
-    _ = output("put hq WP-12 mended")
+    run_all(["put field WP-03 dry", "delete field WP-07", "put hq WP-20 new"])
+    run_all(["put field WP-12 broken", "put hq WP-12 mended"])
     scene()
   })
 }
@@ -399,8 +407,8 @@ test "a range that disagrees is divided into as many parts as --parts says" with
 
 test "by default, a message has at most 65536 bytes" with scenarios {
   (size, sent) = each((65_514, "1 message (65536 bytes)"), (65_515, "2 messages (65544 bytes)"))
-  scenarios.run(main, autostart: false, () => {
-    for command in ["init field", "init hq", "offer field to-hq"] { _ = output(command) }
+  with_no_store(() => {
+    run_all(["init field", "init hq", "offer field to-hq"])
     _ = output("load hq -", "a\tx\nb\t{"x".repeat(size)}")
     expect output(hq_turn) == "0 repairs, received 1 message (28 bytes), sent {sent}\n"
   })
@@ -443,8 +451,8 @@ test "whatever else is in the inbox, every good message is answered" with scenar
   // These sort before, among and after the messages.
   path = "to-field/{each("0", "8", "z")}.msg"
   fault = each(0..4)
-  scenarios.run(main, autostart: false, () => {
-    for command in ["init field", "init hq", "offer field to-hq"] { _ = output(command) }
+  with_no_store(() => {
+    run_all(["init field", "init hq", "offer field to-hq"])
     _ = output("load hq -", well_lines(8, "working"))
     _ = output("{hq_turn} --message-size 1")
 
@@ -484,8 +492,8 @@ test "a damaged message gives exit code 4, even if another can't be read" with s
 }
 
 test "a write-protected inbox is answered in full" with scenarios {
-  scenarios.run(main, autostart: false, () => {
-    for command in ["init field", "init hq", "offer field to-hq"] { _ = output(command) }
+  with_no_store(() => {
+    run_all(["init field", "init hq", "offer field to-hq"])
     _ = output("load hq -", well_lines(4, "working"))
     expect output("{hq_turn} --message-size 1").ends_with("sent 4 messages (96 bytes)\n")
 
@@ -521,7 +529,7 @@ test "whatever an inbox holds, each entry is answered or named, and the totals c
   entries: Inbox,
   is_read_only: Bool,
 ) with scenarios {
-  scenarios.run(main, autostart: false, () => {
+  with_no_store(() => {
     _ = output("init field")
     var received = List<List<u8>>(), listing = ""
     for at, entry in entries {
@@ -567,7 +575,7 @@ test "two copies of a message count their one reply once" with scenarios {
   offer = message_of([:summary(KeyRange { start: "WP-1" }, Fingerprint {})])
   (contents, sent) =
     each((offer, "1 message (43 bytes)"), (as_earlier_release(offer), "1 message (50 bytes)"))
-  scenarios.run(main, autostart: false, () => {
+  with_no_store(() => {
     _ = output("init hq")
     _ = output("load hq -", "WP-1\tworking\nWP-2\tdry\nWP-3\ta{bom}b\n")
     for name in ["a", "b"] { write_file("copies/{name}.msg", contents) }
@@ -594,7 +602,7 @@ test "a turn reports as sent just the files that it wrote, and counts each file 
   messages: Messages,
   are_replies_split: Bool,
 ) with scenarios {
-  scenarios.run(main, autostart: false, () => {
+  with_no_store(() => {
     _ = output("init hq")
     _ = output("load hq -", well_lines(2, "working"))
     write_file("to-hq/notes.txt", "")
@@ -628,7 +636,7 @@ test "an office can't reply into its own inbox" with scenarios {
 
 test "whatever fails in a turn, running it again finishes the exchange" with scenarios {
   with_two_offices(() => {
-    for command in ["offer field to-hq", hq_turn, field_turn, hq_turn] { _ = output(command) }
+    run_all(["offer field to-hq", hq_turn, field_turn, hq_turn])
 
     // This turn both saves repairs and sends records.
     _ = simulate(() => run_command(field_turn))
@@ -640,7 +648,7 @@ test "whatever fails in a turn, running it again finishes the exchange" with sce
 
 test "an edit during a turn is kept, and reaches the other office" with scenarios {
   with_two_offices(() => {
-    for command in ["offer field to-hq", hq_turn, field_turn, hq_turn] { _ = output(command) }
+    run_all(["offer field to-hq", hq_turn, field_turn, hq_turn])
     commands = [field_turn, field_turn, "put field WP-13 dry"]
     _ = simulate(only: [], () => tasks.map_index(3, at => output(commands[at])))
 
@@ -685,12 +693,12 @@ test "an office that was out of touch doesn't bring back a deleted record" with 
     _ = output("sync remote hq --message-size 100")
     expect output("list remote") == output("list hq")
 
-    for command in ["sync field hq", "sync remote hq"] { _ = output(command) }
+    run_all(["sync field hq", "sync remote hq"])
     expect_all_repaired()
     expect output("list remote") == output("list hq")
 
     // Putting it again on purpose does.
-    for command in ["put remote WP-07 redrilled", "sync remote hq"] { _ = output(command) }
+    run_all(["put remote WP-07 redrilled", "sync remote hq"])
     expect output("get hq WP-07") == "redrilled\n"
   })
 }
@@ -711,7 +719,7 @@ const first_journal: [u8] = embed "first_release/journal"
 const first_offer: [u8] = embed "first_release/offer.msg"
 
 test "a store that the first release wrote still reads" with scenarios {
-  scenarios.run(main, autostart: false, () => {
+  with_no_store(() => {
     write_file("field/pages", first_pages)
     expect output("verify field") == "ok: 39 records, 1 deleted, 3 levels, 13 pages, 4 free\n"
     expect output("summary field") == "40 0b4eac33e5ad055fb4bf976be024e321\n"
@@ -724,7 +732,7 @@ test "a store that the first release wrote still reads" with scenarios {
 }
 
 test "a commit that the first release left in its journal is offered and kept" with scenarios {
-  scenarios.run(main, autostart: false, () => {
+  with_no_store(() => {
     write_file("field/pages", first_pages)
     write_file("field/journal", first_journal)
     _ = output("offer field to-hq")
@@ -741,16 +749,14 @@ test "a commit that the first release left in its journal is offered and kept" w
 
 // Nothing says what the page file held before the first release's journal, so nothing is refused.
 test "a journal that carries the first release's commit applies after a power loss" with scenarios {
-  scenarios.run(main, autostart: false, () => {
+  with_no_store(() => {
     write_file("field/pages", first_pages)
     write_file("field/journal", first_journal)
     _ = output("load field -")
 
     // Those pages were in place but not synced when the next commit began, and are then lost.
     write_file("field/journal", first_journal)
-    set_mode("field/pages", 0o444)
-    expect run_command("put field WP-39 broken").exit_code == 0
-    set_mode("field/pages", 0o644)
+    leave_journal("put field WP-39 broken")
     write_file("field/pages", first_pages)
     expect output("get field WP-03") == "dry\n" and output("get field WP-39") == "broken\n"
     expect output("verify field").starts_with("ok: 39 records")
@@ -775,7 +781,7 @@ fn bytes_to_send(office: Str) -> Size {
 
 test "a record's first replaced edit adds 13 bytes when it's sent, and each other 9"
     with scenarios {
-  scenarios.run(main, autostart: false, () => {
+  with_no_store(() => {
     _ = output("init hq")
     sizes = List.filled_by(4, at => {
       _ = output("put hq WP-1 {"{at}".repeat(50)}")
@@ -789,7 +795,7 @@ test "a record's first replaced edit adds 13 bytes when it's sent, and each othe
 // Three offices that all have WP-1. Out of touch, hq then repairs it, and field finds it
 // contaminated.
 fn with_dispute(scene: fn()) {
-  scenarios.run(main, autostart: false, () => {
+  with_no_store(() => {
     for office in ["hq", "field", "remote"] {
       run_all(["init {office}", "put {office} WP-1 working"])
     }
@@ -797,10 +803,6 @@ fn with_dispute(scene: fn()) {
     run_all(["put hq WP-1 dry", "put hq WP-1 repaired", "put field WP-1 contaminated"])
     scene()
   })
-}
-
-fn run_all(commands: [Text]) {
-  for command in commands { _ = output(command) }
 }
 
 // What a sync prints before its totals.
@@ -936,7 +938,7 @@ test "settle changes nothing without a conflict, or without just one of a value 
 }
 
 test "a mistyped option doesn't become the value" with scenarios {
-  scenarios.run(main, autostart: false, () => {
+  with_no_store(() => {
     run_all(["init hq", "put hq WP-15 -1.29,36.82"])
     write_file("late/a.msg", "RT1\u{3}\u{0}\u{5}WP-15\u{1}\u{4}dry\u{1d}9,D")
     expect output("answer hq late out").lines() == [
@@ -1046,7 +1048,7 @@ test "a settlement and another command at once act as if one ran after the other
 
 test "an earlier release's edits are kept and settled, and a late one doesn't come back"
     with scenarios {
-  scenarios.run(main, autostart: false, () => {
+  with_no_store(() => {
     _ = output("init hq")
     _ = output("load hq -", "WP-15\tdry\nWP-16\tbroken\tpump\nWP-17\tworking\n")
     write_file(
@@ -1079,7 +1081,7 @@ fn make_earlier_offer() {
 }
 
 test "an offer that arrives after both offices have upgraded loses no edit" with scenarios {
-  scenarios.run(main, autostart: false, () => {
+  with_no_store(() => {
     run_all(["init hq", "init field", "put hq WP-1 working", "sync hq field"])
     make_earlier_offer()
     run_all(["put hq WP-1 dry", "put hq WP-1 repaired", "put field WP-1 contaminated"])
@@ -1101,7 +1103,7 @@ test "such an offer doesn't make a later exchange lose a third office's edit" wi
 }
 
 test "a marked message's record is asked for again, and isn't saved" with scenarios {
-  scenarios.run(main, autostart: false, () => {
+  with_no_store(() => {
     _ = output("init hq --page-size 128")
     write_file("wells.tsv", "WP-1\tworking\nWP-2\tà sec\nWP-3\tlow\tflow\n")
     expect output("load hq wells.tsv") == "3 changed, 0 unchanged\n"
@@ -1127,7 +1129,7 @@ test "a marked message's record is asked for again, and isn't saved" with scenar
 }
 
 test "compact gives back the pages of a value that has shrunk" with scenarios {
-  scenarios.run(main, autostart: false, () => {
+  with_no_store(() => {
     _ = output("init hq")
     expect output("compact hq") == "4096 bytes, was 4096\n"
     expect output("load hq -", "WP-1\t{"x".repeat(10_000)}\nWP-2\tworking\n")
@@ -1146,12 +1148,7 @@ test "compact gives back the pages of a value that has shrunk" with scenarios {
 fn with_slack(has_journal: Bool, scene: fn()) {
   with_store(() => {
     run_all(["put field WP-05 {"x".repeat(300)}", "put field WP-05 dry", "delete field WP-12"])
-    if has_journal {
-      set_mode("field/pages", 0o444)
-      expect run_command("put field WP-19 {"x".repeat(600)}").stderr.contains("only in the journal")
-      set_mode("field/pages", 0o644)
-    }
-
+    if has_journal { leave_journal("put field WP-19 {"x".repeat(600)}") }
     scene()
   })
 }
@@ -1241,7 +1238,7 @@ test "no other office can tell that a store was compacted" with scenarios {
 }
 
 test "a store that the first release wrote is compacted, with its journal" with scenarios {
-  scenarios.run(main, autostart: false, () => {
+  with_no_store(() => {
     write_file("field/pages", first_pages)
     write_file("field/journal", first_journal)
     before = ["list field", "summary field"].map(command => output(command))
@@ -1258,9 +1255,7 @@ test "a journal is refused beside a backup from the other side of a compact" wit
     _ = output("compact field")
     packed = contents_of("field/pages")
     write_file("field/pages", if is_backup_packed { loose } else { packed })
-    set_mode("field/pages", 0o444)
-    expect run_command("put field WP-19 dry").stderr.contains("only in the journal")
-    set_mode("field/pages", 0o644)
+    leave_journal("put field WP-19 dry")
     write_file("field/pages", if is_backup_packed { packed } else { loose })
     expect run_command("list field").stderr.contains("doesn't belong")
   })
