@@ -1,4 +1,4 @@
-// These tests run the real main on a simulated machine.
+// The tests in command_tests/ run the real main on a simulated machine, with these helpers.
 import file_details
 import tasks
 import server/scenarios {
@@ -9,28 +9,28 @@ import ./message { Item, Packer, as_earlier_release }
 import ./record { Record }
 import ./summary { Fingerprint }
 
-fn well_lines(count: Size, state: Str) -> Text {
+pub fn well_lines(count: Size, state: Str) -> Text {
   List.filled_by(count, at => "WP-{at.zero_pad(2)}\t{state}\n").join("")
 }
 
 // Runs a command that has to succeed, and returns what it printed.
-fn output(arguments: Str, input: Str = "") -> Text {
+pub fn output(arguments: Str, input: Str = "") -> Text {
   outcome = run_command(arguments, input: input)
   expect outcome.stderr == "" and outcome.exit_code == 0
   outcome.stdout
 }
 
-fn run_all(commands: [Text]) {
+pub fn run_all(commands: [Text]) {
   for command in commands { _ = output(command) }
 }
 
-fn failure(exit_code: u8, message: Str) -> CommandResult {
+pub fn failure(exit_code: u8, message: Str) -> CommandResult {
   CommandResult { exit_code, stderr: "rangetree: {message}\n" }
 }
 
-fn contents_of(path: Str) -> List<u8> { read_file_bytes(path) else panic("{path} exists") }
+pub fn contents_of(path: Str) -> List<u8> { read_file_bytes(path) else panic("{path} exists") }
 
-fn files_in(folder: Str) -> Map<Text, List<u8>> {
+pub fn files_in(folder: Str) -> Map<Text, List<u8>> {
   var files = scenarios.main_host().edit_disk(disk => copy disk.files)
   files.retain((path, _) => path.starts_with("{folder}/"))
   files
@@ -52,10 +52,10 @@ fn leave_journal(command: Str) {
   set_mode("field/pages", 0o644)
 }
 
-fn with_no_store(scene: fn()) { scenarios.run(main, autostart: false, scene) }
+pub fn with_no_store(scene: fn()) { scenarios.run(main, autostart: false, scene) }
 
 // Starts with a store named field, which has 20 records in several small pages.
-fn with_store(scene: fn()) {
+pub fn with_store(scene: fn()) {
   with_no_store(() => {
     _ = output("init field --page-size 128")
     _ = output("load field -", well_lines(20, "working"))
@@ -94,137 +94,7 @@ test "offices that load the same lines have the same summary" with scenarios {
   })
 }
 
-test "a load takes CR LF, blank lines, empty values and more columns" with scenarios {
-  with_store(() => {
-    _ = output("load field -", "B\tpuits\tà sec\r\n\r\nA\t")
-    expect output("list field --to C") == "A\t\nB\tpuits\tà sec\n"
-  })
-}
-
-const bom = "\u{feff}"  // A byte-order mark.
-
-test "a load drops the byte-order marks of files that were joined" with scenarios {
-  with_no_store(() => {
-    _ = output("init hq")
-    joined = "?WP-1\tworking\r\n?\r\n??WP-2\tdry\r\n?WP-3\ta?b\r\n".replace("?", bom)
-    expect output("load hq -", joined) == "3 changed, 0 unchanged\n"
-
-    write_file("twice.tsv", "WP-1\tdry\n{bom}WP-1\tbroken\n")
-    expect run_command("load hq twice.tsv") == failure(2, "the key WP-1 appears twice")
-    expect output("list hq") == "WP-1\tworking\nWP-2\tdry\nWP-3\ta{bom}b\n"
-  })
-}
-
-table Line   | text: Str {
-  first      | "WP-1\tdry"
-  second     | "WP-2\tworking"
-  boms_later | "WP-\u{feff}3\u{feff}\t\u{feff}dry\u{feff}"
-  empty      | ""
-  no_key     | "\tdry"
-}
-
-type BomCount = Int where 0 <= it <= 3
-type LinesAfterBoms = List<(BomCount, Line)> where it.size <= 4
-
-test "marks at the start of its lines make no difference to a load" (
-  lines: LinesAfterBoms,
-  has_cr: Bool,
-) with scenarios {
-  ending = if has_cr { "\r\n" } else { "\n" }
-  plain = lines.map(((_, line)) => "{line.text}{ending}").join("")
-  with_boms = lines.map(((count, line)) => "{bom.repeat(count)}{line.text}{ending}").join("")
-  with_no_store(() => {
-    run_all(["init plain", "init joined"])
-    outcome = run_command("load joined -", input: with_boms)
-    expect outcome == run_command("load plain -", input: plain)
-
-    loaded = lines.map(((_, line)) => "{line.text}\n").filter(text => text != "\n")
-    expect output("list joined")
-      == if outcome.exit_code == 0 { loaded.sorted().join("") } else { "" }
-  })
-}
-
-test "a key that's typed keeps its byte-order mark, so a lookalike can be deleted" with scenarios {
-  with_store(() => {
-    _ = output("put field {bom}WP-03 dry")
-    expect output("get field {bom}WP-03") == "dry\n" and output("get field WP-03") == "working\n"
-    _ = output("delete field {bom}WP-03")
-    expect output("list field") == well_lines(20, "working")
-  })
-}
-
-test "bad input changes nothing" with scenarios {
-  with_store(() => {
-    before = output("summary field")
-    expect run_command("load field -", input: "a\t1\nb\n")
-      == failure(2, "line 2: expected a key, a tab and a value, in UTF-8")
-    expect run_command("load field -", input: "a\t1\nb\t2\na\t3\n")
-      == failure(2, "the key a appears twice")
-    expect run_command("put field a 'b\nc'") == failure(2, "a value can't hold a line break")
-    for arguments in ["put field '' a", "list field --from b --to a", "init x --page-size 200"] {
-      expect run_command(arguments).exit_code == 2
-    }
-
-    expect run_command("init field").exit_code == 3
-    expect run_command("put nowhere a b").exit_code == 3
-    expect output("summary field") == before
-  })
-}
-
-test "a load refuses a key with a NUL, but not such a value" with scenarios {
-  key = each("??WP-9", "WP?9", "WP-9?", "{bom}?").replace("?", "\u{0}")
-  with_store(() => {
-    before = files_in("field")
-    expect run_command("load field -", input: "WP-15\tbroken\n{key}\tdry\n")
-      == failure(2, "line 2: a key can't hold a NUL")
-    expect files_in("field") == before
-
-    _ = output("load field -", "WP-15\t{key}\n")
-    expect output("get field WP-15") == "{key}\n"
-  })
-}
-
-test "a message or a store that already has a key with a NUL still reads" with scenarios {
-  with_store(() => {
-    record = Record { key: "\u{0}WP-9", revision: 1, value: "dry" }
-    write_file("to-field/a.msg", message_of([:record(record)]))
-    run_all([field_turn, "compact field", "init hq", "sync hq field"])
-    expect output("list hq --to WP") == "\u{0}WP-9\tdry\n"
-  })
-}
-
-test "a key, a value or a bound that isn't UTF-8 is refused, as it is in a load" with scenarios {
-  latin_1 = system.decode_file_name(concat(["Ou", [u8(0xe9)]]))
-  with_store(() => {
-    before = output("summary field")
-    for command in [
-      "put field ? dry",
-      "put field WP-01 ?",
-      "get field ?",
-      "delete field ?",
-      "settle field ? dry",
-      "settle field WP-01 ?",
-      "list field --from ?",
-      "offer field box --to ?",
-    ] {
-      expect run_command(command.replace("?", latin_1)) == failure(2, `Ou\x{e9} isn't UTF-8`)
-    }
-
-    expect output("summary field") == before
-  })
-}
-
-// The runtime uses this character to stand for a byte that isn't UTF-8, so it escapes a real one.
-test "an argument means the same as the same bytes in a load" with scenarios {
-  text = "z\u{10fee9}"
-  argument = system.decode_file_name(text)
-  with_store(() => {
-    _ = output("put field {argument} {argument}")
-    expect output("load field -", "{text}\t{text}") == "0 changed, 1 unchanged\n"
-    expect output("get field {argument}") == "{text}\n"
-    expect output("list field --from {argument}") == "{text}\t{text}\n"
-  })
-}
+pub const bom = "\u{feff}"  // A byte-order mark.
 
 test "damage has an exit code of its own" with scenarios {
   with_store(() => {
@@ -346,7 +216,7 @@ fn with_two_offices(scene: fn()) {
 }
 
 const hq_turn = "answer hq to-hq to-field"
-const field_turn = "answer field to-field to-hq"
+pub const field_turn = "answer field to-field to-hq"
 
 fn finish_exchange() {
   loop {
@@ -512,7 +382,7 @@ test "a write-protected inbox is answered in full" with scenarios {
   })
 }
 
-fn message_of(items: [Item]) -> List<u8> {
+pub fn message_of(items: [Item]) -> List<u8> {
   var out = Packer(65_536)
   for item in items { out.add(item) }
   copy out.finish()[0]
@@ -794,7 +664,7 @@ test "a record's first replaced edit adds 13 bytes when it's sent, and each othe
 
 // Three offices that all have WP-1. Out of touch, hq then repairs it, and field finds it
 // contaminated.
-fn with_dispute(scene: fn()) {
+pub fn with_dispute(scene: fn()) {
   with_no_store(() => {
     for office in ["hq", "field", "remote"] {
       run_all(["init {office}", "put {office} WP-1 working"])
@@ -934,95 +804,6 @@ test "settle changes nothing without a conflict, or without just one of a value 
 
     expect run_command("settle hq WP-1 'a\nb'") == failure(2, "a value can't hold a line break")
     expect [files_in("hq"), files_in("remote")] == before
-  })
-}
-
-test "a mistyped option doesn't become the value" with scenarios {
-  with_no_store(() => {
-    run_all(["init hq", "put hq WP-15 -1.29,36.82"])
-    write_file("late/a.msg", "RT1\u{3}\u{0}\u{5}WP-15\u{1}\u{4}dry\u{1d}9,D")
-    expect output("answer hq late out").lines() == [
-      `conflict WP-15: "dry" wins over "-1.29,36.82"`,
-      "1 repair, received 1 message (20 bytes), sent 0 messages (0 bytes)",
-    ]
-
-    for (command, word) in [("settle", "--delet"), ("put", "--delete"), ("put", "--help")] {
-      expect run_command("{command} hq WP-15 {word}") == option_refused(word)
-    }
-
-    expect output("put hq WP-15 -- -d") == ""
-    expect output("conflicts hq") == "WP-15\t\"-d\"\t\"-1.29,36.82\"\n"
-  })
-}
-
-fn option_refused(word: Str) -> CommandResult {
-  failure(2, "{word} looks like an option. If it's the value, put -- before it")
-}
-
-table Start   | text: Str | is_option: Bool {
-  long        | "--x"     | true
-  dashes      | "---"     | true
-  long_number | "--1"     | true
-  help        | "--help"  | true
-  short_help  | "-h"      | true
-  lower       | "-a"      | true
-  upper       | "-Z"      | true
-  number      | "-1"      | false
-  accent      | "-é"      | false
-  sign        | "-_"      | false
-  space       | "- "      | false
-  word        | "a-"      | false
-}
-
-table Ending | text: Str {
-  nothing    | ""
-  letters    | "elete"
-  joined     | "=x"
-  dashes     | "--"
-}
-
-test "put and settle save just the value that was typed, or refuse it and change nothing" (
-  ending: Ending,
-  settles: Bool,
-  place: u8,
-) with scenarios {
-  (arguments, is_escaped) = [
-    ("hq WP-1 ?", false),
-    ("hq WP-1 ? --", false),
-    ("hq WP-1 -- ?", true),
-    ("hq -- WP-1 ?", true),
-    ("-- hq WP-1 ?", true),
-  ][place % 5]
-  command = if settles { "settle {arguments}" } else { "put {arguments}" }
-  with_dispute(() => {
-    _ = output("sync hq field")
-    before = contents_of("hq/pages")
-    for start in Start.all {
-      word = "{start.text}{ending.text}"
-      outcome = run_command(command.replace("?", "'{word}'"))
-      if start.is_option and not is_escaped {
-        expect outcome == option_refused(word) and files_in("hq").values() == [before]
-      } else {
-        expect outcome == (CommandResult {}) and output("get hq WP-1") == "{word}\n"
-        write_file("hq/pages", before)
-      }
-    }
-  })
-}
-
-test "a lone dash is a value, and help and --delete work in their own places" with scenarios {
-  with_dispute(() => {
-    run_all(["sync hq field", "put hq WP-1 -"])
-    for arguments in ["--help", "-h hq WP-1", "hq --help -x", "hq WP-1 dry --help"] {
-      for command in ["put", "settle"] {
-        expect output("{command} {arguments}").starts_with("usage: rangetree {command} ")
-      }
-    }
-
-    expect run_command("settle hq --delete WP-1 -f") == option_refused("-f")
-    expect output("get hq WP-1") == "-\n"
-    _ = output("settle {each("--delete hq WP-1", "hq --delete WP-1", "hq WP-1 --delete --")}")
-    expect output("list hq") == ""
   })
 }
 
