@@ -45,7 +45,7 @@ fn set_mode(path: Str, mode: u16) {
 }
 
 // Runs a change while the page file of field is write-protected, so that it stays in the journal.
-fn leave_journal(command: Str) {
+pub fn leave_journal(command: Str) {
   set_mode("field/pages", 0o444)
   outcome = run_command(command)
   expect outcome.exit_code == 0 and outcome.stderr.contains("only in the journal")
@@ -170,7 +170,7 @@ test "a journal beside a restored backup is refused, and can be removed" with sc
 }
 
 // `verify` only prints its totals if every stored summary equals the recomputed one.
-const field_state: List<Text> = ["verify field", "list field", "summary field"]
+pub const field_state: List<Text> = ["verify field", "list field", "summary field"]
 
 test "whatever fails, a load that splits pages and the root is all or nothing" with scenarios {
   with_store(() => {
@@ -218,7 +218,7 @@ fn with_two_offices(scene: fn()) {
 const hq_turn = "answer hq to-hq to-field"
 pub const field_turn = "answer field to-field to-hq"
 
-fn finish_exchange() {
+pub fn finish_exchange() {
   loop {
     reports = [output(hq_turn), output(field_turn)]
     if reports.all(report => report.contains("sent 0 messages")) { return }
@@ -330,7 +330,7 @@ test "whatever else is in the inbox, every good message is answered" with scenar
       0 => write_file(path, "RT1")
       1 => write_file("{path}/attachment", "")
       2 => {
-        write_file(path, first_offer)
+        write_file(path, message_of([:request("WP-00")]))
         scenarios.main_host().edit_disk(disk => disk.denied.push(path))
       }
       else => scenarios.main_host().edit_disk(disk => {
@@ -581,66 +581,6 @@ test "syncs in opposite directions can run at once" with scenarios {
   })
 }
 
-// The first release wrote these files, and offices may still hold others like them, so never write
-// them again to make a test pass. The journal has a put of WP-03 that isn't in the page file yet,
-// and the message is this store's offer.
-const first_pages: [u8] = embed "first_release/pages"
-const first_journal: [u8] = embed "first_release/journal"
-const first_offer: [u8] = embed "first_release/offer.msg"
-
-test "a store that the first release wrote still reads" with scenarios {
-  with_no_store(() => {
-    write_file("field/pages", first_pages)
-    expect output("verify field") == "ok: 39 records, 1 deleted, 3 levels, 13 pages, 4 free\n"
-    expect output("summary field") == "40 0b4eac33e5ad055fb4bf976be024e321\n"
-    expect output("list field")
-      == well_lines(40, "working")
-        .replace("WP-05\tworking", "WP-05\t{"é".repeat(100)}")
-        .replace("WP-07\tworking\n", "")
-        .replace("WP-08\tworking", "WP-08\t")
-  })
-}
-
-test "a commit that the first release left in its journal is offered and kept" with scenarios {
-  with_no_store(() => {
-    write_file("field/pages", first_pages)
-    write_file("field/journal", first_journal)
-    _ = output("offer field to-hq")
-    offered = message.decode(files_in("to-hq").values()[0])
-    expect offered?.kind == :current and offered?.items == message.decode(first_offer)?.items
-
-    _ = output("put field WP-39 {"x".repeat(200)}")
-    expect read_file_bytes("field/journal") is none
-    expect not contents_of("field/pages").starts_with("rangetree 1")
-    expect output("get field WP-03") == "dry\n"
-    expect output("verify field") == "ok: 39 records, 1 deleted, 3 levels, 15 pages, 2 free\n"
-  })
-}
-
-// Nothing says what the page file held before the first release's journal, so nothing is refused.
-test "a journal that carries the first release's commit applies after a power loss" with scenarios {
-  with_no_store(() => {
-    write_file("field/pages", first_pages)
-    write_file("field/journal", first_journal)
-    _ = output("load field -")
-
-    // Those pages were in place but not synced when the next commit began, and are then lost.
-    write_file("field/journal", first_journal)
-    leave_journal("put field WP-39 broken")
-    write_file("field/pages", first_pages)
-    expect output("get field WP-03") == "dry\n" and output("get field WP-39") == "broken\n"
-    expect output("verify field").starts_with("ok: 39 records")
-  })
-}
-
-test "an earlier release's offer is answered in its layout" with scenarios {
-  with_store(() => {
-    write_file("to-field/offer.msg", first_offer)
-    expect output("{field_turn} --message-size 1").contains("sent 8 messages")
-    expect files_in("to-hq").values().all(reply => reply.starts_with("RT1"))
-  })
-}
-
 // The size of the message that brings an empty office up to date.
 fn bytes_to_send(office: Str) -> Size {
   write_file("ask/all.msg", message_of([:summary(KeyRange {}, Fingerprint {})]))
@@ -676,14 +616,14 @@ pub fn with_dispute(scene: fn()) {
 }
 
 // What a sync prints before its totals.
-fn synced(offices: Str) -> List<Text> {
+pub fn synced(offices: Str) -> List<Text> {
   report = output("sync {offices}")
   lines = report.lines()
   lines[..lines.size - 1].map(line => "{line}")
 }
 
-const dispute = `conflict WP-1: "repaired" wins over "contaminated"`
-const dispute_listed = "WP-1\t\"repaired\"\t\"contaminated\"\n"
+pub const dispute = `conflict WP-1: "repaired" wins over "contaminated"`
+pub const dispute_listed = "WP-1\t\"repaired\"\t\"contaminated\"\n"
 
 test "the edit that loses is kept by both offices, and reaches a third" with scenarios {
   with_dispute(() => {
@@ -824,220 +764,5 @@ test "a settlement and another command at once act as if one ran after the other
       :record(Record { key: "WP-1", revision: 2, value: "low" }),
     ]))
     check_concurrent("settle hq WP-1 flushed", other, reads: dispute_state)
-  })
-}
-
-test "an earlier release's edits are kept and settled, and a late one doesn't come back"
-    with scenarios {
-  with_no_store(() => {
-    _ = output("init hq")
-    _ = output("load hq -", "WP-15\tdry\nWP-16\tbroken\tpump\nWP-17\tworking\n")
-    write_file(
-      "earlier/a.msg",
-      "RT1\u{3}\u{0}\u{5}WP-15\u{1}\u{8}working\u{3}\u{4}\u{1}6\u{1}\tlow flow"
-        + "\u{3}\u{4}\u{1}7\u{2}\u{4}drygXZ\u{10}",
-    )
-    expect output("answer hq earlier out").lines() == [
-      `conflict WP-15: "working" wins over "dry"`,
-      `conflict WP-16: "low flow" wins over "broken\tpump"`,
-      `updated WP-17: "dry", was "working"`,
-      "3 repairs, received 1 message (47 bytes), sent 0 messages (0 bytes)",
-    ]
-
-    _ = output("delete hq WP-16")
-    expect output("conflicts hq")
-      == "WP-15\t\"working\"\t\"dry\"\nWP-16\ta deletion\t\"broken\\tpump\"\n"
-    expect output("settle hq WP-15 working") == ""
-
-    write_file("late/a.msg", "RT1\u{3}\u{0}\u{5}WP-15\u{1}\u{4}dry\u{1d}9,D")
-    expect output("answer hq late out")
-      == "0 repairs, received 1 message (20 bytes), sent 1 message (31 bytes)\n"
-    expect run_command("settle hq WP-15 --delete") == failure(1, "no conflict for the key WP-15")
-  })
-}
-
-fn make_earlier_offer() {
-  _ = output("offer field to-hq")
-  for path, offer in files_in("to-hq") { write_file(path, as_earlier_release(offer)) }
-}
-
-test "an offer that arrives after both offices have upgraded loses no edit" with scenarios {
-  with_no_store(() => {
-    run_all(["init hq", "init field", "put hq WP-1 working", "sync hq field"])
-    make_earlier_offer()
-    run_all(["put hq WP-1 dry", "put hq WP-1 repaired", "put field WP-1 contaminated"])
-    finish_exchange()
-    for office in ["hq", "field"] { expect output("conflicts {office}") == dispute_listed }
-    expect synced("hq field") == []
-  })
-}
-
-test "such an offer doesn't make a later exchange lose a third office's edit" with scenarios {
-  with_dispute(() => {
-    remove_file("field/pages")
-    run_all(["init field", "put remote WP-1 contaminated"])
-    make_earlier_offer()
-    _ = output("sync hq field")
-    finish_exchange()
-    expect synced("remote field") == ["remote: {dispute}", "field: {dispute}"]
-  })
-}
-
-test "a marked message's record is asked for again, and isn't saved" with scenarios {
-  with_no_store(() => {
-    _ = output("init hq --page-size 128")
-    write_file("wells.tsv", "WP-1\tworking\nWP-2\tà sec\nWP-3\tlow\tflow\n")
-    expect output("load hq wells.tsv") == "3 changed, 0 unchanged\n"
-    _ = output("init field")
-    expect output("sync field hq").lines() == [
-      `field: added WP-1: "working"`,
-      `field: added WP-2: "à sec"`,
-      `field: added WP-3: "low\tflow"`,
-      "3 repairs, exchanged 2 messages (77 bytes) in 2 turns",
-    ]
-
-    write_file(
-      "marked/a.msg",
-      "RT1\u{1}\u{0}\u{0}\u{1}\u{0}\u{0}\u{0}\u{3}\u{0}\u{4}WP-2\u{7}\u{4}dry\u{7f}\u{4}p\u{16}",
-    )
-    expect output("answer field marked out")
-      == "0 repairs, received 1 message (26 bytes), sent 1 message (14 bytes)\n"
-    expect files_in("out").values() == [message_of([:request("WP-2")])]
-    expect output("get field WP-2") == "à sec\n"
-    expect output("summary field --from WP-2") == "2 e091be7429e5209f4a41bb1100e722eb\n"
-    expect output("offer field to-hq --from WP-2 --to WP-3") == "sent 1 message (35 bytes)\n"
-  })
-}
-
-test "compact gives back the pages of a value that has shrunk" with scenarios {
-  with_no_store(() => {
-    _ = output("init hq")
-    expect output("compact hq") == "4096 bytes, was 4096\n"
-    expect output("load hq -", "WP-1\t{"x".repeat(10_000)}\nWP-2\tworking\n")
-      == "2 changed, 0 unchanged\n"
-    _ = output("put hq WP-1 dry")
-    expect output("compact hq") == "8192 bytes, was 24576\n"
-    expect output("verify hq") == "ok: 2 records, 0 deleted, 1 level, 1 page, 0 free\n"
-    expect output("list hq") == "WP-1\tdry\nWP-2\tworking\n"
-    expect output("compact hq") == "8192 bytes, was 8192\n"
-    expect run_command("compact nowhere") == failure(3, "nowhere/: no such file or folder")
-  })
-}
-
-// The store named field has free pages, half-empty leaves and a deletion. With a journal, its last
-// change has added pages that are only there.
-fn with_slack(has_journal: Bool, scene: fn()) {
-  with_store(() => {
-    run_all(["put field WP-05 {"x".repeat(300)}", "put field WP-05 dry", "delete field WP-12"])
-    if has_journal { leave_journal("put field WP-19 {"x".repeat(600)}") }
-    scene()
-  })
-}
-
-fn size_of(folder: Str) -> Int { files_in(folder).values().sum(contents => contents.size) }
-
-test "compact counts the store's files, and leaves the others alone" with scenarios {
-  with_slack(each(false, true), () => {
-    write_file("field/.journal.380681e886cb2118.saving~", "what a killed load had written")
-    listing = output("list field")
-    before = size_of("field")
-    for name in ["inbox/a.msg", "inbox/pages", "pages.new", ".notes"] {
-      write_file("field/{name}", "not the store's")
-    }
-
-    var others = files_in("field")
-    others.retain((_, contents) => contents == "not the store's".bytes)
-    report = output("compact field")
-    packed = contents_of("field/pages")
-    expect report == "{packed.size} bytes, was {before}\n" and packed.size < before
-    others["field/pages"] = packed
-    expect files_in("field") == others and output("list field") == listing
-  })
-}
-
-test "compact changes nothing in a damaged store, even if only a free page is" with scenarios {
-  with_slack(false, () => {
-    sound = contents_of("field/pages")
-    expect not output("verify field").ends_with(" 0 free\n")
-    for at in 20..sound.size by 128 {
-      var pages = copy sound
-      pages[at] ^= 1
-      write_file("field/pages", pages)
-      expect run_command("compact field").exit_code == 4
-      expect files_in("field").values() == [pages]
-    }
-  })
-}
-
-fn set_free_bytes(free_bytes: Size) {
-  scenarios.main_host().edit_disk(disk => { disk.free_bytes = free_bytes })
-}
-
-test "with too little disk space, compact exits with 3 and leaves the store no larger"
-    with scenarios {
-  free_bytes = each(0, 100, 300)
-  with_slack(each(false, true), () => {
-    state = field_state.map(command => output(command))
-    before = size_of("field")
-    set_free_bytes(free_bytes)
-    outcome = run_command("compact field")
-    expect outcome.exit_code == 3 and outcome.stdout == ""
-    expect size_of("field") <= before and field_state.map(command => output(command)) == state
-  })
-}
-
-test "compact needs room for just the packed store, and none if there's nothing to gain"
-    with scenarios {
-  with_slack(false, () => {
-    set_free_bytes(640)  // That's the header, three leaves and their branch.
-    expect output("compact field").starts_with("640 bytes, was ")
-    set_free_bytes(0)
-    expect output("compact field") == "640 bytes, was 640\n"
-  })
-}
-
-test "whatever fails, compacting is all or nothing" with scenarios {
-  with_slack(each(false, true), () => check_all_or_nothing("compact field", reads: field_state))
-}
-
-test "compact and another command at once act as if one ran after the other" with scenarios {
-  other = each("put field WP-01 dry", "list field", "compact field")
-  with_slack(false, () => check_concurrent("compact field", other, reads: field_state))
-}
-
-test "no other office can tell that a store was compacted" with scenarios {
-  with_dispute(() => {
-    run_all(["put hq WP-2 {"x".repeat(5000)}", "delete hq WP-2", "sync hq field"])
-    reads = ["list hq", "conflicts hq", "summary hq", "sync hq field"]
-    before = reads.map(command => output(command))
-    expect output("compact hq").starts_with("8192 bytes") and size_of("hq") == 8192
-    expect reads.map(command => output(command)) == before
-
-    // This is only catching up if hq still knows what it has replaced.
-    expect synced("hq remote") == ["remote: {dispute}", "remote: deleted WP-2"]
-  })
-}
-
-test "a store that the first release wrote is compacted, with its journal" with scenarios {
-  with_no_store(() => {
-    write_file("field/pages", first_pages)
-    write_file("field/journal", first_journal)
-    before = ["list field", "summary field"].map(command => output(command))
-    expect output("compact field").ends_with(" was {first_pages.size + first_journal.size}\n")
-    expect ["list field", "summary field"].map(command => output(command)) == before
-    expect output("verify field").ends_with(" 0 free\n") and files_in("field").size == 1
-  })
-}
-
-test "a journal is refused beside a backup from the other side of a compact" with scenarios {
-  is_backup_packed = each(false, true)
-  with_slack(false, () => {
-    loose = contents_of("field/pages")
-    _ = output("compact field")
-    packed = contents_of("field/pages")
-    write_file("field/pages", if is_backup_packed { loose } else { packed })
-    leave_journal("put field WP-19 dry")
-    write_file("field/pages", if is_backup_packed { packed } else { loose })
-    expect run_command("list field").stderr.contains("doesn't belong")
   })
 }
