@@ -1,6 +1,7 @@
 import random { Rng }
 import system { FakeDisk, FakeStdout }
 import ./edits { Edit }
+import ./mail { Mail }
 import ./message { as_earlier_release }
 import ./pager
 import ./record { Record }
@@ -26,48 +27,46 @@ fn well(number: Int) -> Text { "WP-{number.zero_pad(2)}" }
 
 fn folder(office: Size) -> Path { "office-{office}" }
 
-data Letter { from: Size, to: Size, contents: List<u8> }
-
 // Three offices of this release. No two edits have the same value, so the model is just the values
 // that nobody has yet written over or settled.
-type Agency { in_transit: List<Letter> = [], standing: Set<(Text, Text?)> = Set() }
+type UpgradedOffices { mail: Mail = Mail {}, standing: Set<(Text, Text?)> = Set() }
 
 // Each office has none, some or all of the wells, as an earlier release stored them.
-fn Agency.new(edit rng: Rng) -> Agency {
-  var agency = Agency {}
+fn UpgradedOffices.new(edit rng: Rng) -> UpgradedOffices {
+  var offices = UpgradedOffices {}
   for at in 0..3 {
     share = rng.below(4)
     keys = List.filled_by(well_count, well).filter(_ => rng.below(2) < share)
     pager.create(folder(at), 256)
     var office = tree.open(folder(at), :writing)
     office.write(keys.map(key => Record { key, revision: 1, value: "working" }))
-    for key in keys { agency.standing.add((key, "working")) }
+    for key in keys { offices.standing.add((key, "working")) }
   }
 
-  agency
+  offices
 }
 
-fn Agency.offer(edit self, from: Size, to: Size, range: KeyRange = KeyRange {}) {
-  @in_transit.push(Letter { from, to, contents: opening_messages(folder(from), range)[0] })
+fn UpgradedOffices.offer(edit self, from: Size, to: Size, range: KeyRange = KeyRange {}) {
+  @mail.post(from, to, opening_messages(folder(from), range))
 }
 
-fn Agency.deliver(edit self, edit rng: Rng) {
-  letter = @in_transit.swap_remove(rng.below(@in_transit.size))
-  received = message.decode(letter.contents) else panic("a message reads back")
+fn UpgradedOffices.deliver(edit self, edit rng: Rng) {
+  letter = @mail.take_any(edit rng)
   tuning = Tuning { parts: 2 + rng.below(12), message_size: 1 << rng.below(10) }
   var repairs = 0
   session.run(folder(letter.to), :writing, (edit office, edit output) => {
-    for contents in respond(edit office, received, tuning, "", edit repairs, edit output) {
-      @in_transit.push(Letter { from: letter.to, to: letter.from, contents })
-    }
+    @mail.reply(
+      letter,
+      respond(edit office, letter.message(), tuning, "", edit repairs, edit output),
+    )
   })
 }
 
-fn Agency.finish(edit self, edit rng: Rng) {
-  while not @in_transit.is_empty() { @deliver(edit rng) }
+fn UpgradedOffices.finish(edit self, edit rng: Rng) {
+  while not @mail.is_empty() { @deliver(edit rng) }
 }
 
-fn Agency.make_edit(edit self, edit rng: Rng, value: Str) {
+fn UpgradedOffices.make_edit(edit self, edit rng: Rng, value: Str) {
   (at, key) = (rng.below(3), well(rng.below(well_count)))
   var office = tree.open(folder(at), :writing)
   @standing.add((key, value))
@@ -85,29 +84,29 @@ fn Agency.make_edit(edit self, edit rng: Rng, value: Str) {
 test "whenever offers from before an upgrade arrive, just the edits that nobody replaced are left" (
   seed: u16,
 ) {
-  var rng = random.new(seed), agency = Agency(edit rng)
+  var rng = random.new(seed), offices = UpgradedOffices(edit rng)
   for from in 0..3 {
     start = well(rng.below(2) * rng.below(well_count))
-    agency.offer(from, (from + 1 + rng.below(2)) % 3, KeyRange { start })
+    offices.offer(from, (from + 1 + rng.below(2)) % 3, KeyRange { start })
   }
 
-  for edit letter in agency.in_transit { letter.contents = as_earlier_release(letter.contents) }
+  for edit letter in offices.mail.letters { letter.contents = as_earlier_release(letter.contents) }
 
   for step in 0..80 {
     from = rng.below(3)
     match rng.below(16) {
-      0 => agency.offer(from, (from + 1) % 3)
-      1 => _ = agency.in_transit.pop()
-      2 => if rng.choice(agency.in_transit) is some(letter) { agency.in_transit.push(copy letter) }
-      3..=9 => agency.make_edit(edit rng, "edit {step}")
-      else => if not agency.in_transit.is_empty() { agency.deliver(edit rng) }
+      0 => offices.offer(from, (from + 1) % 3)
+      1 => offices.mail.lose_last()
+      2 => if rng.choice(offices.mail.letters) is some(letter) { offices.mail.repeat(copy letter) }
+      3..=9 => offices.make_edit(edit rng, "edit {step}")
+      else => if not offices.mail.is_empty() { offices.deliver(edit rng) }
     }
   }
 
-  agency.finish(edit rng)
+  offices.finish(edit rng)
   for from in 0..3 {
-    agency.offer(from, (from + 1) % 3)
-    agency.finish(edit rng)
+    offices.offer(from, (from + 1) % 3)
+    offices.finish(edit rng)
   }
 
   for at in 0..3 {
@@ -116,7 +115,7 @@ test "whenever offers from before an upgrade arrive, just the edits that nobody 
       for version in [record.winner()] + record.kept { held.add((record.key, version.value)) }
     })
 
-    expect agency.standing.difference(held) == Set()
-    expect held.difference(agency.standing) == Set()
+    expect offices.standing.difference(held) == Set()
+    expect held.difference(offices.standing) == Set()
   }
 }

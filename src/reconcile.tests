@@ -2,6 +2,7 @@ import random { Rng }
 import system { FakeDisk }
 import ./conflict
 import ./edits { Edit }
+import ./mail { Mail }
 import ./message { as_earlier_release }
 import ./pager
 import ./record { Stamp, Version }
@@ -122,8 +123,6 @@ fn merge_of(registers: [List<Record>]) -> List<Record> {
   })
 }
 
-data Letter { to: Size, bytes: List<u8> }
-
 // Runs an exchange to its end, with the messages in a random order, and returns every item that was
 // delivered, with its receiver. An unreliable link loses some messages and repeats others. The
 // first office opens it in `layout`. If that's the earlier one, it acts as an earlier release until
@@ -140,31 +139,23 @@ fn exchange(
   var opening = Packer(tuning.message_size, layout)
   offer(edit offices[0], range, edit opening)
 
-  var in_transit = opening.finish().map(bytes => {
-    Letter { to: 1, bytes: if layout is :earlier { as_earlier_release(bytes) } else { bytes } }
-  })
-
-  var delivered = List<(Size, Item)>(), answered = 0
-  while not in_transit.is_empty() {
-    letter = in_transit.swap_remove(rng.below(in_transit.size))
+  offers = opening.finish()
+  var mail = Mail {}, delivered = List<(Size, Item)>(), answered = 0
+  mail.post(0, 1, if layout is :earlier { offers.map(as_earlier_release) } else { offers })
+  while not mail.is_empty() {
+    var letter = mail.take_any(edit rng)
     if not is_reliable and rng.below(8) == 0 { continue }
-    if not is_reliable and rng.below(8) == 0 { in_transit.push(letter) }
+    if not is_reliable and rng.below(8) == 0 { mail.repeat(letter) }
 
     has_upgraded = layout is :current or (upgrades_after is some(count) and answered >= count)
     is_earlier = letter.to == 0 and not has_upgraded
     if letter.to == 0 { answered += 1 }
 
     // An earlier release neither sees the mark nor writes it.
-    received = message.decode(
-      if is_earlier { as_earlier_release(letter.bytes) } else { letter.bytes }
-    ) else panic("a message reads back")
-    for bytes in answer(edit offices[letter.to], received, tuning).replies {
-      in_transit.push(Letter {
-        to: 1 - letter.to,
-        bytes: if is_earlier { as_earlier_release(bytes) } else { bytes },
-      })
-    }
-
+    if is_earlier { letter.contents = as_earlier_release(letter.contents) }
+    received = letter.message()
+    replies = answer(edit offices[letter.to], received, tuning).replies
+    mail.reply(letter, if is_earlier { replies.map(as_earlier_release) } else { replies })
     for item in received.items { delivered.push((letter.to, item)) }
   }
 
@@ -321,24 +312,17 @@ test "what agrees is never sent" (seed: u16, has_conflicts: Bool) {
 // An exchange that has been opened, and the newest records that either office then had in its
 // range.
 data Opened { offices: (Size, Size), owed: List<Record> }
-data Posted { sender: Size, letter: Letter }
 
 // Three offices that edit their records while several exchanges run between them.
-type Agency {
+type BusyOffices {
   offices: List<Tree>,
   models: List<List<Record>>,
-  in_transit: List<Posted> = [],
+  mail: Mail = Mail {},
   opened: List<Opened> = [],
   settled: List<(Size, Record)> = [],  // Each office that has settled a record, and what it held.
 }
 
-fn Agency.post(edit self, sender: Size, to: Size, messages: [List<u8>]) {
-  for bytes in messages {
-    @in_transit.push(Posted { sender, letter: Letter { to, bytes } })
-  }
-}
-
-fn Agency.make_edit(edit self, edit rng: Rng) {
+fn BusyOffices.make_edit(edit self, edit rng: Rng) {
   (at, key, value) = (rng.below(3), random_key(edit rng), random_value(edit rng))
   _ = edits.apply(edit @offices[at], [Edit { key, value }])
 
@@ -348,7 +332,7 @@ fn Agency.make_edit(edit self, edit rng: Rng) {
   @models[at] = newest_of([@models[at], [edited]])
 }
 
-fn Agency.settle_one(edit self, edit rng: Rng) {
+fn BusyOffices.settle_one(edit self, edit rng: Rng) {
   (at, value) = (rng.below(3), random_value(edit rng))
   disputed = records_of(edit @offices[at]).filter(record => not record.kept.is_empty())
   held = rng.choice(disputed) else return
@@ -359,26 +343,26 @@ fn Agency.settle_one(edit self, edit rng: Rng) {
   @settled.push((at, copy held))
 }
 
-fn Agency.make_offer(edit self, edit rng: Rng) {
+fn BusyOffices.make_offer(edit self, edit rng: Rng) {
   sender = rng.below(3)
   to = (sender + 1 + rng.below(2)) % 3
   range = random_range(edit rng)
   var out = Packer(1000)
   offer(edit @offices[sender], range, edit out)
-  @post(sender, to, out.finish())
+  @mail.post(sender, to, out.finish())
 
   owed = newest_of([@models[sender], @models[to]]).filter(record => range.has(record.key))
   @opened.push(Opened { offices: (sender, to), owed })
 }
 
 // Delivers any one of the messages, and may leave it to be delivered again.
-fn Agency.deliver(edit self, edit rng: Rng) {
-  Posted { sender, letter } = @in_transit.swap_remove(rng.below(@in_transit.size))
-  if rng.below(8) == 0 { @in_transit.push(Posted { sender, letter }) }
+fn BusyOffices.deliver(edit self, edit rng: Rng) {
+  letter = @mail.take_any(edit rng)
+  if rng.below(8) == 0 { @mail.repeat(letter) }
 
-  received = message.decode(letter.bytes) else panic("a message reads back")
+  received = letter.message()
   tuning = Tuning { message_size: 64 << rng.below(6), parts: 2 + rng.below(8) }
-  @post(letter.to, sender, answer(edit @offices[letter.to], received, tuning).replies)
+  @mail.reply(letter, answer(edit @offices[letter.to], received, tuning).replies)
 
   arrived =
     received.items.filter_map(item => if item is :record(record) { plain(record) } else { none })
@@ -399,40 +383,40 @@ test "three offices that edit while messages are on their way lose nothing" (
 ) {
   var rng = random.new(seed), models = random_registers(edit rng)
   models.push(models[0].filter(_ => rng.below(8) > 0))
-  var agency = Agency { offices: open_both(models), models }
-  agency.offices.push(open_office("remote", 256, agency.models[2]))
+  var busy = BusyOffices { offices: open_both(models), models }
+  busy.offices.push(open_office("remote", 256, busy.models[2]))
 
   for _ in 0..60 {
     match rng.below(11) {
-      0 => agency.make_offer(edit rng)
-      1..=3 => agency.make_edit(edit rng)
-      4 if loses_messages => _ = agency.in_transit.pop()
-      5 => agency.settle_one(edit rng)
-      else => if not agency.in_transit.is_empty() { agency.deliver(edit rng) }
+      0 => busy.make_offer(edit rng)
+      1..=3 => busy.make_edit(edit rng)
+      4 if loses_messages => busy.mail.lose_last()
+      5 => busy.settle_one(edit rng)
+      else => if not busy.mail.is_empty() { busy.deliver(edit rng) }
     }
   }
 
-  while not agency.in_transit.is_empty() { agency.deliver(edit rng) }
+  while not busy.mail.is_empty() { busy.deliver(edit rng) }
 
   // Whatever else went on, each exchange gave both offices what it owed them, or something newer.
   if not loses_messages {
-    for opened in agency.opened {
+    for opened in busy.opened {
       for at in [opened.offices.0, opened.offices.1] {
-        expect newest_of([agency.models[at], opened.owed]) == agency.models[at]
+        expect newest_of([busy.models[at], opened.owed]) == busy.models[at]
       }
     }
   }
 
   // Once the edits stop, three exchanges around the ring bring every office up to date.
   for _ in 0..3 {
-    _ = exchange(edit agency.offices, edit rng)
-    expect kept_by(edit agency.offices[0]) == kept_by(edit agency.offices[1])
-    first = agency.offices.remove(0)
-    agency.offices.push(first)
+    _ = exchange(edit busy.offices, edit rng)
+    expect kept_by(edit busy.offices[0]) == kept_by(edit busy.offices[1])
+    first = busy.offices.remove(0)
+    busy.offices.push(first)
   }
 
-  for edit office in agency.offices {
-    expect winners_of(edit office) == newest_of(agency.models)
+  for edit office in busy.offices {
+    expect winners_of(edit office) == newest_of(busy.models)
     expect verify(edit office) succeeds
   }
 }
