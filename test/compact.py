@@ -1,20 +1,14 @@
 #!/usr/bin/env python3
 """Compacts registers of every shape, and weighs each against a new office that's set up from it."""
-import os
 import random
 import shutil
-import subprocess
 from pathlib import Path
 
-PROGRAM = os.environ["PROGRAM"]
-
-
-def run(*arguments, lines=""):
-    return subprocess.check_output([PROGRAM, *arguments], input=lines, text=True)
+from program import run
 
 
 def load(records):
-    run("load", "hq", "-", lines="".join(f"{key}\t{value}\n" for key, value in records))
+    run("load", "hq", "-", input="".join(f"{key}\t{value}\n" for key, value in records))
 
 
 def size_of(store):

@@ -1,13 +1,8 @@
 #!/usr/bin/env python3
 """Repairs registers that differ all over, and checks that large pages don't make that slow."""
 import os
-import subprocess
 
-PROGRAM = os.environ["PROGRAM"]
-
-
-def run(*arguments, lines=""):
-    return subprocess.check_output([PROGRAM, *arguments], input=lines, text=True)
+from program import run
 
 
 def as_lines(numbers, state):
@@ -19,8 +14,8 @@ def sync_seconds(page_size):
     hq, field = f"hq-{page_size}", f"field-{page_size}"
     for office in hq, field:
         run("init", office, "--page-size", str(page_size))
-        run("load", office, "-", lines=as_lines(range(100_000), "working"))
-    run("load", field, "-", lines=as_lines(range(0, 100_000, 10), "dry"))
+        run("load", office, "-", input=as_lines(range(100_000), "working"))
+    run("load", field, "-", input=as_lines(range(0, 100_000, 10), "dry"))
 
     start = os.times().children_user
     report = run("sync", field, hq)

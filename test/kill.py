@@ -4,7 +4,6 @@ import hashlib
 import os
 import random
 import shutil
-import subprocess
 import time
 from collections import Counter
 from contextlib import suppress
@@ -12,15 +11,12 @@ from functools import cache
 from glob import glob
 from io import BytesIO
 
-PROGRAM = os.environ["PROGRAM"]
+from program import run, start
+
 PAGE_SIZES = {"field": 256, "hq": 1024}
 SMALL_MESSAGES = "--message-size", "8192"  # Each message is a commit, so a turn has several.
 LEAF = 1
 EMPTY = 0, 0, 0, 0, 0
-
-
-def run(*arguments):
-    return subprocess.check_output([PROGRAM, *arguments], input="", text=True)
 
 
 @cache
@@ -143,7 +139,7 @@ def run_and_kill(*arguments):
     """Returns whether the command finished first. Most kills come just after a journal is saved."""
     waits_for_journal = rng.randrange(3) > 0
     earlier = journal_times()
-    process = subprocess.Popen([PROGRAM, *arguments], stdout=subprocess.DEVNULL)
+    process = start(*arguments)
     while waits_for_journal and process.poll() is None and journal_times() <= earlier:
         pass
     time.sleep(rng.uniform(0, rng.choice([0, 0.001, 0.01])))
@@ -265,7 +261,7 @@ def kill_compacts():
         models["field"] = checked_records("field")
 
         earlier = set(os.listdir("field"))
-        process = subprocess.Popen([PROGRAM, "compact", "field"], stdout=subprocess.DEVNULL)
+        process = start("compact", "field")
         while attempt % 3 and process.poll() is None and set(os.listdir("field")) <= earlier:
             pass
         time.sleep(rng.uniform(0, rng.choice([0, 0.001, 0.03])))

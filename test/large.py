@@ -1,16 +1,11 @@
 #!/usr/bin/env python3
 """Repairs two registers of a million records through message files, and weighs those files."""
-import os
 import random
-import subprocess
 from pathlib import Path
 
-PROGRAM = os.environ["PROGRAM"]
+from program import run
+
 MESSAGE_SIZE = 8192
-
-
-def run(*arguments, lines=""):
-    return subprocess.check_output([PROGRAM, *arguments], input=lines, text=True)
 
 
 def as_lines(records):
@@ -38,9 +33,9 @@ lines = as_lines(register)
 changed = random.Random(1).sample(sorted(register), 100)
 for office, page_size, keys in ("hq", "4096", changed[:50]), ("field", "1024", changed[50:]):
     run("init", office, "--page-size", page_size)
-    run("load", office, "-", lines=lines)
+    run("load", office, "-", input=lines)
     edits = {key: "dry" for key in keys[:30]} | {key + "b": "new" for key in keys[30:40]}
-    run("load", office, "-", lines=as_lines(edits))
+    run("load", office, "-", input=as_lines(edits))
     register.update(edits)
     for key in keys[40:]:
         run("delete", office, key)
@@ -58,7 +53,7 @@ assert exchange() == (0, [30])
 # Both offices change the same records, and one of them then settles some.
 disputed = sorted(random.Random(2).sample(sorted(register), 1000))
 for office, state in ("hq", "repaired"), ("field", "contaminated"):
-    run("load", office, "-", lines=as_lines(dict.fromkeys(disputed, state)))
+    run("load", office, "-", input=as_lines(dict.fromkeys(disputed, state)))
 assert exchange()[0] == 2000
 for key in disputed[:10]:
     run("settle", "field", key, "flushed")
@@ -70,6 +65,6 @@ assert exchange() == (0, [30])
 
 # A record may be far larger than a page or a message.
 survey = "s" * 20_000_000
-run("load", "field", "-", lines=f"survey\t{survey}\n")
+run("load", "field", "-", input=f"survey\t{survey}\n")
 assert exchange()[0] == 1
 assert run("get", "hq", "survey") == survey + "\n"

@@ -3,10 +3,10 @@
 import os
 import shutil
 import signal
-import subprocess
 from pathlib import Path
 
-PROGRAM = os.environ["PROGRAM"]
+from program import attempt, run
+
 COMMANDS = [
     "--help",
     "put --help",
@@ -30,12 +30,11 @@ COMMANDS = [
 ]
 
 
-def run(command, stdout=subprocess.PIPE, **options):
-    """Runs it in a copy of the offices, and also returns the files that it leaves."""
+def attempt_in_copy(command, **options):
+    """Returns how the command ends in a copy of the offices, and the files that it leaves."""
     shutil.rmtree("copy", ignore_errors=True)
     shutil.copytree("offices", "copy")
-    arguments = [PROGRAM, *command.split()]
-    done = subprocess.run(arguments, cwd="copy", stdout=stdout, stderr=subprocess.PIPE, **options)
+    done = attempt(*command.split(), cwd="copy", text=False, **options)
     return done, {path: path.read_bytes() for path in Path("copy").rglob("*") if path.is_file()}
 
 
@@ -52,7 +51,7 @@ def make_offices(value):
         "offer field to-hq",
         "answer hq to-hq to-field --message-size 1",
     ]:
-        subprocess.check_output([PROGRAM, *command.split()], cwd="offices")
+        run(*command.split(), cwd="offices")
 
 
 reader, closed_pipe = os.pipe()
@@ -63,10 +62,10 @@ unwritable = os.open("/dev/full", os.O_WRONLY), os.open("/dev/null", os.O_RDONLY
 for value in "dry", "x" * 200_000:
     make_offices(value)
     for command in COMMANDS:
-        usual, usual_files = run(command)
+        usual, usual_files = attempt_in_copy(command)
         is_lost = usual.returncode == 0 and usual.stdout != b""
         for stdout in unwritable:
-            done, files = run(command, stdout)
+            done, files = attempt_in_copy(command, stdout=stdout)
             assert files == usual_files, command
             if is_lost:
                 assert done.returncode == 3 and b"standard output" in done.stderr, done
@@ -75,5 +74,5 @@ for value in "dry", "x" * 200_000:
 
         if is_lost:
             for has_sigpipe, exit_code in (True, -signal.SIGPIPE), (False, 141):
-                done, _ = run(command, closed_pipe, restore_signals=has_sigpipe)
+                done, _ = attempt_in_copy(command, stdout=closed_pipe, restore_signals=has_sigpipe)
                 assert (done.returncode, done.stderr) == (exit_code, b""), done

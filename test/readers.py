@@ -6,21 +6,15 @@ import subprocess
 import threading
 import time
 
-PROGRAM = os.environ["PROGRAM"]
+from program import run, start
+
 LOOPS = 4
-
-
-def start(command):
-    return subprocess.Popen([PROGRAM, *command.split()], stdout=subprocess.DEVNULL)
-
-
-def run(command, lines=""):
-    return subprocess.check_output([PROGRAM, *command.split()], input=lines, text=True, timeout=30)
+PATIENCE = 30  # seconds
 
 
 def seconds(command):
     started = time.monotonic()
-    assert start(command).wait() == 0
+    assert start(*command.split()).wait() == 0
     return time.monotonic() - started
 
 
@@ -34,14 +28,14 @@ def expect_turn(command, most_listings):
 
     def keep_listing():
         while not has_ended.is_set() and len(exit_codes) < LOOPS + most_listings:
-            exit_codes.append(start("list hq").wait())
+            exit_codes.append(start("list", "hq").wait())
 
     loops = [threading.Thread(target=keep_listing) for _ in range(LOOPS)]
     for loop in loops:
         loop.start()
     while len(exit_codes) < LOOPS:
         time.sleep(0.01)
-    exit_code = start(command).wait()
+    exit_code = start(*command.split()).wait()
     listings = len(exit_codes) - LOOPS
     has_ended.set()
     for loop in loops:
@@ -52,26 +46,26 @@ def expect_turn(command, most_listings):
 
 
 for office in "hq", "field":
-    run(f"init {office}")
-    run(f"load {office} -", wells(1, "working"))
+    run("init", office, timeout=PATIENCE)
+    run("load", office, "-", input=wells(1, "working"), timeout=PATIENCE)
 
 for state in "dry", "broken", "repaired":
     expect_turn(f"put hq WP-0000001 {state}", 5 * LOOPS)
 
 # hq has to answer over a hundred messages, and mustn't wait for a round of listings before each.
-run("load field -", wells(20, "dry"))
+run("load", "field", "-", input=wells(20, "dry"), timeout=PATIENCE)
 rounds = seconds("sync field hq") / seconds("list hq")
-run("load field -", wells(20, "low"))
+run("load", "field", "-", input=wells(20, "low"), timeout=PATIENCE)
 expect_turn("sync field hq", (2 * rounds + 20) * LOOPS)
-assert run("summary hq") == run("summary field")
+assert run("summary", "hq", timeout=PATIENCE) == run("summary", "field", timeout=PATIENCE)
 
 # A later reader waits behind a change, but not once that's been killed.
 folder = os.open("hq", os.O_RDONLY)
 fcntl.flock(folder, fcntl.LOCK_SH)
-change = start("put hq WP-0000001 lost")
+change = start("put", "hq", "WP-0000001", "lost")
 try:
     for _ in range(1000):
-        reader = start("get hq WP-0000001")
+        reader = start("get", "hq", "WP-0000001")
         reader.wait(timeout=1)
     raise AssertionError("readers keep passing a change that's waiting")
 except subprocess.TimeoutExpired:
@@ -79,7 +73,7 @@ except subprocess.TimeoutExpired:
 finally:
     change.kill()
     change.wait()
-assert reader.wait(timeout=30) == 0
+assert reader.wait(timeout=PATIENCE) == 0
 os.close(folder)
-assert run("get hq WP-0000001") == "repaired\n"
-run("put hq WP-0000001 dry")
+assert run("get", "hq", "WP-0000001", timeout=PATIENCE) == "repaired\n"
+run("put", "hq", "WP-0000001", "dry", timeout=PATIENCE)

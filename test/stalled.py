@@ -6,7 +6,9 @@ import subprocess
 import time
 from contextlib import suppress
 
-PROGRAM = os.environ["PROGRAM"]
+from program import run, start
+
+PATIENCE = 20  # seconds
 
 # This is longer than any buffer, so a command can't put off writing it until it exits.
 LONG = "x" * 200_000
@@ -23,17 +25,13 @@ COMMANDS = [
 ]
 
 
-def run(command):
-    subprocess.run([PROGRAM, *command.split()], check=True, timeout=20, stdout=subprocess.DEVNULL)
-
-
 def make_offices(value):
     """Only hq has records, and each is on its way to field in a message of its own."""
     with open("wells.tsv", "w") as file:
         file.writelines(f"WP-{number}\t{value}\n" for number in range(3))
     for command in "init hq", "init field", "load hq wells.tsv", "offer field to-hq":
-        run(command)
-    run("answer hq to-hq to-field --message-size 1")
+        run(*command.split(), timeout=PATIENCE)
+    run("answer", "hq", "to-hq", "to-field", "--message-size", "1", timeout=PATIENCE)
 
 
 def full_pipe():
@@ -50,12 +48,12 @@ def full_pipe():
 
 def blocks_edits(command):
     reader, writer = full_pipe()
-    process = subprocess.Popen([PROGRAM, *command.split()], stdout=writer)
+    process = start(*command.split(), stdout=writer)
     os.close(writer)
     try:
         time.sleep(0.2)
         for office in "hq", "field":
-            run(f"put {office} note-{office} edited")
+            run("put", office, f"note-{office}", "edited", timeout=PATIENCE)
         assert process.poll() is None, f"{command} didn't wait for its reader"
         return False
     except subprocess.TimeoutExpired:
