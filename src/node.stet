@@ -167,18 +167,27 @@ pub type Fill = even | full(pages: Size)
 // Shares the records among leaves, for pages of `capacity` bytes. A record that's larger than a
 // leaf gets its own.
 pub fn split_leaf(records: [Record], capacity: Size, fill: Fill = :even) -> List<[Record]> {
-  split(records, records.map(record_size), fill.room(capacity), 1, fill is :even)
+  split(records, records.map(record_size), capacity, 1, fill)
 }
 
 // Each branch gets two links even if they overflow its page, or long keys would make a tall tree.
 pub fn split_branch(links: [Link], capacity: Size, fill: Fill = :even) -> List<[Link]> {
-  split(links, links.map(link_size), fill.room(capacity), 2, fill is :even)
+  split(links, links.map(link_size), capacity, 2, fill)
 }
 
+// The most bytes of entries that a node may have.
 fn Fill.room(self, capacity: Size) -> Int {
   match self {
     :even => capacity - tag_size
     :full(pages) => pages * capacity - tag_size
+  }
+}
+
+// How many bytes the next node should get, of those that are left to share.
+fn Fill.target(self, capacity: Size, bytes_left: Int) -> Int {
+  match self {
+    :even => bytes_left / bytes_left.ceil_div(@room(capacity))
+    :full(_) => @room(capacity)
   }
 }
 
@@ -203,23 +212,24 @@ pub fn fewest_pages(records: [Record], capacity: Size) -> Int {
 fn split<T: Equal>(
   entries: [T],
   sizes: [Int],
-  room: Int,
+  capacity: Size,
   min_entries: Size,
-  is_even: Bool,
+  fill: Fill,
 ) -> List<[T]> {
   from entries
-  require sizes.size == entries.size, room > 0, 1 <= min_entries <= entries.size
+  require sizes.size == entries.size, fill.room(capacity) > 0, 1 <= min_entries <= entries.size
 
   // No entry is lost, repeated or moved, and no piece is too small.
   claim result.flat_map(piece => piece) == entries
   claim every piece in result { piece.size >= min_entries }
 
+  room = fill.room(capacity)
   var pieces = List<[T]>(), start: Size = 0, bytes_left = sizes.sum()
   while start < entries.size {
     invariant start == entries.size or start + min_entries <= entries.size
     invariant pieces.flat_map(piece => piece) == entries[..start]
 
-    target = if is_even { bytes_left / bytes_left.ceil_div(room) } else { room }
+    target = fill.target(capacity, bytes_left)
     var end = start + min_entries, filled = sizes[start..end].sum()
     while end < entries.size and filled < target and filled + sizes[end] <= room {
       filled += sizes[end]

@@ -72,7 +72,7 @@ test "a piece only overflows if it has too few entries to split" (drawn: List<u8
   sizes = drawn.map(size => Int(size) + 1)
   min_entries = each(1, 2)
   if sizes.size < min_entries { return }
-  for piece in split(sizes, sizes, 200, min_entries, each(true, false)) {
+  for piece in split(sizes, sizes, tag_size + 200, min_entries, each<Fill>(:even, :full(1))) {
     expect piece.sum() <= 200 or piece.size < 2 * min_entries
   }
 }

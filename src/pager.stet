@@ -206,17 +206,16 @@ pub fn Pager.size_on_disk(self) -> Int {
   paths.sum(path => io.stat(path)?.size else 0)
 }
 
-// The hidden files that runs were saving the page file or the journal in when they were killed.
 fn Pager.unfinished_saves(self) -> List<Path> {
-  var paths = List<Path>()
-  for name in io.list_names(@folder) {
-    if name.split('.').list() is ["", "pages" | "journal", _, _]
-        and file_trees.is_unfinished(name) {
-      paths.push("{@folder}/{name}")
-    }
-  }
+  names = io.list_names(@folder).filter(name => is_unfinished_save(name))
+  names.map(name => "{@folder}/{name}")
+}
 
-  paths
+// `io.save` writes to a hidden file, which stays if the run is killed. That's named after the file
+// that's being saved, as in .pages.380681e886cb2118.saving~
+fn is_unfinished_save(name: Str) -> Bool {
+  ["", saved, _run_id, _suffix] = name.split('.').list() else return false
+  saved is "pages" | "journal" and file_trees.is_unfinished(name)
 }
 
 // Clears up after interrupted runs, so that the page file is the whole store.
