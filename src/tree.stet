@@ -1,6 +1,9 @@
 // A B+ tree of records, in which every link has the summary of the records beneath it.
 //
-// Records are replaced but never removed, so nodes split and never merge.
+// Records are replaced but never removed, so nodes split and never merge. This file opens and reads
+// a tree, and its parts change one.
+part tree/building, tree/writing, tree/compacting
+
 import lru { Lru }
 import ./conflict { absorbs }
 import ./key_range { KeyRange }
@@ -15,9 +18,6 @@ import ./record { Record, RecordKey }
 import ./summary { Summary, describe_prefixes, summarize_prefixes }
 
 const cached_nodes = 2048
-
-// How much larger a compacted store may be than one that was set up by an exchange.
-const spare_percent = 5
 
 // A node, the link that its parent should have, and for a leaf, the summary of each prefix.
 pub type Loaded { pub readonly node: Node, link: Link, prefixes: List<Summary> }
@@ -58,11 +58,6 @@ pub fn open(folder: Path, access: Access) -> Tree {
 
   tree.root = root
   tree
-}
-
-// A link is always made from the node itself, so no summary is ever patched in place.
-fn link_to(node: Node, page: PageNumber) -> Link {
-  Link { first_key: node.first_key(), page, summary: node.summary() }
 }
 
 fn Tree.load(edit self, page: PageNumber) -> Frozen<Loaded> {
@@ -304,366 +299,4 @@ fn child_at(links: [Link], position: Size) -> (Link, Size) {
   }
 
   (links[at], to_skip)
-}
-
-// Saves the records, in place of any with the same keys. The leaves and all the summaries above
-// them change in one commit. After a failure, drop the tree and open it again.
-pub fn Tree.write(edit self, records: [Record]) {
-  require every at in 1..records.size { records[at - 1].key < records[at].key }
-
-  // Every link is left with the right first key and summary. The tree gains these records, loses
-  // only those that they replace, and invents none.
-  claim every nodes: Nodes {
-    if succeeds and is_stored(nodes, old @root) {
-      is_sound_tree(nodes, @root)
-        and is_merge(register(nodes, @root), register(nodes, old @root), records)
-    }
-  }
-
-  // There's one commit, of the new root, and no page changes after it.
-  claim Pager.commit.calls.size <= 1
-  claim if succeeds {
-    Pager.commit(root: @root?.page, root_summary: @root?.summary) returned _
-  }
-
-  claim before Pager.write_page(_, _, _) { not Pager.commit called }
-
-  proof model.neighbors_give_order(records)
-  var level: List<Link> = if @root is some(root) {
-    @rewrite(root, records)
-  } else if records.is_empty() {
-    []
-  } else {
-    @add_leaves(records)
-  }
-
-  while level.size > 1 {
-    invariant every nodes: Nodes {
-      if is_stored(nodes, old @root) { replaces(nodes, level, register(nodes, old @root), records) }
-    }
-
-    level = @add_branches(level)
-  }
-
-  @root = level.pop()
-  @pager.commit(@root?.page, @root?.summary)
-}
-
-// Puts the records in a subtree, and returns the links that take its place.
-fn Tree.rewrite(edit self, link: Link, records: [Record]) -> List<Link> {
-  proved require in_order(records)
-
-  claim every nodes: Nodes {
-    if succeeds and is_stored(nodes, link) {
-      replaces(nodes, result, beneath(nodes, link), records)
-    }
-  }
-
-  if records.is_empty() { return [link] }
-  loaded = @child(link)
-  @cache.remove(link.page)
-  @pager.free_chain(link.page)
-  match loaded.node {
-    :leaf(held) => @add_leaves(merged(held, records))
-    :branch(links) => @add_branches(@rewrite_children(links, records))
-  }
-}
-
-fn Tree.rewrite_children(edit self, links: [Link], records: [Record]) -> List<Link> {
-  proved require in_order(records)
-
-  claim every nodes: Nodes {
-    if succeeds and store_has(nodes) and links.size > 0 and is_level(nodes, links) {
-      replaces(nodes, result, beneath_all(nodes, links), records)
-    }
-  }
-
-  var rewritten = List<Link>(), start: Size = 0
-  for at, link in links {
-    invariant is_share_start(links, at, records, start)
-    invariant every nodes: Nodes {
-      if store_has(nodes) and is_level(nodes, links) {
-        replaces(nodes, rewritten, beneath_all(nodes, links[..at]), records[..start])
-      }
-    }
-
-    end = match links.get(at + 1) {
-      some(next) => position_for(records, next.first_key)
-      none => records.size
-    }
-
-    added = @rewrite(link, records[start..end])
-    prove every nodes: Nodes {
-      if store_has(nodes) and is_level(nodes, links) {
-        replaces(nodes, rewritten + added, beneath_all(nodes, links[..at + 1]), records[..end])
-      }
-    } by {
-      prove records[..end] == records[..start] + records[start..end]
-      model.child_is_merged(
-        nodes,
-        links,
-        at,
-        rewritten,
-        records[..start],
-        added,
-        records[start..end],
-      )
-    }
-
-    rewritten.append(added)
-    start = end
-  }
-
-  rewritten
-}
-
-// The records from `start` on belong to the child at `at`, or to later ones.
-spec fn is_share_start(links: [Link], at: Int, records: [Record], start: Int) -> Bool {
-  if at == 0 { return start == 0 }
-  link = links.get(at) else return start == records.size
-  0 <= start <= records.size
-    and every i in 0..records.size { (records[i].key < link.first_key) == (i < start) }
-}
-
-fn merged(held: [Record], incoming: [Record]) -> List<Record> {
-  // A leaf gains every incoming record, loses only those that they replace, and invents none.
-  claim every record in incoming { result.has(record) }
-  claim every record in held {
-    result.has(record) or incoming.any(new => new.key == record.key)
-  }
-
-  claim every record in result { held.has(record) or incoming.has(record) }
-
-  claim if in_order(held) and in_order(incoming) { in_order(result) }
-
-  var all = List<Record>(), next: Size = 0
-  for done, record in incoming {
-    // Both loops keep what's been merged below all that's still to come.
-    invariant is_partly_merged(all, held, next, incoming, done)
-
-    while next < held.size and held[next].key <= record.key {
-      invariant is_partly_merged(all, held, next, incoming, done)
-
-      if held[next].key != record.key { all.push(held[next]) }
-      next += 1
-    }
-
-    all.push(record)
-  }
-
-  all.extend(held[next..])
-  all
-}
-
-// `all` is the merge of the first `next` held records and the first `done` incoming ones.
-spec fn is_partly_merged(
-  all: [Record],
-  held: [Record],
-  next: Int,
-  incoming: [Record],
-  done: Int,
-) -> Bool {
-  0 <= next <= held.size
-    and 0 <= done <= incoming.size
-    and (every at in 0..done { all.has(incoming[at]) })
-    and (every at in 0..next {
-      all.has(held[at]) or incoming.any(new => new.key == held[at].key)
-    })
-    and (every record in all { held.has(record) or incoming.has(record) })
-    and (if in_order(held) and in_order(incoming) {
-      in_order(all) and precedes(all, held, next) and precedes(all, incoming, done)
-    })
-}
-
-spec fn precedes(earlier: [Record], records: [Record], at: Int) -> Bool {
-  if records.get(at) is some(next) {
-    every record in earlier { record.key < next.key }
-  } else {
-    true
-  }
-}
-
-// Packs the records into a new page file, with no free pages. Afterwards, drop the tree and open it
-// again.
-pub fn Tree.compact(edit self) {
-  // The file that's saved has the last tree that was built, and each is built from all the records.
-  claim before Tree.rebuild(_, records, _) {
-    any Tree.all_records(_) returned held { held == records }
-  }
-
-  claim before Tree.all_records(reader) { reader.root == old @root }
-  claim before Pager.replace_file(_, page, summary) {
-    last Tree.rebuild returned root and page == root?.page and summary == root?.summary
-  }
-
-  // It has the same page size and no more pages, and no journal is left to meet it.
-  claim before Pager.replace_file(packed, _, _) {
-    packed.header.page_size == old @pager.header.page_size
-      and packed.header.page_count <= old @pager.header.page_count
-      and Pager.tidy returned _
-  }
-
-  claim if succeeds and old @pager.header.first_free is not none { Pager.replace_file returned _ }
-  claim never uses files except [files.read, Pager.tidy, Pager.replace_file]
-
-  records = @all_records()
-  @pager.tidy()
-
-  found = @pager.header
-  smallest = 1 + fewest_pages(records, @pager.capacity())
-  limit = min(Int(found.page_count), smallest + smallest * spare_percent / 100)
-
-  // Full leaves may happen to begin with long keys, and then need larger branches than emptier ones
-  // would. Nodes of more pages need fewer links, and a single leaf is always within the limit.
-  var node_pages: Size = 1
-  loop {
-    @root = @rebuild(records, :full(node_pages))
-    if @pager.header.page_count <= limit { break }
-    node_pages *= 2
-  }
-
-  if @pager.header.page_count < found.page_count or found.first_free is not none {
-    @pager.replace_file(@root?.page, @root?.summary)
-  }
-}
-
-fn Tree.all_records(edit self) -> List<Record> {
-  claim @pager.header == old @pager.header
-  claim every nodes: Nodes {
-    if succeeds and is_stored(nodes, old @root) {
-      result == register(nodes, old @root) and in_order(result)
-    }
-  }
-
-  var records = List<Record>()
-  if @root is some(root) { @collect(copy root, edit records) }
-  records
-}
-
-// Adds the records beneath the link to the list.
-fn Tree.collect(edit self, link: Link, edit records: List<Record>) {
-  claim @pager.header == old @pager.header
-  claim every nodes: Nodes {
-    if succeeds and is_stored(nodes, link) { records == old records + beneath(nodes, link) }
-  }
-
-  match @child(link).node {
-    :leaf(held) => records.extend(held)
-    :branch(links) => for done, child in links {
-      invariant every nodes: Nodes {
-        if is_stored(nodes, link) { records == old records + beneath_all(nodes, links[..done]) }
-      }
-
-      @collect(child, edit records)
-    }
-  }
-}
-
-// Makes a tree of just these records, in new pages that aren't saved yet, and returns its root.
-fn Tree.rebuild(edit self, records: [Record], fill: Fill) -> Link? {
-  claim @pager.header.page_size == old @pager.header.page_size
-  claim every nodes: Nodes {
-    if succeeds and store_has(nodes) and in_order(records) {
-      is_sound_tree(nodes, result) and register(nodes, result) == records
-    }
-  }
-
-  @pager.start_over()
-  @cache.clear()
-  var level: List<Link> = if records.is_empty() { [] } else { @add_leaves(records, fill) }
-  while level.size > 1 {
-    invariant every nodes: Nodes {
-      if store_has(nodes) and in_order(records) {
-        are_sound(nodes, level) and beneath_all(nodes, level) == records
-      }
-    }
-
-    level = @add_branches(level, fill)
-  }
-
-  level.pop()
-}
-
-fn Tree.add_leaves(edit self, records: [Record], fill: Fill = :even) -> List<Link> {
-  claim every nodes: Nodes {
-    if succeeds and store_has(nodes) and in_order(records) {
-      are_sound(nodes, result) and beneath_all(nodes, result) == records
-    }
-  }
-
-  pieces = split_leaf(records, @pager.capacity(), fill)
-  var added = List<Link>()
-  for at, piece in pieces {
-    invariant every nodes: Nodes {
-      if store_has(nodes) and in_order(records) {
-        are_sound(nodes, added) and beneath_all(nodes, added) == pieces[..at].flat_map(each => each)
-      }
-    }
-
-    prove if in_order(records) { in_order(piece) } by {
-      before = pieces[..at].flat_map(each => each)
-      after = pieces[at + 1..].flat_map(each => each)
-      prove records == before + piece + after
-      model.piece_is_in_order(before, piece, after)
-    }
-
-    added.push(@add_node(:leaf(copy piece)))
-  }
-
-  added
-}
-
-fn Tree.add_branches(edit self, links: [Link], fill: Fill = :even) -> List<Link> {
-  claim every nodes: Nodes {
-    if succeeds and store_has(nodes) and is_level(nodes, links) {
-      are_sound(nodes, result) and beneath_all(nodes, result) == beneath_all(nodes, links)
-    }
-  }
-
-  pieces = split_branch(links, @pager.capacity(), fill)
-  var added = List<Link>()
-  for at, piece in pieces {
-    invariant every nodes: Nodes {
-      if store_has(nodes) and is_level(nodes, links) {
-        are_sound(nodes, added)
-          and beneath_all(nodes, added) == beneath_all(nodes, pieces[..at].flat_map(each => each))
-      }
-    }
-
-    prove every nodes: Nodes {
-      if is_level(nodes, links) { is_level(nodes, piece) }
-    } by {
-      before = pieces[..at].flat_map(each => each)
-      after = pieces[at + 1..].flat_map(each => each)
-      prove links == before + piece + after
-      model.piece_is_in_order(
-        beneath_all(nodes, before),
-        beneath_all(nodes, piece),
-        beneath_all(nodes, after),
-      )
-    }
-
-    added.push(@add_node(:branch(copy piece)))
-  }
-
-  added
-}
-
-fn Tree.add_node(edit self, node: Node) -> Link {
-  claim if succeeds { result.summary == node.summary() }
-  claim if succeeds {
-    any Pager.add_chain(_, contents) returned page {
-      contents == node.encode() and page == result.page
-    }
-  }
-
-  claim every nodes: Nodes {
-    if succeeds and nodes.get(result) == node and model.is_sound_node(nodes, node) {
-      is_sound(nodes, result) and beneath(nodes, result) == model.within(nodes, node)
-    }
-  } by {
-    if succeeds { model.new_link_is_sound(nodes, result, node) }
-  }
-
-  link_to(node, @pager.add_chain(node.encode()))
 }
