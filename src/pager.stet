@@ -1,8 +1,9 @@
-// An open store, seen as byte strings that are each kept in a chain of pages. Most chains are one
-// page long, and the longer ones let a record be any size.
+// An open store, seen as chains of pages. Changes to them are gathered, and committed together.
 import file_trees
 import io
+import ./chain { Pages }
 import ./damage { Damaged }
+import ./draft { Draft }
 import ./journal { Journal }
 import ./locking { lock_to_read, lock_to_write }
 import ./page { Header, Page, PageNumber, PageSize }
@@ -72,9 +73,6 @@ fn read_image(file: io.File, pending: Journal, offset: Size, size: Size) -> List
   file.read_exact(offset, size)
 }
 
-// How many bytes fit in a chain of one page.
-pub fn Pager.capacity(self) -> Size { page.capacity(@header.page_size) }
-
 fn Pager.offset(self, number: PageNumber) -> Size { Int(number) * @header.page_size }
 
 fn Pager.read_page(self, number: PageNumber) -> Page {
@@ -83,10 +81,6 @@ fn Pager.read_page(self, number: PageNumber) -> Page {
     else fail page.damaged(number, "is cut off")
   found = Page.decode(image, number) else fail page.damaged(number, "fails its CRC")
   found
-}
-
-fn Pager.write_page(edit self, number: PageNumber, contents: Page) {
-  @pending.pages[@offset(number)] = contents.encode(number, @header.page_size)
 }
 
 pub data Chain { pages: List<PageNumber> = [], contents: List<u8> = [] }
@@ -107,20 +101,6 @@ pub fn Pager.read_chain(self, first: PageNumber) -> Chain {
   chain
 }
 
-// Stores the bytes in a new chain, and returns its first page.
-pub fn Pager.add_chain(edit self, contents: [u8]) -> PageNumber {
-  first = @allocate()
-  var number = first, rest = contents
-  while rest.size > @capacity() {
-    next = @allocate()
-    @write_page(number, Page { next, payload: copy rest[..@capacity()] })
-    (number, rest) = (next, rest[@capacity()..])
-  }
-
-  @write_page(number, Page { next: none, payload: rest })
-  first
-}
-
 // The free pages form a chain of their own. The last one freed is the first to be used again, so a
 // chain that's freed and then added keeps its place in the file.
 pub fn Pager.free_chain(edit self, first: PageNumber) {
@@ -131,17 +111,25 @@ pub fn Pager.free_chain(edit self, first: PageNumber) {
   }
 }
 
-fn Pager.allocate(edit self) -> PageNumber {
-  if @header.first_free is some(free) {
-    found = @read_page(free)
-    if not found.payload.is_empty() { fail page.damaged(free, "is both free and in use") }
-    @header.first_free = found.next
-    return free
+pub Pager is Pages {
+  fn capacity(self) -> Size { page.capacity(@header.page_size) }
+
+  fn allocate(edit self) -> PageNumber {
+    if @header.first_free is some(free) {
+      found = @read_page(free)
+      if not found.payload.is_empty() { fail page.damaged(free, "is both free and in use") }
+      @header.first_free = found.next
+      return free
+    }
+
+    number = @header.page_count
+    @header.page_count = PageNumber.of(Int(number) + 1) else fail @file.error(:too_large)
+    number
   }
 
-  number = @header.page_count
-  @header.page_count = PageNumber.of(Int(number) + 1) else fail @file.error(:too_large)
-  number
+  fn write_page(edit self, number: PageNumber, contents: Page) {
+    @pending.pages[@offset(number)] = contents.encode(number, @header.page_size)
+  }
 }
 
 // Makes all the changes so far durable, together. If this fails, they're all saved or none are.
@@ -239,19 +227,10 @@ pub fn Pager.tidy(edit self) {
   @pending = journal.empty(@offset(@header.page_count))
 }
 
-// Begins a new page file in memory, with no pages but its header. Only `replace_file` may save it.
-pub fn Pager.start_over(edit self) {
-  @header = Header { page_size: @header.page_size }
-  @pending = journal.empty(0)
-}
+// Puts the draft in place of the page file. There must be no journal, since it wouldn't belong to
+// the new file. Afterwards, drop the pager and open the store again.
+pub fn Pager.replace_file(self, draft: Draft, root: PageNumber?, root_summary: Summary?) {
+  require @access is :writing, @pending.pages.is_empty()
 
-// Puts the file that `start_over` began in place of the page file, whole or not at all. There must
-// be no journal, since it wouldn't belong to the new file.
-pub fn Pager.replace_file(self, root: PageNumber?, root_summary: Summary?) {
-  require @access is :writing, @pending.base_size == 0
-
-  io.save_with(journal.pages_path(@folder), add => {
-    add(Header { ..@header, root, root_summary }.encode())
-    for number in 1..@header.page_count { add(@pending.pages[@offset(number)]) }
-  })
+  draft.save(journal.pages_path(@folder), root, root_summary)
 }

@@ -1,5 +1,6 @@
 import file_details
 import system { FakeDisk, FakeLog }
+import ./chain { add_chain }
 import ./summary { Checksum }
 
 with Fs, Disk, FileInfo, FileControl = FakeDisk.new()
@@ -7,7 +8,7 @@ with Fs, Disk, FileInfo, FileControl = FakeDisk.new()
 fn save_root(contents: [u8]) {
   var store = open("store", :writing)
   if store.header.root is some(root) { store.free_chain(root) }
-  root = store.add_chain(contents)
+  root = add_chain(edit store, contents)
   store.commit(root, none)
 }
 
@@ -128,7 +129,7 @@ test "a page that's in use is never handed out as free" {
   save_root(sample(10))
   var store = open("store", :writing)
   store.header.first_free = store.header.root
-  expect store.add_chain([1]) fails Damaged { problem: "page 1 is both free and in use" }
+  expect add_chain(edit store, [1]) fails Damaged { problem: "page 1 is both free and in use" }
 }
 
 // There's room for the journal, but not for a second copy of its pages.

@@ -5,14 +5,16 @@
 part tree/building, tree/writing, tree/compacting
 
 import lru { Lru }
+import ./chain { Pages, add_chain }
 import ./conflict { absorbs }
+import ./draft { Draft }
 import ./key_range { KeyRange }
 import ./model {
   Nodes, are_sound, below, beneath, beneath_all, find, in_order, inside, is_level, is_merge,
   replaces, is_sound, is_sound_tree, register,
 }
 import ./node { Fill, Link, Node, fewest_pages, split_branch, split_leaf, total }
-import ./page { PageNumber, damaged }
+import ./page { Header, PageNumber, PageSize, damaged }
 import ./pager { Access, Pager }
 import ./record { Record, RecordKey }
 import ./summary { Summary, describe_prefixes, summarize_prefixes }
@@ -45,7 +47,7 @@ pub spec fn is_stored(nodes: Nodes, root: Link?) -> Bool {
 
 spec fn store_has(nodes: Nodes) -> Bool {
   (every Tree.child(_, link) returned loaded { nodes.get(link) == loaded.node })
-    and (every Tree.add_node(_, node) returned link { nodes.get(link) == node })
+    and (every add_node(_, node) returned link { nodes.get(link) == node })
 }
 
 pub fn open(folder: Path, access: Access) -> Tree {

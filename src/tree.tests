@@ -4,7 +4,6 @@ import random { Rng }
 import system { FakeDisk, FakeLog }
 import ./damage { Damaged }
 import ./journal
-import ./page { Header }
 import ./record { Stamp, Value, Version }
 import ./summary { summarize }
 import ./verify
@@ -377,11 +376,7 @@ test "compacting doesn't grow a store whose full leaves would begin with long ke
   write_to_store(records[..1])
   size = file_size("store")
 
-  var tree = open("store", :writing)
-  _ = tree.rebuild(records, :full(1))
-  expect Int(tree.pager.header.page_count) * 512 > size
-  _ = take tree
-
+  expect Int(build(records, 512, :full(1)).draft.header.page_count) * 512 > size
   check_compacting(size)
 }
 

@@ -1,5 +1,6 @@
 // These tests build faulty trees by hand, with valid CRCs, as a bug in the engine might.
 import system { FakeDisk }
+import ./chain { add_chain }
 import ./damage { Damaged }
 import ./node { Node }
 import ./record { Record }
@@ -7,7 +8,7 @@ import ./record { Record }
 with Fs, Disk, FileInfo, FileControl = FakeDisk.new()
 
 fn add(edit store: Pager, contents: Node) -> Link {
-  number = store.add_chain(contents.encode())
+  number = add_chain(edit store, contents.encode())
   Link { first_key: contents.first_key(), page: number, summary: contents.summary() }
 }
 

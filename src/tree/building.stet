@@ -1,14 +1,14 @@
 // Making new nodes, one level at a time.
 part of tree
 
-fn Tree.add_leaves(edit self, records: [Record], fill: Fill = :even) -> List<Link> {
+fn add_leaves<P: Pages>(edit pages: P, records: [Record], fill: Fill) -> List<Link> {
   claim every nodes: Nodes {
     if succeeds and store_has(nodes) and in_order(records) {
       are_sound(nodes, result) and beneath_all(nodes, result) == records
     }
   }
 
-  pieces = split_leaf(records, @pager.capacity(), fill)
+  pieces = split_leaf(records, pages.capacity(), fill)
   var added = List<Link>()
   for at, piece in pieces {
     invariant every nodes: Nodes {
@@ -24,20 +24,20 @@ fn Tree.add_leaves(edit self, records: [Record], fill: Fill = :even) -> List<Lin
       model.piece_is_in_order(before, piece, after)
     }
 
-    added.push(@add_node(:leaf(copy piece)))
+    added.push(add_node(edit pages, :leaf(copy piece)))
   }
 
   added
 }
 
-fn Tree.add_branches(edit self, links: [Link], fill: Fill = :even) -> List<Link> {
+fn add_branches<P: Pages>(edit pages: P, links: [Link], fill: Fill) -> List<Link> {
   claim every nodes: Nodes {
     if succeeds and store_has(nodes) and is_level(nodes, links) {
       are_sound(nodes, result) and beneath_all(nodes, result) == beneath_all(nodes, links)
     }
   }
 
-  pieces = split_branch(links, @pager.capacity(), fill)
+  pieces = split_branch(links, pages.capacity(), fill)
   var added = List<Link>()
   for at, piece in pieces {
     invariant every nodes: Nodes {
@@ -60,18 +60,16 @@ fn Tree.add_branches(edit self, links: [Link], fill: Fill = :even) -> List<Link>
       )
     }
 
-    added.push(@add_node(:branch(copy piece)))
+    added.push(add_node(edit pages, :branch(copy piece)))
   }
 
   added
 }
 
-fn Tree.add_node(edit self, node: Node) -> Link {
+fn add_node<P: Pages>(edit pages: P, node: Node) -> Link {
   claim if succeeds { result.summary == node.summary() }
   claim if succeeds {
-    any Pager.add_chain(_, contents) returned page {
-      contents == node.encode() and page == result.page
-    }
+    any add_chain(_, contents) returned page { contents == node.encode() and page == result.page }
   }
 
   claim every nodes: Nodes {
@@ -82,7 +80,7 @@ fn Tree.add_node(edit self, node: Node) -> Link {
     if succeeds { model.new_link_is_sound(nodes, result, node) }
   }
 
-  link_to(node, @pager.add_chain(node.encode()))
+  link_to(node, add_chain(edit pages, node.encode()))
 }
 
 // A link is always made from the node itself, so no summary is ever patched in place.

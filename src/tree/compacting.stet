@@ -4,23 +4,28 @@ part of tree
 // How much larger a compacted store may be than one that was set up by an exchange.
 const spare_percent = 5
 
-// Packs the records into a new page file, with no free pages. Afterwards, drop the tree and open it
-// again.
+// A tree that hasn't been saved yet.
+data Packed { draft: Draft, root: Link? }
+
+// Afterwards, drop the tree and open it again.
 pub fn Tree.compact(edit self) {
   // The file that's saved has the last tree that was built, and each is built from all the records.
-  claim before Tree.rebuild(_, records, _) {
+  claim before build(records, _, _) {
     any Tree.all_records(_) returned held { held == records }
   }
 
   claim before Tree.all_records(reader) { reader.root == old @root }
-  claim before Pager.replace_file(_, page, summary) {
-    last Tree.rebuild returned root and page == root?.page and summary == root?.summary
+  claim before Pager.replace_file(_, draft, page, summary) {
+    last build returned packed
+      and identical(draft, packed.draft)
+      and page == packed.root?.page
+      and summary == packed.root?.summary
   }
 
   // It has the same page size and no more pages, and no journal is left to meet it.
-  claim before Pager.replace_file(packed, _, _) {
-    packed.header.page_size == old @pager.header.page_size
-      and packed.header.page_count <= old @pager.header.page_count
+  claim before Pager.replace_file(_, draft, _, _) {
+    draft.header.page_size == old @pager.header.page_size
+      and draft.header.page_count <= old @pager.header.page_count
       and Pager.tidy returned _
   }
 
@@ -28,23 +33,36 @@ pub fn Tree.compact(edit self) {
   claim never uses files except [files.read, Pager.tidy, Pager.replace_file]
 
   records = @all_records()
+  @cache.clear()  // The new pages need its memory.
   @pager.tidy()
 
   found = @pager.header
-  smallest = 1 + fewest_pages(records, @pager.capacity())
-  limit = min(Int(found.page_count), smallest + smallest * spare_percent / 100)
+  Packed { draft, root } = pack(records, found.page_size, page_limit(records, found))
+  if draft.header.page_count < found.page_count or found.first_free is not none {
+    @pager.replace_file(draft, root?.page, root?.summary)
+  }
+}
 
-  // Full leaves may happen to begin with long keys, and then need larger branches than emptier ones
-  // would. Nodes of more pages need fewer links, and a single leaf is always within the limit.
-  var node_pages: Size = 1
-  loop {
-    @root = @rebuild(records, :full(node_pages))
-    if @pager.header.page_count <= limit { break }
-    node_pages *= 2
+// The most pages that the packed file may have, with its header.
+fn page_limit(records: [Record], found: Header) -> Int {
+  claim result <= found.page_count
+
+  smallest = 1 + fewest_pages(records, page.capacity(found.page_size))
+  min(Int(found.page_count), smallest + smallest * spare_percent / 100)
+}
+
+// Full leaves may happen to begin with long keys, and then need larger branches than emptier ones
+// would. Nodes of more pages need fewer links, and a single leaf is always within the limit.
+fn pack(records: [Record], page_size: PageSize, max_pages: Int) -> Packed {
+  claim if succeeds {
+    result.draft.header.page_size == page_size and result.draft.header.page_count <= max_pages
   }
 
-  if @pager.header.page_count < found.page_count or found.first_free is not none {
-    @pager.replace_file(@root?.page, @root?.summary)
+  var node_pages: Size = 1
+  loop {
+    packed = build(records, page_size, :full(node_pages))
+    if packed.draft.header.page_count <= max_pages { return packed }
+    node_pages *= 2
   }
 }
 
@@ -80,18 +98,22 @@ fn Tree.collect(edit self, link: Link, edit records: List<Record>) {
   }
 }
 
-// Makes a tree of just these records, in new pages that aren't saved yet, and returns its root.
-fn Tree.rebuild(edit self, records: [Record], fill: Fill) -> Link? {
-  claim @pager.header.page_size == old @pager.header.page_size
+// Makes a tree of just these records.
+fn build(records: [Record], page_size: PageSize, fill: Fill) -> Packed {
+  claim if succeeds { result.draft.header.page_size == page_size }
   claim every nodes: Nodes {
     if succeeds and store_has(nodes) and in_order(records) {
-      is_sound_tree(nodes, result) and register(nodes, result) == records
+      is_sound_tree(nodes, result.root) and register(nodes, result.root) == records
     }
   }
 
-  @pager.start_over()
-  @cache.clear()
-  var level: List<Link> = if records.is_empty() { [] } else { @add_leaves(records, fill) }
+  var draft = Draft(page_size)
+  var level: List<Link> = if records.is_empty() {
+    []
+  } else {
+    add_leaves(edit draft, records, fill)
+  }
+
   while level.size > 1 {
     invariant every nodes: Nodes {
       if store_has(nodes) and in_order(records) {
@@ -99,8 +121,8 @@ fn Tree.rebuild(edit self, records: [Record], fill: Fill) -> Link? {
       }
     }
 
-    level = @add_branches(level, fill)
+    level = add_branches(edit draft, level, fill)
   }
 
-  level.pop()
+  Packed { draft, root: level.pop() }
 }

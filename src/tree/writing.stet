@@ -29,7 +29,7 @@ pub fn Tree.write(edit self, records: [Record]) {
   } else if records.is_empty() {
     []
   } else {
-    @add_leaves(records)
+    add_leaves(edit @pager, records, :even)
   }
 
   while level.size > 1 {
@@ -37,7 +37,7 @@ pub fn Tree.write(edit self, records: [Record]) {
       if is_stored(nodes, old @root) { replaces(nodes, level, register(nodes, old @root), records) }
     }
 
-    level = @add_branches(level)
+    level = add_branches(edit @pager, level, :even)
   }
 
   @root = level.pop()
@@ -59,8 +59,11 @@ fn Tree.rewrite(edit self, link: Link, records: [Record]) -> List<Link> {
   @cache.remove(link.page)
   @pager.free_chain(link.page)
   match loaded.node {
-    :leaf(held) => @add_leaves(merged(held, records))
-    :branch(links) => @add_branches(@rewrite_children(links, records))
+    :leaf(held) => add_leaves(edit @pager, merged(held, records), :even)
+    :branch(links) => {
+      children = @rewrite_children(links, records)
+      add_branches(edit @pager, children, :even)
+    }
   }
 }
 
