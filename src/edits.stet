@@ -2,13 +2,11 @@
 import ./conflict { absorbs }
 import ./model { Nodes, find, is_sound_tree, register }
 import ./record { Record, RecordKey, Value }
+import ./refusal { Refused }
 import ./tree { Tree, builds_on_what_was_found, is_stored }
 
 // An edit with no value deletes the record.
 pub data Edit { key: RecordKey, value: Value? }
-
-// Input that can't be used. Nothing has been changed.
-pub data Refused { reason: Text }
 
 // Returns the record to save, or none if it already has this value.
 fn revised(held: Record?, change: Edit) -> Record? {
@@ -163,19 +161,6 @@ proof fn revisions_make_edits(after: [Record], held: [Record], records: [Record]
   prove every change in changes { find(after, change.key)?.value == change.value } by {
     model.find_after_merge(after, held, records, change.key)
   }
-}
-
-// A spreadsheet's export starts with a byte-order mark, so in joined files any line may.
-pub fn without_byte_order_marks(line: [u8]) -> [u8] {
-  var rest = line
-  while rest.strip_prefix("\u{feff}") is some(after) { rest = after }
-  rest
-}
-
-// Reads a line as `list` prints it. The value may hold more tabs.
-pub fn parse_line(line: [u8]) -> Edit? {
-  (key, value) = (try line.utf8()).cut('\t')
-  Edit { key: try RecordKey.of(key), value: try Value.of(try value) }
 }
 
 test "a revision count never wraps around" {

@@ -3,10 +3,10 @@ import codec
 import file_details
 import io
 import sha256
-import ./edits { Refused }
 import ./key_range { KeyRange }
 import ./message { Message, Packer }
 import ./reconcile { Tuning }
+import ./refusal { Refused }
 import ./session { Output }
 import ./tree { Tree }
 

@@ -3,13 +3,15 @@ import cli
 import io
 import system
 import ./damage { Damaged }
-import ./edits { Edit, Refused }
+import ./edits { Edit }
 import ./exchange { LeftInInbox }
 import ./key_range { KeyRange }
+import ./lines
 import ./page { PageSize }
 import ./pager
 import ./reconcile { Parts, Tuning }
 import ./record { RecordKey, Value }
+import ./refusal { Refused }
 import ./repair { quoted }
 import ./session
 import ./tree
@@ -134,23 +136,7 @@ fn settle(store: Path, key: RecordKey, argument: cli.AnyText?, options: Settling
 
 fn load(store: Path, file: Path?) {
   // The input is read before the store is locked, since it may be piped from `list`.
-  var changes = List<Edit>(), line_number = 0
-  io.reader_or_stdin(file).each_line(raw_line => {
-    line_number += 1
-    line = edits.without_byte_order_marks(raw_line)
-    if line.is_empty() { return }
-    change = edits.parse_line(line) else fail Refused {
-      reason: "line {line_number}: expected a key, a tab and a value, in UTF-8",
-    }
-
-    // No argument could name such a key. It's still a RecordKey, since older stores may have one.
-    if change.key.has('\u{0}') {
-      fail Refused { reason: "line {line_number}: a key can't hold a NUL" }
-    }
-
-    changes.push(change)
-  })
-
+  var changes = lines.read_changes(file)
   line_count = changes.size
   session.run(store, :writing, (edit register, edit output) => {
     changed = edits.apply(edit register, replace(edit changes, []))
