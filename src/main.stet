@@ -2,6 +2,7 @@
 import cli
 import io
 import system
+import ./arguments { refuse_option_as_value, typed, typed_value }
 import ./damage { Damaged }
 import ./edits { Edit }
 import ./exchange { LeftInInbox }
@@ -9,10 +10,11 @@ import ./key_range { KeyRange }
 import ./lines
 import ./page { PageSize }
 import ./pager
+import ./quoting { quoted }
 import ./reconcile { Parts, Tuning }
 import ./record { RecordKey, Value }
 import ./refusal { Refused }
-import ./repair { quoted }
+import ./repair
 import ./session
 import ./tree
 import ./verify { verify }
@@ -73,13 +75,6 @@ fn Bounds.range(self) -> KeyRange {
   KeyRange { start, end: typed(end) }
 }
 
-// What the user typed. An argument comes with escapes in place of any bytes that aren't UTF-8.
-fn typed(argument: Str) -> Text {
-  text = system.raw_name_bytes(argument).into_text()
-    else fail Refused { reason: "{argument} isn't UTF-8" }
-  text
-}
-
 data Answering {
   parts: Parts = exchange.default_parts,  // divide a range that disagrees into this many
   message_size: Size = exchange.default_message_size,  // the most bytes in one message
@@ -91,24 +86,6 @@ fn Answering.tuning(self) -> Tuning { Tuning { parts: @parts, message_size: @mes
 
 data NoSuchRecord { key: Text }
 data NoConflict { key: Text }
-
-fn typed_value(argument: cli.AnyText) -> Value {
-  value = Value.of(typed(argument.text()))
-    else fail Refused { reason: "a value can't hold a line break" }
-  value
-}
-
-fn looks_like_option(word: Str) -> Bool { word.bytes is ['-', '-' | 'a'..='z' | 'A'..='Z', ..] }
-
-// cli would take a mistyped option for the value, and would print its help for `-h` in that place.
-fn refuse_option_as_value(arguments: [Str]) {
-  var words = copy arguments[..arguments.find("--") else arguments.size]
-  if words is ["settle", ..] { words.retain(word => word != "--delete") }
-  ["put" | "settle", store, key, value, ..] = words else return
-  if looks_like_option(value) and not looks_like_option(store) and not looks_like_option(key) {
-    fail Refused { reason: "{value} looks like an option. If it's the value, put -- before it" }
-  }
-}
 
 fn put(store: Path, key: RecordKey, value: Value) {
   session.run(store, :writing, (edit register, edit _) => {
@@ -221,35 +198,43 @@ fn run(command: Command) {
   }
 }
 
-fn report_error(exit_code: u8, message: Str) -> u8 {
-  io.report(exit_code, "rangetree: {system.unquoted_line(message)}")
+// README.md gives these to users. cli exits with the same code for bad input.
+table Trouble | exit_code: u8 {
+  not_found   | 1
+  bad_input   | 2
+  file_error  | 3
+  damage      | 4
+}
+
+fn report_error(trouble: Trouble, message: Str) -> u8 {
+  io.report(trouble.exit_code, "rangetree: {system.unquoted_line(message)}")
 }
 
 fn report_left(left: LeftInInbox) -> u8 {
-  for e in left.unreadable { _ = report_error(3, e.unquoted()) }
+  for e in left.unreadable { _ = report_error(:file_error, e.unquoted()) }
   for e in left.unremovable {
-    _ = report_error(3, "answered, but can't be removed: {e.unquoted()}")
+    _ = report_error(:file_error, "answered, but can't be removed: {e.unquoted()}")
   }
 
-  if left.damaged.is_empty() { return 3 }
-  report_error(4, "damaged, and left in the inbox: {left.damaged.join(", ")}")
+  if left.damaged.is_empty() { return Trouble.file_error.exit_code }
+  report_error(:damage, "damaged, and left in the inbox: {left.damaged.join(", ")}")
 }
 
 fn run_and_report() -> u8 {
-  arguments = Env.args()
+  words = Env.args()
   {
-    refuse_option_as_value(arguments.map(argument => argument[..]))
+    refuse_option_as_value(words.map(word => word[..]))
 
     // If `read` printed the help, it would exit before main could see whether that was written.
     run(cli.read<Command>("rangetree", prints_help: false))
   } catch failure {
     return match failure {
       cli.Error(e) => cli.report(e)
-      NoSuchRecord(e) => report_error(1, "no record has the key {e.key}")
-      NoConflict(e) => report_error(1, "no conflict for the key {e.key}")
-      Refused(e) => report_error(2, e.reason)
-      io.Error(e) => report_error(3, e.unquoted())
-      Damaged(e) => report_error(4, "the store is damaged: {e.problem}")
+      NoSuchRecord(e) => report_error(:not_found, "no record has the key {e.key}")
+      NoConflict(e) => report_error(:not_found, "no conflict for the key {e.key}")
+      Refused(e) => report_error(:bad_input, e.reason)
+      io.Error(e) => report_error(:file_error, e.unquoted())
+      Damaged(e) => report_error(:damage, "the store is damaged: {e.problem}")
       LeftInInbox(e) => report_left(e)
     }
   }
@@ -263,7 +248,7 @@ fn main() -> u8 {
   // A flush fails if any of the output was lost, however long ago. The runtime sees to a closed
   // pipe.
   if exit_code == 0 and Stdout.flush() is :failed(reason) and reason is not :closed {
-    return report_error(3, "standard output can't be written: {reason}")
+    return report_error(:file_error, "standard output can't be written: {reason}")
   }
 
   exit_code

@@ -1,9 +1,9 @@
 // Taking in the records that another office has sent.
-import json
 import printf
 import ./conflict { absorbs, merge }
 import ./model { Nodes, find, in_order, is_merge, is_sound_tree, register }
-import ./record { Record, Value, Version }
+import ./quoting { quoted }
+import ./record { Record, Version }
 import ./tree { Tree, builds_on_what_was_found, is_stored }
 
 // A record that has arrived, the copy that this office held at the time, and the one that it now
@@ -166,21 +166,4 @@ pub fn Arrival.report(self) -> List<Text> {
     (true, false) => ["deleted {key}: was {before}"]
     (false, false) => ["deleted {key}"]
   }
-}
-
-// A JSON string. JSON lets through some characters that a terminal acts on, so those are escaped
-// too.
-pub fn quoted(value: Value?) -> Text {
-  text = value else return "a deletion"
-  var shown = ""
-  for char in json.encode(text).chars {
-    code = Int(char)
-    if char.is_unsafe_to_print() and code <= 0xffff {
-      shown.add("\\u{code.hex(4)}")
-    } else {
-      shown.push_char(char)
-    }
-  }
-
-  shown
 }

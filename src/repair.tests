@@ -1,6 +1,8 @@
+import json
 import system { FakeDisk }
 import ./conflict { overwrite }
 import ./pager
+import ./record { Value }
 
 with Fs, Disk, FileInfo, FileControl = FakeDisk.new()
 
