@@ -25,21 +25,8 @@ pub fn Node.first_key(self) -> read RecordKey {
   }
 }
 
-// Each link has the right summary, if `children` are the records beneath them.
-pub spec fn describe_each(links: [Link], children: [List<Record>]) -> Bool {
-  links.size == children.size
-    and every at in 0..links.size { links[at].summary.describes(children[at]) }
-}
-
 pub fn Node.summary(self) -> Summary {
   claim if self is :leaf(records) { result.describes(records) }
-
-  // If a branch's links are right, so is its summary, however its records are shared among them.
-  claim every children: List<List<Record>> {
-    if self is :branch(links) and describe_each(links, children) {
-      result.describes(children.flat_map(child => child))
-    }
-  }
 
   match self {
     :leaf(records) => summarize(records)
@@ -48,20 +35,13 @@ pub fn Node.summary(self) -> Summary {
 }
 
 pub fn total(links: [Link]) -> Summary {
-  claim every children: List<List<Record>> {
-    if describe_each(links, children) { result.describes(children.flat_map(child => child)) }
-  }
-
+  // If a branch's links are right, so is its summary, however its records are shared among them.
   claim every nodes: Nodes {
     if are_sound(nodes, links) { result.describes(beneath_all(nodes, links)) }
   }
 
   var sum = Summary {}
   for at, link in links {
-    invariant every children: List<List<Record>> {
-      if describe_each(links, children) { sum.describes(children[..at].flat_map(child => child)) }
-    }
-
     invariant every nodes: Nodes {
       if are_sound(nodes, links) { sum.describes(beneath_all(nodes, links[..at])) }
     }

@@ -124,15 +124,7 @@ spec fn is_share_start(links: [Link], at: Int, records: [Record], start: Int) ->
 }
 
 fn merged(held: [Record], incoming: [Record]) -> List<Record> {
-  // A leaf gains every incoming record, loses only those that they replace, and invents none.
-  claim every record in incoming { result.has(record) }
-  claim every record in held {
-    result.has(record) or incoming.any(new => new.key == record.key)
-  }
-
-  claim every record in result { held.has(record) or incoming.has(record) }
-
-  claim if in_order(held) and in_order(incoming) { in_order(result) }
+  claim if in_order(held) and in_order(incoming) { is_merge(result, held, incoming) }
 
   var all = List<Record>(), next: Size = 0
   for done, record in incoming {
