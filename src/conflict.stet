@@ -2,20 +2,20 @@
 //
 // A record always travels whole, so one list of replaced edits serves its winner and all that it
 // keeps.
-import ./record { Record, RecordKey, Revision, Stamp, Value, Version }
+import ./record { Record, RecordKey, Revision, Stamp, Value, Edit }
 import ./summary { hash_edit }
 
-pub fn stamp(key: Str, version: Version) -> Stamp {
-  Stamp { revision: version.revision, digest: hash_edit(key, version.revision, version.value).high }
+pub fn stamp(key: Str, an_edit: Edit) -> Stamp {
+  Stamp { revision: an_edit.revision, digest: hash_edit(key, an_edit.revision, an_edit.value).high }
 }
 
 // The edit is the record's winner, or is kept with it.
-pub spec fn holds(record: Record, version: Version) -> Bool {
-  record.winner() == version or record.kept.has(version)
+pub spec fn holds(record: Record, an_edit: Edit) -> Bool {
+  record.winner() == an_edit or record.kept.has(an_edit)
 }
 
-spec fn has_replaced(record: Record, version: Version) -> Bool {
-  record.replaced.has(stamp(record.key, version))
+spec fn has_replaced(record: Record, an_edit: Edit) -> Bool {
+  record.replaced.has(stamp(record.key, an_edit))
 }
 
 // Nothing is lost or forgotten between the two. Each edit is still held or is noted as replaced,
@@ -46,7 +46,7 @@ pub fn overwrite(held: Record, take value: Value?) -> Record {
     }
   }
 
-  winner = Version { revision: held.revision + 1, value }
+  winner = Edit { revision: held.revision + 1, value }
   replaced = held.replaced + [stamp(held.key, held.winner())]
   assemble(held.key, winner, held.kept, replaced, held.floor())
 }
@@ -60,8 +60,8 @@ pub fn settle(held: Record, take value: Value?) -> Record {
   claim has_replaced(result, held.winner()),
     every loser in held.kept { has_replaced(result, loser) }
 
-  winner = Version { revision: held.revision + 1, value }
-  settled = ([held.winner()] + held.kept).map(version => stamp(held.key, version))
+  winner = Edit { revision: held.revision + 1, value }
+  settled = ([held.winner()] + held.kept).map(each => stamp(held.key, each))
   assemble(held.key, winner, [], held.replaced + settled, held.floor())
 }
 
@@ -73,7 +73,7 @@ pub fn merge(a: Record, b: Record) -> Record {
   claim absorbs(result, a), absorbs(result, b), result.floor() == max(a.floor(), b.floor())
 
   // A loser is kept if, and only if, it stands and no higher revision that stands has its value.
-  claim every loser: Version {
+  claim every loser: Edit {
     result.kept.has(loser)
       == (loser != result.winner() and stands(a, b, loser) and not is_repeated(a, b, loser))
   }
@@ -82,13 +82,13 @@ pub fn merge(a: Record, b: Record) -> Record {
   winner = stronger.winner()
   rivals = rivals_of(stronger, weaker)
   prove stands(a, b, winner)
-  prove every each: Version { stands(a, b, each) == stands(stronger, weaker, each) }
+  prove every each: Edit { stands(a, b, each) == stands(stronger, weaker, each) }
   prove every each in rivals { stands(a, b, each) }
-  prove every each: Version {
+  prove every each: Edit {
     if is_outdone(each, winner, rivals) { is_repeated(a, b, each) }
   }
 
-  prove every each: Version {
+  prove every each: Edit {
     if is_repeated(a, b, each) { is_outdone(each, winner, rivals) }
   }
 
@@ -96,14 +96,14 @@ pub fn merge(a: Record, b: Record) -> Record {
 }
 
 // The edits that stand, other than the stronger copy's winner.
-fn rivals_of(stronger: Record, weaker: Record) -> List<Version> {
+fn rivals_of(stronger: Record, weaker: Record) -> List<Edit> {
   proved require stronger.key == weaker.key and not weaker.supersedes(stronger)
 
   claim every rival in result {
     rival != stronger.winner() and stands(stronger, weaker, rival)
   }
 
-  claim every rival: Version {
+  claim every rival: Edit {
     if rival != stronger.winner() and stands(stronger, weaker, rival) { result.has(rival) }
   }
 
@@ -120,35 +120,35 @@ fn rivals_of(stronger: Record, weaker: Record) -> List<Version> {
 }
 
 // One of the copies holds the edit, and nothing that either knows of has replaced it.
-spec fn stands(a: Record, b: Record, version: Version) -> Bool {
-  is_kept = a.kept.has(version) or b.kept.has(version)
-  (holds(a, version) or holds(b, version))
-    and not has_replaced(a, version)
-    and not has_replaced(b, version)
-    and (is_kept or version.revision >= max(a.floor(), b.floor()))
+spec fn stands(a: Record, b: Record, an_edit: Edit) -> Bool {
+  is_kept = a.kept.has(an_edit) or b.kept.has(an_edit)
+  (holds(a, an_edit) or holds(b, an_edit))
+    and not has_replaced(a, an_edit)
+    and not has_replaced(b, an_edit)
+    and (is_kept or an_edit.revision >= max(a.floor(), b.floor()))
 }
 
-spec fn is_repeated(a: Record, b: Record, version: Version) -> Bool {
-  any later: Version {
-    stands(a, b, later) and later.revision > version.revision and later.value == version.value
+spec fn is_repeated(a: Record, b: Record, an_edit: Edit) -> Bool {
+  any later: Edit {
+    stands(a, b, later) and later.revision > an_edit.revision and later.value == an_edit.value
   }
 }
 
 // Whichever office does the merging, the same edit wins and the same ones are kept.
-pub proof fn offices_merge_alike(a: Record, b: Record, version: Version) {
+pub proof fn offices_merge_alike(a: Record, b: Record, an_edit: Edit) {
   require a.key == b.key
 
   claim if merge(a, b) returns here and merge(b, a) returns there {
-    here.winner() == there.winner() and here.kept.has(version) == there.kept.has(version)
+    here.winner() == there.winner() and here.kept.has(an_edit) == there.kept.has(an_edit)
   }
 }
 
 // No copy, however late, brings back an edit that an office has settled or otherwise replaced.
-pub proof fn replaced_edits_stay_away(ours: Record, late: Record, version: Version) {
-  require ours.key == late.key, has_replaced(ours, version)
+pub proof fn replaced_edits_stay_away(ours: Record, late: Record, an_edit: Edit) {
+  require ours.key == late.key, has_replaced(ours, an_edit)
 
   claim if merge(ours, late) returns after {
-    not holds(after, version) and has_replaced(after, version)
+    not holds(after, an_edit) and has_replaced(after, an_edit)
   }
 }
 
@@ -162,22 +162,22 @@ pub fn with_replaced(held: Record, stamps: [Stamp]) -> Record {
 // replaces the lower.
 fn assemble(
   take key: RecordKey,
-  take winner: Version,
-  rivals: [Version],
+  take winner: Edit,
+  rivals: [Edit],
   take replaced: List<Stamp>,
   floor: Revision,
 ) -> Record {
   claim result.key == key and result.winner() == winner and result.floor() == floor
   claim every known in old replaced { result.replaced.has(known) }
   claim every rival in rivals { result.kept.has(rival) or has_replaced(result, rival) }
-  claim every rival: Version {
+  claim every rival: Edit {
     result.kept.has(rival) == (rivals.has(rival) and not is_outdone(rival, winner, rivals))
   }
 
-  var kept = List<Version>()
+  var kept = List<Edit>()
   for done, rival in rivals {
     invariant every each in rivals[..done] { kept.has(each) or replaced.has(stamp(key, each)) }
-    invariant every each: Version {
+    invariant every each: Edit {
       kept.has(each) == (rivals[..done].has(each) and not is_outdone(each, winner, rivals))
     }
 
@@ -192,14 +192,14 @@ fn assemble(
   kept.dedup()
   replaced.sort()
   replaced.dedup()
-  Version { revision, value } = take winner
+  Edit { revision, value } = take winner
   Record { key, revision, value, kept, replaced, depth: revision - floor }
 }
 
-fn is_outdone(rival: Version, winner: Version, rivals: [Version]) -> Bool {
+fn is_outdone(rival: Edit, winner: Edit, rivals: [Edit]) -> Bool {
   repeats(winner, rival) or rivals.any(other => repeats(other, rival))
 }
 
-fn repeats(later: Version, earlier: Version) -> Bool {
+fn repeats(later: Edit, earlier: Edit) -> Bool {
   later.revision > earlier.revision and later.value == earlier.value
 }

@@ -14,9 +14,7 @@ fn after(values: [Value?]) -> Record {
 
 // The winner and then the kept edits, as in "3 repaired, 2 dry".
 fn Record.text(self) -> Text {
-  ([@winner()] + @kept)
-    .map(version => "{version.revision} {version.value else "deleted"}")
-    .join(", ")
+  ([@winner()] + @kept).map(each => "{each.revision} {each.value else "deleted"}").join(", ")
 }
 
 fn met(a: Record, b: Record) -> Text {
@@ -71,33 +69,33 @@ test "an earlier release's edit replaces every lower revision, except one that's
 // The model follows the rules on conflicts in NOTES.md. Unlike the code, it gives each edit its own
 // list of the whole edits that it replaced.
 data Known {
-  version: Version,
-  replaced: List<Version> = [],
+  itself: Edit,
+  replaced: List<Edit> = [],
   replaces_below: Int = 0,
   is_kept: Bool = false,
 }
 
 fn Known.inherit(edit self, other: Known) {
-  for version in other.replaced { @replaced.push_unique(version) }
+  for an_edit in other.replaced { @replaced.push_unique(an_edit) }
   @replaces_below = max(@replaces_below, other.replaces_below)
 }
 
 fn Known.replace(edit self, other: Known) {
   @inherit(other)
-  @replaced.push_unique(other.version)
+  @replaced.push_unique(other.itself)
 }
 
 // An office's edits are in this order, so its winner is last.
-fn strength(version: Version) -> (Int, Bool, Text) {
-  (version.revision, version.value is not none, copy (version.value else ""))
+fn strength(an_edit: Edit) -> (Int, Bool, Text) {
+  (an_edit.revision, an_edit.value is not none, copy (an_edit.value else ""))
 }
 
 fn model_edit(held: [Known], take value: Value?, is_settlement: Bool) -> List<Known> {
   shown = held[held.size - 1]
-  var made = Known { version: Version { revision: shown.version.revision + 1, value } }
+  var made = Known { itself: Edit { revision: shown.itself.revision + 1, value } }
   var standing = List<Known>()
   for known in held {
-    if known == shown or is_settlement or known.version.value == made.version.value {
+    if known == shown or is_settlement or known.itself.value == made.itself.value {
       made.replace(known)
     } else {
       standing.push(known)
@@ -109,8 +107,8 @@ fn model_edit(held: [Known], take value: Value?, is_settlement: Bool) -> List<Kn
 
 fn model_meet(ours: [Known], theirs: [Known]) -> List<Known> {
   var all = List<Known>()
-  for known in (ours + theirs).sorted_by(each => strength(each.version)) {
-    if all.last()?.version != known.version { all.push(known) }
+  for known in (ours + theirs).sorted_by(each => strength(each.itself)) {
+    if all.last()?.itself != known.itself { all.push(known) }
     edit same = all[all.size - 1]
     same.inherit(known)
     same.is_kept = same.is_kept or known.is_kept
@@ -119,10 +117,10 @@ fn model_meet(ours: [Known], theirs: [Known]) -> List<Known> {
   var unreplaced = List<Known>()
   while not all.is_empty() {
     known = all.remove(0)
-    if all.find_where(later => later.replaced.has(known.version)) is some(at) {
+    if all.find_where(later => later.replaced.has(known.itself)) is some(at) {
       all[at].replace(known)
     } else if not known.is_kept
-        and all.find_where(later => known.version.revision < later.replaces_below) is some(at) {
+        and all.find_where(later => known.itself.revision < later.replaces_below) is some(at) {
       all[at].inherit(known)
     } else {
       unreplaced.push(known)
@@ -132,7 +130,7 @@ fn model_meet(ours: [Known], theirs: [Known]) -> List<Known> {
   var standing = List<Known>()
   while not unreplaced.is_empty() {
     known = unreplaced.remove(0)
-    match unreplaced.find_where(later => later.version.value == known.version.value) {
+    match unreplaced.find_where(later => later.itself.value == known.itself.value) {
       some(at) => unreplaced[at].replace(known)
       none => standing.push(Known { ..known, is_kept: not unreplaced.is_empty() })
     }
@@ -144,10 +142,10 @@ fn model_meet(ours: [Known], theirs: [Known]) -> List<Known> {
 // One office's copy of the record, or one that's on its way.
 data Replica { record: Record, model: List<Known> }
 
-fn from_earlier(version: Version) -> Replica {
+fn from_earlier(an_edit: Edit) -> Replica {
   Replica {
-    record: earlier(version.revision, version.value),
-    model: [Known { version, replaces_below: version.revision }],
+    record: earlier(an_edit.revision, an_edit.value),
+    model: [Known { itself: an_edit, replaces_below: an_edit.revision }],
   }
 }
 
@@ -155,7 +153,7 @@ fn Replica.meet(self, other: Replica) -> Replica {
   Replica { record: merge(@record, other.record), model: model_meet(@model, other.model) }
 }
 
-fn Record.edits(self) -> List<Version> { [@winner()] + @kept }
+fn Record.edits(self) -> List<Edit> { [@winner()] + @kept }
 
 fn random_value(edit rng: Rng) -> Value? {
   values: List<Value?> = [none, "", "broken", "dry", "low", "working"]
@@ -167,7 +165,7 @@ test "offices that edit, settle and meet in any order agree with the model" (
   has_earlier_offices: Bool,
 ) {
   var rng = random.new(seed), offices = List.filled(4, from_earlier(after([]).winner()))
-  var posted = copy offices, settled = List.filled(4, List<Version>())
+  var posted = copy offices, settled = List.filled(4, List<Edit>())
   for _ in 0..100 {
     at = rng.below(4)
     held = copy offices[at]
@@ -188,7 +186,7 @@ test "offices that edit, settle and meet in any order agree with the model" (
         }
       }
       3 if has_earlier_offices => {
-        made = Version { revision: late.record.revision + 1, value }
+        made = Edit { revision: late.record.revision + 1, value }
         offices[at] =
           held.meet(from_earlier(if rng.below(2) == 0 { made } else { late.record.winner() }))
       }
@@ -206,8 +204,8 @@ test "offices that edit, settle and meet in any order agree with the model" (
 
     posted.push(offices[at])
     for index, office in offices {
-      expect office.record.edits() == office.model.reversed().map(known => copy known.version)
-      expect not office.record.edits().any(version => settled[index].has(version))
+      expect office.record.edits() == office.model.reversed().map(known => copy known.itself)
+      expect not office.record.edits().any(each => settled[index].has(each))
     }
   }
 }

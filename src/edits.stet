@@ -5,11 +5,12 @@ import ./record { Record, RecordKey, Value }
 import ./refusal { Refused }
 import ./tree { Tree, builds_on_what_was_found, is_stored }
 
-// An edit with no value deletes the record.
-pub data Edit { key: RecordKey, value: Value? }
+// What a user asks for. It makes an edit, unless the record has that value already. A change with
+// no value deletes the record.
+pub data Change { key: RecordKey, value: Value? }
 
 // Returns the record to save, or none if it already has this value.
-fn revised(held: Record?, change: Edit) -> Record? {
+fn revised(held: Record?, change: Change) -> Record? {
   require held is none or held?.key == change.key
 
   claim if succeeds { (result is none) == (held?.value == change.value) }
@@ -35,7 +36,7 @@ fn check_revisions_left(record: Record) {
 }
 
 // Replaces a record's winner and all that it keeps. Returns false if it keeps nothing.
-pub fn settle(edit tree: Tree, change: Edit) -> Bool {
+pub fn settle(edit tree: Tree, change: Change) -> Bool {
   claim Tree.write.calls.size <= 1
   claim if succeeds { result == Tree.write returned _ }
   claim before Tree.write(_, saved) {
@@ -68,8 +69,8 @@ pub fn settle(edit tree: Tree, change: Edit) -> Bool {
   true
 }
 
-// Makes all the edits in one commit, and returns how many of them changed a record.
-pub fn apply(edit tree: Tree, take changes: List<Edit>) -> Size {
+// Makes all the changes in one commit, and returns how many of them made an edit.
+pub fn apply(edit tree: Tree, take changes: List<Change>) -> Size {
   claim Tree.write.calls.size <= 1
 
   // What's saved beats the store's own copy, even a deleted one, so no exchange brings that back.
@@ -131,14 +132,14 @@ spec fn beats_what_was_found(record: Record) -> Bool {
   }
 }
 
-spec fn is_edited(after: [Record], held: [Record], changes: [Edit]) -> Bool {
+spec fn is_edited(after: [Record], held: [Record], changes: [Change]) -> Bool {
   (every change in changes { find(after, change.key)?.value == change.value })
     and (every key: Text {
       changes.any(change => change.key == key) or find(after, key) == find(held, key)
     })
 }
 
-spec fn are_revisions(records: [Record], held: [Record], changes: [Edit]) -> Bool {
+spec fn are_revisions(records: [Record], held: [Record], changes: [Change]) -> Bool {
   (every record in records {
     any change in changes { change.key == record.key and change.value == record.value }
   })
@@ -148,7 +149,12 @@ spec fn are_revisions(records: [Record], held: [Record], changes: [Edit]) -> Boo
     })
 }
 
-proof fn revisions_make_edits(after: [Record], held: [Record], records: [Record], changes: [Edit]) {
+proof fn revisions_make_edits(
+  after: [Record],
+  held: [Record],
+  records: [Record],
+  changes: [Change],
+) {
   require model.in_order(held),
     model.is_merge(after, held, records),
     are_revisions(records, held, changes)
@@ -165,5 +171,5 @@ proof fn revisions_make_edits(after: [Record], held: [Record], records: [Record]
 
 test "a revision count never wraps around" {
   held = Record { key: "a", revision: Int.max_value(), value: "dry" }
-  expect revised(held, Edit { key: "a", value: "working" }) fails Refused { .. }
+  expect revised(held, Change { key: "a", value: "working" }) fails Refused { .. }
 }

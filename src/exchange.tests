@@ -1,6 +1,6 @@
 import random { Rng }
 import system { FakeDisk, FakeStdout }
-import ./edits { Edit }
+import ./edits { Change }
 import ./mail { Mail }
 import ./message { as_earlier_release }
 import ./pager
@@ -72,13 +72,13 @@ fn UpgradedOffices.make_edit(edit self, edit rng: Rng, value: Str) {
   @standing.add((key, value))
   if office.get(key) is some(held) {
     _ = @standing.swap_remove((key, held.value))
-    if rng.below(2) == 0 and edits.settle(edit office, Edit { key, value }) {
+    if rng.below(2) == 0 and edits.settle(edit office, Change { key, value }) {
       for loser in held.kept { _ = @standing.swap_remove((key, loser.value)) }
       return
     }
   }
 
-  _ = edits.apply(edit office, [Edit { key, value }])
+  _ = edits.apply(edit office, [Change { key, value }])
 }
 
 test "whenever offers from before an upgrade arrive, just the edits that nobody replaced are left" (
@@ -112,7 +112,7 @@ test "whenever offers from before an upgrade arrive, just the edits that nobody 
   for at in 0..3 {
     var office = tree.open(folder(at), :reading), held = Set<(Text, Text?)>()
     office.each_record(KeyRange {}, record => {
-      for version in [record.winner()] + record.kept { held.add((record.key, version.value)) }
+      for an_edit in [record.winner()] + record.kept { held.add((record.key, an_edit.value)) }
     })
 
     expect offices.standing.difference(held) == Set()

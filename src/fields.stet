@@ -1,7 +1,7 @@
 // The fields that pages and messages are made of. Numbers are varints, and text follows its size.
 import cursor { Cursor }
 import leb128
-import ./record { Depth, Record, RecordKey, Revision, Stamp, Value, Version, is_possible }
+import ./record { Depth, Record, RecordKey, Revision, Stamp, Value, Edit, is_possible }
 import ./summary { Checksum, Summary }
 
 must only panic explicitly
@@ -45,26 +45,26 @@ pub fn read_revision(edit input: Cursor) -> Revision {
 
 // An edit is its revision, and then 0 for a deletion, or else one more than the value's size, and
 // the value.
-pub fn put_version(edit out: List<u8>, revision: Revision, value: Value?) {
+pub fn put_edit(edit out: List<u8>, revision: Revision, value: Value?) {
   leb128.put(edit out, u64(revision))
   text = value else return out.push(0)
   leb128.put(edit out, u64(text.size + 1))
   out.extend(text)
 }
 
-fn version_size(revision: Revision, value: Value?) -> Int {
+fn edit_size(revision: Revision, value: Value?) -> Int {
   revision_size = number_size(u64(revision))
   text = value else return revision_size + 1
   revision_size + number_size(u64(text.size + 1)) + text.size
 }
 
-pub fn read_version(edit input: Cursor) -> Version {
+pub fn read_edit(edit input: Cursor) -> Edit {
   revision = read_revision(edit input)
   marker = input.varint_size()
-  if marker == 0 { return Version { revision, value: none } }
+  if marker == 0 { return Edit { revision, value: none } }
   text = input.bytes(marker - 1).utf8() else fail Malformed {}
   value = Value.of(text) else fail Malformed {}
-  Version { revision, value }
+  Edit { revision, value }
 }
 
 pub fn put_stamps(edit out: List<u8>, stamps: [Stamp]) {
@@ -87,33 +87,33 @@ pub fn read_stamps(edit input: Cursor) -> List<Stamp> {
 // A record's body is all but its key. A plain record's is just its winner. Any other's is the flag,
 // the winner, the depth, and the kept and the replaced edits, each after their count.
 pub fn put_body(edit out: List<u8>, record: Record) {
-  if record.is_plain() { return put_version(edit out, record.revision, record.value) }
+  if record.is_plain() { return put_edit(edit out, record.revision, record.value) }
   out.push(extension_flag)
-  put_version(edit out, record.revision, record.value)
+  put_edit(edit out, record.revision, record.value)
   leb128.put(edit out, u64(record.depth))
   leb128.put(edit out, u64(record.kept.size))
-  for loser in record.kept { put_version(edit out, loser.revision, loser.value) }
+  for loser in record.kept { put_edit(edit out, loser.revision, loser.value) }
   put_stamps(edit out, record.replaced)
 }
 
 pub fn body_size(record: Record) -> Int {
-  if record.is_plain() { return version_size(record.revision, record.value) }
+  if record.is_plain() { return edit_size(record.revision, record.value) }
   var body = List<u8>()
   put_body(edit body, record)
   body.size
 }
 
 pub fn read_plain_body(edit input: Cursor, take key: RecordKey) -> Record {
-  Version { revision, value } = take read_version(edit input)
+  Edit { revision, value } = take read_edit(edit input)
   Record { key, revision, value }
 }
 
 pub fn read_body(edit input: Cursor, take key: RecordKey) -> Record {
   if not read_extension_flag(edit input) { return read_plain_body(edit input, key) }
-  Version { revision, value } = take read_version(edit input)
+  Edit { revision, value } = take read_edit(edit input)
   depth = Depth.of(input.varint()) else fail Malformed {}
-  var kept = List<Version>()
-  for _ in 0..input.varint_size() { kept.push(read_version(edit input)) }
+  var kept = List<Edit>()
+  for _ in 0..input.varint_size() { kept.push(read_edit(edit input)) }
   replaced = read_stamps(edit input)
   if not is_possible(revision, value, kept, replaced, depth) { fail Malformed {} }
   Record { key, revision, value, kept, replaced, depth }

@@ -4,7 +4,7 @@ import io
 import system
 import ./arguments { refuse_option_as_value, typed, typed_value }
 import ./damage { Damaged }
-import ./edits { Edit }
+import ./edits { Change }
 import ./exchange { LeftInInbox }
 import ./key_range { KeyRange }
 import ./lines
@@ -89,13 +89,13 @@ data NoConflict { key: Text }
 
 fn put(store: Path, key: RecordKey, value: Value) {
   session.run(store, :writing, (edit register, edit _) => {
-    _ = edits.apply(edit register, [Edit { key, value }])
+    _ = edits.apply(edit register, [Change { key, value }])
   })
 }
 
 fn delete(store: Path, key: RecordKey) {
   session.run(store, :writing, (edit register, edit _) => {
-    if edits.apply(edit register, [Edit { key, value: none }]) == 0 { fail NoSuchRecord { key } }
+    if edits.apply(edit register, [Change { key, value: none }]) == 0 { fail NoSuchRecord { key } }
   })
 }
 
@@ -107,7 +107,7 @@ fn settle(store: Path, key: RecordKey, argument: cli.AnyText?, options: Settling
   }
 
   session.run(store, :writing, (edit register, edit _) => {
-    if not edits.settle(edit register, Edit { key, value }) { fail NoConflict { key } }
+    if not edits.settle(edit register, Change { key, value }) { fail NoConflict { key } }
   })
 }
 

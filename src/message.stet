@@ -97,7 +97,7 @@ fn Writer.put_item(edit self, item: Item) {
       @put_tag(:record)
       @put_key(record.key)
       match @layout {
-        :earlier => fields.put_version(edit @bytes, record.revision, record.value)
+        :earlier => fields.put_edit(edit @bytes, record.revision, record.value)
         :current => fields.put_body(edit @bytes, record)
       }
     }

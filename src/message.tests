@@ -1,5 +1,5 @@
 import codec
-import ./record { Stamp, Version }
+import ./record { Stamp, Edit }
 
 fn pack(items: [Item], max_size: Size, layout: Layout = :current) -> List<List<u8>> {
   var packer = Packer(max_size, layout)
@@ -61,7 +61,7 @@ fn disputed() -> Record {
     key: "ê5",
     revision: 3,
     value: "dry",
-    kept: [Version { revision: 3, value: none }, Version { revision: 2, value: "wet" }],
+    kept: [Edit { revision: 3, value: none }, Edit { revision: 2, value: "wet" }],
     replaced: [Stamp { revision: 1, digest: 7 }],
     depth: 2,
   }

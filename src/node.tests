@@ -1,4 +1,4 @@
-import ./record { Stamp, Version }
+import ./record { Stamp, Edit }
 
 fn well(number: Int) -> Record {
   Record { key: "WP-{number.zero_pad(2)}", revision: 1, value: "ok" }
@@ -14,7 +14,7 @@ test "a node reads back, and is as large as the split expects" (first: Record, r
   disputed = Record {
     ..well(0),
     revision: 200,
-    kept: [Version { revision: 130, value: "dry" }, Version { revision: 2, value: none }],
+    kept: [Edit { revision: 130, value: "dry" }, Edit { revision: 2, value: none }],
     replaced: [Stamp { revision: 199, digest: 7 }],
     depth: 150,
   }

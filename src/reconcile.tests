@@ -1,11 +1,11 @@
 import random { Rng }
 import system { FakeDisk }
 import ./conflict
-import ./edits { Edit }
+import ./edits { Change }
 import ./mail { Mail }
 import ./message { as_earlier_release }
 import ./pager
-import ./record { Stamp, Version }
+import ./record { Stamp, Edit }
 import ./verify { verify }
 
 with Fs, Disk, FileInfo, FileControl = FakeDisk.new()
@@ -33,7 +33,7 @@ fn plain(record: Record) -> Record {
   Record { key: record.key, revision: record.revision, value: record.value }
 }
 
-fn kept_by(edit office: Tree) -> List<List<Version>> {
+fn kept_by(edit office: Tree) -> List<List<Edit>> {
   records_of(edit office).map(record => copy record.kept)
 }
 
@@ -224,7 +224,7 @@ test "an exchange in the earlier layout gives both offices the same winners, and
     for before in registers[at] {
       after = try office.get(before.key)
       for loser in before.kept {
-        expect ([after.winner()] + after.kept).any(version => version.value == loser.value)
+        expect ([after.winner()] + after.kept).any(each => each.value == loser.value)
       }
     }
   }
@@ -261,12 +261,7 @@ test "whenever its opener upgrades, an exchange ends with the same winners in ju
 }
 
 test "a marked message neither sends nor asks for a record whose winner both offices hold" {
-  held = Record {
-    key: "a",
-    revision: 2,
-    value: "dry",
-    kept: [Version { revision: 1, value: "wet" }],
-  }
+  held = Record { key: "a", revision: 2, value: "dry", kept: [Edit { revision: 1, value: "wet" }] }
 
   range = KeyRange { start: "a", end: "a\u{0}" }
   entry = Entry { key: "a", revision: 2, checksum: summary.hash(held) }
@@ -324,7 +319,7 @@ type BusyOffices {
 
 fn BusyOffices.make_edit(edit self, edit rng: Rng) {
   (at, key, value) = (rng.below(3), random_key(edit rng), random_value(edit rng))
-  _ = edits.apply(edit @offices[at], [Edit { key, value }])
+  _ = edits.apply(edit @offices[at], [Change { key, value }])
 
   held = @models[at].first_where(record => record.key == key)
   if held?.value == value { return }
@@ -336,7 +331,7 @@ fn BusyOffices.settle_one(edit self, edit rng: Rng) {
   (at, value) = (rng.below(3), random_value(edit rng))
   disputed = records_of(edit @offices[at]).filter(record => not record.kept.is_empty())
   held = rng.choice(disputed) else return
-  expect edits.settle(edit @offices[at], Edit { key: held.key, value })
+  expect edits.settle(edit @offices[at], Change { key: held.key, value })
 
   settlement = Record { key: held.key, revision: held.revision + 1, value }
   @models[at] = newest_of([@models[at], [settlement]])

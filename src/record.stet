@@ -8,7 +8,7 @@ pub type Revision = Int where it >= 1
 pub type Depth = Int where it >= 0
 
 // One edit of a record. Equal ones are the same edit, wherever they were made.
-pub data Version { revision: Revision, value: Value? }
+pub data Edit { revision: Revision, value: Value? }
 
 // Enough to recognize an edit without holding its value.
 pub data Stamp { revision: Revision, digest: u64 }
@@ -22,7 +22,7 @@ pub data Record {
   revision: Revision,
   value: Value?,
   // The edits that lost to it without being replaced, strongest first.
-  kept: List<Version> = [],
+  kept: List<Edit> = [],
   // The edits that it or those have replaced.
   replaced: List<Stamp> = [],
   // How many revisions back `replaced` goes. An earlier release's edit doesn't say what it
@@ -33,17 +33,17 @@ pub data Record {
 pub fn is_possible(
   revision: Revision,
   value: Value?,
-  kept: [Version],
+  kept: [Edit],
   replaced: [Stamp],
   depth: Depth,
 ) -> Bool {
   depth < revision
     and (replaced.all(stamp => stamp.revision < revision))
-    and (kept.all(loser => Version { revision, value }.beats(loser)))
+    and (kept.all(loser => Edit { revision, value }.beats(loser)))
     and (every at in 1..kept.size { kept[at - 1].beats(kept[at]) })
 }
 
-pub fn Record.winner(self) -> Version { Version { revision: @revision, value: @value } }
+pub fn Record.winner(self) -> Edit { Edit { revision: @revision, value: @value } }
 
 pub fn Record.has_same_edits(self, other: Record) -> Bool {
   @revision == other.revision and @value == other.value and @kept == other.kept
@@ -66,7 +66,7 @@ pub fn Record.supersedes(self, other: Record) -> Bool { @winner().beats(other.wi
 
 // Says whether this edit wins over the other. Ties are broken by the values alone, so that every
 // office makes the same choice.
-pub fn Version.beats(self, other: Version) -> Bool {
+pub fn Edit.beats(self, other: Edit) -> Bool {
   claim if @revision != other.revision { result == (@revision > other.revision) }
 
   // In a tie, a value beats a deletion, and the value that sorts last beats the other.
@@ -82,11 +82,11 @@ pub fn Version.beats(self, other: Version) -> Bool {
 
 // Of two different edits exactly one wins, so two offices can neither swap them nor both show their
 // own.
-pub proof fn exactly_one_edit_wins(a: Version, b: Version) {
+pub proof fn exactly_one_edit_wins(a: Edit, b: Edit) {
   claim if a == b { not a.beats(b) } else { a.beats(b) != b.beats(a) }
 }
 
 // The winner among three offices doesn't depend on which two meet first.
-pub proof fn winning_is_transitive(a: Version, b: Version, c: Version) {
+pub proof fn winning_is_transitive(a: Edit, b: Edit, c: Edit) {
   claim if a.beats(b) and b.beats(c) { a.beats(c) }
 }

@@ -3,7 +3,7 @@ import printf
 import ./conflict { absorbs, merge }
 import ./model { Nodes, find, in_order, is_merge, is_sound_tree, register }
 import ./quoting { quoted }
-import ./record { Record, Version }
+import ./record { Record, Edit }
 import ./tree { Tree, builds_on_what_was_found, is_stored }
 
 // A record that has arrived, the copy that this office held at the time, and the one that it now
@@ -153,7 +153,7 @@ pub fn Arrival.report(self) -> List<Text> {
   key = printf.replace_control_chars(@merged.key)
   before = quoted(@ours?.value)
   after = quoted(@merged.value)
-  kept_before: [Version] = if @ours is some(ours) { ours.kept } else { [] }
+  kept_before: [Edit] = if @ours is some(ours) { ours.kept } else { [] }
   newly_kept = @merged.kept.filter(loser => not kept_before.has(loser))
   if not newly_kept.is_empty() {
     return newly_kept.map(loser => "conflict {key}: {after} wins over {quoted(loser.value)}")

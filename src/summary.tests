@@ -1,4 +1,4 @@
-import ./record { Stamp, Version }
+import ./record { Stamp, Edit }
 
 const well = Record { key: "WP-1", revision: 1, value: "working" }
 const removed = Record { key: "WP-2", revision: 3, value: none }
@@ -31,7 +31,7 @@ fn checksum(record: Record, layout: Layout) -> Text {
   summarize([record]).fingerprint(layout).checksum.hex()
 }
 
-const dry = Version { revision: 1, value: "dry" }
+const dry = Edit { revision: 1, value: "dry" }
 
 test "a checksum covers the kept edits, except for an earlier release, and they don't count" {
   disputed = Record { ..well, kept: [dry] }
@@ -39,12 +39,12 @@ test "a checksum covers the kept edits, except for an earlier release, and they 
   expect checksum(disputed, :earlier) == hash(well).hex()
   expect summarize([disputed]).count == 1
 
-  choices: List<List<Version>> = [
+  choices: List<List<Edit>> = [
     [],
     [dry],
-    [Version { ..dry, revision: 2 }],
-    [Version { ..dry, value: "" }],
-    [dry, Version { ..dry, value: none }],
+    [Edit { ..dry, revision: 2 }],
+    [Edit { ..dry, value: "" }],
+    [dry, Edit { ..dry, value: none }],
   ]
   expect Set.of(choices.map(kept => checksum(Record { ..removed, kept }, :current))).size == 5
 }

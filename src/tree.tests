@@ -4,7 +4,7 @@ import random { Rng }
 import system { FakeDisk, FakeLog }
 import ./damage { Damaged }
 import ./journal
-import ./record { Stamp, Value, Version }
+import ./record { Stamp, Value, Edit }
 import ./summary { summarize }
 import ./verify
 
@@ -23,7 +23,7 @@ fn random_batch(edit rng: Rng) -> List<Record> {
     revision = 1 + rng.below(3)
     value: Value? = if size == 1 { none } else { "v".repeat(size) }
     if revision == 1 or rng.below(4) > 0 { return Record { key, revision, value } }
-    kept: List<Version> = [Version { revision: 1, value: "dry" }]
+    kept: List<Edit> = [Edit { revision: 1, value: "dry" }]
     replaced: List<Stamp> = [Stamp { revision: 1, digest: 7 }]
     Record { key, revision, value, kept, replaced, depth: 1 }
   })
