@@ -2,16 +2,16 @@
 //
 // A record always travels whole, so one list of replaced edits serves its winner and all that it
 // keeps.
-import ./record { Record, RecordKey, Revision, Stamp, Value, Edit }
+import ./record { Edit, Record, RecordKey, Revision, Stamp, Value }
 import ./summary { hash_edit }
 
 pub fn stamp(key: Str, an_edit: Edit) -> Stamp {
-  Stamp { revision: an_edit.revision, digest: hash_edit(key, an_edit.revision, an_edit.value).high }
+  Stamp { revision: an_edit.revision, digest: hash_edit(key, an_edit).high }
 }
 
 // The edit is the record's winner, or is kept with it.
 pub spec fn holds(record: Record, an_edit: Edit) -> Bool {
-  record.winner() == an_edit or record.kept.has(an_edit)
+  record.winner == an_edit or record.kept.has(an_edit)
 }
 
 spec fn has_replaced(record: Record, an_edit: Edit) -> Bool {
@@ -23,20 +23,20 @@ spec fn has_replaced(record: Record, an_edit: Edit) -> Bool {
 pub spec fn absorbs(after: Record, before: Record) -> Bool {
   after.key == before.key
     and not before.supersedes(after)
-    and after.floor() >= before.floor()
+    and after.floor >= before.floor
     and (every known in before.replaced { after.replaced.has(known) })
     and (every loser in before.kept { after.kept.has(loser) or has_replaced(after, loser) })
-    and (holds(after, before.winner())
-      or has_replaced(after, before.winner())
-      or before.revision < after.floor())
+    and (holds(after, before.winner)
+      or has_replaced(after, before.winner)
+      or before.winner.revision < after.floor)
 }
 
 // The record after an office's own edit.
 pub fn overwrite(held: Record, take value: Value?) -> Record {
-  require held.revision < Int.max_value()
+  require held.winner.revision < Int.max_value()
 
-  claim result.revision == held.revision + 1 and result.value == value
-  claim absorbs(result, held), has_replaced(result, held.winner()), result.floor() == held.floor()
+  claim result.winner.revision == held.winner.revision + 1 and result.winner.value == value
+  claim absorbs(result, held), has_replaced(result, held.winner), result.floor == held.floor
 
   // No conflict is made, and a kept edit outlasts this one unless a later edit has its value.
   claim every loser in result.kept { held.kept.has(loser) and loser.value != value }
@@ -46,40 +46,41 @@ pub fn overwrite(held: Record, take value: Value?) -> Record {
     }
   }
 
-  winner = Edit { revision: held.revision + 1, value }
-  replaced = held.replaced + [stamp(held.key, held.winner())]
-  assemble(held.key, winner, held.kept, replaced, held.floor())
+  winner = Edit { revision: held.winner.revision + 1, value }
+  replaced = held.replaced + [stamp(held.key, held.winner)]
+  assemble(held.key, winner, held.kept, replaced, held.floor)
 }
 
 // The record after a settlement, which also replaces all that's kept.
 pub fn settle(held: Record, take value: Value?) -> Record {
-  require held.revision < Int.max_value()
+  require held.winner.revision < Int.max_value()
 
-  claim result.revision == held.revision + 1 and result.value == value and result.kept.is_empty()
-  claim absorbs(result, held), result.floor() == held.floor()
-  claim has_replaced(result, held.winner()),
-    every loser in held.kept { has_replaced(result, loser) }
+  claim result.winner.revision == held.winner.revision + 1
+    and result.winner.value == value
+    and result.kept.is_empty()
+  claim absorbs(result, held), result.floor == held.floor
+  claim has_replaced(result, held.winner), every loser in held.kept { has_replaced(result, loser) }
 
-  winner = Edit { revision: held.revision + 1, value }
-  settled = ([held.winner()] + held.kept).map(each => stamp(held.key, each))
-  assemble(held.key, winner, [], held.replaced + settled, held.floor())
+  winner = Edit { revision: held.winner.revision + 1, value }
+  settled = ([held.winner] + held.kept).map(each => stamp(held.key, each))
+  assemble(held.key, winner, [], held.replaced + settled, held.floor)
 }
 
 // The record after two copies of it have met.
 pub fn merge(a: Record, b: Record) -> Record {
   require a.key == b.key
 
-  claim result.winner() == a.winner() or result.winner() == b.winner()
-  claim absorbs(result, a), absorbs(result, b), result.floor() == max(a.floor(), b.floor())
+  claim result.winner == a.winner or result.winner == b.winner
+  claim absorbs(result, a), absorbs(result, b), result.floor == max(a.floor, b.floor)
 
   // A loser is kept if, and only if, it stands and no higher revision that stands has its value.
   claim every loser: Edit {
     result.kept.has(loser)
-      == (loser != result.winner() and stands(a, b, loser) and not is_repeated(a, b, loser))
+      == (loser != result.winner and stands(a, b, loser) and not is_repeated(a, b, loser))
   }
 
   (stronger, weaker) = if b.supersedes(a) { (b, a) } else { (a, b) }
-  winner = stronger.winner()
+  winner = stronger.winner
   rivals = rivals_of(stronger, weaker)
   prove stands(a, b, winner)
   prove every each: Edit { stands(a, b, each) == stands(stronger, weaker, each) }
@@ -92,25 +93,23 @@ pub fn merge(a: Record, b: Record) -> Record {
     if is_repeated(a, b, each) { is_outdone(each, winner, rivals) }
   }
 
-  assemble(a.key, winner, rivals, a.replaced + b.replaced, max(a.floor(), b.floor()))
+  assemble(a.key, winner, rivals, a.replaced + b.replaced, max(a.floor, b.floor))
 }
 
 // The edits that stand, other than the stronger copy's winner.
 fn rivals_of(stronger: Record, weaker: Record) -> List<Edit> {
   proved require stronger.key == weaker.key and not weaker.supersedes(stronger)
 
-  claim every rival in result {
-    rival != stronger.winner() and stands(stronger, weaker, rival)
-  }
+  claim every rival in result { rival != stronger.winner and stands(stronger, weaker, rival) }
 
   claim every rival: Edit {
-    if rival != stronger.winner() and stands(stronger, weaker, rival) { result.has(rival) }
+    if rival != stronger.winner and stands(stronger, weaker, rival) { result.has(rival) }
   }
 
   // A winner below the floor isn't noted as replaced, since another office may already keep it.
   var losers = stronger.kept + weaker.kept
-  if stronger.supersedes(weaker) and weaker.revision >= stronger.floor() {
-    losers.push(weaker.winner())
+  if stronger.supersedes(weaker) and weaker.winner.revision >= stronger.floor {
+    losers.push(weaker.winner)
   }
 
   losers.filter(loser => {
@@ -125,7 +124,7 @@ spec fn stands(a: Record, b: Record, an_edit: Edit) -> Bool {
   (holds(a, an_edit) or holds(b, an_edit))
     and not has_replaced(a, an_edit)
     and not has_replaced(b, an_edit)
-    and (is_kept or an_edit.revision >= max(a.floor(), b.floor()))
+    and (is_kept or an_edit.revision >= max(a.floor, b.floor))
 }
 
 spec fn is_repeated(a: Record, b: Record, an_edit: Edit) -> Bool {
@@ -139,7 +138,7 @@ pub proof fn offices_merge_alike(a: Record, b: Record, an_edit: Edit) {
   require a.key == b.key
 
   claim if merge(a, b) returns here and merge(b, a) returns there {
-    here.winner() == there.winner() and here.kept.has(an_edit) == there.kept.has(an_edit)
+    here.winner == there.winner and here.kept.has(an_edit) == there.kept.has(an_edit)
   }
 }
 
@@ -155,7 +154,10 @@ pub proof fn replaced_edits_stay_away(ours: Record, late: Record, an_edit: Edit)
 // The copy that another office has, if it says that this one has also replaced these edits. Some
 // may be too new for that, if this office has since restored a backup.
 pub fn with_replaced(held: Record, stamps: [Stamp]) -> Record {
-  Record { ..held, replaced: held.replaced + stamps.filter(each => each.revision < held.revision) }
+  Record {
+    ..held,
+    replaced: held.replaced + stamps.filter(each => each.revision < held.winner.revision),
+  }
 }
 
 // Keeps the winner's rivals, except that of two edits with the same value, the higher revision
@@ -167,7 +169,7 @@ fn assemble(
   take replaced: List<Stamp>,
   floor: Revision,
 ) -> Record {
-  claim result.key == key and result.winner() == winner and result.floor() == floor
+  claim result.key == key and result.winner == winner and result.floor == floor
   claim every known in old replaced { result.replaced.has(known) }
   claim every rival in rivals { result.kept.has(rival) or has_replaced(result, rival) }
   claim every rival: Edit {
@@ -192,8 +194,7 @@ fn assemble(
   kept.dedup()
   replaced.sort()
   replaced.dedup()
-  Edit { revision, value } = take winner
-  Record { key, revision, value, kept, replaced, depth: revision - floor }
+  Record { key, winner, kept, replaced, floor }
 }
 
 fn is_outdone(rival: Edit, winner: Edit, rivals: [Edit]) -> Bool {

@@ -1,8 +1,9 @@
 import random { Rng }
+import ./record { plain_record }
 
 // An edit as an earlier release passes it on.
 fn earlier(revision: Revision, take value: Value?) -> Record {
-  Record { key: "well", revision, value }
+  plain_record("well", revision, value)
 }
 
 // A record that was first "working", and was then given each value in turn.
@@ -14,7 +15,7 @@ fn after(values: [Value?]) -> Record {
 
 // The winner and then the kept edits, as in "3 repaired, 2 dry".
 fn Record.text(self) -> Text {
-  ([@winner()] + @kept).map(each => "{each.revision} {each.value else "deleted"}").join(", ")
+  ([@winner] + @kept).map(each => "{each.revision} {each.value else "deleted"}").join(", ")
 }
 
 fn met(a: Record, b: Record) -> Text {
@@ -40,7 +41,7 @@ test "of two edits with the same value, the higher revision replaces the lower f
   expect met(overwrite(merge(higher, lower), "mended"), lower) == "4 mended"
 
   losers = merge(merge(after(["a", "b", "c"]), lower), higher)
-  expect losers.kept == [higher.winner()]
+  expect losers.kept == [higher.winner]
 }
 
 test "a kept edit outlasts a later one, unless that has its value or has replaced it" {
@@ -153,7 +154,7 @@ fn Replica.meet(self, other: Replica) -> Replica {
   Replica { record: merge(@record, other.record), model: model_meet(@model, other.model) }
 }
 
-fn Record.edits(self) -> List<Edit> { [@winner()] + @kept }
+fn Record.edits(self) -> List<Edit> { [@winner] + @kept }
 
 fn random_value(edit rng: Rng) -> Value? {
   values: List<Value?> = [none, "", "broken", "dry", "low", "working"]
@@ -164,7 +165,7 @@ test "offices that edit, settle and meet in any order agree with the model" (
   seed: u32,
   has_earlier_offices: Bool,
 ) {
-  var rng = random.new(seed), offices = List.filled(4, from_earlier(after([]).winner()))
+  var rng = random.new(seed), offices = List.filled(4, from_earlier(after([]).winner))
   var posted = copy offices, settled = List.filled(4, List<Edit>())
   for _ in 0..100 {
     at = rng.below(4)
@@ -172,7 +173,7 @@ test "offices that edit, settle and meet in any order agree with the model" (
     value = random_value(edit rng)
     late = copy posted[rng.below(posted.size)]
     match rng.below(8) {
-      0 | 1 => if value != held.record.value {
+      0 | 1 => if value != held.record.winner.value {
         offices[at] = Replica {
           record: overwrite(held.record, value),
           model: model_edit(held.model, value, false),
@@ -186,19 +187,19 @@ test "offices that edit, settle and meet in any order agree with the model" (
         }
       }
       3 if has_earlier_offices => {
-        made = Edit { revision: late.record.revision + 1, value }
+        made = Edit { revision: late.record.winner.revision + 1, value }
         offices[at] =
-          held.meet(from_earlier(if rng.below(2) == 0 { made } else { late.record.winner() }))
+          held.meet(from_earlier(if rng.below(2) == 0 { made } else { late.record.winner }))
       }
       4 | 5 => offices[at] = held.meet(late)
       else => {
         // One copy goes out and the merge comes back, which has to be enough.
         other = rng.below(4)
-        strongest = [held.record.winner(), offices[other].record.winner()].max_by(strength)
+        strongest = [held.record.winner, offices[other].record.winner].max_by(strength)
         offices[at] = held.meet(offices[other])
         offices[other] = offices[other].meet(offices[at])
         expect offices[at].record == offices[other].record
-        expect offices[at].record.winner() == strongest
+        expect offices[at].record.winner == strongest
       }
     }
 

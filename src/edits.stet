@@ -1,7 +1,7 @@
 // An office's own changes to its register.
 import ./conflict { absorbs }
 import ./model { Nodes, find, is_sound_tree, register }
-import ./record { Record, RecordKey, Value }
+import ./record { Edit, Record, RecordKey, Value }
 import ./refusal { Refused }
 import ./tree { Tree, builds_on_what_was_found, is_stored }
 
@@ -13,24 +13,24 @@ pub data Change { key: RecordKey, value: Value? }
 fn revised(held: Record?, change: Change) -> Record? {
   require held is none or held?.key == change.key
 
-  claim if succeeds { (result is none) == (held?.value == change.value) }
+  claim if succeeds { (result is none) == (held?.winner.value == change.value) }
 
   // An edit always wins over the copy that it replaced, so that copy can't come back by a repair.
   claim if succeeds and result is some(record) {
     record.key == change.key
-      and record.value == change.value
+      and record.winner.value == change.value
       and (if held is some(before) { record.supersedes(before) and absorbs(record, before) })
   }
 
-  before = held else return Record { key: change.key, revision: 1, value: try change.value }
+  before = held else return Record.plain(change.key, Edit { revision: 1, value: try change.value })
 
-  if before.value == change.value { return none }
+  if before.winner.value == change.value { return none }
   check_revisions_left(before)
   conflict.overwrite(before, change.value)
 }
 
 fn check_revisions_left(record: Record) {
-  if record.revision == Int.max_value() {
+  if record.winner.revision == Int.max_value() {
     fail Refused { reason: "{record.key} has run out of revisions" }
   }
 }
@@ -133,7 +133,7 @@ spec fn beats_what_was_found(record: Record) -> Bool {
 }
 
 spec fn is_edited(after: [Record], held: [Record], changes: [Change]) -> Bool {
-  (every change in changes { find(after, change.key)?.value == change.value })
+  (every change in changes { find(after, change.key)?.winner.value == change.value })
     and (every key: Text {
       changes.any(change => change.key == key) or find(after, key) == find(held, key)
     })
@@ -141,10 +141,12 @@ spec fn is_edited(after: [Record], held: [Record], changes: [Change]) -> Bool {
 
 spec fn are_revisions(records: [Record], held: [Record], changes: [Change]) -> Bool {
   (every record in records {
-    any change in changes { change.key == record.key and change.value == record.value }
+    any change in changes {
+      change.key == record.key and change.value == record.winner.value
+    }
   })
     and (every change in changes {
-      find(held, change.key)?.value == change.value
+      find(held, change.key)?.winner.value == change.value
         or any record in records { record.key == change.key }
     })
 }
@@ -164,12 +166,12 @@ proof fn revisions_make_edits(
 
   claim is_edited(after, held, changes)
 
-  prove every change in changes { find(after, change.key)?.value == change.value } by {
+  prove every change in changes { find(after, change.key)?.winner.value == change.value } by {
     model.find_after_merge(after, held, records, change.key)
   }
 }
 
 test "a revision count never wraps around" {
-  held = Record { key: "a", revision: Int.max_value(), value: "dry" }
+  held = Record.plain("a", Edit { revision: Int.max_value(), value: "dry" })
   expect revised(held, Change { key: "a", value: "working" }) fails Refused { .. }
 }

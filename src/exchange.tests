@@ -4,7 +4,7 @@ import ./edits { Change }
 import ./mail { Mail }
 import ./message { as_earlier_release }
 import ./pager
-import ./record { Record }
+import ./record { plain_record }
 
 with Fs, Disk, FileInfo, FileControl = FakeDisk.new()
 with Stdout, Console = FakeStdout.new()
@@ -39,7 +39,7 @@ fn UpgradedOffices.new(edit rng: Rng) -> UpgradedOffices {
     keys = List.filled_by(well_count, well).filter(_ => rng.below(2) < share)
     pager.create(folder(at), 256)
     var office = tree.open(folder(at), :writing)
-    office.write(keys.map(key => Record { key, revision: 1, value: "working" }))
+    office.write(keys.map(key => plain_record(key, 1, "working")))
     for key in keys { offices.standing.add((key, "working")) }
   }
 
@@ -71,7 +71,7 @@ fn UpgradedOffices.make_edit(edit self, edit rng: Rng, value: Str) {
   var office = tree.open(folder(at), :writing)
   @standing.add((key, value))
   if office.get(key) is some(held) {
-    _ = @standing.swap_remove((key, held.value))
+    _ = @standing.swap_remove((key, held.winner.value))
     if rng.below(2) == 0 and edits.settle(edit office, Change { key, value }) {
       for loser in held.kept { _ = @standing.swap_remove((key, loser.value)) }
       return
@@ -112,7 +112,7 @@ test "whenever offers from before an upgrade arrive, just the edits that nobody 
   for at in 0..3 {
     var office = tree.open(folder(at), :reading), held = Set<(Text, Text?)>()
     office.each_record(KeyRange {}, record => {
-      for an_edit in [record.winner()] + record.kept { held.add((record.key, an_edit.value)) }
+      for an_edit in [record.winner] + record.kept { held.add((record.key, an_edit.value)) }
     })
 
     expect offices.standing.difference(held) == Set()

@@ -1,7 +1,7 @@
 // The fields that pages and messages are made of. Numbers are varints, and text follows its size.
 import cursor { Cursor }
 import leb128
-import ./record { Depth, Record, RecordKey, Revision, Stamp, Value, Edit, is_possible }
+import ./record { Edit, Record, RecordKey, Revision, Stamp, Value, is_possible }
 import ./summary { Checksum, Summary }
 
 must only panic explicitly
@@ -45,16 +45,16 @@ pub fn read_revision(edit input: Cursor) -> Revision {
 
 // An edit is its revision, and then 0 for a deletion, or else one more than the value's size, and
 // the value.
-pub fn put_edit(edit out: List<u8>, revision: Revision, value: Value?) {
-  leb128.put(edit out, u64(revision))
-  text = value else return out.push(0)
+pub fn put_edit(edit out: List<u8>, an_edit: Edit) {
+  leb128.put(edit out, u64(an_edit.revision))
+  text = an_edit.value else return out.push(0)
   leb128.put(edit out, u64(text.size + 1))
   out.extend(text)
 }
 
-fn edit_size(revision: Revision, value: Value?) -> Int {
-  revision_size = number_size(u64(revision))
-  text = value else return revision_size + 1
+fn edit_size(an_edit: Edit) -> Int {
+  revision_size = number_size(u64(an_edit.revision))
+  text = an_edit.value else return revision_size + 1
   revision_size + number_size(u64(text.size + 1)) + text.size
 }
 
@@ -85,38 +85,38 @@ pub fn read_stamps(edit input: Cursor) -> List<Stamp> {
 }
 
 // A record's body is all but its key. A plain record's is just its winner. Any other's is the flag,
-// the winner, the depth, and the kept and the replaced edits, each after their count.
+// the winner, how far the floor is below it, and the kept and the replaced edits, each after their
+// count.
 pub fn put_body(edit out: List<u8>, record: Record) {
-  if record.is_plain() { return put_edit(edit out, record.revision, record.value) }
+  if record.is_plain() { return put_edit(edit out, record.winner) }
   out.push(extension_flag)
-  put_edit(edit out, record.revision, record.value)
-  leb128.put(edit out, u64(record.depth))
+  put_edit(edit out, record.winner)
+  leb128.put(edit out, u64(record.winner.revision - record.floor))
   leb128.put(edit out, u64(record.kept.size))
-  for loser in record.kept { put_edit(edit out, loser.revision, loser.value) }
+  for loser in record.kept { put_edit(edit out, loser) }
   put_stamps(edit out, record.replaced)
 }
 
 pub fn body_size(record: Record) -> Int {
-  if record.is_plain() { return edit_size(record.revision, record.value) }
+  if record.is_plain() { return edit_size(record.winner) }
   var body = List<u8>()
   put_body(edit body, record)
   body.size
 }
 
 pub fn read_plain_body(edit input: Cursor, take key: RecordKey) -> Record {
-  Edit { revision, value } = take read_edit(edit input)
-  Record { key, revision, value }
+  Record.plain(key, read_edit(edit input))
 }
 
 pub fn read_body(edit input: Cursor, take key: RecordKey) -> Record {
   if not read_extension_flag(edit input) { return read_plain_body(edit input, key) }
-  Edit { revision, value } = take read_edit(edit input)
-  depth = Depth.of(input.varint()) else fail Malformed {}
+  winner = read_edit(edit input)
+  floor = Revision.of(i128(winner.revision) - input.varint()) else fail Malformed {}
   var kept = List<Edit>()
   for _ in 0..input.varint_size() { kept.push(read_edit(edit input)) }
   replaced = read_stamps(edit input)
-  if not is_possible(revision, value, kept, replaced, depth) { fail Malformed {} }
-  Record { key, revision, value, kept, replaced, depth }
+  if not is_possible(winner, kept, replaced, floor) { fail Malformed {} }
+  Record { key, winner, kept, replaced, floor }
 }
 
 pub fn put_checksum(edit out: List<u8>, checksum: Checksum) {

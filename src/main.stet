@@ -123,7 +123,7 @@ fn load(store: Path, file: Path?) {
 
 fn get(store: Path, key: RecordKey) {
   session.run(store, :reading, (edit register, edit output) => {
-    value = register.get(key)?.value else fail NoSuchRecord { key }
+    value = register.get(key)?.winner.value else fail NoSuchRecord { key }
     output.add_line(value)
   })
 }
@@ -131,7 +131,7 @@ fn get(store: Path, key: RecordKey) {
 fn list(store: Path, range: KeyRange) {
   session.run(store, :reading, (edit register, edit output) => {
     register.each_record(range, record => {
-      if record.value is some(value) { output.add_line("{record.key}\t{value}") }
+      if record.winner.value is some(value) { output.add_line("{record.key}\t{value}") }
     })
   })
 }
@@ -140,7 +140,7 @@ fn print_conflicts(store: Path, range: KeyRange) {
   session.run(store, :reading, (edit register, edit output) => {
     register.each_record(range, record => {
       for loser in record.kept {
-        output.add_line("{record.key}\t{quoted(record.value)}\t{quoted(loser.value)}")
+        output.add_line("{record.key}\t{quoted(record.winner.value)}\t{quoted(loser.value)}")
       }
     })
   })

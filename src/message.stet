@@ -97,7 +97,7 @@ fn Writer.put_item(edit self, item: Item) {
       @put_tag(:record)
       @put_key(record.key)
       match @layout {
-        :earlier => fields.put_edit(edit @bytes, record.revision, record.value)
+        :earlier => fields.put_edit(edit @bytes, record.winner)
         :current => fields.put_body(edit @bytes, record)
       }
     }

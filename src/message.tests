@@ -1,5 +1,5 @@
 import codec
-import ./record { Stamp, Edit }
+import ./record { Edit, Stamp, plain_record }
 
 fn pack(items: [Item], max_size: Size, layout: Layout = :current) -> List<List<u8>> {
   var packer = Packer(max_size, layout)
@@ -21,8 +21,8 @@ fn sample() -> List<Item> {
     :summary(KeyRange { end: "é" }, Fingerprint { count: 300, checksum }),
     :inventory(KeyRange { start: "é" }, [Entry { key: "ê1", revision: 2, checksum }]),
     :request("ê2"),
-    :record(Record { key: "ê3", revision: 1, value: "dry" }),
-    :record(Record { key: "ê4", revision: 200, value: none }),
+    :record(plain_record("ê3", 1, "dry")),
+    :record(plain_record("ê4", 200, none)),
   ]
 }
 
@@ -59,15 +59,15 @@ test "anywhere else, the mark is what an earlier release takes it for: no keys i
 fn disputed() -> Record {
   Record {
     key: "ê5",
-    revision: 3,
-    value: "dry",
+    winner: Edit { revision: 3, value: "dry" },
     kept: [Edit { revision: 3, value: none }, Edit { revision: 2, value: "wet" }],
     replaced: [Stamp { revision: 1, digest: 7 }],
-    depth: 2,
+    floor: 1,
   }
 }
 
-// The magic number and the key, the winner and the depth, and then the kept and the replaced edits.
+// The magic number and the key, the winner and how far the floor is below it, and then the kept and
+// the replaced edits.
 test "a record's kept and replaced edits are written as this release first did" {
   contents = try codec.from_hex(
     "52543203" + "0003c3aa35" + "00030464727902" + "0203000204776574" + "01010000000000000007"
@@ -83,7 +83,7 @@ test "word of replaced edits is only read in this release's layout" {
 }
 
 test "the earlier layout has only a record's winner" (record: Record) {
-  winner = Record { key: record.key, revision: record.revision, value: record.value }
+  winner = Record { ..record, kept: [], replaced: [], floor: record.winner.revision }
   expect decode(pack([:record(record)], 1000, :earlier)[0])
     == Message { kind: :marked, items: [:record(winner)] }
 }

@@ -1,8 +1,6 @@
-import ./record { Stamp, Edit }
+import ./record { Edit, Stamp, plain_record }
 
-fn well(number: Int) -> Record {
-  Record { key: "WP-{number.zero_pad(2)}", revision: 1, value: "ok" }
-}
+fn well(number: Int) -> Record { plain_record("WP-{number.zero_pad(2)}", 1, "ok") }
 
 fn link_to(record: Record) -> Link {
   Link { first_key: record.key, page: 1, summary: summarize([record]) }
@@ -12,11 +10,11 @@ fn wells(count: Size) -> List<Record> { List.filled_by(count, number => well(num
 
 test "a node reads back, and is as large as the split expects" (first: Record, rest: List<Record>) {
   disputed = Record {
-    ..well(0),
-    revision: 200,
+    key: "WP-00",
+    winner: Edit { revision: 200, value: "ok" },
     kept: [Edit { revision: 130, value: "dry" }, Edit { revision: 2, value: none }],
     replaced: [Stamp { revision: 199, digest: 7 }],
-    depth: 150,
+    floor: 50,
   }
 
   var records = (rest + [first] + if each(false, true) { [disputed] } else { [] }).sorted_by(
@@ -65,7 +63,7 @@ test "the fewest pages take in full leaves, long records, and each level of bran
     expect fewest_pages(wells(count), 101) == pages
   }
 
-  expect fewest_pages([Record { ..well(0), value: "v".repeat(300) }, well(1)], 101) == 4 + 1 + 1
+  expect fewest_pages([plain_record("WP-00", 1, "v".repeat(300)), well(1)], 101) == 4 + 1 + 1
 }
 
 test "a piece only overflows if it has too few entries to split" (drawn: List<u8>) {

@@ -90,7 +90,7 @@ pub fn answer(edit tree: Tree, received: Message, tuning: Tuning) -> Response {
 // Asks for the whole of a record of which just the winner has come. Copies with the same winner may
 // or may not keep the same edits, so those are compared first.
 fn ask_again(edit tree: Tree, theirs: Record, edit out: Packer) {
-  if tree.get(theirs.key)?.winner() == theirs.winner() {
+  if tree.get(theirs.key)?.winner == theirs.winner {
     offer(edit tree, KeyRange.only(theirs.key), edit out)
   } else {
     out.add(:request(theirs.key))
@@ -171,7 +171,7 @@ fn answer_summary(
     var entries = List<Entry>()
     tree.each_record(range, record => {
       checksum = checksum_of(record, out.layout)
-      entries.push(Entry { key: record.key, revision: record.revision, checksum })
+      entries.push(Entry { key: record.key, revision: record.winner.revision, checksum })
     })
 
     out.add(:inventory(range, entries))
@@ -328,5 +328,5 @@ fn next_move(ours: Record, theirs: Entry?, layout: Layout) -> Move {
 
   entry = theirs else return :send
   if entry.checksum == checksum_of(ours, layout) { return :nothing }
-  if entry.revision > ours.revision { :request } else { :send }
+  if entry.revision > ours.winner.revision { :request } else { :send }
 }

@@ -5,7 +5,7 @@ import ./edits { Change }
 import ./mail { Mail }
 import ./message { as_earlier_release }
 import ./pager
-import ./record { Stamp, Edit }
+import ./record { Edit, Stamp, plain_record }
 import ./verify { verify }
 
 with Fs, Disk, FileInfo, FileControl = FakeDisk.new()
@@ -29,9 +29,7 @@ fn records_of(edit office: Tree) -> List<Record> {
   records
 }
 
-fn plain(record: Record) -> Record {
-  Record { key: record.key, revision: record.revision, value: record.value }
-}
+fn plain(record: Record) -> Record { Record.plain(record.key, record.winner) }
 
 fn kept_by(edit office: Tree) -> List<List<Edit>> {
   records_of(edit office).map(record => copy record.kept)
@@ -44,7 +42,7 @@ fn replies_to(edit office: Tree, kind: Kind, take items: List<Item>) -> List<Lis
 }
 
 test "a summary that's off in its count, or in either half of its checksum, gets a reply" {
-  records = List.filled_by(each(0, 1, 9), at => Record { key: "{at}", revision: 1, value: "dry" })
+  records = List.filled_by(each(0, 1, 9), at => plain_record("{at}", 1, "dry"))
   var office = open_office("hq", 128, records)
   var theirs = office.summary(KeyRange {}).fingerprint(:current)
   match each(0..3) {
@@ -57,7 +55,7 @@ test "a summary that's off in its count, or in either half of its checksum, gets
 }
 
 test "word of replaced edits is saved with no reply, unless they're too new for the record" {
-  held = Record { key: "a", revision: 2, value: "dry" }
+  held = plain_record("a", 2, "dry")
   stamps = List.filled_by(3, at => Stamp { revision: at + 1, digest: 7 })
   var office = open_office("hq", 128, [held])
   replies = replies_to(edit office, :current, [:replaced("a", stamps), :replaced("b", stamps)])
@@ -72,7 +70,7 @@ fn random_value(edit rng: Rng) -> Text? {
 
 fn random_copy(edit rng: Rng, key: Str) -> Record? {
   if rng.below(4) == 0 { return none }
-  Record { key, revision: 1 + rng.below(2), value: random_value(edit rng) }
+  plain_record(key, 1 + rng.below(2), random_value(edit rng))
 }
 
 fn random_key(edit rng: Rng) -> Text { "{rng.below(1 << rng.below(8))}" }
@@ -105,7 +103,8 @@ fn random_registers(edit rng: Rng) -> List<List<Record>> {
 // The model: for each key, the copy with the highest revision, and then the last value.
 fn newest_of(registers: [List<Record>]) -> List<Record> {
   all = registers.flat_map(records => records).sorted_by(record => {
-    (copy record.key, record.revision, record.value is not none, copy (record.value else ""))
+    Edit { revision, value } = record.winner
+    (copy record.key, revision, value is not none, copy (value else ""))
   })
 
   var newest = Map<Text, Record>()
@@ -116,10 +115,10 @@ fn newest_of(registers: [List<Record>]) -> List<Record> {
 // The registers' records are plain, so each replaces every lower revision, and only ties are kept.
 fn merge_of(registers: [List<Record>]) -> List<Record> {
   all = registers.flat_map(records => records)
-  newest_of(registers).map(winner => {
-    tied = all.filter(record => record.key == winner.key and record.revision == winner.revision)
-    losers = tied.filter(record => record.value != winner.value)
-    Record { ..winner, kept: losers.map(loser => loser.winner()) }
+  newest_of(registers).map(newest => {
+    rivals = all.filter(record => record.key == newest.key).map(record => copy record.winner)
+    tied = rivals.filter(rival => rival.revision == newest.winner.revision)
+    Record { ..newest, kept: tied.filter(rival => rival.value != newest.winner.value) }
   })
 }
 
@@ -202,7 +201,7 @@ fn disputed_registers(edit rng: Rng) -> List<List<Record>> {
   for edit register in registers {
     for edit record in register {
       if record.key.ends_with("7") != (rng.below(16) == 0) {
-        record = conflict.merge(record, Record { ..plain(record), value: "capped" })
+        record = conflict.merge(record, plain_record(record.key, record.winner.revision, "capped"))
       }
     }
   }
@@ -224,7 +223,7 @@ test "an exchange in the earlier layout gives both offices the same winners, and
     for before in registers[at] {
       after = try office.get(before.key)
       for loser in before.kept {
-        expect ([after.winner()] + after.kept).any(each => each.value == loser.value)
+        expect ([after.winner] + after.kept).any(each => each.value == loser.value)
       }
     }
   }
@@ -261,7 +260,7 @@ test "whenever its opener upgrades, an exchange ends with the same winners in ju
 }
 
 test "a marked message neither sends nor asks for a record whose winner both offices hold" {
-  held = Record { key: "a", revision: 2, value: "dry", kept: [Edit { revision: 1, value: "wet" }] }
+  held = Record { ..plain_record("a", 2, "dry"), kept: [Edit { revision: 1, value: "wet" }] }
 
   range = KeyRange { start: "a", end: "a\u{0}" }
   entry = Entry { key: "a", revision: 2, checksum: summary.hash(held) }
@@ -322,8 +321,8 @@ fn BusyOffices.make_edit(edit self, edit rng: Rng) {
   _ = edits.apply(edit @offices[at], [Change { key, value }])
 
   held = @models[at].first_where(record => record.key == key)
-  if held?.value == value { return }
-  edited = Record { key, revision: (held?.revision else 0) + 1, value }
+  if held?.winner.value == value { return }
+  edited = plain_record(key, (held?.winner.revision else 0) + 1, value)
   @models[at] = newest_of([@models[at], [edited]])
 }
 
@@ -333,7 +332,7 @@ fn BusyOffices.settle_one(edit self, edit rng: Rng) {
   held = rng.choice(disputed) else return
   expect edits.settle(edit @offices[at], Change { key: held.key, value })
 
-  settlement = Record { key: held.key, revision: held.revision + 1, value }
+  settlement = plain_record(held.key, held.winner.revision + 1, value)
   @models[at] = newest_of([@models[at], [settlement]])
   @settled.push((at, copy held))
 }
@@ -368,7 +367,7 @@ fn BusyOffices.deliver(edit self, edit rng: Rng) {
   expect winners_of(edit @offices[letter.to]) == @models[letter.to]
   for (at, before) in @settled {
     now = @offices[at].get(before.key) else panic("a record is never removed")
-    expect not now.kept.any(loser => loser == before.winner() or before.kept.has(loser))
+    expect not now.kept.any(loser => loser == before.winner or before.kept.has(loser))
   }
 }
 

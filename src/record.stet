@@ -5,8 +5,6 @@ pub type RecordKey = Text where is_key(it), "can't be empty, or hold a tab or a 
 pub type Value = Text where is_one_line(it), "can't hold a line break"
 pub type Revision = Int where it >= 1
 
-pub type Depth = Int where it >= 0
-
 // One edit of a record. Equal ones are the same edit, wherever they were made.
 pub data Edit { revision: Revision, value: Value? }
 
@@ -18,43 +16,35 @@ Stamp is Ordered
 // A deleted record stays, with no value, so that its deletion reaches the other offices.
 pub data Record {
   key: RecordKey,
-  // The edit that wins.
-  revision: Revision,
-  value: Value?,
+  winner: Edit,
   // The edits that lost to it without being replaced, strongest first.
   kept: List<Edit> = [],
   // The edits that it or those have replaced.
   replaced: List<Stamp> = [],
-  // How many revisions back `replaced` goes. An earlier release's edit doesn't say what it
-  // replaced, so it has no depth.
-  depth: Depth = 0,
-} where is_possible(revision, value, kept, replaced, depth)
+  // An earlier release's edit doesn't say what it replaced, so it's taken to replace every lower
+  // revision that isn't kept. This is the highest revision of such an edit, or else 1.
+  floor: Revision,
+} where is_possible(winner, kept, replaced, floor)
 
-pub fn is_possible(
-  revision: Revision,
-  value: Value?,
-  kept: [Edit],
-  replaced: [Stamp],
-  depth: Depth,
-) -> Bool {
-  depth < revision
-    and (replaced.all(stamp => stamp.revision < revision))
-    and (kept.all(loser => Edit { revision, value }.beats(loser)))
+pub fn is_possible(winner: Edit, kept: [Edit], replaced: [Stamp], floor: Revision) -> Bool {
+  floor <= winner.revision
+    and (replaced.all(stamp => stamp.revision < winner.revision))
+    and (kept.all(loser => winner.beats(loser)))
     and (every at in 1..kept.size { kept[at - 1].beats(kept[at]) })
 }
 
-pub fn Record.winner(self) -> Edit { Edit { revision: @revision, value: @value } }
-
-pub fn Record.has_same_edits(self, other: Record) -> Bool {
-  @revision == other.revision and @value == other.value and @kept == other.kept
+// A record that's just its winner, as a new one is, and any that an earlier release holds.
+pub fn Record.plain(take key: RecordKey, take winner: Edit) -> Record {
+  Record { key, floor: winner.revision, winner }
 }
 
-// The highest revision that came from an earlier release, or else 1. That edit replaces every lower
-// revision that isn't kept.
-pub fn Record.floor(self) -> Revision { @revision - @depth }
+pub fn Record.is_plain(self) -> Bool {
+  @kept.is_empty() and @replaced.is_empty() and @floor == @winner.revision
+}
 
-// An earlier release can hold all that there is to such a record.
-pub fn Record.is_plain(self) -> Bool { @kept.is_empty() and @replaced.is_empty() and @depth == 0 }
+pub fn Record.has_same_edits(self, other: Record) -> Bool {
+  @winner == other.winner and @kept == other.kept
+}
 
 fn is_one_line(text: Str) -> Bool { not text.has('\n') and not text.has('\r') }
 
@@ -62,7 +52,7 @@ fn is_key(text: Str) -> Bool {
   not text.is_empty() and not text.has('\t') and is_one_line(text)
 }
 
-pub fn Record.supersedes(self, other: Record) -> Bool { @winner().beats(other.winner()) }
+pub fn Record.supersedes(self, other: Record) -> Bool { @winner.beats(other.winner) }
 
 // Says whether this edit wins over the other. Ties are broken by the values alone, so that every
 // office makes the same choice.

@@ -1,6 +1,8 @@
-fn well(revision: Revision, take value: Value?) -> Record {
-  Record { key: "well", revision, value }
+pub fn plain_record(take key: RecordKey, revision: Revision, take value: Value?) -> Record {
+  Record.plain(key, Edit { revision, value })
 }
+
+fn well(revision: Revision, take value: Value?) -> Record { plain_record("well", revision, value) }
 
 test "the higher revision wins, even if it's a deletion" {
   expect well(2, "dry").supersedes(well(1, "working"))

@@ -3,7 +3,7 @@ import printf
 import ./conflict { absorbs, merge }
 import ./model { Nodes, find, in_order, is_merge, is_sound_tree, register }
 import ./quoting { quoted }
-import ./record { Record, Edit }
+import ./record { Edit, Record }
 import ./tree { Tree, builds_on_what_was_found, is_stored }
 
 // A record that has arrived, the copy that this office held at the time, and the one that it now
@@ -13,7 +13,7 @@ pub data Arrival { ours: Record?, theirs: Record, merged: Record }
 pub fn Arrival.new(take ours: Record?, take theirs: Record) -> Arrival {
   claim result.ours == ours and result.theirs == theirs and absorbs(result.merged, theirs)
   claim if ours is some(held) { absorbs(result.merged, held) }
-  claim result.merged.winner() == theirs.winner() or result.merged.winner() == ours?.winner()
+  claim result.merged.winner == theirs.winner or result.merged.winner == ours?.winner
 
   merged = if ours is some(held) { merge(held, theirs) } else { copy theirs }
   Arrival { ours, theirs, merged }
@@ -31,9 +31,7 @@ pub spec fn has_absorbed(records: [Record], record: Record) -> Bool {
 
 // One of the records has this one's key and its winner.
 pub spec fn has_winner(records: [Record], record: Record) -> Bool {
-  any other in records {
-    other.key == record.key and other.winner() == record.winner()
-  }
+  any other in records { other.key == record.key and other.winner == record.winner }
 }
 
 // `after` has absorbed each record that was held or has arrived, and has no winner but theirs.
@@ -151,8 +149,8 @@ fn one_for_each_key(records: [Record]) -> List<Record> {
 pub fn Arrival.report(self) -> List<Text> {
   if not @is_repair() { return [] }
   key = printf.replace_control_chars(@merged.key)
-  before = quoted(@ours?.value)
-  after = quoted(@merged.value)
+  before = quoted(@ours?.winner.value)
+  after = quoted(@merged.winner.value)
   kept_before: [Edit] = if @ours is some(ours) { ours.kept } else { [] }
   newly_kept = @merged.kept.filter(loser => not kept_before.has(loser))
   if not newly_kept.is_empty() {
@@ -160,7 +158,7 @@ pub fn Arrival.report(self) -> List<Text> {
   }
 
   if @merged.kept.is_empty() and not kept_before.is_empty() { return ["settled {key}: {after}"] }
-  match (@ours?.value is not none, @merged.value is not none) {
+  match (@ours?.winner.value is not none, @merged.winner.value is not none) {
     (false, true) => ["added {key}: {after}"]
     (true, true) => ["updated {key}: {after}, was {before}"]
     (true, false) => ["deleted {key}: was {before}"]

@@ -2,11 +2,11 @@ import json
 import system { FakeDisk }
 import ./conflict { overwrite }
 import ./pager
-import ./record { Value }
+import ./record { Value, plain_record }
 
 with Fs, Disk, FileInfo, FileControl = FakeDisk.new()
 
-fn well(revision: Int, take value: Value?) -> Record { Record { key: "well", revision, value } }
+fn well(revision: Int, take value: Value?) -> Record { plain_record("well", revision, value) }
 
 fn line(take ours: Record?, take theirs: Record) -> Text? {
   lines = Arrival(ours, theirs).report()
@@ -55,7 +55,7 @@ test "what an edit has replaced is saved when it's learned, with no report" {
 }
 
 test "another office's record can't put a control character in the report" {
-  report = try line(none, Record { key: "a\u{1b}[2J", revision: 1, value: "b\u{1b}[2J" })
+  report = try line(none, plain_record("a\u{1b}[2J", 1, "b\u{1b}[2J"))
   expect report.starts_with("added a") and not report.has('\u{1b}')
 }
 
@@ -71,10 +71,10 @@ test "whatever a record holds, its line is safe to show, and its values can be r
     if Char.of(u32(code)) is some(char) and char is not '\t' | '\n' | '\r' { text.push_char(char) }
   }
 
-  ours = Record { key: text, revision: 1, value: "{text}\t" }
-  report = try line(ours, Record { key: text, revision: each(1, 2), value: text })
+  ours = plain_record(text, 1, "{text}\t")
+  report = try line(ours, plain_record(text, each(1, 2), text))
   expect report.char_list().filter(char => char.is_unsafe_to_print()).is_empty()
-  expect json.decode<Text>(quoted(ours.value)) == ours.value
+  expect json.decode<Text>(quoted(ours.winner.value)) == ours.winner.value
 }
 
 test "the newest copy survives, whatever the order and the grouping" {
@@ -85,5 +85,5 @@ test "the newest copy survives, whatever the order and the grouping" {
   var store = tree.open("store", :writing)
   _ = receive(edit store, arriving[..cut])
   _ = receive(edit store, arriving[cut..])
-  expect store.get("well") == arriving.max_by(record => record.revision)
+  expect store.get("well") == arriving.max_by(record => record.winner.revision)
 }

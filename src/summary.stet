@@ -5,7 +5,7 @@
 // gives a range from two prefixes.
 import sha256 { Sha256 }
 import ./layout { Layout }
-import ./record { Record, Revision, Value }
+import ./record { Edit, Record }
 
 // Each half is summed by itself, modulo 2^64.
 pub data Checksum { high: u64 = 0, low: u64 = 0 }
@@ -17,11 +17,11 @@ pub data Summary { count: Size = 0, winners: Checksum = Checksum {}, kept: Check
 pub data Fingerprint { count: Size = 0, checksum: Checksum = Checksum {} }
 
 // The first 16 bytes of a SHA-256. No key holds a tab, so no two edits give it the same input.
-pub fn hash_edit(key: Str, revision: Revision, value: Value?) -> Checksum {
+pub fn hash_edit(key: Str, an_edit: Edit) -> Checksum {
   var hasher = Sha256.new()
-  hasher.add(u64(revision).be_bytes())
+  hasher.add(u64(an_edit.revision).be_bytes())
   hasher.add(key)
-  if value is some(text) {
+  if an_edit.value is some(text) {
     hasher.add("\t")
     hasher.add(text)
   }
@@ -31,17 +31,15 @@ pub fn hash_edit(key: Str, revision: Revision, value: Value?) -> Checksum {
 }
 
 // The hash of the record's winner.
-pub fn hash(record: Record) -> Checksum { hash_edit(record.key, record.revision, record.value) }
+pub fn hash(record: Record) -> Checksum { hash_edit(record.key, record.winner) }
 
 pub fn hash_kept(record: Record) -> Checksum {
-  spec hashes = record.kept.map(loser => hash_edit(record.key, loser.revision, loser.value))
+  spec hashes = record.kept.map(loser => hash_edit(record.key, loser))
   claim result.high == hashes.sum(each => each.high) % (1 << 64)
   claim result.low == hashes.sum(each => each.low) % (1 << 64)
 
   var sum = Checksum {}
-  for loser in record.kept {
-    sum = sum.plus(hash_edit(record.key, loser.revision, loser.value))
-  }
+  for loser in record.kept { sum = sum.plus(hash_edit(record.key, loser)) }
 
   sum
 }

@@ -1,7 +1,7 @@
-import ./record { Stamp, Edit }
+import ./record { Edit, Stamp, plain_record }
 
-const well = Record { key: "WP-1", revision: 1, value: "working" }
-const removed = Record { key: "WP-2", revision: 3, value: none }
+const well = plain_record("WP-1", 1, "working")
+const removed = plain_record("WP-2", 3, none)
 
 // Offices may run different releases, so these must never change. They come from Python's hashlib.
 test "checksums match those of another SHA-256" {
@@ -12,18 +12,18 @@ test "checksums match those of another SHA-256" {
 test "every part of a record counts toward its hash" {
   variants = [
     well,
-    Record { ..well, key: "WP-2" },
-    Record { ..well, revision: 2 },
-    Record { ..well, value: "" },
-    Record { ..well, value: none },
-    Record { ..well, key: "WP-1w", value: "orking" },
+    plain_record("WP-2", 1, "working"),
+    plain_record("WP-1", 2, "working"),
+    plain_record("WP-1", 1, ""),
+    plain_record("WP-1", 1, none),
+    plain_record("WP-1w", 1, "orking"),
   ]
   expect Set.of(variants.map(record => hash(record).hex())).size == variants.size
 }
 
 test "swapping two records' values changes the checksum" {
-  other = Record { key: "WP-2", revision: 1, value: "dry" }
-  swapped = [Record { ..well, value: other.value }, Record { ..other, value: well.value }]
+  other = plain_record("WP-2", 1, "dry")
+  swapped = [Record { ..well, winner: other.winner }, Record { ..other, winner: well.winner }]
   expect summarize([well, other]) != summarize(swapped)
 }
 
@@ -50,6 +50,6 @@ test "a checksum covers the kept edits, except for an earlier release, and they 
 }
 
 test "what a record has replaced makes no difference to its checksum" {
-  traced = Record { ..removed, replaced: [Stamp { revision: 2, digest: 7 }], depth: 1 }
+  traced = Record { ..removed, replaced: [Stamp { revision: 2, digest: 7 }], floor: 2 }
   expect checksum(traced, each(Layout.all)) == hash(removed).hex()
 }

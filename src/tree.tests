@@ -4,7 +4,7 @@ import random { Rng }
 import system { FakeDisk, FakeLog }
 import ./damage { Damaged }
 import ./journal
-import ./record { Stamp, Value, Edit }
+import ./record { Edit, Stamp, Value, plain_record }
 import ./summary { summarize }
 import ./verify
 
@@ -22,10 +22,10 @@ fn random_batch(edit rng: Rng) -> List<Record> {
     size = rng.below(1 << rng.below(10))
     revision = 1 + rng.below(3)
     value: Value? = if size == 1 { none } else { "v".repeat(size) }
-    if revision == 1 or rng.below(4) > 0 { return Record { key, revision, value } }
+    if revision == 1 or rng.below(4) > 0 { return plain_record(key, revision, value) }
     kept: List<Edit> = [Edit { revision: 1, value: "dry" }]
     replaced: List<Stamp> = [Stamp { revision: 1, digest: 7 }]
-    Record { key, revision, value, kept, replaced, depth: 1 }
+    Record { key, winner: Edit { revision, value }, kept, replaced, floor: revision - 1 }
   })
 }
 
@@ -49,7 +49,7 @@ fn stored_records() -> List<Record> {
 }
 
 fn wells(count: Size) -> List<Record> {
-  List.filled_by(count, at => Record { key: "WP-{at.zero_pad(4)}", revision: 1, value: "working" })
+  List.filled_by(count, at => plain_record("WP-{at.zero_pad(4)}", 1, "working"))
 }
 
 test "the tree agrees with a plain map" (seed: u16, has_small_pages: Bool) {
@@ -64,7 +64,8 @@ test "the tree agrees with a plain map" (seed: u16, has_small_pages: Bool) {
 
       all = model.values().sorted_by(record => record.key[..])
       expect tree.list(KeyRange {}) == all
-      expect verify.verify(edit tree).records == all.count(record => record.value is not none)
+      expect verify.verify(edit tree).records
+        == all.count(record => record.winner.value is not none)
       expect verify.verify(edit tree).used_pages >= node.fewest_pages(all, tree.pager.capacity())
 
       key = random_key(edit rng)
@@ -123,7 +124,7 @@ test "a leaf whose write was dropped is reported" {
   var tree = open("store", :writing)
   tree.write(wells(50))
   first_leaf = copy io.read("store/pages")[128..256]
-  tree.write([Record { key: "WP-0000", revision: 2, value: "dry" }])
+  tree.write([plain_record("WP-0000", 2, "dry")])
   _ = take tree
 
   io.open_to_write("store/pages").write_at(128, first_leaf)
@@ -154,7 +155,7 @@ test "whichever page of a commit is dropped, the store is as it was, new, or dam
     old_file = io.read("store/pages")
     key = "WP-{rng.below(4)}"
     var tree = open("store", :writing)
-    tree.write([Record { key, revision: 1, value: "v".repeat(rng.below(1 << (5 + rng.below(5)))) }])
+    tree.write([plain_record(key, 1, "v".repeat(rng.below(1 << (5 + rng.below(5)))))])
     after = tree.list(KeyRange {})
     _ = take tree
 
@@ -192,7 +193,7 @@ fn verified_records() -> List<Record> {
 // No two revisions are the same, so every edit gives the store contents that it never had.
 fn random_edit(edit rng: Rng, revision: Int) -> Record {
   value = "v".repeat(rng.below(1 << rng.below(10)))
-  Record { key: "WP-{rng.below(40).zero_pad(4)}", revision, value }
+  plain_record("WP-{rng.below(40).zero_pad(4)}", revision, value)
 }
 
 fn is_refused() -> Bool {
@@ -273,9 +274,7 @@ test "a journal never damages a store that has the same records in other pages" 
     write_to_store(wells(40))
     var keys = ["WP-0003", "WP-0017", "WP-0038"]
     rng.shuffle(edit keys)
-    for key in keys {
-      write_to_store([Record { key, revision: 2, value: "v".repeat(60) }])
-    }
+    for key in keys { write_to_store([plain_record(key, 2, "v".repeat(60))]) }
 
     files.push(io.read("store/pages"))
   }
@@ -359,11 +358,7 @@ test "compacting keeps every record, and takes little more room than any writes 
 fn alternating_keys(pairs: Size) -> List<Record> {
   List.filled_by(1 + 2 * pairs, at => {
     (key_size, value_size) = if at > 0 and at % 2 == 0 { (200, 0) } else { (0, 200) }
-    Record {
-      key: at.zero_pad(4) + "k".repeat(key_size),
-      revision: 1,
-      value: "v".repeat(value_size),
-    }
+    plain_record(at.zero_pad(4) + "k".repeat(key_size), 1, "v".repeat(value_size))
   })
 }
 
@@ -372,7 +367,7 @@ test "compacting doesn't grow a store whose full leaves would begin with long ke
   pager.create("store", 512)
 
   // The first record gets a leaf to itself, so the other leaves begin with short keys.
-  write_to_store([Record { ..records[0], value: "v".repeat(400) }] + records[1..])
+  write_to_store([plain_record(records[0].key, 1, "v".repeat(400))] + records[1..])
   write_to_store(records[..1])
   size = file_size("store")
 
@@ -401,7 +396,7 @@ test "a write that follows a failed compact is all or nothing, even if the power
   compact_store() catch io.Error { .. } {}
   Disk.failing_changes = []
 
-  change = Record { key: "WP-9999", revision: 1, value: "dry" }
+  change = plain_record("WP-9999", 1, "dry")
   Disk.power_loss_after = each(0..8)
   write_to_store([change]) catch io.Error { .. } {}
   Disk.restart(each(0..8))

@@ -42,7 +42,7 @@ fn Walk.visit(edit self, edit tree: Tree, link: Link, level: Int) {
       if link.first_key <= @last_key { fail damaged(link.page, "is out of order") }
 
       @last_key = records[records.size - 1].key
-      deletions = records.count(record => record.value is none)
+      deletions = records.count(record => record.winner.value is none)
       @totals.deletions += deletions
       @totals.records += records.size - deletions
     }

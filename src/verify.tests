@@ -3,7 +3,7 @@ import system { FakeDisk }
 import ./chain { add_chain }
 import ./damage { Damaged }
 import ./node { Node }
-import ./record { Record }
+import ./record { plain_record }
 
 with Fs, Disk, FileInfo, FileControl = FakeDisk.new()
 
@@ -13,7 +13,7 @@ fn add(edit store: Pager, contents: Node) -> Link {
 }
 
 fn add_leaf(edit store: Pager, keys: [Str]) -> Link {
-  add(edit store, :leaf(keys.map(key => Record { key, revision: 1, value: "working" })))
+  add(edit store, :leaf(keys.map(key => plain_record(key, 1, "working"))))
 }
 
 // Verifies a store whose root has the links that `build` returns.

@@ -5,7 +5,7 @@ import /src/main {
   dispute, dispute_listed, failure, files_in, message_of, output, run_all, synced, with_dispute,
   with_no_store,
 }
-import /src/record { Record }
+import /src/record { plain_record }
 import /src/summary { Fingerprint }
 
 test "the edit that loses is kept by both offices, and reaches a third" with scenarios {
@@ -164,9 +164,7 @@ test "a settlement and another command at once act as if one ran after the other
   other = each("settle hq WP-1 --delete", "put hq WP-1 contaminated", "answer hq late out")
   with_dispute(() => {
     _ = output("sync hq field")
-    write_file("late/a.msg", message_of([
-      :record(Record { key: "WP-1", revision: 2, value: "low" }),
-    ]))
+    write_file("late/a.msg", message_of([:record(plain_record("WP-1", 2, "low"))]))
     check_concurrent("settle hq WP-1 flushed", other, reads: dispute_state)
   })
 }

@@ -8,7 +8,7 @@ import /src/main {
   well_lines, with_no_store, with_store, with_two_offices,
 }
 import /src/message { Item, as_earlier_release }
-import /src/record { Record }
+import /src/record { plain_record }
 import /src/summary { Fingerprint }
 
 test "a damaged message is reported and kept, and the others are answered" with scenarios {
@@ -114,7 +114,7 @@ test "whatever an inbox holds, each entry is answered or named, and the totals c
     var received = List<List<u8>>(), listing = ""
     for at, entry in entries {
       path = "to-field/{at}.msg"
-      sound = message_of([:record(Record { key: "WP-{at}", revision: 1, value: "dry" })])
+      sound = message_of([:record(plain_record("WP-{at}", 1, "dry"))])
       match entry {
         :good => {
           write_file(path, sound)
@@ -174,7 +174,7 @@ type Messages = List<Questions> where it.size <= 4
 fn Question.item(self) -> Item {
   match self {
     :request(well) => :request("WP-0{well}")
-    :losing_copy(well) => :record(Record { key: "WP-0{well}", revision: 1, value: "dry" })
+    :losing_copy(well) => :record(plain_record("WP-0{well}", 1, "dry"))
   }
 }
 

@@ -3,7 +3,7 @@ import server/scenarios { run_command, write_file }
 import /src/main {
   bom, failure, field_turn, files_in, message_of, output, run_all, with_no_store, with_store,
 }
-import /src/record { Record }
+import /src/record { plain_record }
 
 test "a load takes CR LF, blank lines, empty values and more columns" with scenarios {
   with_store(() => {
@@ -68,7 +68,7 @@ test "a load refuses a key with a NUL, but not such a value" with scenarios {
 
 test "a message or a store that already has a key with a NUL still reads" with scenarios {
   with_store(() => {
-    record = Record { key: "\u{0}WP-9", revision: 1, value: "dry" }
+    record = plain_record("\u{0}WP-9", 1, "dry")
     write_file("to-field/a.msg", message_of([:record(record)]))
     run_all([field_turn, "compact field", "init hq", "sync hq field"])
     expect output("list hq --to WP") == "\u{0}WP-9\tdry\n"
