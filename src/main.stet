@@ -4,6 +4,7 @@ import io
 import system
 import ./arguments { refuse_option_as_value, typed, typed_value }
 import ./damage { Damaged }
+import ./draft
 import ./edits { Change }
 import ./exchange { LeftInInbox }
 import ./key_range { KeyRange }
@@ -23,6 +24,7 @@ import ./verify { verify }
 claim never uses pager.Pager.commit except [edits.apply, edits.settle, repair.receive]
 
 // The only other way to the page file is `compact`, which keeps the records as they are.
+claim never uses draft.Draft.save except [pager.Pager.replace_file]
 claim never uses pager.Pager.replace_file except [tree.Tree.compact]
 claim never uses tree.Tree.compact except [compact]
 
